@@ -1,0 +1,75 @@
+// Who is calling, and which rows they may reach. A statement takes each table from one of these
+// functions, so a handler can't reach a table that its caller's role has no use for.
+
+import error
+import json { Json }
+import keys
+import sql { Everyone, Row, Writable }
+import server/auth
+import server/http { SignedIn, Staff }
+import server/row_ids { Id }
+import server/tables
+import server/verbs { NoDatabase }
+
+// ## Callers
+
+// The library knows a role by its number. The chief examiner is its staff, and so has to be last.
+pub type Role = scorer | author | chief
+pub Role is Json
+pub Role is Row
+
+// The first migration adds this account, which is a chief examiner's.
+const admin_id: Str = "1"
+
+data TokenOwner is Row { id: Int, role: Role }
+
+// The first chief examiner's token is a setting. Every other is stored, as its hash.
+pub fn sign_in(request: http.SignInRequest, admin_token: keys.Key) -> auth.SignIn<Text> {
+  proof = auth.verify_key("ADMIN_TOKEN", request.bearer(), admin_token) catch e {
+    return auth.key_unavailable(e)
+  }
+
+  if proof is not none {
+    return auth.by_proof_lookup(proof, _ => :found(copy admin_id, Int(Role.chief)))
+  }
+
+  auth.by_hash(request.bearer(), hash => {
+    owner = Accounts.whole().find_by_token<TokenOwner>("token_hash", hash) else return :unknown
+    :found("{owner.id}", Int(owner.role))
+  })
+}
+
+// The chief examiner may do whatever another role may.
+fn require_role(caller: SignedIn<Text>, role: Role) {
+  if caller.role != Int(role) and caller.role != Int(Role.chief) { fail error.forbidden() }
+}
+
+pub check Author {}
+
+pub Author is verbs.Caller<Text> {
+  checks = ["not a scorer"]
+  fn admit(take by: SignedIn<Text>, _given: (), edit _tx: NoDatabase) -> Author {
+    require_role(by, :author)
+    Author {}
+  }
+}
+
+// ## Accounts
+
+pub type Accounts {}
+Accounts is tables.Shared { name = "account" }
+
+pub fn accounts(_: Staff<Text>) -> Writable<Accounts, Everyone> { Accounts.rows() }
+
+// ## The bank
+
+pub type Passages {}
+pub type PassageId = Id<Passages>
+Passages is tables.Shared { name = "passage" }
+
+pub Passages is row_ids.Table {
+  Key = Int
+  fn column() -> row_ids.Column { Passages.whole().ids_in("id") }
+}
+
+pub fn Author.passages(self) -> Writable<Passages, Everyone> { Passages.rows() }
