@@ -1,13 +1,20 @@
 // Reading passages, which several questions may share.
+import error
 import json { Json }
 import sql { Row }
-import server/db { Tx }
+import server/db { Page, Tx }
 import server/http { Created }
+import server/owned
 import server/row
 import server/verbs { Verbs }
 import ./access { Author, PassageId }
 
-pub fn add_routes(edit router: http.Router<Text>) { router.change("POST /passages", add_passage) }
+pub fn add_routes(edit router: http.Router<Text>) {
+  router.change("POST /passages", add_passage)
+  router.read("GET /passages", list_passages)
+  router.query("GET /passages/:id", show_passage)
+  router.change("PUT /passages/:id", edit_passage)
+}
 
 type Title = Text where it.size <= 200 and not it.is_blank(), "must have 1 to 200 bytes"
 type Body = Text where it.size <= 50_000 and not it.is_blank(), "must have 1 to 50,000 bytes"
@@ -19,4 +26,19 @@ fn add_passage(author: Author, edit tx: Tx, draft: Draft) -> Created<Passage> {
   Created(row.required(tx.execute_one<Passage>("""
     insert into {author.passages()} (title, text) values ({draft.title}, {draft.text}) returning *
     """)))
+}
+
+fn list_passages(author: Author, paging: owned.Wanted<100>) -> Page<Passage> {
+  db.page<Passage>(author.passages(), "id", paging.page())
+}
+
+fn show_passage(author: Author, edit tx: Tx, id: PassageId) -> Passage {
+  error.found(tx.find<Passage>(author.passages(), id))
+}
+
+fn edit_passage(author: Author, edit tx: Tx, id: PassageId, draft: Draft) -> Passage {
+  before = show_passage(author, edit tx, id)
+  after = Passage { ..before, title: draft.title, text: draft.text }
+  tx.save(author.passages(), before, after)
+  after
 }

@@ -1,0 +1,16 @@
+import keys
+import server/scenarios
+import ./board { hire, with_server }
+
+with scenarios, Keys, keys.KeyChecks = board.fake_keys()
+
+test "an author edits a passage, and finds it again" {
+  with_server(() => {
+    ann = hire("ann", :author)
+    id = ann.post("/passages", `{"title":"Tides","text":"The mon"}`).int_at("id")
+    expect ann.put("/passages/{id}", `{"title":"Tides","text":"The moon"}`).status() == 200
+    expect ann.get("/passages/{id}").text_at("text") == "The moon"
+    expect ann.get("/passages").text_at("items.0.text") == "The moon"
+    expect ann.put("/passages/99", `{"title":"Tides","text":"The moon"}`).status() == 404
+  })
+}
