@@ -73,3 +73,14 @@ pub Passages is row_ids.Table {
 }
 
 pub fn Author.passages(self) -> Writable<Passages, Everyone> { Passages.rows() }
+
+pub type Questions {}
+pub type QuestionId = Id<Questions>
+Questions is tables.Shared { name = "question" }
+
+pub Questions is row_ids.Table {
+  Key = Int
+  fn column() -> row_ids.Column { Questions.whole().ids_in("id") }
+}
+
+pub fn Author.questions(self) -> Writable<Questions, Everyone> { Questions.rows() }

@@ -28,3 +28,9 @@ pub fn hire(name: Str, role: Role) -> TestClient {
   id = chief().post("/accounts", body).int_at("id")
   with_token(name, chief().post("/accounts/{id}/token", "").text_at("token"))
 }
+
+pub const capital: [Str] = ["Paris", "Lyon", "Nice"]
+
+pub fn question_body(choices: [Str], key: Int) -> Text {
+  json.object().put("stem", "Which?").put("choices", choices).put("key", key).finish()
+}

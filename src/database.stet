@@ -26,5 +26,18 @@ pub Migrations is db.Schema {
       "create_passage",
       "create table passage (id bigserial primary key, title text not null, text text not null)",
     ),
+    db.step(
+      "create_question",
+      """
+        create table question (
+          id bigserial primary key,
+          passage_id bigint references passage,
+          stem text not null,
+          choices text[] not null,
+          key bigint not null,
+          constraint key_is_a_choice check (key between 1 and cardinality(choices)));
+        create index question_by_passage on question (passage_id, id)
+        """,
+    ),
   ]
 }

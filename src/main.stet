@@ -11,11 +11,13 @@ import server/http
 import ./access { Role }
 import ./accounts
 import ./database
+import ./questions
 import ./passages
 
 fn add_routes(edit router: http.Router<Text>) {
   accounts.add_routes(edit router)
   passages.add_routes(edit router)
+  questions.add_routes(edit router)
   router.health("/healthz", () => true)
 }
 

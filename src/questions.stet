@@ -1,0 +1,79 @@
+// The questions that authors write.
+import error
+import json { Json }
+import sql { Row }
+import server/db { Page, Tx }
+import server/http { Created }
+import server/owned
+import server/row
+import server/verbs { Verbs }
+import ./access { Author, PassageId, QuestionId }
+import ./shuffle { Choice, max_choices }
+
+pub fn add_routes(edit router: http.Router<Text>) {
+  router.change("POST /questions", add_question)
+  router.read("GET /questions", list_questions)
+  router.query("GET /questions/:id", show_question)
+  router.change("PUT /questions/:id", edit_question)
+}
+
+type Stem = Text where it.size <= 10_000 and not it.is_blank(), "must have 1 to 10,000 bytes"
+type Wording = Text where it.size <= 1_000 and not it.is_blank(), "must have 1 to 1,000 bytes"
+
+type Choices = List<Wording>
+  where 2 <= it.size <= max_choices and Set.of(it).size == it.size,
+    "must be 2 to 26 different texts"
+
+data Draft is Json { stem: Stem, choices: Choices, key: Choice, passage_id: PassageId? = none }
+
+pub data Question is Json, Row {
+  id: QuestionId,
+  passage_id: PassageId?,
+  stem: Text,
+  choices: List<Text>,
+  key: Choice,
+}
+
+fn check_draft(author: Author, edit tx: Tx, draft: Draft) {
+  if draft.key > draft.choices.size { fail no_such_key() }
+
+  passage_id = draft.passage_id else return
+  if tx.one<Int>("select id from {author.passages()} where id = {passage_id}") is none {
+    fail error.with_field(error.bad_request("There's no such passage."), "passage_id")
+  }
+}
+
+pub fn no_such_key() -> error.Error {
+  error.with_field(error.bad_request("The key has to be the number of a choice."), "key")
+}
+
+fn add_question(author: Author, edit tx: Tx, draft: Draft) -> Created<Question> {
+  check_draft(author, edit tx, draft)
+  Created(row.required(tx.execute_one<Question>("""
+    insert into {author.questions()} (passage_id, stem, choices, key)
+    values ({draft.passage_id}, {draft.stem}, {draft.choices}::text[], {draft.key}) returning *
+    """)))
+}
+
+data Filter is http.Query { passage_id: PassageId? = none }
+
+fn list_questions(author: Author, filter: Filter, paging: owned.Wanted<100>) -> Page<Question> {
+  var rows = author.questions()
+  if filter.passage_id is some(passage_id) { rows = rows.where("passage_id = {passage_id}") }
+  db.page<Question>(rows, "id", paging.page())
+}
+
+fn show_question(author: Author, edit tx: Tx, id: QuestionId) -> Question {
+  error.found(tx.find<Question>(author.questions(), id))
+}
+
+fn edit_question(author: Author, edit tx: Tx, id: QuestionId, draft: Draft) -> Question {
+  _ = show_question(author, edit tx, id)
+  check_draft(author, edit tx, draft)
+  row.required(tx.execute_one<Question>("""
+    update {author.questions()}
+    set passage_id = {draft.passage_id}, stem = {draft.stem}, choices = {draft.choices}::text[],
+      key = {draft.key}
+    where id = {id} returning *
+    """))
+}
