@@ -1,0 +1,44 @@
+// The letters that a paper prints beside its choices, and the way back from a letter to a choice.
+import json { Json }
+import ./shuffle { Choice, Shuffle }
+
+pub type Letter = Char where it is 'A'..='Z', "must be a capital letter"
+
+pub data Printed is Json { letter: Letter, text: Text }
+
+fn letter_at(place: Choice) -> Letter {
+  claim Int(result) == 64 + place
+
+  Char(u8(64 + place))
+}
+
+pub fn letter_of(order: Shuffle, choice: Choice) -> Letter {
+  require choice <= order.count()
+  claim choice_under(order, result) == some(choice)
+
+  letter_at(order.place_of(choice))
+}
+
+// Returns none if the question has too few choices to use that letter.
+pub fn choice_under(order: Shuffle, letter: Letter) -> Choice? {
+  claim (result is not none) == (Int(letter) - 64 <= order.count())
+  claim if result is some(choice) { choice == order.choices[Int(letter) - 65] }
+
+  place = Int(letter) - Int('A') + 1
+  if place <= order.count() { order.choice_at(place) } else { none }
+}
+
+// `choices` are in their author's order, and the result is in the paper's.
+pub fn print(choices: [Text], order: Shuffle) -> List<Printed> {
+  require choices.size == order.count()
+  claim result.size == choices.size
+
+  // Whoever picks a letter is recorded as picking the words that were printed beside it.
+  claim every printed in result {
+    choice_under(order, printed.letter) is some(choice) and choices[choice - 1] == printed.text
+  }
+
+  List.filled_by(choices.size, at => {
+    Printed { letter: letter_at(at + 1), text: choices[order.choice_at(at + 1) - 1] }
+  })
+}
