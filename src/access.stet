@@ -4,7 +4,7 @@
 import error
 import json { Json }
 import keys
-import sql { Everyone, Row, Writable }
+import sql { Everyone, Row, Rows, Writable }
 import server/auth
 import server/http { SignedIn, Staff }
 import server/row_ids { Id }
@@ -40,8 +40,8 @@ pub fn sign_in(request: http.SignInRequest, admin_token: keys.Key) -> auth.SignI
 }
 
 // The chief examiner may do whatever another role may.
-fn require_role(caller: SignedIn<Text>, role: Role) {
-  if caller.role != Int(role) and caller.role != Int(Role.chief) { fail error.forbidden() }
+fn has_role(caller: SignedIn<Text>, role: Role) -> Bool {
+  caller.role == Int(role) or caller.role == Int(Role.chief)
 }
 
 pub check Author {}
@@ -49,10 +49,22 @@ pub check Author {}
 pub Author is verbs.Caller<Text> {
   checks = ["not a scorer"]
   fn admit(take by: SignedIn<Text>, _given: (), edit _tx: NoDatabase) -> Author {
-    require_role(by, :author)
+    if not has_role(by, :author) { fail error.forbidden() }
     Author {}
   }
 }
+
+// Anyone who's signed in may read papers, but a scorer only those that have been taken.
+pub check Reader { sees_future: Bool }
+
+pub Reader is verbs.Caller<Text> {
+  checks = []
+  fn admit(take by: SignedIn<Text>, _given: (), edit _tx: NoDatabase) -> Reader {
+    Reader { sees_future: has_role(by, :author) }
+  }
+}
+
+pub fn Author.reader(self) -> Reader { Reader { sees_future: true } }
 
 // ## Accounts
 
@@ -84,3 +96,24 @@ pub Questions is row_ids.Table {
 }
 
 pub fn Author.questions(self) -> Writable<Questions, Everyone> { Questions.rows() }
+
+// ## Papers
+
+pub type Papers {}
+pub type PaperId = Id<Papers>
+Papers is tables.Shared { name = "paper" }
+
+pub Papers is row_ids.Table {
+  Key = Int
+  fn column() -> row_ids.Column { Papers.whole().ids_in("id") }
+}
+
+pub type Items {}
+Items is tables.Shared { name = "item" }
+
+pub fn Author.papers(self) -> Writable<Papers, Everyone> { Papers.rows() }
+pub fn Author.items(self) -> Writable<Items, Everyone> { Items.rows() }
+
+pub fn Reader.papers(self) -> Rows<Papers> {
+  Papers.rows().where("is_taken or {@sees_future}").read_only()
+}

@@ -34,3 +34,29 @@ pub const capital: [Str] = ["Paris", "Lyon", "Nice"]
 pub fn question_body(choices: [Str], key: Int) -> Text {
   json.object().put("stem", "Which?").put("choices", choices).put("key", key).finish()
 }
+
+pub fn new_question(choices: [Str], key: Int) -> Int {
+  chief().post("/questions", question_body(choices, key)).int_at("id")
+}
+
+// Each item is a question and the order of its choices. An A needs 75 percent, and a B 50.
+pub fn paper_body(items: [(Int, List<Int>)]) -> Text {
+  boundaries = `[{"grade":"A","percent":75},{"grade":"B","percent":50},{"grade":"U","percent":0}]`
+  listed = items.map(((question, order)) => {
+    json.object().put("question_id", question).put("choice_order", order).finish()
+  })
+
+  `{"title":"Geography","boundaries":` + boundaries + `,"items":[` + listed.join(",") + "]}"
+}
+
+pub fn new_paper(items: [(Int, List<Int>)]) -> Int {
+  chief().post("/papers", paper_body(items)).int_at("paper.id")
+}
+
+// The letter of each question's key.
+pub fn key_letters(paper: Int) -> Text {
+  scheme = json.parse(chief().get("/papers/{paper}/scheme").body)
+  var letters = ""
+  for item in scheme.at("items").items() { letters.add(item.at("key").text()) }
+  letters
+}

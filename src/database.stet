@@ -1,5 +1,6 @@
 // The tables, and the rules that the database keeps whichever route writes to them.
 import server/db
+import server/db_rules
 import server/idempotency_sql
 
 pub type Migrations {}
@@ -38,6 +39,32 @@ pub Migrations is db.Schema {
           constraint key_is_a_choice check (key between 1 and cardinality(choices)));
         create index question_by_passage on question (passage_id, id)
         """,
+    ),
+    db.step(
+      "create_paper",
+      """
+        create table paper (
+          id bigserial primary key,
+          title text not null,
+          is_taken boolean not null default false,
+          boundaries jsonb not null);
+        create table item (
+          paper_id bigint not null references paper,
+          number bigint not null,
+          question_id bigint not null references question,
+          choice_order bigint[] not null,
+          primary key (paper_id, number),
+          constraint once_on_a_paper unique (question_id, paper_id))
+        """,
+    ),
+    db_rules.always(
+      "item_orders_every_choice",
+      "item",
+      """
+        cardinality(choice_order)
+          = (select cardinality(choices) from question where question.id = item.question_id)
+        """,
+      message: "A question has to keep its number of choices while it's on a paper.",
     ),
   ]
 }

@@ -11,6 +11,7 @@ import server/http
 import ./access { Role }
 import ./accounts
 import ./database
+import ./papers
 import ./questions
 import ./passages
 
@@ -18,6 +19,7 @@ fn add_routes(edit router: http.Router<Text>) {
   accounts.add_routes(edit router)
   passages.add_routes(edit router)
   questions.add_routes(edit router)
+  papers.add_routes(edit router)
   router.health("/healthz", () => true)
 }
 

@@ -1,0 +1,139 @@
+// Putting a paper together from the bank's questions.
+import error
+import json { Json }
+import sql { Row }
+import server/db { Page, Tx }
+import server/http { Created }
+import server/owned
+import server/row
+import server/row_ids
+import server/verbs { Verbs }
+import ./access { Author, PaperId, QuestionId, Reader }
+import ./letters { Letter }
+import ./marking { Boundaries }
+import ./shuffle { Choice, Shuffle }
+
+pub fn add_routes(edit router: http.Router<Text>) {
+  router.change("POST /papers", add_paper)
+  router.read("GET /papers", list_papers)
+  router.change("PUT /papers/:id", edit_paper)
+  router.query("GET /papers/:id/scheme", show_scheme)
+}
+
+// A paper is a future one until it's taken.
+pub data Paper is Json, Row {
+  id: PaperId,
+  title: Text,
+  is_taken: Bool,
+  boundaries: json.AsText<Boundaries>,
+}
+
+// The boundaries are part of the paper's own row.
+pub Paper is row_ids.Searchable { skip boundaries }
+
+// A question's place on a paper.
+pub data Item is Row { number: Int, question_id: QuestionId, choice_order: Shuffle }
+
+pub fn find(reader: Reader, edit tx: Tx, id: PaperId) -> Paper {
+  error.found(tx.find<Paper>(reader.papers(), id))
+}
+
+pub fn find_future(author: Author, edit tx: Tx, id: PaperId) -> Paper {
+  paper = find(author.reader(), edit tx, id)
+  if paper.is_taken {
+    fail error.conflict("That paper has been taken.", code: "taken")
+  }
+
+  paper
+}
+
+fn list_papers(reader: Reader, paging: owned.Wanted<100>) -> Page<Paper> {
+  db.page<Paper>(reader.papers(), "id", paging.page())
+}
+
+// ## Writing a paper
+
+type Title = Text where it.size <= 200 and not it.is_blank(), "must have 1 to 200 bytes"
+
+data Wanted is Json { question_id: QuestionId, choice_order: Shuffle }
+
+type WantedItems = List<Wanted>
+  where 1 <= it.size <= 500 and Set.of(it.map(item => item.question_id)).size == it.size,
+    "must be 1 to 500 different questions"
+
+data Draft is Json { title: Title, boundaries: Boundaries, items: WantedItems }
+
+fn add_paper(author: Author, edit tx: Tx, draft: Draft) -> Created<MarkScheme> {
+  id = row.required(tx.execute_one<PaperId>("""
+    insert into {author.papers()} (title, boundaries)
+    values ({draft.title}, {json.AsText(draft.boundaries)}) returning id
+    """))
+  save_items(author, edit tx, id, lay_out(author, edit tx, draft.items))
+  Created(show_scheme(author, edit tx, id))
+}
+
+fn edit_paper(author: Author, edit tx: Tx, id: PaperId, draft: Draft) -> MarkScheme {
+  _ = find_future(author, edit tx, id)
+  tx.must_change("""
+    update {author.papers()}
+    set title = {draft.title}, boundaries = {json.AsText(draft.boundaries)} where id = {id}
+    """)
+  save_items(author, edit tx, id, lay_out(author, edit tx, draft.items))
+  show_scheme(author, edit tx, id)
+}
+
+data Offered is Row { id: QuestionId, choice_count: Size }
+
+fn lay_out(author: Author, edit tx: Tx, wanted: [Wanted]) -> List<Item> {
+  ids = wanted.map(item => item.question_id)
+  found = tx.all<Offered>("""
+    select id, cardinality(choices) as choice_count from {author.questions()} where id = any({ids})
+    """)
+
+  var items = List<Item>()
+  for at, item in wanted {
+    question = found.first_where(each => each.id == item.question_id)
+      else fail bad_item(at, "There's no such question.")
+    if item.choice_order.count() != question.choice_count {
+      fail bad_item(at, "The order has to have each of the question's choices.")
+    }
+
+    items.push(Item { number: at + 1, question_id: question.id, choice_order: item.choice_order })
+  }
+
+  items
+}
+
+fn bad_item(at: Int, take reason: error.Sentence) -> error.Error {
+  error.with_field(error.bad_request(reason), "items[{at}]")
+}
+
+data ItemRow is Row { paper_id: PaperId, item: Item }
+
+// Replaces all of a future paper's items.
+pub fn save_items(author: Author, edit tx: Tx, paper_id: PaperId, items: [Item]) {
+  tx.execute("delete from {author.items()} where paper_id = {paper_id}")
+  _ = tx.insert_all(author.items(), items.map(item => ItemRow { paper_id, item }))
+}
+
+// ## The mark scheme
+
+data KeyedItem is Row { item: Item, key: Choice }
+data SchemeLine is Json { number: Int, question_id: QuestionId, choice_order: Shuffle, key: Letter }
+data MarkScheme is Json { paper: Paper, items: List<SchemeLine> }
+
+fn show_scheme(author: Author, edit tx: Tx, id: PaperId) -> MarkScheme {
+  paper = find(author.reader(), edit tx, id)
+  keyed = tx.all<KeyedItem>("""
+    select item.number, item.question_id, item.choice_order, question.key
+    from {author.items()} join {author.questions()} on question.id = item.question_id
+    where item.paper_id = {id} order by item.number
+    """)
+
+  items = keyed.map(each => {
+    Item { number, question_id, choice_order } = each.item
+    SchemeLine { number, question_id, choice_order, key: letters.letter_of(choice_order, each.key) }
+  })
+
+  MarkScheme { paper, items }
+}

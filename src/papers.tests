@@ -1,0 +1,54 @@
+import keys
+import server/scenarios
+import ./board {
+  new_paper, new_question, capital, chief, hire, key_letters, paper_body, question_body,
+  with_server,
+}
+
+with scenarios, Keys, keys.KeyChecks = board.fake_keys()
+
+test "one question has a different key letter on each paper" {
+  with_server(() => {
+    question = new_question(capital, 1)
+    first = new_paper([(question, [3, 1, 2])])
+    second = new_paper([(new_question(["yes", "no"], 2), [2, 1]), (question, [2, 3, 1])])
+    expect key_letters(first) == "B" and key_letters(second) == "AC"
+
+    expect chief().put("/papers/{first}", paper_body([(question, [1, 3, 2])])).status() == 200
+    expect key_letters(first) == "A"
+  })
+}
+
+test "a paper has real questions, once each, with all of their choices" {
+  with_server(() => {
+    question = new_question(capital, 1)
+    bodies = [
+      paper_body([]),
+      paper_body([(99, [1, 2, 3])]),
+      paper_body([(question, [1, 2])]),
+      paper_body([(question, [1, 2, 2])]),
+      paper_body([(question, [1, 2, 4])]),
+      paper_body([(question, [1, 2, 3]), (question, [3, 2, 1])]),
+    ]
+    for body in bodies { expect chief().post("/papers", body).status() == 400 }
+    expect chief().get("/papers").int_at("items.size") == 0
+  })
+}
+
+test "a question on a paper can be reworded, but keeps its number of choices" {
+  with_server(() => {
+    question = new_question(capital, 1)
+    paper = new_paper([(question, [3, 1, 2])])
+    expect chief().put("/questions/{question}", question_body(["a", "b"], 1)).status() == 409
+    expect chief().put("/questions/{question}", question_body(["a", "b", "c"], 3)).status() == 200
+    expect key_letters(paper) == "A"
+  })
+}
+
+test "a scorer doesn't see future papers" {
+  with_server(() => {
+    _ = new_paper([(new_question(capital, 1), [1, 2, 3])])
+    expect hire("ann", :author).get("/papers").text_at("items.0.boundaries.0.grade") == "A"
+    expect hire("sam", :scorer).get("/papers").int_at("items.size") == 0
+  })
+}
