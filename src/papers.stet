@@ -1,6 +1,7 @@
 // Putting a paper together from the bank's questions.
 import error
 import json { Json }
+import random
 import sql { Row }
 import server/db { Page, Tx }
 import server/http { Created }
@@ -55,7 +56,8 @@ fn list_papers(reader: Reader, paging: owned.Wanted<100>) -> Page<Paper> {
 
 type Title = Text where it.size <= 200 and not it.is_blank(), "must have 1 to 200 bytes"
 
-data Wanted is Json { question_id: QuestionId, choice_order: Shuffle }
+// If there's no order, one is drawn that no other paper has for that question.
+data Wanted is Json { question_id: QuestionId, choice_order: Shuffle? = none }
 
 type WantedItems = List<Wanted>
   where 1 <= it.size <= 500 and Set.of(it.map(item => item.question_id)).size == it.size,
@@ -68,7 +70,7 @@ fn add_paper(author: Author, edit tx: Tx, draft: Draft) -> Created<MarkScheme> {
     insert into {author.papers()} (title, boundaries)
     values ({draft.title}, {json.AsText(draft.boundaries)}) returning id
     """))
-  save_items(author, edit tx, id, lay_out(author, edit tx, draft.items))
+  save_items(author, edit tx, id, lay_out(author, edit tx, id, draft.items))
   Created(show_scheme(author, edit tx, id))
 }
 
@@ -78,27 +80,36 @@ fn edit_paper(author: Author, edit tx: Tx, id: PaperId, draft: Draft) -> MarkSch
     update {author.papers()}
     set title = {draft.title}, boundaries = {json.AsText(draft.boundaries)} where id = {id}
     """)
-  save_items(author, edit tx, id, lay_out(author, edit tx, draft.items))
+  save_items(author, edit tx, id, lay_out(author, edit tx, id, draft.items))
   show_scheme(author, edit tx, id)
 }
 
 data Offered is Row { id: QuestionId, choice_count: Size }
+data UsedOrder is Row { question_id: QuestionId, choice_order: Shuffle }
 
-fn lay_out(author: Author, edit tx: Tx, wanted: [Wanted]) -> List<Item> {
+fn lay_out(author: Author, edit tx: Tx, paper_id: PaperId, wanted: [Wanted]) -> List<Item> {
   ids = wanted.map(item => item.question_id)
   found = tx.all<Offered>("""
     select id, cardinality(choices) as choice_count from {author.questions()} where id = any({ids})
     """)
 
-  var items = List<Item>()
+  undecided = wanted.filter(item => item.choice_order is none).map(item => item.question_id)
+  used = tx.all<UsedOrder>("""
+    select distinct question_id, choice_order from {author.items()}
+    where question_id = any({undecided}) and paper_id <> {paper_id}
+    """)
+
+  var items = List<Item>(), rng = random.new(Random.below(1 << 62))
   for at, item in wanted {
     question = found.first_where(each => each.id == item.question_id)
       else fail bad_item(at, "There's no such question.")
-    if item.choice_order.count() != question.choice_count {
+    avoided = used.filter(each => each.question_id == question.id).map(each => each.choice_order)
+    choice_order = item.choice_order else Shuffle.fresh(question.choice_count, avoided, edit rng)
+    if choice_order.count() != question.choice_count {
       fail bad_item(at, "The order has to have each of the question's choices.")
     }
 
-    items.push(Item { number: at + 1, question_id: question.id, choice_order: item.choice_order })
+    items.push(Item { number: at + 1, question_id: question.id, choice_order })
   }
 
   items

@@ -52,3 +52,18 @@ test "a scorer doesn't see future papers" {
     expect hire("sam", :scorer).get("/papers").int_at("items.size") == 0
   })
 }
+
+test "papers that leave the order open each get a different one" {
+  with_server(() => {
+    question = new_question(capital, 1)
+    _ = new_paper([(question, [1, 2, 3])])
+    body = paper_body([(question, [])]).replace(`,"choice_order":[]`, "")
+    var orders = Set<Text>()
+    for _ in 0..5 {
+      orders.add(chief().post("/papers", body).json_at("items.0.choice_order"))
+    }
+
+    expect orders.size == 5 and not orders.has("[1,2,3]")
+    expect chief().post("/papers", body).status() == 201
+  })
+}

@@ -1,6 +1,8 @@
 // A rearrangement of a question's choices. It says in which order a paper prints them, and also how
 // a duplicate's choices pair up with those of the question that it was merged into.
 
+import random
+
 // A paper gives each choice a letter.
 pub const max_choices = 26
 
@@ -72,4 +74,30 @@ pub fn Shuffle.translated(self, pairing: Shuffle) -> Shuffle {
   claim every at in 0..@count() { result.choices[at] == pairing.choices[@choices[at] - 1] }
 
   Shuffle { choices: @choices.map(choice => pairing.choice_at(choice)) }
+}
+
+// Draws an order that isn't among `used`, unless they all are.
+pub fn Shuffle.fresh(count: Size, used: [Shuffle], edit rng: random.Rng) -> Shuffle {
+  require count <= max_choices
+
+  avoided = Set.of(used.map(order => copy order.choices))
+  can_avoid = has_more_orders_than(count, avoided.size)
+  var choices = Shuffle.unshuffled(count).choices
+  loop {
+    rng.shuffle(edit choices)
+    if can_avoid and avoided.has(choices) { continue }
+    return Shuffle.from_numbers(choices.map(choice => Int(choice)))
+      else panic("shuffling keeps every choice")
+  }
+}
+
+// It stops early, since the factorial of 26 doesn't fit in an Int.
+fn has_more_orders_than(count: Size, limit: Size) -> Bool {
+  var orders = 1
+  for factor in 2..=count {
+    if orders > limit { break }
+    orders *= factor
+  }
+
+  orders > limit
 }
