@@ -6,10 +6,12 @@ import json { Json }
 import keys
 import sql { Everyone, Row, Rows, Writable }
 import server/auth
+import server/db { Tx }
 import server/http { SignedIn, Staff }
 import server/row_ids { Id }
 import server/tables
 import server/verbs { NoDatabase }
+import ./shuffle { Shuffle }
 
 // ## Callers
 
@@ -116,4 +118,25 @@ pub fn Author.items(self) -> Writable<Items, Everyone> { Items.rows() }
 
 pub fn Reader.papers(self) -> Rows<Papers> {
   Papers.rows().where("is_taken or {@sees_future}").read_only()
+}
+
+// A question as it's set on a paper. It has no key, since a future paper may use it again.
+pub data SetQuestion is Row {
+  number: Int,
+  passage_id: PassageId?,
+  stem: Text,
+  choices: List<Text>,
+  choice_order: Shuffle,
+}
+
+pub fn Reader.set_questions(self, edit tx: Tx, paper_id: PaperId) -> List<SetQuestion> {
+  tx.all<SetQuestion>("""
+    select item.number, question.passage_id, question.stem, question.choices, item.choice_order
+    from {Items.rows()} join {Questions.rows()} on question.id = item.question_id
+    where item.paper_id in (select id from {@papers()} where id = {paper_id}) order by item.number
+    """)
+}
+
+pub fn Reader.passages(self) -> Rows<Passages> {
+  Passages.rows().where("{@sees_future}").read_only()
 }

@@ -11,6 +11,7 @@ import server/http
 import ./access { Role }
 import ./accounts
 import ./database
+import ./printing
 import ./papers
 import ./questions
 import ./passages
@@ -20,6 +21,7 @@ fn add_routes(edit router: http.Router<Text>) {
   passages.add_routes(edit router)
   questions.add_routes(edit router)
   papers.add_routes(edit router)
+  printing.add_routes(edit router)
   router.health("/healthz", () => true)
 }
 

@@ -1,0 +1,52 @@
+// A paper as its candidates see it.
+import codec
+import json { Json }
+import sha256
+import sql { Row }
+import server/db { Tx }
+import server/http
+import server/verbs { Verbs }
+import ./access { PaperId, PassageId, Reader }
+import ./letters { Printed }
+import ./papers
+
+pub fn add_routes(edit router: http.Router<Text>) { router.query("GET /papers/:id", show_paper) }
+
+data PrintedPassage is Json, Row { id: PassageId, title: Text, text: Text }
+
+data PrintedQuestion is Json {
+  number: Int,
+  passage_id: PassageId?,
+  stem: Text,
+  choices: List<Printed>,
+}
+
+// Each passage is printed once, and only while one of the paper's questions needs it.
+data Booklet is Json {
+  title: Text,
+  passages: List<PrintedPassage>,
+  questions: List<PrintedQuestion>,
+}
+
+// The edition changes whenever anything in the booklet does.
+data PrintedPaper is Json { id: PaperId, is_taken: Bool, edition: Text, booklet: Booklet }
+
+fn show_paper(reader: Reader, edit tx: Tx, id: PaperId) -> PrintedPaper {
+  paper = papers.find(reader, edit tx, id)
+  questions = reader.set_questions(edit tx, id).map(each => PrintedQuestion {
+    number: each.number,
+    passage_id: each.passage_id,
+    stem: each.stem,
+    choices: letters.print(each.choices, each.choice_order),
+  })
+
+  passage_ids = questions.filter_map(question => question.passage_id)
+  passages = tx.all<PrintedPassage>("""
+    select id, title, text from {reader.passages()} where id = any({passage_ids})
+    order by array_position({passage_ids}::bigint[], id)
+    """)
+
+  booklet = Booklet { title: paper.title, passages, questions }
+  edition = codec.hex(sha256.sha256(json.encode(booklet)))
+  PrintedPaper { id, is_taken: paper.is_taken, edition, booklet }
+}
