@@ -68,6 +68,18 @@ pub Reader is verbs.Caller<Text> {
 
 pub fn Author.reader(self) -> Reader { Reader { sees_future: true } }
 
+pub check Chief { pub account_id: Int }
+
+pub Chief is verbs.Caller<Text> {
+  checks = ["not a scorer", "not an author"]
+  fn admit(take by: SignedIn<Text>, _given: (), edit _tx: NoDatabase) -> Chief {
+    if not has_role(by, :chief) { fail error.forbidden() }
+    Chief { account_id: by.id.to_int() else panic("sign_in gives an account's number") }
+  }
+}
+
+pub fn Chief.author(self) -> Author { Author {} }
+
 // ## Accounts
 
 pub type Accounts {}
@@ -137,6 +149,7 @@ pub fn Reader.set_questions(self, edit tx: Tx, paper_id: PaperId) -> List<SetQue
     """)
 }
 
+// A passage is locked once it has been on a paper that was taken.
 pub fn Reader.passages(self) -> Rows<Passages> {
-  Passages.rows().where("{@sees_future}").read_only()
+  Passages.rows().where("is_locked or {@sees_future}").read_only()
 }

@@ -1,8 +1,9 @@
 // Helpers for scenes, which run the real server beside an empty database.
 import json
 import keys { FakeKeys }
-import server/db { Schema }
-import server/scenarios { TestClient, as_user }
+import sql
+import server/db { Db, Schema }
+import server/scenarios { Reply, TestClient, as_user }
 import server/test_db
 import ./access { Role }
 import ./database
@@ -59,4 +60,25 @@ pub fn key_letters(paper: Int) -> Text {
   var letters = ""
   for item in scheme.at("items").items() { letters.add(item.at("key").text()) }
   letters
+}
+
+pub fn edition(paper: Int) -> Text { chief().get("/papers/{paper}").text_at("edition") }
+
+pub fn take_edition(paper: Int, edition_taken: Str) -> Reply {
+  chief().post("/papers/{paper}/take", json.object().put("edition", edition_taken).finish())
+}
+
+pub fn taken_paper(items: [(Int, List<Int>)]) -> Int {
+  paper = new_paper(items)
+  expect take_edition(paper, edition(paper)).status() == 204
+  paper
+}
+
+// Sends a statement that no route would, and returns whether the database refused it.
+pub fn is_refused(statement: sql.Statement) -> Bool {
+  with db.Pool = db.new_pool(), Db = test_db.of_scene() {
+    db.transaction(tx => tx.execute(statement)) catch _ { return true }
+  }
+
+  false
 }

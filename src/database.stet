@@ -66,5 +66,33 @@ pub Migrations is db.Schema {
         """,
       message: "A question has to keep its number of choices while it's on a paper.",
     ),
+    db.step(
+      "add_locks",
+      """
+        alter table passage add is_locked boolean not null default false;
+        alter table question add is_locked boolean not null default false
+        """,
+    ),
+    db_rules.on_update("locked_passage_is_final", "passage", "not old.is_locked"),
+    db_rules.on_update(
+      "locked_wording_is_final",
+      "question",
+      """
+        not old.is_locked or (new.is_locked and new.stem = old.stem and new.choices = old.choices
+          and new.passage_id is not distinct from old.passage_id)
+        """,
+    ),
+    db_rules.on_update("taken_paper_is_final", "paper", "not old.is_taken"),
+    db_rules.on_update("item_is_never_updated", "item", "false"),
+    db_rules.on_insert(
+      "taken_paper_gains_no_item",
+      "item",
+      "not exists (select 1 from paper where paper.id = new.paper_id and paper.is_taken)",
+    ),
+    db_rules.on_delete(
+      "taken_paper_loses_no_item",
+      "item",
+      "not exists (select 1 from paper where paper.id = old.paper_id and paper.is_taken)",
+    ),
   ]
 }

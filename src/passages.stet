@@ -20,7 +20,7 @@ type Title = Text where it.size <= 200 and not it.is_blank(), "must have 1 to 20
 type Body = Text where it.size <= 50_000 and not it.is_blank(), "must have 1 to 50,000 bytes"
 
 data Draft is Json { title: Title, text: Body }
-data Passage is Json, Row { id: PassageId, title: Text, text: Text }
+data Passage is Json, Row { id: PassageId, title: Text, text: Text, is_locked: Bool }
 
 fn add_passage(author: Author, edit tx: Tx, draft: Draft) -> Created<Passage> {
   Created(row.required(tx.execute_one<Passage>("""
@@ -38,6 +38,10 @@ fn show_passage(author: Author, edit tx: Tx, id: PassageId) -> Passage {
 
 fn edit_passage(author: Author, edit tx: Tx, id: PassageId, draft: Draft) -> Passage {
   before = show_passage(author, edit tx, id)
+  if before.is_locked {
+    fail error.conflict("That passage is on a paper that has been taken.", code: "locked")
+  }
+
   after = Passage { ..before, title: draft.title, text: draft.text }
   tx.save(author.passages(), before, after)
   after

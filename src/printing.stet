@@ -1,16 +1,20 @@
-// A paper as its candidates see it.
+// A paper as its candidates see it, and the moment from which that can no longer change.
 import codec
+import error
 import json { Json }
 import sha256
 import sql { Row }
 import server/db { Tx }
 import server/http
 import server/verbs { Verbs }
-import ./access { PaperId, PassageId, Reader }
+import ./access { Chief, PaperId, PassageId, Reader }
 import ./letters { Printed }
 import ./papers
 
-pub fn add_routes(edit router: http.Router<Text>) { router.query("GET /papers/:id", show_paper) }
+pub fn add_routes(edit router: http.Router<Text>) {
+  router.query("GET /papers/:id", show_paper)
+  router.change("POST /papers/:id/take", take_paper)
+}
 
 data PrintedPassage is Json, Row { id: PassageId, title: Text, text: Text }
 
@@ -49,4 +53,28 @@ fn show_paper(reader: Reader, edit tx: Tx, id: PaperId) -> PrintedPaper {
   booklet = Booklet { title: paper.title, passages, questions }
   edition = codec.hex(sha256.sha256(json.encode(booklet)))
   PrintedPaper { id, is_taken: paper.is_taken, edition, booklet }
+}
+
+data Sitting is Json { edition: Text }
+
+// Asking for the edition stops a copy that was printed before a repair or an edit from being marked
+// as if it were the paper as it is now.
+fn take_paper(chief: Chief, edit tx: Tx, id: PaperId, sitting: Sitting) {
+  author = chief.author()
+  _ = papers.find_future(author, edit tx, id)
+  printed = show_paper(author.reader(), edit tx, id)
+  if printed.edition != sitting.edition {
+    fail error.conflict("The paper has changed since that edition.", code: "stale_edition")
+  }
+
+  passage_ids = printed.booklet.passages.map(passage => passage.id)
+  tx.must_change("update {author.papers()} set is_taken = true where id = {id}")
+  tx.execute("""
+    update {author.passages()} set is_locked = true where id = any({passage_ids}) and not is_locked
+    """)
+  tx.execute("""
+    update {author.questions()} set is_locked = true
+    where id in (select item.question_id from {author.items()} where item.paper_id = {id})
+      and not is_locked
+    """)
 }

@@ -1,6 +1,9 @@
 import keys
 import server/scenarios
-import ./board { capital, chief, hire, new_paper, new_question, paper_body, with_server }
+import ./board {
+  capital, chief, hire, new_paper, new_question, paper_body, question_body, take_edition,
+  taken_paper, with_server,
+}
 
 with scenarios, Keys, keys.KeyChecks = board.fake_keys()
 
@@ -31,5 +34,33 @@ test "a shared passage is printed once, and an edit to it makes a new edition" {
 
     _ = chief().put("/papers/{paper}", paper_body([(new_question(capital, 1), [1, 2, 3])]))
     expect chief().get("/papers/{paper}").int_at("booklet.passages.size") == 0
+  })
+}
+
+test "a paper can't be taken in an edition that's out of date" {
+  with_server(() => {
+    question = new_question(capital, 1)
+    paper = new_paper([(question, [3, 1, 2])])
+    stale = board.edition(paper)
+    _ = chief().put("/questions/{question}", question_body(["Lyon", "Paris", "Nice"], 2))
+    expect take_edition(paper, stale).text_at("code") == "stale_edition"
+    expect take_edition(paper, board.edition(paper)).status() == 204
+    expect take_edition(paper, board.edition(paper)).text_at("code") == "taken"
+  })
+}
+
+test "nothing that was printed on a taken paper can be edited" {
+  with_server(() => {
+    passage = `{"title":"Tides","text":"The moon"}`
+    body = `{"stem":"Which?","choices":["yes","no"],"key":1,"passage_id":1}`
+    _ = chief().post("/passages", passage)
+    question = chief().post("/questions", body).int_at("id")
+    paper = taken_paper([(question, [2, 1])])
+
+    expect chief().put("/passages/1", passage).text_at("code") == "locked"
+    expect chief().put("/questions/{question}", body).text_at("code") == "locked"
+    expect chief().put("/papers/{paper}", paper_body([(question, [1, 2])])).text_at("code")
+      == "taken"
+    expect hire("sam", :scorer).get("/papers/{paper}").body == chief().get("/papers/{paper}").body
   })
 }

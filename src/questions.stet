@@ -32,6 +32,7 @@ pub data Question is Json, Row {
   stem: Text,
   choices: List<Text>,
   key: Choice,
+  is_locked: Bool,
 }
 
 fn check_draft(author: Author, edit tx: Tx, draft: Draft) {
@@ -68,7 +69,10 @@ fn show_question(author: Author, edit tx: Tx, id: QuestionId) -> Question {
 }
 
 fn edit_question(author: Author, edit tx: Tx, id: QuestionId, draft: Draft) -> Question {
-  _ = show_question(author, edit tx, id)
+  if show_question(author, edit tx, id).is_locked {
+    fail error.conflict("Only a correction can change that question now.", code: "locked")
+  }
+
   check_draft(author, edit tx, draft)
   row.required(tx.execute_one<Question>("""
     update {author.questions()}
