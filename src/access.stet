@@ -11,7 +11,7 @@ import server/http { SignedIn, Staff }
 import server/row_ids { Id }
 import server/tables
 import server/verbs { NoDatabase }
-import ./shuffle { Shuffle }
+import ./shuffle { Choice, Shuffle }
 
 // ## Callers
 
@@ -67,6 +67,18 @@ pub Reader is verbs.Caller<Text> {
 }
 
 pub fn Author.reader(self) -> Reader { Reader { sees_future: true } }
+
+pub check Scorer { sees_future: Bool }
+
+pub Scorer is verbs.Caller<Text> {
+  checks = ["not an author"]
+  fn admit(take by: SignedIn<Text>, _given: (), edit _tx: NoDatabase) -> Scorer {
+    if not has_role(by, :scorer) { fail error.forbidden() }
+    Scorer { sees_future: has_role(by, :author) }
+  }
+}
+
+pub fn Scorer.reader(self) -> Reader { Reader { sees_future: @sees_future } }
 
 pub check Chief { pub account_id: Int }
 
@@ -152,4 +164,32 @@ pub fn Reader.set_questions(self, edit tx: Tx, paper_id: PaperId) -> List<SetQue
 // A passage is locked once it has been on a paper that was taken.
 pub fn Reader.passages(self) -> Rows<Passages> {
   Passages.rows().where("is_locked or {@sees_future}").read_only()
+}
+
+// ## Candidates
+
+pub type Scripts {}
+pub type ScriptId = Id<Scripts>
+Scripts is tables.Shared { name = "script" }
+
+pub Scripts is row_ids.Table {
+  Key = Int
+  fn column() -> row_ids.Column { Scripts.whole().ids_in("id") }
+}
+
+pub type Marks {}
+Marks is tables.Shared { name = "mark" }
+
+pub fn Scorer.scripts(self) -> Writable<Scripts, Everyone> { Scripts.rows() }
+pub fn Scorer.marks(self) -> Writable<Marks, Everyone> { Marks.rows() }
+
+pub data KeyedItem is Row { question_id: QuestionId, choice_order: Shuffle, key: Choice? }
+
+// A scorer's scripts are marked by these, but no reply to a scorer may show them.
+pub fn Scorer.keyed_items(self, edit tx: Tx, paper_id: PaperId) -> List<KeyedItem> {
+  tx.all<KeyedItem>("""
+    select item.question_id, item.choice_order, question.key
+    from {Items.rows()} join {Questions.rows()} on question.id = item.question_id
+    where item.paper_id = {paper_id} order by item.number
+    """)
 }

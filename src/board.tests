@@ -82,3 +82,27 @@ pub fn is_refused(statement: sql.Statement) -> Bool {
 
   false
 }
+
+// Each sheet is a candidate and their letters, with a dash for a blank, as in "ann B-A".
+pub fn load(paper: Int, sheets: [Str]) -> Reply {
+  scripts = sheets.map(sheet => {
+    (candidate, letters) = sheet.cut(' ')
+    answers =
+      (letters else "").char_list().map(letter => if letter == '-' { none } else { some(letter) })
+    json.object().put("candidate", candidate).put("answers", answers).finish()
+  })
+
+  chief().post("/papers/{paper}/scripts", `{"scripts":[` + scripts.join(",") + "]}")
+}
+
+// As in "2/3 B".
+pub fn mark_text(mark: json.Node) -> Text {
+  grade = mark.at("grade").opt_text() else "none"
+  "{mark.at("marks").int()}/{mark.at("out_of").int()} {grade}"
+}
+
+// Each candidate's current marks, as in "ann 2/3 B".
+pub fn results(paper: Int) -> List<Text> {
+  page = json.parse(chief().get("/papers/{paper}/scripts").body)
+  page.at("items").items().map(item => "{item.at("candidate").text()} {mark_text(item.at("mark"))}")
+}

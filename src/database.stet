@@ -94,5 +94,31 @@ pub Migrations is db.Schema {
       "item",
       "not exists (select 1 from paper where paper.id = old.paper_id and paper.is_taken)",
     ),
+    // A script's picks are in the order of its paper's questions. Each is a choice's number, as the
+    // question's author wrote it, or null for a blank.
+    db.step(
+      "create_script",
+      """
+        create table script (
+          id bigserial primary key,
+          paper_id bigint not null references paper,
+          candidate text not null,
+          picks bigint[] not null,
+          constraint one_script_each unique (paper_id, candidate));
+        create index script_by_paper on script (paper_id, id);
+        create table mark (
+          script_id bigint not null references script,
+          version bigint not null default 1,
+          marks bigint not null,
+          out_of bigint not null,
+          grade text,
+          marked_at timestamptz not null default now(),
+          primary key (script_id, version))
+        """,
+    ),
+    db_rules.on_update("script_is_never_updated", "script", "false"),
+    db_rules.on_delete("script_is_never_deleted", "script", "false"),
+    db_rules.on_update("mark_is_never_updated", "mark", "false"),
+    db_rules.on_delete("mark_is_never_deleted", "mark", "false"),
   ]
 }

@@ -24,3 +24,13 @@ test "the database refuses any change to what a taken paper printed" {
     expect is_refused("delete from item")
   })
 }
+
+test "the database refuses to change or lose an answer or a mark" {
+  with_server(() => {
+    _ = board.load(taken_paper([(new_question(capital, 1), [3, 1, 2])]), ["ann A"])
+    expect is_refused("update script set picks = array[1]")
+    expect is_refused("update mark set marks = 1")
+    expect is_refused("delete from mark")
+    expect is_refused("delete from script")
+  })
+}

@@ -42,3 +42,41 @@ pub fn print(choices: [Text], order: Shuffle) -> List<Printed> {
     Printed { letter: letter_at(at + 1), text: choices[order.choice_at(at + 1) - 1] }
   })
 }
+
+// The answer at this position has a letter that its question didn't print.
+pub data NotPrinted { at: Size }
+
+// Turns a candidate's letters into the choices that they picked. A blank stays blank.
+pub fn picks(orders: [Shuffle], answers: [Letter?]) -> List<Choice?> {
+  require orders.size == answers.size
+  claim succeeds == every at in 0..answers.size { is_printed(orders[at], answers[at]) }
+  claim if succeeds {
+    result.size == answers.size
+      and every at in 0..answers.size { is_record_of(result[at], orders[at], answers[at]) }
+  }
+
+  var picked = List<Choice?>()
+  for at, answer in answers {
+    invariant picked.size == at
+    invariant every done in 0..at {
+      is_printed(orders[done], answers[done])
+        and is_record_of(picked[done], orders[done], answers[done])
+    }
+
+    if answer is some(letter) {
+      picked.push(choice_under(orders[at], letter) else fail NotPrinted { at })
+    } else {
+      picked.push(none)
+    }
+  }
+
+  picked
+}
+
+spec fn is_printed(order: Shuffle, answer: Letter?) -> Bool {
+  if answer is some(letter) { Int(letter) - 64 <= order.choices.size } else { true }
+}
+
+spec fn is_record_of(pick: Choice?, order: Shuffle, answer: Letter?) -> Bool {
+  if answer is some(letter) { pick == order.choices.get(Int(letter) - 65) } else { pick is none }
+}

@@ -11,6 +11,7 @@ import server/http
 import ./access { Role }
 import ./accounts
 import ./database
+import ./scripts
 import ./printing
 import ./papers
 import ./questions
@@ -22,6 +23,7 @@ fn add_routes(edit router: http.Router<Text>) {
   questions.add_routes(edit router)
   papers.add_routes(edit router)
   printing.add_routes(edit router)
+  scripts.add_routes(edit router)
   router.health("/healthz", () => true)
 }
 

@@ -16,7 +16,8 @@ pub type Boundaries = List<Boundary>
     "must all differ in grade and in percent, and one must be at 0 percent"
 
 // There's no grade if every question has been withdrawn.
-pub data Mark is Json, Row { marks: Size, out_of: Size, grade: Text? }
+pub data Mark is Row { marks: Size, out_of: Size, grade: Text? }
+pub Mark is Json { writes_null = true }
 
 // What one paper is marked by. It has a key for each question, or none if that's been withdrawn.
 pub data Scheme { keys: List<Choice?>, boundaries: Boundaries }

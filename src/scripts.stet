@@ -1,0 +1,161 @@
+// A script is one candidate's answers to one paper. Scorers load them, and read their marks.
+import error
+import json { Json }
+import sql { Row }
+import server/db { Page, Tx }
+import server/http { Created }
+import server/owned
+import server/row_ids
+import server/verbs { Verbs }
+import ./access { PaperId, Scorer, ScriptId }
+import ./letters { Letter }
+import ./marking { Mark, Scheme }
+import ./papers
+import ./shuffle { Choice, Shuffle }
+
+pub fn add_routes(edit router: http.Router<Text>) {
+  router.with(http.Options { max_body: 8 << 20, cpu: 10s }, group => {
+    group.change("POST /papers/:id/scripts", load_scripts)
+  })
+
+  router.query("GET /papers/:id/scripts", list_results)
+  router.query("GET /scripts/:id", show_script)
+}
+
+// ## Loading
+
+// A stray space would let the same candidate be loaded twice.
+type Candidate = Text
+  where 1 <= it.size <= 200 and it == it.trim(),
+    "must have 1 to 200 bytes, and no space around them"
+
+// The letter that they picked for each question in turn, or null for a blank.
+data Sheet is Json { candidate: Candidate, answers: List<Letter?> }
+
+type Sheets = List<Sheet>
+  where 1 <= it.size <= 2_000 and Set.of(it.map(sheet => copy sheet.candidate)).size == it.size,
+    "must be for 1 to 2,000 different candidates"
+
+data Batch is Json { scripts: Sheets }
+data NewScript is Row { paper_id: PaperId, candidate: Text, picks: List<Choice?> }
+data FirstMark is Row { script_id: ScriptId, mark: Mark }
+data Stored is Row { id: ScriptId, candidate: Text }
+data Loaded is Json { id: ScriptId, candidate: Text, mark: Mark }
+data LoadedBatch is Json { scripts: List<Loaded> }
+
+// The grade is from the script's own paper.
+Loaded is row_ids.Searchable { skip mark }
+
+// One bad script refuses the whole batch.
+fn load_scripts(scorer: Scorer, edit tx: Tx, id: PaperId, batch: Batch) -> Created<LoadedBatch> {
+  paper = papers.find(scorer.reader(), edit tx, id)
+  if not paper.is_taken {
+    fail error.conflict("That paper hasn't been taken.", code: "not_taken")
+  }
+
+  items = scorer.keyed_items(edit tx, id)
+  orders = items.map(item => item.choice_order)
+  var scripts = List<NewScript>()
+  for at, sheet in batch.scripts {
+    picks = read_sheet(orders, sheet, at)
+    scripts.push(NewScript { paper_id: id, candidate: sheet.candidate, picks })
+  }
+
+  earlier = stored_ids(scorer, edit tx, id, batch.scripts)
+  if batch.scripts.find_where(sheet => earlier.has(sheet.candidate)) is some(at) {
+    refusal = error.conflict("That candidate's answers are already loaded.", code: "already_loaded")
+    fail error.with_field(refusal, "scripts[{at}].candidate")
+  }
+
+  _ = tx.insert_all(scorer.scripts(), scripts)
+  ids = stored_ids(scorer, edit tx, id, batch.scripts)
+  scheme = Scheme { keys: items.map(item => item.key), boundaries: paper.boundaries.value }
+  loaded = scripts.map(script => Loaded {
+    id: ids.get(script.candidate) else panic("the script was just added"),
+    candidate: script.candidate,
+    mark: scheme.mark(script.picks),
+  })
+
+  _ = tx.insert_all(
+    scorer.marks(),
+    loaded.map(each => FirstMark { script_id: each.id, mark: each.mark }),
+  )
+  Created(LoadedBatch { scripts: loaded })
+}
+
+fn read_sheet(orders: [Shuffle], sheet: Sheet, at: Int) -> List<Choice?> {
+  if sheet.answers.size != orders.size {
+    refusal = error.bad_request("There has to be a letter or a null for each question.")
+    fail error.with_field(refusal, "scripts[{at}].answers")
+  }
+
+  letters.picks(orders, sheet.answers) catch letters.NotPrinted(e) {
+    refusal = error.bad_request("That question has no choice with that letter.")
+    fail error.with_field(refusal, "scripts[{at}].answers[{e.at}]")
+  }
+}
+
+fn stored_ids(scorer: Scorer, edit tx: Tx, paper: PaperId, sheets: [Sheet]) -> Map<Text, ScriptId> {
+  candidates = sheets.map(sheet => Text(sheet.candidate))
+  stored = tx.all<Stored>("""
+    select id, candidate from {scorer.scripts()}
+    where paper_id = {paper} and candidate = any({candidates})
+    """)
+  Map.of(stored, script => (script.candidate, script.id))
+}
+
+// ## Reading
+
+data Result is Json, Row { id: ScriptId, candidate: Text, version: Int, mark: Mark }
+data Filter is http.Query { candidate: Text? = none }
+
+fn list_results(
+  scorer: Scorer,
+  edit tx: Tx,
+  id: PaperId,
+  filter: Filter,
+  paging: owned.Wanted<1000>,
+) -> Page<Result> {
+  _ = papers.find(scorer.reader(), edit tx, id)
+  var rows: sql.Rows<Result> = """
+    select script.id, script.candidate, latest.* from {scorer.scripts()} cross join lateral (
+      select mark.version, mark.marks, mark.out_of, mark.grade from {scorer.marks()}
+      where mark.script_id = script.id order by mark.version desc limit 1) latest
+    where script.paper_id = {id}
+    """
+  if filter.candidate is some(candidate) { rows = rows.where("candidate = {candidate}") }
+  tx.page<Result>(rows, "id", paging.page())
+}
+
+data Script is Row { id: ScriptId, paper_id: PaperId, candidate: Text, picks: List<Choice?> }
+data Picked is Json { letter: Letter, choice: Choice, text: Text }
+data Answer { number: Int, picked: Picked? }
+Answer is Json { writes_null = true }
+data Marking is Json, Row { version: Int, mark: Mark, marked_at: Moment }
+
+// The history has the oldest marks first, and the current ones last.
+data ScriptView is Json {
+  id: ScriptId,
+  paper_id: PaperId,
+  candidate: Text,
+  answers: List<Answer>,
+  history: List<Marking>,
+}
+
+fn show_script(scorer: Scorer, edit tx: Tx, id: ScriptId) -> ScriptView {
+  script = error.found(tx.find<Script>(scorer.scripts(), id))
+  var answers = List<Answer>()
+  for at, question in scorer.reader().set_questions(edit tx, script.paper_id) {
+    picked = script.picks[at].map(choice => Picked {
+      letter: letters.letter_of(question.choice_order, choice),
+      choice,
+      text: question.choices[choice - 1],
+    })
+
+    answers.push(Answer { number: question.number, picked })
+  }
+
+  history =
+    tx.all<Marking>("select * from {scorer.marks()} where script_id = {id} order by version")
+  ScriptView { id, paper_id: script.paper_id, candidate: script.candidate, answers, history }
+}

@@ -1,0 +1,55 @@
+import keys
+import tasks
+import server/scenarios
+import ./board {
+  capital, chief, hire, load, new_paper, new_question, results, taken_paper, with_server,
+}
+
+with scenarios, Keys, keys.KeyChecks = board.fake_keys()
+
+test "the same letter is a different choice on another paper" {
+  with_server(() => {
+    question = new_question(capital, 1)
+    (first, second) = (taken_paper([(question, [3, 1, 2])]), taken_paper([(question, [1, 3, 2])]))
+    expect load(first, ["ann B", "bo A", "cy -"]).status() == 201
+    expect load(second, ["di B"]).text_at("scripts.0.mark.grade") == "U"
+    expect results(first) == ["ann 1/1 A", "bo 0/1 U", "cy 0/1 U"]
+
+    sam = hire("sam", :scorer)
+    picked = [1, 3, 4].map(id => sam.get("/scripts/{id}").json_at("answers.0.picked"))
+    expect picked[0] == `{"letter":"B","choice":1,"text":"Paris"}`
+    expect picked[1] == "null"
+    expect picked[2] == `{"letter":"B","choice":3,"text":"Nice"}`
+    expect sam.get("/papers/{first}/scripts?candidate=bo").int_at("items.0.id") == 2
+  })
+}
+
+test "one bad script refuses its whole batch, and the reply says where" {
+  with_server(() => {
+    paper = taken_paper([(new_question(capital, 1), [3, 1, 2])])
+    expect load(paper, ["ann B", "bo D"]).text_at("field") == "scripts[1].answers[0]"
+    expect load(paper, ["ann B", "bo AA"]).text_at("field") == "scripts[1].answers"
+    expect load(paper, ["ann B", "bo b"]).status() == 400
+    expect load(paper, ["ann B", "ann A"]).status() == 400
+    expect results(paper).is_empty()
+
+    expect load(paper, ["ann B"]).status() == 201
+    expect load(paper, ["bo B", "ann A"]).text_at("code") == "already_loaded"
+    expect results(paper) == ["ann 1/1 A"]
+  })
+}
+
+test "a future paper takes no answers" {
+  with_server(() => {
+    paper = new_paper([(new_question(capital, 1), [3, 1, 2])])
+    expect load(paper, ["ann B"]).text_at("code") == "not_taken"
+  })
+}
+
+test "when two scorers load one candidate at once, only one does" {
+  with_server(() => {
+    paper = taken_paper([(new_question(capital, 1), [3, 1, 2])])
+    statuses = tasks.map_index(2, _ => load(paper, ["ann B"]).status())
+    expect statuses.sorted() == [201, 409] and results(paper) == ["ann 1/1 A"]
+  })
+}
