@@ -10,6 +10,7 @@ import server/row
 import server/row_ids
 import server/verbs { Verbs }
 import ./access { Author, PaperId, QuestionId, Reader }
+import ./changes { Slot }
 import ./letters { Letter }
 import ./marking { Boundaries }
 import ./shuffle { Choice, Shuffle }
@@ -31,9 +32,6 @@ pub data Paper is Json, Row {
 
 // The boundaries are part of the paper's own row.
 pub Paper is row_ids.Searchable { skip boundaries }
-
-// A question's place on a paper.
-pub data Item is Row { number: Int, question_id: QuestionId, choice_order: Shuffle }
 
 pub fn find(reader: Reader, edit tx: Tx, id: PaperId) -> Paper {
   error.found(tx.find<Paper>(reader.papers(), id))
@@ -70,7 +68,7 @@ fn add_paper(author: Author, edit tx: Tx, draft: Draft) -> Created<MarkScheme> {
     insert into {author.papers()} (title, boundaries)
     values ({draft.title}, {json.AsText(draft.boundaries)}) returning id
     """))
-  save_items(author, edit tx, id, lay_out(author, edit tx, id, draft.items))
+  save_slots(author, edit tx, id, lay_out(author, edit tx, id, draft.items))
   Created(show_scheme(author, edit tx, id))
 }
 
@@ -80,26 +78,25 @@ fn edit_paper(author: Author, edit tx: Tx, id: PaperId, draft: Draft) -> MarkSch
     update {author.papers()}
     set title = {draft.title}, boundaries = {json.AsText(draft.boundaries)} where id = {id}
     """)
-  save_items(author, edit tx, id, lay_out(author, edit tx, id, draft.items))
+  save_slots(author, edit tx, id, lay_out(author, edit tx, id, draft.items))
   show_scheme(author, edit tx, id)
 }
 
 data Offered is Row { id: QuestionId, choice_count: Size }
-data UsedOrder is Row { question_id: QuestionId, choice_order: Shuffle }
 
-fn lay_out(author: Author, edit tx: Tx, paper_id: PaperId, wanted: [Wanted]) -> List<Item> {
+fn lay_out(author: Author, edit tx: Tx, paper_id: PaperId, wanted: [Wanted]) -> List<Slot> {
   ids = wanted.map(item => item.question_id)
   found = tx.all<Offered>("""
     select id, cardinality(choices) as choice_count from {author.questions()} where id = any({ids})
     """)
 
   undecided = wanted.filter(item => item.choice_order is none).map(item => item.question_id)
-  used = tx.all<UsedOrder>("""
+  used = tx.all<Slot>("""
     select distinct question_id, choice_order from {author.items()}
     where question_id = any({undecided}) and paper_id <> {paper_id}
     """)
 
-  var items = List<Item>(), rng = random.new(Random.below(1 << 62))
+  var slots = List<Slot>(), rng = random.new(Random.below(1 << 62))
   for at, item in wanted {
     question = found.first_where(each => each.id == item.question_id)
       else fail bad_item(at, "There's no such question.")
@@ -109,27 +106,28 @@ fn lay_out(author: Author, edit tx: Tx, paper_id: PaperId, wanted: [Wanted]) -> 
       fail bad_item(at, "The order has to have each of the question's choices.")
     }
 
-    items.push(Item { number: at + 1, question_id: question.id, choice_order })
+    slots.push(Slot { question_id: question.id, choice_order })
   }
 
-  items
+  slots
 }
 
 fn bad_item(at: Int, take reason: error.Sentence) -> error.Error {
   error.with_field(error.bad_request(reason), "items[{at}]")
 }
 
-data ItemRow is Row { paper_id: PaperId, item: Item }
+data Item is Row { paper_id: PaperId, number: Int, slot: Slot }
 
-// Replaces all of a future paper's items.
-pub fn save_items(author: Author, edit tx: Tx, paper_id: PaperId, items: [Item]) {
+// Replaces all of a future paper's questions, and numbers them from 1.
+pub fn save_slots(author: Author, edit tx: Tx, paper_id: PaperId, slots: [Slot]) {
+  items = List.filled_by(slots.size, at => Item { paper_id, number: at + 1, slot: slots[at] })
   tx.execute("delete from {author.items()} where paper_id = {paper_id}")
-  _ = tx.insert_all(author.items(), items.map(item => ItemRow { paper_id, item }))
+  _ = tx.insert_all(author.items(), items)
 }
 
 // ## The mark scheme
 
-data KeyedItem is Row { item: Item, key: Choice }
+data KeyedItem is Row { number: Int, slot: Slot, key: Choice }
 data SchemeLine is Json { number: Int, question_id: QuestionId, choice_order: Shuffle, key: Letter }
 data MarkScheme is Json { paper: Paper, items: List<SchemeLine> }
 
@@ -142,8 +140,13 @@ fn show_scheme(author: Author, edit tx: Tx, id: PaperId) -> MarkScheme {
     """)
 
   items = keyed.map(each => {
-    Item { number, question_id, choice_order } = each.item
-    SchemeLine { number, question_id, choice_order, key: letters.letter_of(choice_order, each.key) }
+    Slot { question_id, choice_order } = each.slot
+    SchemeLine {
+      number: each.number,
+      question_id,
+      choice_order,
+      key: letters.letter_of(choice_order, each.key),
+    }
   })
 
   MarkScheme { paper, items }
