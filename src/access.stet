@@ -91,6 +91,7 @@ pub Chief is verbs.Caller<Text> {
 }
 
 pub fn Chief.author(self) -> Author { Author {} }
+pub fn Chief.scorer(self) -> Scorer { Scorer { sees_future: true } }
 
 // ## Accounts
 

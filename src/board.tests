@@ -106,3 +106,30 @@ pub fn results(paper: Int) -> List<Text> {
   page = json.parse(chief().get("/papers/{paper}/scripts").body)
   page.at("items").items().map(item => "{item.at("candidate").text()} {mark_text(item.at("mark"))}")
 }
+
+fn proposal(kind: Str, question: Int) -> json.Writer {
+  json.object().put("kind", kind).put("question_id", question).put("reason", "An appeal")
+}
+
+pub fn rekey(question: Int, key: Int) -> Text {
+  proposal("rekey", question).put("key", key).finish()
+}
+
+pub fn withdraw(question: Int) -> Text { proposal("withdraw", question).finish() }
+
+// An impact report, with a line for each paper and then one for each of its grades that moves.
+pub fn report_lines(reply: Reply) -> List<Text> {
+  var lines = List<Text>()
+  report = json.parse(reply.body)
+  for paper in report.at("papers").items() {
+    (id, effect) = (paper.at("paper_id").int(), paper.at("effect").text())
+    numbers = paper.at("numbers").decode<List<Int>>()
+    lines.push("paper {id} {effect} {numbers} of {paper.at("candidates").int()}")
+    for move in paper.at("grade_moves").items() {
+      (before, after) = (mark_text(move.at("before")), mark_text(move.at("after")))
+      lines.push("{move.at("candidate").text()} {before} -> {after}")
+    }
+  }
+
+  lines
+}

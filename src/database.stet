@@ -120,5 +120,9 @@ pub Migrations is db.Schema {
     db_rules.on_delete("script_is_never_deleted", "script", "false"),
     db_rules.on_update("mark_is_never_updated", "mark", "false"),
     db_rules.on_delete("mark_is_never_deleted", "mark", "false"),
+    db.step(
+      "add_withdrawal",
+      "alter table question add is_withdrawn boolean not null default false",
+    ),
   ]
 }

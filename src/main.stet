@@ -11,6 +11,7 @@ import server/http
 import ./access { Role }
 import ./accounts
 import ./database
+import ./corrections
 import ./scripts
 import ./printing
 import ./papers
@@ -24,6 +25,7 @@ fn add_routes(edit router: http.Router<Text>) {
   papers.add_routes(edit router)
   printing.add_routes(edit router)
   scripts.add_routes(edit router)
+  corrections.add_routes(edit router)
   router.health("/healthz", () => true)
 }
 

@@ -33,6 +33,18 @@ pub data Question is Json, Row {
   choices: List<Text>,
   key: Choice,
   is_locked: Bool,
+  is_withdrawn: Bool,
+}
+
+// Finds the question that a request's `field` names, which mustn't have left the bank.
+pub fn find_in_use(author: Author, edit tx: Tx, id: QuestionId, field: Str) -> Question {
+  question = tx.find<Question>(author.questions(), id)
+    else fail error.with_field(error.bad_request("There's no such question."), field)
+  if question.is_withdrawn {
+    fail error.with_field(error.conflict("That question was withdrawn.", code: "withdrawn"), field)
+  }
+
+  question
 }
 
 fn check_draft(author: Author, edit tx: Tx, draft: Draft) {

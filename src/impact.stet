@@ -1,0 +1,112 @@
+// Works out all that a correction would do, without saving any of it. A preview and the correction
+// itself both start here, so they can't disagree.
+import json { Json }
+import sql { Row }
+import server/db { Tx }
+import ./access { Chief, PaperId, QuestionId, ScriptId }
+import ./changes { Change, Slot, Standing }
+import ./marking { Scheme }
+import ./papers { Paper }
+import ./rescoring { GradeMove, Marked, NextMark }
+
+// A paper that has been taken is always rescored. The others are what happens to a future one.
+pub type Effect = rescored | rekeyed | question_removed
+pub Effect is Json
+pub Effect is Row
+
+// One paper's part of the impact report. `numbers` are those that the question had on the paper
+// before the correction.
+pub data Touched is Json {
+  paper_id: PaperId,
+  title: Text,
+  effect: Effect,
+  numbers: List<Int>,
+  candidates: Size = 0,
+  grade_moves: List<GradeMove> = [],
+}
+
+pub data Plan {
+  standings: List<Standing>,
+  layouts: Map<PaperId, List<Slot>> = Map(),
+  marks: List<NextMark> = [],
+  report: List<Touched> = [],
+}
+
+pub fn plan(chief: Chief, edit tx: Tx, id: QuestionId, change: Change) -> Plan {
+  author = chief.author()
+  before =
+    tx.all<Standing>("select id, key, is_withdrawn from {author.questions()} where id = {id}")
+  ids = before.map(standing => standing.id)
+  var planned = Plan { standings: before.map(standing => standing.after(change)) }
+
+  using = tx.all<Paper>("""
+    select * from {author.papers()}
+    where id in (select item.paper_id from {author.items()} where item.question_id = any({ids}))
+    order by id
+    """)
+  for paper in using {
+    if paper.is_taken {
+      planned.rescore(chief, edit tx, paper)
+    } else {
+      planned.repair(chief, edit tx, paper, id, change)
+    }
+  }
+
+  planned
+}
+
+fn Plan.repair(edit self, chief: Chief, edit tx: Tx, paper: Paper, id: QuestionId, change: Change) {
+  before = tx.all<Slot>("""
+    select question_id, choice_order from {chief.author().items()}
+    where paper_id = {paper.id} order by number
+    """)
+  after = changes.repaired(before, id, change)
+  effect: Effect = if after.size < before.size { :question_removed } else { :rekeyed }
+  numbers = @numbers_among(before.map(slot => slot.question_id))
+  @report.push(Touched { paper_id: paper.id, title: paper.title, effect, numbers })
+  if after != before { @layouts[paper.id] = after }
+}
+
+// So that a large paper's answers aren't all in memory at once.
+const scripts_per_read = 500
+
+fn Plan.rescore(edit self, chief: Chief, edit tx: Tx, paper: Paper) {
+  scorer = chief.scorer()
+  items = scorer.keyed_items(edit tx, paper.id)
+  keys = items.map(item => {
+    changed = @standings.first_where(standing => standing.id == item.question_id)
+    if changed is some(standing) { standing.counted_key() } else { item.key }
+  })
+
+  scheme = Scheme { keys, boundaries: paper.boundaries.value }
+  numbers = @numbers_among(items.map(item => item.question_id))
+  var touched = Touched { paper_id: paper.id, title: paper.title, effect: :rescored, numbers }
+  var last_id = ScriptId(0)
+  loop {
+    scripts = tx.all<Marked>("""
+      select script.id, script.candidate, script.picks, latest.*
+      from {scorer.scripts()} cross join lateral (
+        select mark.version, mark.marks, mark.out_of, mark.grade from {scorer.marks()}
+        where mark.script_id = script.id order by mark.version desc limit 1) latest
+      where script.paper_id = {paper.id} and script.id > {last_id}
+      order by script.id limit {scripts_per_read}
+      """)
+    last_id = (scripts.last() else break).id
+    rescored = rescoring.rescore(scheme, scripts)
+    touched.candidates += scripts.size
+    touched.grade_moves.append(rescored.moves)
+    @marks.append(rescored.marks)
+  }
+
+  @report.push(touched)
+}
+
+// Takes a paper's questions in order, and returns the numbers of those that are being corrected.
+fn Plan.numbers_among(self, question_ids: [QuestionId]) -> List<Int> {
+  var numbers = List<Int>()
+  for at, id in question_ids {
+    if @standings.any(standing => standing.id == id) { numbers.push(at + 1) }
+  }
+
+  numbers
+}
