@@ -152,11 +152,13 @@ pub data SetQuestion is Row {
   stem: Text,
   choices: List<Text>,
   choice_order: Shuffle,
+  is_withdrawn: Bool,
 }
 
 pub fn Reader.set_questions(self, edit tx: Tx, paper_id: PaperId) -> List<SetQuestion> {
   tx.all<SetQuestion>("""
-    select item.number, question.passage_id, question.stem, question.choices, item.choice_order
+    select item.number, question.passage_id, question.stem, question.choices, item.choice_order,
+      question.is_withdrawn
     from {Items.rows()} join {Questions.rows()} on question.id = item.question_id
     where item.paper_id in (select id from {@papers()} where id = {paper_id}) order by item.number
     """)
@@ -184,13 +186,28 @@ Marks is tables.Shared { name = "mark" }
 pub fn Scorer.scripts(self) -> Writable<Scripts, Everyone> { Scripts.rows() }
 pub fn Scorer.marks(self) -> Writable<Marks, Everyone> { Marks.rows() }
 
+// A withdrawn question has no key.
 pub data KeyedItem is Row { question_id: QuestionId, choice_order: Shuffle, key: Choice? }
 
 // A scorer's scripts are marked by these, but no reply to a scorer may show them.
 pub fn Scorer.keyed_items(self, edit tx: Tx, paper_id: PaperId) -> List<KeyedItem> {
   tx.all<KeyedItem>("""
-    select item.question_id, item.choice_order, question.key
+    select item.question_id, item.choice_order,
+      case when not question.is_withdrawn then question.key end as key
     from {Items.rows()} join {Questions.rows()} on question.id = item.question_id
     where item.paper_id = {paper_id} order by item.number
     """)
 }
+
+// ## Corrections
+
+pub type Corrections {}
+pub type CorrectionId = Id<Corrections>
+Corrections is tables.Shared { name = "correction" }
+
+pub Corrections is row_ids.Table {
+  Key = Int
+  fn column() -> row_ids.Column { Corrections.whole().ids_in("id") }
+}
+
+pub fn Chief.corrections(self) -> Writable<Corrections, Everyone> { Corrections.rows() }

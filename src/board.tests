@@ -133,3 +133,11 @@ pub fn report_lines(reply: Reply) -> List<Text> {
 
   lines
 }
+
+pub fn apply(body: Str) -> Reply { chief().post("/corrections", body) }
+
+// All of a script's marks, oldest first.
+pub fn history(script: Int) -> List<Text> {
+  view = json.parse(chief().get("/scripts/{script}").body)
+  view.at("history").items().map(marking => mark_text(marking.at("mark")))
+}

@@ -1,8 +1,8 @@
 import keys
 import server/scenarios
 import ./board {
-  capital, chief, key_letters, load, new_paper, new_question, rekey, report_lines, results,
-  taken_paper, with_server, withdraw,
+  apply, history, capital, chief, key_letters, load, new_paper, new_question, rekey, report_lines,
+  results, taken_paper, with_server, withdraw,
 }
 
 with scenarios, Keys, keys.KeyChecks = board.fake_keys()
@@ -49,5 +49,65 @@ test "a new key has to be another of a real question's choices" {
     expect chief().post("/corrections/preview", rekey(question, 2)).text_at("code") == "same_key"
     expect chief().post("/corrections/preview", rekey(question, 4)).text_at("field") == "key"
     expect chief().post("/corrections/preview", rekey(99, 1)).text_at("field") == "question_id"
+  })
+}
+
+test "a new key reaches every paper, whatever its order, and the old marks are kept" {
+  with_server(() => {
+    set_up()
+    made = apply(rekey(1, 1))
+    expect report_lines(made) == rekeyed_report and made.int_at("correction.previous_key") == 2
+    expect results(1) == ["ann 2/2 A", "bo 1/2 B", "cy 0/2 U"]
+    expect [1, 2, 3].map(paper => key_letters(paper)) == ["BA", "BA", "CA"]
+
+    _ = apply(rekey(1, 3))
+    expect history(2) == ["2/2 A", "1/2 B", "1/2 B"] and history(3) == ["0/2 U", "0/2 U", "1/2 B"]
+    expect chief().get("/scripts/2").int_at("history.2.correction_id") == 2
+    expect history(6) == ["1/1 A"]
+  })
+}
+
+test "a withdrawal renumbers a future paper, and not one that was taken" {
+  with_server(() => {
+    set_up()
+    before = chief().get("/papers/1")
+    expect report_lines(apply(withdraw(1))) == withdrawn_report
+
+    (past, future) = (chief().get("/papers/1"), chief().get("/papers/3/scheme"))
+    expect past.json_at("booklet") == before.json_at("booklet")
+    expect past.json_at("withdrawn_numbers") == "[1]"
+    expect future.int_at("items.size") == 1 and future.int_at("items.0.number") == 1
+    expect future.int_at("items.0.question_id") == 2
+    expect chief().get("/scripts/1").text_at("answers.0.picked.text") == "Paris"
+
+    // A script that arrives late still has a place for the withdrawn question.
+    expect load(1, ["gus CA"]).status() == 201
+    expect results(1) == ["ann 1/1 A", "bo 1/1 A", "cy 0/1 U", "gus 1/1 A"]
+  })
+}
+
+test "a withdrawn question can't be corrected or set again" {
+  with_server(() => {
+    question = new_question(capital, 1)
+    _ = apply(withdraw(question))
+    expect apply(each(withdraw(question), rekey(question, 2))).text_at("code") == "withdrawn"
+    expect chief().post("/papers", board.paper_body([(question, [1, 2, 3])])).status() == 400
+  })
+}
+
+test "with every question withdrawn, a past paper has no grades and a future one can't be taken" {
+  with_server(() => {
+    set_up()
+    for question in [1, 2] { _ = apply(withdraw(question)) }
+    expect history(1) == ["1/2 B", "1/1 A", "0/0 none"]
+    expect board.take_edition(3, board.edition(3)).text_at("code") == "empty"
+  })
+}
+
+test "an author's edit can't undo a correction" {
+  with_server(() => {
+    question = new_question(capital, 2)
+    expect apply(rekey(question, 1)).status() == 201
+    expect chief().put("/questions/{question}", board.question_body(capital, 2)).status() == 409
   })
 }

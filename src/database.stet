@@ -124,5 +124,27 @@ pub Migrations is db.Schema {
       "add_withdrawal",
       "alter table question add is_withdrawn boolean not null default false",
     ),
+    db.step(
+      "create_correction",
+      """
+        create table correction (
+          id bigserial primary key,
+          question_id bigint not null references question,
+          change jsonb not null,
+          previous_key bigint not null,
+          reason text not null,
+          made_by bigint not null references account,
+          made_at timestamptz not null default now());
+        alter table mark add correction_id bigint references correction
+        """,
+    ),
+    db_rules.always(
+      "future_paper_has_none_withdrawn",
+      "item",
+      """
+        exists (select 1 from paper where paper.id = item.paper_id and paper.is_taken)
+          or not (select is_withdrawn from question where question.id = item.question_id)
+        """,
+    ),
   ]
 }

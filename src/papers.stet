@@ -82,12 +82,13 @@ fn edit_paper(author: Author, edit tx: Tx, id: PaperId, draft: Draft) -> MarkSch
   show_scheme(author, edit tx, id)
 }
 
-data Offered is Row { id: QuestionId, choice_count: Size }
+data Offered is Row { id: QuestionId, choice_count: Size, is_withdrawn: Bool }
 
 fn lay_out(author: Author, edit tx: Tx, paper_id: PaperId, wanted: [Wanted]) -> List<Slot> {
   ids = wanted.map(item => item.question_id)
   found = tx.all<Offered>("""
-    select id, cardinality(choices) as choice_count from {author.questions()} where id = any({ids})
+    select id, cardinality(choices) as choice_count, is_withdrawn
+    from {author.questions()} where id = any({ids})
     """)
 
   undecided = wanted.filter(item => item.choice_order is none).map(item => item.question_id)
@@ -100,6 +101,8 @@ fn lay_out(author: Author, edit tx: Tx, paper_id: PaperId, wanted: [Wanted]) -> 
   for at, item in wanted {
     question = found.first_where(each => each.id == item.question_id)
       else fail bad_item(at, "There's no such question.")
+    if question.is_withdrawn { fail bad_item(at, "That question was withdrawn.") }
+
     avoided = used.filter(each => each.question_id == question.id).map(each => each.choice_order)
     choice_order = item.choice_order else Shuffle.fresh(question.choice_count, avoided, edit rng)
     if choice_order.count() != question.choice_count {
@@ -127,14 +130,22 @@ pub fn save_slots(author: Author, edit tx: Tx, paper_id: PaperId, slots: [Slot])
 
 // ## The mark scheme
 
-data KeyedItem is Row { number: Int, slot: Slot, key: Choice }
-data SchemeLine is Json { number: Int, question_id: QuestionId, choice_order: Shuffle, key: Letter }
+data KeyedItem is Row { number: Int, slot: Slot, key: Choice, is_withdrawn: Bool }
+
+data SchemeLine is Json {
+  number: Int,
+  question_id: QuestionId,
+  choice_order: Shuffle,
+  key: Letter,
+  is_withdrawn: Bool,
+}
+
 data MarkScheme is Json { paper: Paper, items: List<SchemeLine> }
 
 fn show_scheme(author: Author, edit tx: Tx, id: PaperId) -> MarkScheme {
   paper = find(author.reader(), edit tx, id)
   keyed = tx.all<KeyedItem>("""
-    select item.number, item.question_id, item.choice_order, question.key
+    select item.number, item.question_id, item.choice_order, question.key, question.is_withdrawn
     from {author.items()} join {author.questions()} on question.id = item.question_id
     where item.paper_id = {id} order by item.number
     """)
@@ -146,6 +157,7 @@ fn show_scheme(author: Author, edit tx: Tx, id: PaperId) -> MarkScheme {
       question_id,
       choice_order,
       key: letters.letter_of(choice_order, each.key),
+      is_withdrawn: each.is_withdrawn,
     }
   })
 

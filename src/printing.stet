@@ -32,12 +32,21 @@ data Booklet is Json {
   questions: List<PrintedQuestion>,
 }
 
-// The edition changes whenever anything in the booklet does.
-data PrintedPaper is Json { id: PaperId, is_taken: Bool, edition: Text, booklet: Booklet }
+// The edition changes whenever anything in the booklet does. A question that's withdrawn after the
+// paper was taken stays in the booklet.
+data PrintedPaper is Json {
+  id: PaperId,
+  is_taken: Bool,
+  edition: Text,
+  booklet: Booklet,
+  withdrawn_numbers: List<Int>,
+}
 
 fn show_paper(reader: Reader, edit tx: Tx, id: PaperId) -> PrintedPaper {
   paper = papers.find(reader, edit tx, id)
-  questions = reader.set_questions(edit tx, id).map(each => PrintedQuestion {
+  set = reader.set_questions(edit tx, id)
+  withdrawn_numbers = set.filter(each => each.is_withdrawn).map(each => each.number)
+  questions = set.map(each => PrintedQuestion {
     number: each.number,
     passage_id: each.passage_id,
     stem: each.stem,
@@ -52,7 +61,7 @@ fn show_paper(reader: Reader, edit tx: Tx, id: PaperId) -> PrintedPaper {
 
   booklet = Booklet { title: paper.title, passages, questions }
   edition = codec.hex(sha256.sha256(json.encode(booklet)))
-  PrintedPaper { id, is_taken: paper.is_taken, edition, booklet }
+  PrintedPaper { id, is_taken: paper.is_taken, edition, booklet, withdrawn_numbers }
 }
 
 data Sitting is Json { edition: Text }
@@ -65,6 +74,10 @@ fn take_paper(chief: Chief, edit tx: Tx, id: PaperId, sitting: Sitting) {
   printed = show_paper(author.reader(), edit tx, id)
   if printed.edition != sitting.edition {
     fail error.conflict("The paper has changed since that edition.", code: "stale_edition")
+  }
+
+  if printed.booklet.questions.is_empty() {
+    fail error.conflict("All of that paper's questions were withdrawn.", code: "empty")
   }
 
   passage_ids = printed.booklet.passages.map(passage => passage.id)

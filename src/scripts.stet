@@ -7,7 +7,7 @@ import server/http { Created }
 import server/owned
 import server/row_ids
 import server/verbs { Verbs }
-import ./access { PaperId, Scorer, ScriptId }
+import ./access { CorrectionId, PaperId, Scorer, ScriptId }
 import ./letters { Letter }
 import ./marking { Mark, Scheme }
 import ./papers
@@ -129,9 +129,16 @@ fn list_results(
 
 data Script is Row { id: ScriptId, paper_id: PaperId, candidate: Text, picks: List<Choice?> }
 data Picked is Json { letter: Letter, choice: Choice, text: Text }
-data Answer { number: Int, picked: Picked? }
+data Answer { number: Int, is_withdrawn: Bool, picked: Picked? }
 Answer is Json { writes_null = true }
-data Marking is Json, Row { version: Int, mark: Mark, marked_at: Moment }
+
+// The first marks come from no correction.
+data Marking is Json, Row {
+  version: Int,
+  mark: Mark,
+  correction_id: CorrectionId?,
+  marked_at: Moment,
+}
 
 // The history has the oldest marks first, and the current ones last.
 data ScriptView is Json {
@@ -152,7 +159,7 @@ fn show_script(scorer: Scorer, edit tx: Tx, id: ScriptId) -> ScriptView {
       text: question.choices[choice - 1],
     })
 
-    answers.push(Answer { number: question.number, picked })
+    answers.push(Answer { number: question.number, is_withdrawn: question.is_withdrawn, picked })
   }
 
   history =
