@@ -210,4 +210,8 @@ pub Corrections is row_ids.Table {
   fn column() -> row_ids.Column { Corrections.whole().ids_in("id") }
 }
 
+pub type TouchedPapers {}
+TouchedPapers is tables.Shared { name = "touched_paper" }
+
 pub fn Chief.corrections(self) -> Writable<Corrections, Everyone> { Corrections.rows() }
+pub fn Chief.touched_papers(self) -> Writable<TouchedPapers, Everyone> { TouchedPapers.rows() }

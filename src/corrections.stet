@@ -10,15 +10,17 @@ import server/row_ids
 import server/verbs { Verbs }
 import ./access { Chief, CorrectionId, QuestionId }
 import ./changes { Change }
-import ./impact { Plan, Touched }
+import ./impact { Plan, Summary, Touched }
 import ./papers
 import ./questions
 import ./rescoring { NextMark }
 import ./shuffle { Choice }
 
+// One correction may rescore a whole country's scripts.
+pub const large_job = http.Options { time_limit: 10m, cpu: 60s, memory: 1 << 30 }
+
 pub fn add_routes(edit router: http.Router<Text>) {
-  // One correction may rescore a whole country's scripts.
-  router.with(http.Options { time_limit: 10m, cpu: 60s, memory: 1 << 30 }, group => {
+  router.with(large_job, group => {
     group.write("POST /corrections/preview", preview)
     group.change("POST /corrections", correct)
   })
@@ -85,6 +87,7 @@ fn correct(chief: Chief, edit tx: Tx, proposal: Proposal) -> Created<Report> {
 }
 
 data CorrectedMark is Row { correction_id: CorrectionId, next: NextMark }
+data TouchedPaper is Row { correction_id: CorrectionId, summary: Summary }
 
 fn save(chief: Chief, edit tx: Tx, correction_id: CorrectionId, plan: Plan) {
   author = chief.author()
@@ -104,4 +107,7 @@ fn save(chief: Chief, edit tx: Tx, correction_id: CorrectionId, plan: Plan) {
     rows = some_marks.map(next => CorrectedMark { correction_id, next })
     _ = tx.insert_all(chief.scorer().marks(), rows)
   }
+
+  touched = plan.report.map(paper => TouchedPaper { correction_id, summary: paper.summary.value })
+  _ = tx.insert_all(chief.touched_papers(), touched)
 }

@@ -146,5 +146,19 @@ pub Migrations is db.Schema {
           or not (select is_withdrawn from question where question.id = item.question_id)
         """,
     ),
+    db.step(
+      "create_touched_paper",
+      """
+        create table touched_paper (
+          correction_id bigint not null references correction,
+          paper_id bigint not null references paper,
+          title text not null,
+          effect text not null,
+          numbers bigint[] not null,
+          candidates bigint not null,
+          primary key (correction_id, paper_id));
+        create index correction_by_question on correction (question_id, id)
+        """,
+    ),
   ]
 }

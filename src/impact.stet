@@ -1,5 +1,6 @@
 // Works out all that a correction would do, without saving any of it. A preview and the correction
 // itself both start here, so they can't disagree.
+import format { Flat }
 import json { Json }
 import sql { Row }
 import server/db { Tx }
@@ -14,16 +15,18 @@ pub type Effect = rescored | rekeyed | question_removed
 pub Effect is Json
 pub Effect is Row
 
-// One paper's part of the impact report. `numbers` are those that the question had on the paper
-// before the correction.
-pub data Touched is Json {
+// `numbers` are those that the question had on the paper before the correction, and `candidates` is
+// how many were rescored.
+pub data Summary is Json, Row {
   paper_id: PaperId,
   title: Text,
   effect: Effect,
   numbers: List<Int>,
-  candidates: Size = 0,
-  grade_moves: List<GradeMove> = [],
+  candidates: Size,
 }
+
+// One paper's part of the impact report.
+pub data Touched is Json { summary: Flat<Summary>, grade_moves: List<GradeMove> }
 
 pub data Plan {
   standings: List<Standing>,
@@ -63,7 +66,8 @@ fn Plan.repair(edit self, chief: Chief, edit tx: Tx, paper: Paper, id: QuestionI
   after = changes.repaired(before, id, change)
   effect: Effect = if after.size < before.size { :question_removed } else { :rekeyed }
   numbers = @numbers_among(before.map(slot => slot.question_id))
-  @report.push(Touched { paper_id: paper.id, title: paper.title, effect, numbers })
+  summary = Summary { paper_id: paper.id, title: paper.title, effect, numbers, candidates: 0 }
+  @report.push(Touched { summary: Flat(summary), grade_moves: [] })
   if after != before { @layouts[paper.id] = after }
 }
 
@@ -79,9 +83,7 @@ fn Plan.rescore(edit self, chief: Chief, edit tx: Tx, paper: Paper) {
   })
 
   scheme = Scheme { keys, boundaries: paper.boundaries.value }
-  numbers = @numbers_among(items.map(item => item.question_id))
-  var touched = Touched { paper_id: paper.id, title: paper.title, effect: :rescored, numbers }
-  var last_id = ScriptId(0)
+  var candidates = 0, grade_moves = List<GradeMove>(), last_id = ScriptId(0)
   loop {
     scripts = tx.all<Marked>("""
       select script.id, script.candidate, script.picks, latest.*
@@ -93,12 +95,21 @@ fn Plan.rescore(edit self, chief: Chief, edit tx: Tx, paper: Paper) {
       """)
     last_id = (scripts.last() else break).id
     rescored = rescoring.rescore(scheme, scripts)
-    touched.candidates += scripts.size
-    touched.grade_moves.append(rescored.moves)
+    candidates += scripts.size
+    grade_moves.append(rescored.moves)
     @marks.append(rescored.marks)
   }
 
-  @report.push(touched)
+  numbers = @numbers_among(items.map(item => item.question_id))
+  summary = Summary {
+    paper_id: paper.id,
+    title: paper.title,
+    effect: :rescored,
+    numbers,
+    candidates,
+  }
+
+  @report.push(Touched { summary: Flat(summary), grade_moves })
 }
 
 // Takes a paper's questions in order, and returns the numbers of those that are being corrected.

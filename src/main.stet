@@ -11,6 +11,7 @@ import server/http
 import ./access { Role }
 import ./accounts
 import ./database
+import ./reports
 import ./corrections
 import ./scripts
 import ./printing
@@ -26,6 +27,7 @@ fn add_routes(edit router: http.Router<Text>) {
   printing.add_routes(edit router)
   scripts.add_routes(edit router)
   corrections.add_routes(edit router)
+  reports.add_routes(edit router)
   router.health("/healthz", () => true)
 }
 

@@ -1,0 +1,76 @@
+// Past corrections, each with its impact report as it was at the time.
+import error
+import format
+import sql { Row }
+import server/db { Page, Tx }
+import server/http
+import server/owned
+import server/verbs { Verbs }
+import ./access { Chief, CorrectionId, PaperId, QuestionId, ScriptId }
+import ./corrections { Correction, Report }
+import ./impact { Summary, Touched }
+import ./marking { Mark }
+import ./rescoring { GradeMove }
+
+pub fn add_routes(edit router: http.Router<Text>) {
+  router.read("GET /corrections", list_corrections)
+  router.with(corrections.large_job, group => group.query("GET /corrections/:id", show_report))
+}
+
+data Filter is http.Query { question_id: QuestionId? = none }
+
+fn list_corrections(chief: Chief, filter: Filter, paging: owned.Wanted<100>) -> Page<Correction> {
+  var rows = chief.corrections()
+  if filter.question_id is some(id) { rows = rows.where("question_id = {id}") }
+  db.page<Correction>(rows, "id", paging.page())
+}
+
+fn show_report(chief: Chief, edit tx: Tx, id: CorrectionId) -> Report {
+  correction = error.found(tx.find<Correction>(chief.corrections(), id))
+  summaries = tx.all<Summary>("""
+    select paper_id, title, effect, numbers, candidates from {chief.touched_papers()}
+    where correction_id = {id} order by paper_id
+    """)
+
+  var papers = List<Touched>()
+  for summary in summaries {
+    papers.push(Touched {
+      summary: format.Flat(summary),
+      grade_moves: grade_moves(chief, edit tx, id, summary.paper_id),
+    })
+  }
+
+  Report { correction, papers }
+}
+
+data MoveRow is Row {
+  script_id: ScriptId,
+  candidate: Text,
+  after: Mark,
+  old_marks: Size,
+  old_out_of: Size,
+  old_grade: Text?,
+}
+
+// Marks are never changed, so the scripts' histories say whose grade a correction moved.
+fn grade_moves(chief: Chief, edit tx: Tx, id: CorrectionId, paper_id: PaperId) -> List<GradeMove> {
+  scorer = chief.scorer()
+  rows = tx.all<MoveRow>("""
+    select mark.script_id, script.candidate, mark.marks, mark.out_of, mark.grade, earlier.*
+    from {scorer.scripts()} join {scorer.marks()} on mark.script_id = script.id
+    cross join lateral (select mark.version - 1 as version) wanted
+    cross join lateral (
+      select mark.marks as old_marks, mark.out_of as old_out_of, mark.grade as old_grade
+      from {scorer.marks()} where mark.script_id = script.id and mark.version = wanted.version) earlier
+    where script.paper_id = {paper_id} and mark.correction_id = {id}
+      and mark.grade is distinct from earlier.old_grade
+    order by script.id
+    """)
+
+  rows.map(row => GradeMove {
+    script_id: row.script_id,
+    candidate: row.candidate,
+    before: Mark { marks: row.old_marks, out_of: row.old_out_of, grade: row.old_grade },
+    after: row.after,
+  })
+}
