@@ -141,3 +141,7 @@ pub fn history(script: Int) -> List<Text> {
   view = json.parse(chief().get("/scripts/{script}").body)
   view.at("history").items().map(marking => mark_text(marking.at("mark")))
 }
+
+pub fn merge(duplicate: Int, survivor: Int, pairing: List<Int>? = none) -> Text {
+  proposal("merge", duplicate).put("into", survivor).put("pairing", pairing).finish()
+}

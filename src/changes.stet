@@ -6,26 +6,66 @@ import ./access { QuestionId }
 import ./shuffle { Choice, Shuffle }
 
 pub data NewKey { key: Choice }
-pub type Change = rekey(NewKey) | withdraw
+
+// `pairing` has the survivor's choice for each of the duplicate's.
+pub data Merge { into: QuestionId, pairing: Shuffle }
+
+pub type Change = rekey(NewKey) | withdraw | merge(Merge)
 pub Change is Json { tag = :member("kind") }
 
 // ## A question
 
-// The part of a question that a correction can change.
-pub data Standing is Row { id: QuestionId, key: Choice, is_withdrawn: Bool }
+// The part of a question that a correction can change. A duplicate that has been merged keeps its
+// own choices and key, since past papers printed it, and follows its survivor by `pairing`.
+pub data Standing is Row {
+  id: QuestionId,
+  key: Choice,
+  is_withdrawn: Bool,
+  merged_into: QuestionId? = none,
+  pairing: Shuffle? = none,
+}
 
+// `change` is made either to this question or to its survivor, and is in terms of that one's
+// choices.
 pub fn Standing.after(self, change: Change) -> Standing {
   claim result.id == @id
+
+  // Just the choice that stands for the new key earns the mark.
   claim if change is :rekey(new) {
-    result.counted_key() == if @is_withdrawn { none } else { some(new.key) }
+    result.is_withdrawn == @is_withdrawn and result.pairing == @pairing and every choice: Choice {
+      (choice == result.key) == (@partner(choice) == some(new.key))
+    }
   }
 
   claim if change is :withdraw { result.counted_key() is none }
 
-  match change {
-    :rekey(new) => Standing { ..self, key: new.key }
-    :withdraw => Standing { ..self, is_withdrawn: true }
+  // A merge changes nobody's marks, and each choice follows its partner to the new survivor.
+  claim if change is :merge(merge) {
+    result.counted_key() == @counted_key()
+      and result.merged_into == some(merge.into)
+      and every choice: Choice {
+        if @partner(choice) is some(partner) {
+          result.partner(choice) == merge.pairing.choices.get(partner - 1)
+        }
+      }
   }
+
+  match change {
+    :rekey(new) => Standing {
+      ..self,
+      key: @pairing.map(pairing => pairing.place_of(new.key)) else new.key,
+    }
+    :withdraw => Standing { ..self, is_withdrawn: true }
+    :merge(merge) => {
+      pairing = @pairing.map(earlier => earlier.translated(merge.pairing)) else merge.pairing
+      Standing { ..self, merged_into: merge.into, pairing }
+    }
+  }
+}
+
+// The survivor's choice that one of this question's stands for.
+spec fn Standing.partner(self, choice: Choice) -> Choice? {
+  if @pairing is some(pairing) { pairing.choices.get(choice - 1) } else { choice }
 }
 
 // The key that scripts are marked by, which is none once the question counts for nobody.
@@ -50,8 +90,35 @@ pub fn repaired(slots: [Slot], id: QuestionId, change: Change) -> List<Slot> {
     if slot.question_id != id { result.has(slot) }
   }
 
+  // The survivor takes the duplicate's place, with each partner under the same letter.
+  claim if change is :merge(merge) and not slots.any(slot => slot.question_id == merge.into) {
+    result.size == slots.size and every at in 0..slots.size {
+      if slots[at].question_id == id {
+        takes_over(result[at], slots[at], merge)
+      } else {
+        result[at] == slots[at]
+      }
+    }
+  }
+
+  // Nobody is asked the same thing twice.
+  claim if change is :merge(merge) and slots.any(slot => slot.question_id == merge.into) {
+    every slot in result { slot.question_id != id and slots.has(slot) }
+  }
+
   match change {
     :rekey(_) => copy slots
-    :withdraw => slots.filter(slot => slot.question_id != id)
+    :merge(merge) if not slots.any(slot => slot.question_id == merge.into) => slots.map(slot => {
+      if slot.question_id != id { return copy slot }
+      Slot { question_id: merge.into, choice_order: slot.choice_order.translated(merge.pairing) }
+    })
+    :withdraw | :merge(_) => slots.filter(slot => slot.question_id != id)
   }
+}
+
+spec fn takes_over(new: Slot, replaced: Slot, merge: Merge) -> Bool {
+  (order, before) = (new.choice_order.choices, replaced.choice_order.choices)
+  new.question_id == merge.into
+    and order.size == before.size
+    and every at in 0..order.size { merge.pairing.choices.get(before[at] - 1) == some(order[at]) }
 }

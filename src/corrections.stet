@@ -8,11 +8,12 @@ import server/http { Created }
 import server/row
 import server/row_ids
 import server/verbs { Verbs }
-import ./access { Chief, CorrectionId, QuestionId }
-import ./changes { Change }
+import ./access { Author, Chief, CorrectionId, QuestionId }
+import ./changes { Change, Merge, NewKey, Standing }
 import ./impact { Plan, Summary, Touched }
+import ./pairing { Keyed, Mismatch }
 import ./papers
-import ./questions
+import ./questions { Question }
 import ./rescoring { NextMark }
 import ./shuffle { Choice }
 
@@ -28,19 +29,50 @@ pub fn add_routes(edit router: http.Router<Text>) {
 
 type Reason = Text where it.size <= 2_000 and not it.is_blank(), "must have 1 to 2,000 bytes"
 
-data Proposal is Json { question_id: QuestionId, reason: Reason, change: format.Flat<Change> }
+data AskedMerge { into: QuestionId, pairing: List<Int>? = none }
+type Asked = rekey(NewKey) | withdraw | merge(AskedMerge)
+Asked is Json { tag = :member("kind") }
+
+data Proposal is Json { question_id: QuestionId, reason: Reason, asked: format.Flat<Asked> }
 
 // Returns the change, unless it can't be made to the question as that now stands.
 fn vet(chief: Chief, edit tx: Tx, proposal: Proposal) -> Change {
   question = questions.find_in_use(chief.author(), edit tx, proposal.question_id, "question_id")
-  if proposal.change.value is :rekey(new) {
-    if new.key > question.choices.size { fail questions.no_such_key() }
-    if new.key == question.key {
-      fail error.conflict("That's the key already.", code: "same_key")
+  match proposal.asked.value {
+    :rekey(new) => {
+      if new.key > question.choices.size { fail questions.no_such_key() }
+      if new.key == question.key {
+        fail error.conflict("That's the key already.", code: "same_key")
+      }
+
+      :rekey(new)
+    }
+    :withdraw => :withdraw
+    :merge(asked) => {
+      if asked.into == question.id {
+        fail error.with_field(error.bad_request("A question can't be merged into itself."), "into")
+      }
+
+      survivor = questions.find_in_use(chief.author(), edit tx, asked.into, "into")
+      partners = pairing.pair_up(keyed(question), keyed(survivor), asked.pairing) catch mismatch {
+        fail merge_refusal(mismatch)
+      }
+
+      :merge(Merge { into: survivor.id, pairing: partners })
     }
   }
+}
 
-  proposal.change.value
+fn keyed(question: Question) -> Keyed { Keyed { choices: question.choices, key: question.key } }
+
+fn merge_refusal(mismatch: Mismatch) -> error.Error {
+  match mismatch {
+    :different_counts => error.conflict("They have different numbers of choices.", code: "unpaired")
+    :not_one_to_one => error.conflict("Their choices don't pair up one to one.", code: "unpaired")
+    :same_words_apart =>
+      error.conflict("Choices with the same words have to be paired.", code: "unpaired")
+    :keys_disagree => error.conflict("Their keys don't agree.", code: "keys_disagree")
+  }
 }
 
 data Preview is Json { papers: List<Touched> }
@@ -92,15 +124,7 @@ data TouchedPaper is Row { correction_id: CorrectionId, summary: Summary }
 fn save(chief: Chief, edit tx: Tx, correction_id: CorrectionId, plan: Plan) {
   author = chief.author()
 
-  // Once a question is locked, an author's edit can't undo the correction.
-  for standing in plan.standings {
-    tx.must_change("""
-      update {author.questions()}
-      set key = {standing.key}, is_withdrawn = {standing.is_withdrawn}, is_locked = true
-      where id = {standing.id}
-      """)
-  }
-
+  for standing in plan.standings { save_standing(author, edit tx, standing) }
   for paper_id, slots in plan.layouts { papers.save_slots(author, edit tx, paper_id, slots) }
 
   for some_marks in plan.marks.chunks(10_000) {
@@ -110,4 +134,24 @@ fn save(chief: Chief, edit tx: Tx, correction_id: CorrectionId, plan: Plan) {
 
   touched = plan.report.map(paper => TouchedPaper { correction_id, summary: paper.summary.value })
   _ = tx.insert_all(chief.touched_papers(), touched)
+}
+
+// Once a question is locked, an author's edit can't undo the correction.
+fn save_standing(author: Author, edit tx: Tx, standing: Standing) {
+  tx.must_change("""
+    update {author.questions()}
+    set key = {standing.key}, is_withdrawn = {standing.is_withdrawn}, is_locked = true
+    where id = {standing.id}
+    """)
+
+  if standing.merged_into is some(survivor) {
+    partners = (standing.pairing else panic("a merged question has a pairing")).choices
+    tx.must_change("""
+      update {author.questions()} set merged_into = {survivor}, pairing = {partners}::bigint[]
+      where id = {standing.id}
+      """)
+
+    // Rewording the survivor would spoil the pairing.
+    tx.must_change("update {author.questions()} set is_locked = true where id = {survivor}")
+  }
 }

@@ -1,8 +1,8 @@
 import keys
 import server/scenarios
 import ./board {
-  apply, history, capital, chief, key_letters, load, new_paper, new_question, rekey, report_lines,
-  results, taken_paper, with_server, withdraw,
+  apply, history, capital, chief, key_letters, load, merge, new_paper, new_question, rekey,
+  report_lines, results, taken_paper, with_server, withdraw,
 }
 
 with scenarios, Keys, keys.KeyChecks = board.fake_keys()
@@ -109,5 +109,70 @@ test "an author's edit can't undo a correction" {
     question = new_question(capital, 2)
     expect apply(rekey(question, 1)).status() == 201
     expect chief().put("/questions/{question}", board.question_body(capital, 2)).status() == 409
+  })
+}
+
+test "a merge moves no grade, and later corrections reach the duplicate's past papers" {
+  with_server(() => {
+    set_up()
+    survivor = new_question(["Nizza", "Paris", "Lyon"], 3)
+    booklet = chief().get("/papers/1").json_at("booklet")
+    expect report_lines(apply(merge(1, survivor, [2, 3, 1]))) == [
+      "paper 1 rescored [1] of 3",
+      "paper 2 rescored [2] of 2",
+      "paper 3 question_replaced [1] of 0",
+    ]
+    expect chief().get("/papers/1").json_at("booklet") == booklet
+    expect chief().get("/papers/3").text_at("booklet.questions.0.choices.1.text") == "Nizza"
+    expect key_letters(3) == "AA"
+
+    last = new_question(["Lyon", "Nizza", "Paris"], 1)
+    expect apply(merge(survivor, last)).json_at("correction.change.pairing") == "[2,3,1]"
+    expect report_lines(apply(rekey(last, 3))) == rekeyed_report
+    expect chief().get("/scripts/3").text_at("answers.0.picked.text") == "Nice"
+
+    _ = apply(withdraw(last))
+    expect history(1) == ["1/2 B", "1/2 B", "1/2 B", "2/2 A", "1/1 A"]
+  })
+}
+
+test "a paper that had both duplicates keeps both if it was taken, and otherwise one" {
+  with_server(() => {
+    (duplicate, survivor) = (new_question(["no", "yes"], 2), new_question(["yes", "no"], 1))
+    both: List<(Int, List<Int>)> = [(duplicate, [1, 2]), (survivor, [1, 2])]
+    _ = load(taken_paper(both), ["ann AB"])
+    _ = new_paper(both)
+
+    merged = report_lines(apply(merge(duplicate, survivor)))
+    expect merged == ["paper 1 rescored [1] of 1", "paper 2 question_removed [1] of 0"]
+    expect report_lines(apply(rekey(survivor, 2)))
+      == ["paper 1 rescored [1, 2] of 1", "ann 0/2 U -> 2/2 A", "paper 2 rekeyed [1] of 0"]
+  })
+}
+
+test "a merge is refused unless the choices pair up and the keys agree" {
+  with_server(() => {
+    survivor = new_question(capital, 1)
+    expect apply(merge(new_question(["Paris", "Lyon"], 1), survivor)).text_at("code") == "unpaired"
+
+    reworded = new_question(["Lione", "Parigi", "Nizza"], 2)
+    expect apply(merge(reworded, survivor)).text_at("code") == "unpaired"
+    expect apply(merge(reworded, survivor, [2, 1, 2])).text_at("code") == "unpaired"
+    expect apply(merge(reworded, survivor, [1, 2, 3])).text_at("code") == "keys_disagree"
+    expect apply(merge(survivor, survivor)).status() == 400
+    expect chief().get("/corrections").int_at("items.size") == 0
+  })
+}
+
+test "a merged question can't be corrected or set again, and its survivor can't be reworded" {
+  with_server(() => {
+    (duplicate, survivor) = (new_question(capital, 1), new_question(capital, 1))
+    expect apply(merge(duplicate, survivor)).status() == 201
+    for body in [rekey(duplicate, 2), withdraw(duplicate), merge(survivor, duplicate)] {
+      expect apply(body).text_at("code") == "merged"
+    }
+
+    expect chief().post("/papers", board.paper_body([(duplicate, [1, 2, 3])])).status() == 400
+    expect chief().put("/questions/{survivor}", board.question_body(capital, 2)).status() == 409
   })
 }

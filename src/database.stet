@@ -160,5 +160,36 @@ pub Migrations is db.Schema {
         create index correction_by_question on correction (question_id, id)
         """,
     ),
+    db.step(
+      "add_merges",
+      """
+        alter table question add merged_into bigint references question, add pairing bigint[];
+        create index question_by_survivor on question (merged_into)
+        """,
+    ),
+    db_rules.always(
+      "duplicate_follows_survivor",
+      "question",
+      """
+        merged_into is null or (is_locked and exists (
+          select 1 from question survivor
+          where survivor.id = question.merged_into
+            and survivor.merged_into is null and survivor.is_locked
+            and survivor.is_withdrawn = question.is_withdrawn
+            and survivor.key = question.pairing[question.key::int]
+            and cardinality(survivor.choices) = cardinality(question.choices)
+            and cardinality(question.pairing) = cardinality(question.choices)
+            and question.pairing
+              @> array(select generate_series(1, cardinality(survivor.choices)::bigint))))
+        """,
+    ),
+    db_rules.always(
+      "future_paper_has_none_merged",
+      "item",
+      """
+        exists (select 1 from paper where paper.id = item.paper_id and paper.is_taken)
+          or (select merged_into from question where question.id = item.question_id) is null
+        """,
+    ),
   ]
 }

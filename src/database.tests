@@ -34,3 +34,18 @@ test "the database refuses to change or lose an answer or a mark" {
     expect is_refused("delete from script")
   })
 }
+
+test "the database refuses a correction that stops halfway" {
+  with_server(() => {
+    for _ in 0..3 { _ = new_question(capital, 1) }
+    _ = board.apply(board.merge(1, 2))
+    _ = board.new_paper([(3, [1, 2, 3])])
+
+    expect is_refused("update question set key = 2 where id = 2")
+    expect is_refused("update question set is_withdrawn = true where id = 2")
+    expect is_refused("update question set pairing = array[1, 2, 2] where id = 1")
+    expect is_refused("update question set is_withdrawn = true where id = 3")
+    expect is_refused("insert into item values (1, 2, 1, array[1, 2, 3])")
+    expect not is_refused("update question set key = 2 where id in (1, 2)")
+  })
+}

@@ -11,7 +11,7 @@ import ./papers { Paper }
 import ./rescoring { GradeMove, Marked, NextMark }
 
 // A paper that has been taken is always rescored. The others are what happens to a future one.
-pub type Effect = rescored | rekeyed | question_removed
+pub type Effect = rescored | rekeyed | question_removed | question_replaced
 pub Effect is Json
 pub Effect is Row
 
@@ -37,8 +37,12 @@ pub data Plan {
 
 pub fn plan(chief: Chief, edit tx: Tx, id: QuestionId, change: Change) -> Plan {
   author = chief.author()
-  before =
-    tx.all<Standing>("select id, key, is_withdrawn from {author.questions()} where id = {id}")
+
+  // Duplicates always point straight at the last survivor, so this finds them all.
+  before = tx.all<Standing>("""
+    select id, key, is_withdrawn, merged_into, pairing from {author.questions()}
+    where id = {id} or merged_into = {id} order by id
+    """)
   ids = before.map(standing => standing.id)
   var planned = Plan { standings: before.map(standing => standing.after(change)) }
 
@@ -64,7 +68,14 @@ fn Plan.repair(edit self, chief: Chief, edit tx: Tx, paper: Paper, id: QuestionI
     where paper_id = {paper.id} order by number
     """)
   after = changes.repaired(before, id, change)
-  effect: Effect = if after.size < before.size { :question_removed } else { :rekeyed }
+  effect: Effect = if after == before {
+    :rekeyed
+  } else if after.size < before.size {
+    :question_removed
+  } else {
+    :question_replaced
+  }
+
   numbers = @numbers_among(before.map(slot => slot.question_id))
   summary = Summary { paper_id: paper.id, title: paper.title, effect, numbers, candidates: 0 }
   @report.push(Touched { summary: Flat(summary), grade_moves: [] })

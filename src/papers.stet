@@ -82,12 +82,12 @@ fn edit_paper(author: Author, edit tx: Tx, id: PaperId, draft: Draft) -> MarkSch
   show_scheme(author, edit tx, id)
 }
 
-data Offered is Row { id: QuestionId, choice_count: Size, is_withdrawn: Bool }
+data Offered is Row { id: QuestionId, choice_count: Size, is_withdrawn: Bool, merged_into: Int? }
 
 fn lay_out(author: Author, edit tx: Tx, paper_id: PaperId, wanted: [Wanted]) -> List<Slot> {
   ids = wanted.map(item => item.question_id)
   found = tx.all<Offered>("""
-    select id, cardinality(choices) as choice_count, is_withdrawn
+    select id, cardinality(choices) as choice_count, is_withdrawn, merged_into
     from {author.questions()} where id = any({ids})
     """)
 
@@ -102,6 +102,9 @@ fn lay_out(author: Author, edit tx: Tx, paper_id: PaperId, wanted: [Wanted]) -> 
     question = found.first_where(each => each.id == item.question_id)
       else fail bad_item(at, "There's no such question.")
     if question.is_withdrawn { fail bad_item(at, "That question was withdrawn.") }
+    if question.merged_into is some(survivor) {
+      fail bad_item(at, "That question was merged into question {survivor}.")
+    }
 
     avoided = used.filter(each => each.question_id == question.id).map(each => each.choice_order)
     choice_order = item.choice_order else Shuffle.fresh(question.choice_count, avoided, edit rng)

@@ -8,7 +8,7 @@ import server/owned
 import server/row
 import server/verbs { Verbs }
 import ./access { Author, PassageId, QuestionId }
-import ./shuffle { Choice, max_choices }
+import ./shuffle { Choice, Shuffle, max_choices }
 
 pub fn add_routes(edit router: http.Router<Text>) {
   router.change("POST /questions", add_question)
@@ -34,6 +34,8 @@ pub data Question is Json, Row {
   key: Choice,
   is_locked: Bool,
   is_withdrawn: Bool,
+  merged_into: QuestionId?,
+  pairing: Shuffle?,
 }
 
 // Finds the question that a request's `field` names, which mustn't have left the bank.
@@ -42,6 +44,12 @@ pub fn find_in_use(author: Author, edit tx: Tx, id: QuestionId, field: Str) -> Q
     else fail error.with_field(error.bad_request("There's no such question."), field)
   if question.is_withdrawn {
     fail error.with_field(error.conflict("That question was withdrawn.", code: "withdrawn"), field)
+  }
+
+  if question.merged_into is some(survivor) {
+    refusal =
+      error.conflict("That question was merged into question {survivor.value}.", code: "merged")
+    fail error.with_field(refusal, field)
   }
 
   question
