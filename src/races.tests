@@ -1,0 +1,93 @@
+// Corrections that overlap with other people's work, or that are cut off.
+import keys
+import tasks
+import server/scenarios
+import server/test_db
+import ./board {
+  apply, capital, chief, history, load, merge, new_question, rekey, results, taken_paper,
+  with_server, withdraw,
+}
+
+with scenarios, Keys, keys.KeyChecks = board.fake_keys()
+
+// Sends both at once, in each order that the simulation tries, and returns their statuses.
+fn race(
+  first: concurrent fn() -> scenarios.Reply,
+  second: concurrent fn() -> scenarios.Reply,
+) -> List<Int> {
+  simulate(only: [], () => tasks.map_index(2, i => if i == 0 {
+    first().status()
+  } else {
+    second().status()
+  }))
+}
+
+test "a script that's loaded during a correction ends up marked by the new key" {
+  with_server(() => {
+    paper = taken_paper([(new_question(capital, 2), [3, 1, 2])])
+    expect race(() => load(paper, ["ann B"]), () => apply(rekey(1, 1))) == [201, 201]
+    expect results(paper) == ["ann 1/1 A"]
+
+    // She's in the report exactly if she had been given the wrong grade. A transaction that's run
+    // again skips an id, so they have to be looked up.
+    id = chief().get("/corrections").int_at("items.0.id")
+    listed = chief().get("/corrections/{id}").int_at("papers.0.grade_moves.size")
+    script = chief().get("/papers/{paper}/scripts").int_at("items.0.id")
+    expect history(script) == if listed == 1 { ["0/1 U", "1/1 A"] } else { ["1/1 A"] }
+  })
+}
+
+test "two corrections to one paper at once both count" {
+  with_server(() => {
+    paper =
+      taken_paper([(new_question(capital, 2), [3, 1, 2]), (new_question(capital, 2), [1, 2, 3])])
+    _ = load(paper, ["ann BA"])
+    expect race(() => apply(rekey(1, 1)), () => apply(rekey(2, 1))) == [201, 201]
+    expect history(1) == ["0/2 U", "1/2 B", "2/2 A"]
+  })
+}
+
+test "a paper that's taken during a withdrawal is either refused or keeps its numbers" {
+  with_server(() => {
+    paper = board.new_paper(List.filled_by(2, _ => (new_question(capital, 1), [1, 2, 3])))
+    edition = board.edition(paper)
+    statuses = race(() => board.take_edition(paper, edition), () => apply(withdraw(1)))
+    questions = chief().get("/papers/{paper}").int_at("booklet.questions.size")
+    expect (statuses == [204, 201] and questions == 2)
+      or (statuses == [409, 201] and questions == 1)
+  })
+}
+
+test "a paper that's written during a withdrawal doesn't keep the question" {
+  with_server(() => {
+    body = board.paper_body([(new_question(capital, 1), [1, 2, 3])])
+    statuses = race(() => chief().post("/papers", body), () => apply(withdraw(1)))
+    expect statuses == [201, 201] or statuses == [400, 201]
+    expect test_db.rows("select 1 from item").is_empty()
+  })
+}
+
+test "two questions can't be merged into each other at once" {
+  with_server(() => {
+    for _ in 0..2 { _ = new_question(capital, 1) }
+    expect race(() => apply(merge(1, 2)), () => apply(merge(2, 1))).sorted() == [201, 409]
+  })
+}
+
+test "whatever fails, a correction is made in full or not at all, and a retry makes it once" {
+  set_time_limit(5m)
+  with_server(() => {
+    question = new_question(capital, 2)
+    for _ in 0..2 { _ = load(taken_paper([(question, [3, 1, 2])]), ["ann B"]) }
+    retrying = chief().with_header("idempotency-key", "appeal-1")
+
+    _ = simulate(() => retrying.post("/corrections", rekey(question, 1)))
+    is_made = chief().get("/questions/{question}").int_at("key") == 1
+    for paper in [1, 2] {
+      expect results(paper) == [if is_made { "ann 1/1 A" } else { "ann 0/1 U" }]
+    }
+
+    expect retrying.post("/corrections", rekey(question, 1)).status() == 201
+    for script in [1, 2] { expect history(script) == ["0/1 U", "1/1 A"] }
+  })
+}
