@@ -199,7 +199,8 @@ type Action =
   | fix(QuestionNumber, Fix)
   | agree_and_merge(QuestionNumber, QuestionNumber)
 
-type Actions = List<Action> where it.size <= 12
+// A list would often be too short to correct a question after a merge.
+type Actions = [Action; 16]
 
 fn play(actions: [Action]) {
   var model = Model {}
