@@ -1,0 +1,127 @@
+#!/usr/bin/env python3
+"""Runs the built server on the largest requests that it allows, and then on a large rescoring.
+
+CANDIDATES sets how many sit each of that rescoring's five papers.
+"""
+import json
+import os
+import random
+import subprocess
+import time
+import urllib.error
+import urllib.request
+from concurrent.futures import ThreadPoolExecutor
+
+TOKEN = "the-chief-examiner's-test-token"
+CANDIDATES = int(os.environ.get("CANDIDATES", 4000))
+BOUNDARIES = [{"grade": "pass", "percent": 25}, {"grade": "fail", "percent": 0}]
+rng = random.Random(1)
+
+
+def call(method, path, body=None, timed=False):
+    request = urllib.request.Request(
+        os.environ["URL"] + path,
+        method=method,
+        data=None if body is None else json.dumps(body).encode(),
+        headers={"authorization": f"Bearer {TOKEN}", "content-type": "application/json"},
+    )
+    started = time.monotonic()
+    try:
+        with urllib.request.urlopen(request, timeout=600) as response:
+            reply = response.read()
+    except urllib.error.HTTPError as error:
+        raise SystemExit(f"{method} {path}: {error.code} {error.read()[:300]}")
+    if timed:
+        print(f"{method} {path}: {time.monotonic() - started:.2f} s, {len(reply):,} bytes")
+    return json.loads(reply) if reply else None
+
+
+def wait_until_ready():
+    for _ in range(600):
+        try:
+            return urllib.request.urlopen(os.environ["URL"] + "/healthz").close()
+        except OSError:
+            time.sleep(0.1)
+    raise SystemExit("the server didn't start")
+
+
+def words(size):
+    return rng.randbytes(size // 2).hex()
+
+
+def take_paper(questions, boundaries=BOUNDARIES, timed=False):
+    """Returns the paper's id and its items, whose orders the server draws."""
+    items = [{"question_id": question} for question in questions]
+    scheme = call("POST", "/papers", {"title": "Big", "boundaries": boundaries, "items": items}, timed)
+    path = f"/papers/{scheme['paper']['id']}"
+    call("POST", path + "/take", {"edition": call("GET", path, timed=timed)["edition"]}, timed)
+    return scheme["paper"]["id"], scheme["items"]
+
+
+def largest_requests():
+    questions = []
+    for _ in range(500):
+        passage = call("POST", "/passages", {"title": words(200), "text": words(50_000)})
+        choices = [words(1_000) for _ in range(26)]
+        question = {"stem": words(10_000), "choices": choices, "key": 26, "passage_id": passage["id"]}
+        questions.append(call("POST", "/questions", question)["id"])
+
+    boundaries = [{"grade": words(40), "percent": percent} for percent in range(101)]
+    paper, items = take_paper(questions, boundaries, timed=True)
+    keys = [item["key"] for item in items]
+    scripts = [{"candidate": words(200), "answers": keys} for _ in range(2_000)]
+    loaded = call("POST", f"/papers/{paper}/scripts", {"scripts": scripts}, timed=True)["scripts"]
+    assert [script["mark"]["marks"] for script in loaded] == [500] * 2_000
+
+    correction = {"kind": "rekey", "question_id": questions[0], "key": 1, "reason": words(2_000)}
+    assert len(call("POST", "/corrections", correction, timed=True)["papers"][0]["grade_moves"]) == 2_000
+    for path in ["/passages", "/questions", f"/papers/{paper}/scripts", f"/scripts/{loaded[0]['id']}"]:
+        call("GET", path, timed=True)
+
+
+def grade(picks, keys):
+    marks = sum(pick == key for pick, key in zip(picks, keys))
+    return "pass" if 4 * marks >= len(keys) else "fail"
+
+
+def large_rescoring():
+    question = {"stem": "Which?", "choices": ["w", "x", "y", "z"], "key": 1}
+    questions = [call("POST", "/questions", question)["id"] for _ in range(60)]
+    old_keys, new_keys = [1] * 60, [2] + [1] * 59
+    batches, expected = [], set()
+    for _ in range(5):
+        paper, items = take_paper(questions)
+        letters = [dict(zip(item["choice_order"], "ABCD")) for item in items]
+        scripts = []
+        for number in range(CANDIDATES):
+            candidate, picks = f"{paper}-{number}", rng.choices([1, 2, 3, 4], k=60)
+            answers = [letter[pick] for letter, pick in zip(letters, picks)]
+            scripts.append({"candidate": candidate, "answers": answers})
+            if grade(picks, old_keys) != grade(picks, new_keys):
+                expected.add((candidate, grade(picks, new_keys)))
+        for at in range(0, CANDIDATES, 2_000):
+            batches.append((f"/papers/{paper}/scripts", {"scripts": scripts[at : at + 2_000]}))
+
+    started = time.monotonic()
+    with ThreadPoolExecutor(4) as scorers:
+        list(scorers.map(lambda batch: call("POST", *batch), batches))
+    print(f"four scorers loaded {5 * CANDIDATES:,} scripts in {time.monotonic() - started:.2f} s")
+
+    correction = {"kind": "rekey", "question_id": questions[0], "key": 2, "reason": "An appeal"}
+    preview = call("POST", "/corrections/preview", correction, timed=True)
+    report = call("POST", "/corrections", correction, timed=True)
+    moves = [move for paper in report["papers"] for move in paper["grade_moves"]]
+    assert sorted((move["candidate"], move["after"]["grade"]) for move in moves) == sorted(expected)
+    assert [paper["candidates"] for paper in report["papers"]] == [CANDIDATES] * 5
+    assert preview["papers"] == report["papers"]
+    assert call("GET", f"/corrections/{report['correction']['id']}", timed=True) == report
+
+
+server = subprocess.Popen([os.environ["PROGRAM"]], env={**os.environ, "ADMIN_TOKEN": TOKEN})
+try:
+    wait_until_ready()
+    largest_requests()
+    large_rescoring()
+finally:
+    server.terminate()
+    server.wait()
