@@ -48,12 +48,15 @@ fn has_role(caller: SignedIn<Text>, role: Role) -> Bool {
 
 pub check Author {}
 
+fn as_author(caller: SignedIn<Text>) -> Author {
+  if not has_role(caller, :author) { fail error.forbidden() }
+  Author {}
+}
+
 pub Author is verbs.Caller<Text> {
   checks = ["not a scorer"]
-  fn admit(take by: SignedIn<Text>, _given: (), edit _tx: NoDatabase) -> Author {
-    if not has_role(by, :author) { fail error.forbidden() }
-    Author {}
-  }
+  may_write = false
+  fn admit(take by: SignedIn<Text>, _given: (), edit _tx: NoDatabase) -> Author { as_author(by) }
 }
 
 // Anyone who's signed in may read papers, but a scorer only those that have been taken.
@@ -61,6 +64,7 @@ pub check Reader { sees_future: Bool }
 
 pub Reader is verbs.Caller<Text> {
   checks = []
+  may_write = false
   fn admit(take by: SignedIn<Text>, _given: (), edit _tx: NoDatabase) -> Reader {
     Reader { sees_future: has_role(by, :author) }
   }
@@ -70,28 +74,84 @@ pub fn Author.reader(self) -> Reader { Reader { sees_future: true } }
 
 pub check Scorer { sees_future: Bool }
 
+fn as_scorer(caller: SignedIn<Text>) -> Scorer {
+  if not has_role(caller, :scorer) { fail error.forbidden() }
+  Scorer { sees_future: has_role(caller, :author) }
+}
+
 pub Scorer is verbs.Caller<Text> {
   checks = ["not an author"]
-  fn admit(take by: SignedIn<Text>, _given: (), edit _tx: NoDatabase) -> Scorer {
-    if not has_role(by, :scorer) { fail error.forbidden() }
-    Scorer { sees_future: has_role(by, :author) }
-  }
+  may_write = false
+  fn admit(take by: SignedIn<Text>, _given: (), edit _tx: NoDatabase) -> Scorer { as_scorer(by) }
 }
 
 pub fn Scorer.reader(self) -> Reader { Reader { sees_future: @sees_future } }
 
 pub check Chief { pub account_id: Int }
 
+pub fn as_chief(staff: Staff<Text>) -> Chief {
+  Chief { account_id: staff.id.to_int() else panic("sign_in gives an account's number") }
+}
+
 pub Chief is verbs.Caller<Text> {
   checks = ["not a scorer", "not an author"]
-  fn admit(take by: SignedIn<Text>, _given: (), edit _tx: NoDatabase) -> Chief {
-    if not has_role(by, :chief) { fail error.forbidden() }
-    Chief { account_id: by.id.to_int() else panic("sign_in gives an account's number") }
-  }
+  may_write = false
+  fn admit(take by: Staff<Text>, _given: (), edit _tx: NoDatabase) -> Chief { as_chief(by) }
 }
 
 pub fn Chief.author(self) -> Author { Author {} }
 pub fn Chief.scorer(self) -> Scorer { Scorer { sees_future: true } }
+
+// ## Callers who write
+// Writes take turns, so what a handler has read is still true when it commits. The callers above
+// can't be given to a route that writes, and these wait for their turn as they're let in.
+//
+// Serializable transactions would need no lock, but a long rescoring would then conflict with the
+// scorers' loads on every try.
+
+fn wait_until_alone(edit tx: Tx) {
+  _ = tx.one<Int>("select 1 from pg_advisory_xact_lock(hashtext(current_schema() || ' bank'))")
+}
+
+// Loads only add scripts, so several can run at once.
+fn wait_until_only_loads(edit tx: Tx) {
+  _ = tx.one<Int>(
+    "select 1 from pg_advisory_xact_lock_shared(hashtext(current_schema() || ' bank'))"
+  )
+}
+
+pub check AuthorsTurn { pub author: Author }
+
+pub AuthorsTurn is verbs.Caller<Text> {
+  checks = ["not a scorer"]
+  fn admit(take by: SignedIn<Text>, _given: (), edit tx: Tx) -> AuthorsTurn {
+    author = as_author(by)
+    wait_until_alone(edit tx)
+    AuthorsTurn { author }
+  }
+}
+
+pub check ScorersTurn { pub scorer: Scorer }
+
+pub ScorersTurn is verbs.Caller<Text> {
+  checks = ["not an author"]
+  fn admit(take by: SignedIn<Text>, _given: (), edit tx: Tx) -> ScorersTurn {
+    scorer = as_scorer(by)
+    wait_until_only_loads(edit tx)
+    ScorersTurn { scorer }
+  }
+}
+
+pub check ChiefsTurn { pub chief: Chief }
+
+pub ChiefsTurn is verbs.Caller<Text> {
+  checks = ["not a scorer", "not an author"]
+  fn admit(take by: Staff<Text>, _given: (), edit tx: Tx) -> ChiefsTurn {
+    chief = as_chief(by)
+    wait_until_alone(edit tx)
+    ChiefsTurn { chief }
+  }
+}
 
 // ## Accounts
 

@@ -4,11 +4,11 @@ import format
 import json { Json }
 import sql { Row }
 import server/db { Tx }
-import server/http { Created }
+import server/http { Created, Staff }
 import server/row
 import server/row_ids
 import server/verbs { Verbs }
-import ./access { Author, Chief, CorrectionId, QuestionId }
+import ./access { Author, Chief, ChiefsTurn, CorrectionId, QuestionId }
 import ./changes { Change, Merge, NewKey, Standing }
 import ./impact { Plan, Summary, Touched }
 import ./pairing { Keyed, Mismatch }
@@ -77,7 +77,9 @@ fn merge_refusal(mismatch: Mismatch) -> error.Error {
 
 data Preview is Json { papers: List<Touched> }
 
-fn preview(chief: Chief, proposal: Proposal) -> Preview {
+// It's a POST for the sake of its body. It only reads a snapshot, so it needs no turn.
+fn preview(staff: Staff<Text>, proposal: Proposal) -> Preview {
+  chief = access.as_chief(staff)
   db.snapshot(tx => {
     change = vet(chief, edit tx, proposal)
     Preview { papers: impact.plan(chief, edit tx, proposal.question_id, change).report }
@@ -101,7 +103,8 @@ pub data Report is Json { correction: Correction, papers: List<Touched> }
 pub Report is row_ids.Searchable { skip papers }
 
 // It's one transaction, so nobody sees a new key beside old marks.
-fn correct(chief: Chief, edit tx: Tx, proposal: Proposal) -> Created<Report> {
+fn correct(turn: ChiefsTurn, edit tx: Tx, proposal: Proposal) -> Created<Report> {
+  chief = turn.chief
   change = vet(chief, edit tx, proposal)
   id = proposal.question_id
   plan = impact.plan(chief, edit tx, id, change)

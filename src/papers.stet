@@ -9,7 +9,7 @@ import server/owned
 import server/row
 import server/row_ids
 import server/verbs { Verbs }
-import ./access { Author, PaperId, QuestionId, Reader }
+import ./access { Author, AuthorsTurn, PaperId, QuestionId, Reader }
 import ./changes { Slot }
 import ./letters { Letter }
 import ./marking { Boundaries }
@@ -63,7 +63,8 @@ type WantedItems = List<Wanted>
 
 data Draft is Json { title: Title, boundaries: Boundaries, items: WantedItems }
 
-fn add_paper(author: Author, edit tx: Tx, draft: Draft) -> Created<MarkScheme> {
+fn add_paper(turn: AuthorsTurn, edit tx: Tx, draft: Draft) -> Created<MarkScheme> {
+  author = turn.author
   id = row.required(tx.execute_one<PaperId>("""
     insert into {author.papers()} (title, boundaries)
     values ({draft.title}, {json.AsText(draft.boundaries)}) returning id
@@ -72,7 +73,8 @@ fn add_paper(author: Author, edit tx: Tx, draft: Draft) -> Created<MarkScheme> {
   Created(show_scheme(author, edit tx, id))
 }
 
-fn edit_paper(author: Author, edit tx: Tx, id: PaperId, draft: Draft) -> MarkScheme {
+fn edit_paper(turn: AuthorsTurn, edit tx: Tx, id: PaperId, draft: Draft) -> MarkScheme {
+  author = turn.author
   _ = find_future(author, edit tx, id)
   tx.must_change("""
     update {author.papers()}

@@ -7,7 +7,7 @@ import server/http { Created }
 import server/owned
 import server/row
 import server/verbs { Verbs }
-import ./access { Author, PassageId }
+import ./access { Author, AuthorsTurn, PassageId }
 
 pub fn add_routes(edit router: http.Router<Text>) {
   router.change("POST /passages", add_passage)
@@ -22,7 +22,8 @@ type Body = Text where it.size <= 50_000 and not it.is_blank(), "must have 1 to 
 data Draft is Json { title: Title, text: Body }
 data Passage is Json, Row { id: PassageId, title: Text, text: Text, is_locked: Bool }
 
-fn add_passage(author: Author, edit tx: Tx, draft: Draft) -> Created<Passage> {
+fn add_passage(turn: AuthorsTurn, edit tx: Tx, draft: Draft) -> Created<Passage> {
+  author = turn.author
   Created(row.required(tx.execute_one<Passage>("""
     insert into {author.passages()} (title, text) values ({draft.title}, {draft.text}) returning *
     """)))
@@ -36,7 +37,8 @@ fn show_passage(author: Author, edit tx: Tx, id: PassageId) -> Passage {
   error.found(tx.find<Passage>(author.passages(), id))
 }
 
-fn edit_passage(author: Author, edit tx: Tx, id: PassageId, draft: Draft) -> Passage {
+fn edit_passage(turn: AuthorsTurn, edit tx: Tx, id: PassageId, draft: Draft) -> Passage {
+  author = turn.author
   before = show_passage(author, edit tx, id)
   if before.is_locked {
     fail error.conflict("That passage is on a paper that has been taken.", code: "locked")

@@ -7,7 +7,7 @@ import sql { Row }
 import server/db { Tx }
 import server/http
 import server/verbs { Verbs }
-import ./access { Chief, PaperId, PassageId, Reader }
+import ./access { ChiefsTurn, PaperId, PassageId, Reader }
 import ./letters { Printed }
 import ./papers
 
@@ -68,8 +68,8 @@ data Sitting is Json { edition: Text }
 
 // Asking for the edition stops a copy that was printed before a repair or an edit from being marked
 // as if it were the paper as it is now.
-fn take_paper(chief: Chief, edit tx: Tx, id: PaperId, sitting: Sitting) {
-  author = chief.author()
+fn take_paper(turn: ChiefsTurn, edit tx: Tx, id: PaperId, sitting: Sitting) {
+  author = turn.chief.author()
   _ = papers.find_future(author, edit tx, id)
   printed = show_paper(author.reader(), edit tx, id)
   if printed.edition != sitting.edition {

@@ -7,7 +7,7 @@ import server/http { Created }
 import server/owned
 import server/row
 import server/verbs { Verbs }
-import ./access { Author, PassageId, QuestionId }
+import ./access { Author, AuthorsTurn, PassageId, QuestionId }
 import ./shuffle { Choice, Shuffle, max_choices }
 
 pub fn add_routes(edit router: http.Router<Text>) {
@@ -68,7 +68,8 @@ pub fn no_such_key() -> error.Error {
   error.with_field(error.bad_request("The key has to be the number of a choice."), "key")
 }
 
-fn add_question(author: Author, edit tx: Tx, draft: Draft) -> Created<Question> {
+fn add_question(turn: AuthorsTurn, edit tx: Tx, draft: Draft) -> Created<Question> {
+  author = turn.author
   check_draft(author, edit tx, draft)
   Created(row.required(tx.execute_one<Question>("""
     insert into {author.questions()} (passage_id, stem, choices, key)
@@ -88,7 +89,8 @@ fn show_question(author: Author, edit tx: Tx, id: QuestionId) -> Question {
   error.found(tx.find<Question>(author.questions(), id))
 }
 
-fn edit_question(author: Author, edit tx: Tx, id: QuestionId, draft: Draft) -> Question {
+fn edit_question(turn: AuthorsTurn, edit tx: Tx, id: QuestionId, draft: Draft) -> Question {
+  author = turn.author
   if show_question(author, edit tx, id).is_locked {
     fail error.conflict("Only a correction can change that question now.", code: "locked")
   }

@@ -28,8 +28,7 @@ test "a script that's loaded during a correction ends up marked by the new key" 
     expect race(() => load(paper, ["ann B"]), () => apply(rekey(1, 1))) == [201, 201]
     expect results(paper) == ["ann 1/1 A"]
 
-    // She's in the report exactly if she had been given the wrong grade. A transaction that's run
-    // again skips an id, so they have to be looked up.
+    // She's in the report exactly if she had been given the wrong grade.
     id = chief().get("/corrections").int_at("items.0.id")
     listed = chief().get("/corrections/{id}").int_at("papers.0.grade_moves.size")
     script = chief().get("/papers/{paper}/scripts").int_at("items.0.id")

@@ -7,7 +7,7 @@ import server/http { Created }
 import server/owned
 import server/row_ids
 import server/verbs { Verbs }
-import ./access { CorrectionId, PaperId, Scorer, ScriptId }
+import ./access { CorrectionId, PaperId, Scorer, ScorersTurn, ScriptId }
 import ./letters { Letter }
 import ./marking { Mark, Scheme }
 import ./papers
@@ -47,7 +47,8 @@ data LoadedBatch is Json { scripts: List<Loaded> }
 Loaded is row_ids.Searchable { skip mark }
 
 // One bad script refuses the whole batch.
-fn load_scripts(scorer: Scorer, edit tx: Tx, id: PaperId, batch: Batch) -> Created<LoadedBatch> {
+fn load_scripts(turn: ScorersTurn, edit tx: Tx, id: PaperId, batch: Batch) -> Created<LoadedBatch> {
+  scorer = turn.scorer
   paper = papers.find(scorer.reader(), edit tx, id)
   if not paper.is_taken {
     fail error.conflict("That paper hasn't been taken.", code: "not_taken")

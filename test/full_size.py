@@ -7,6 +7,7 @@ import json
 import os
 import random
 import subprocess
+import threading
 import time
 import urllib.error
 import urllib.request
@@ -115,6 +116,31 @@ def large_rescoring():
     assert [paper["candidates"] for paper in report["papers"]] == [CANDIDATES] * 5
     assert preview["papers"] == report["papers"]
     assert call("GET", f"/corrections/{report['correction']['id']}", timed=True) == report
+
+    withdraw_while_loading(questions[1], paper)
+
+
+def withdraw_while_loading(question, paper):
+    """A long correction has to get through a steady stream of loads, and miss none of them."""
+    path, is_done = f"/papers/{paper}/scripts", threading.Event()
+
+    def keep_loading():
+        ids = []
+        while not is_done.wait(0.01):
+            script = {"candidate": f"late-{len(ids)}", "answers": ["A"] * 60}
+            ids.append(call("POST", path, {"scripts": [script]})["scripts"][0]["id"])
+        return ids
+
+    with ThreadPoolExecutor(1) as scorer:
+        loading = scorer.submit(keep_loading)
+        try:
+            time.sleep(0.2)
+            withdrawal = {"kind": "withdraw", "question_id": question, "reason": "Ambiguous"}
+            call("POST", "/corrections", withdrawal, timed=True)
+        finally:
+            is_done.set()
+        for script in loading.result():
+            assert call("GET", f"/scripts/{script}")["history"][-1]["mark"]["out_of"] == 59
 
 
 server = subprocess.Popen([os.environ["PROGRAM"]], env={**os.environ, "ADMIN_TOKEN": TOKEN})
