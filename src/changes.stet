@@ -70,6 +70,9 @@ spec fn Standing.partner(self, choice: Choice) -> Choice? {
 
 // The key that scripts are marked by, which is none once the question counts for nobody.
 pub fn Standing.counted_key(self) -> Choice? {
+  claim (result is none) == @is_withdrawn
+  claim if result is some(key) { key == @key }
+
   if @is_withdrawn { none } else { @key }
 }
 
