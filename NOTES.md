@@ -20,3 +20,33 @@
 6. The impact report lists every paper touched and every candidate whose grade moves, and no others.
 7. Only the chief examiner makes corrections. Scorers see neither keys nor future papers, and
    authors don't see candidates.
+
+## Other rules
+- A question has one key and is worth one mark. A wrong answer or a blank costs nothing.
+- A paper's boundaries are whole percentages, one of which is 0. Marks aren't rounded up to reach one.
+- If all of a taken paper's questions are withdrawn, its candidates have 0 out of 0 and no grade.
+- A withdrawal closes the gap in a future paper, and nothing replaces the question. A paper that's
+  left empty can't be taken until an author refills it.
+- A paper can be taken only in its current edition, so a copy that was printed before an edit or a
+  repair has to be printed again.
+- Authors can't edit a question once it has been on a taken paper or part of any correction, nor a
+  passage once it has been on a taken paper. To reword one, write a new question, and have the chief
+  examiner merge the old one into it.
+- A question keeps its number of choices while it's on a paper, and is on each paper at most once.
+- If a paper gives no order for a question, it gets one that no other paper has, while any is left.
+  An order that an author gives may repeat another paper's.
+- Duplicates may have different stems and passages. Choices with the same words have to be paired.
+- A taken paper that had both duplicates keeps and counts both. A future one keeps the survivor.
+- Withdrawals and merges are final. A merged question is corrected through its survivor.
+- Every correction adds new marks to each script on the papers that it touches, even if they're the
+  same. A script that's loaded later is marked by the keys as they are then.
+- A preview reserves nothing, so the correction's own report also has what was loaded in between.
+- A candidate is any text, compared exactly, and has one script for each paper. One bad script
+  refuses its whole batch.
+- Scorers aren't shown keys, but they see picks and marks, so they could work out a taken paper's.
+- Other writes wait while a correction runs, and fail if that uses up their 30 seconds. A correction
+  has 10 minutes, and changes nothing if it runs out.
+- Nothing is ever deleted.
+- Sizes: 2 to 26 different choices of 1,000 bytes, a stem of 10,000, a passage of 50,000, a title or a
+  candidate of 200, a grade of 40, a reason of 2,000, 500 questions on a paper, and 2,000 scripts in
+  a batch.
