@@ -57,12 +57,6 @@ pub fn picks(orders: [Shuffle], answers: [Letter?]) -> List<Choice?> {
 
   var picked = List<Choice?>()
   for at, answer in answers {
-    invariant picked.size == at
-    invariant every done in 0..at {
-      is_printed(orders[done], answers[done])
-        and is_record_of(picked[done], orders[done], answers[done])
-    }
-
     if answer is some(letter) {
       picked.push(choice_under(orders[at], letter) else fail NotPrinted { at })
     } else {

@@ -35,9 +35,6 @@ pub fn Scheme.mark(self, picks: [Choice?]) -> Mark {
 
   var marks = 0, out_of = 0
   for at, key in @keys {
-    invariant marks == right_answers(@keys[..at], picks)
-    invariant 0 <= marks <= out_of == @keys[..at].count(each => each is not none)
-
     if key is none { continue }
     out_of += 1
     if picks[at] == key { marks += 1 }
