@@ -33,6 +33,15 @@ pub fn print(choices: [Text], order: Shuffle) -> List<Printed> {
   require choices.size == order.count()
   claim result.size == choices.size
 
+  // The letters run from A, with none repeated or skipped.
+  claim every at in 0..result.size { Int(result[at].letter) == Int('A') + at }
+
+  // Every choice is there to be picked.
+  claim every at in 0..choices.size { result.any(printed => printed.text == choices[at]) } by {
+    shuffle.has_every_choice(order)
+    prove order.choices.find(at + 1) is some(place) and result[place].text == choices[at]
+  }
+
   // Whoever picks a letter is recorded as picking the words that were printed beside it.
   claim every printed in result {
     choice_under(order, printed.letter) is some(choice) and choices[choice - 1] == printed.text

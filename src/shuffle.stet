@@ -67,6 +67,12 @@ pub fn Shuffle.place_of(self, choice: Choice) -> Choice {
   1 + (@choices.find(choice) else panic("a shuffle has every choice"))
 }
 
+pub proof fn has_every_choice(order: Shuffle) {
+  claim every choice in 1..=order.choices.size { order.choices.has(choice) }
+
+  pigeonhole_in_range(order.choices, choice => choice, 1, order.choices.size + 1)
+}
+
 // Puts each choice's partner in its place.
 pub fn Shuffle.translated(self, pairing: Shuffle) -> Shuffle {
   require @count() == pairing.count()
