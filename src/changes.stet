@@ -30,19 +30,24 @@ pub data Standing is Row {
 pub fn Standing.after(self, change: Change) -> Standing {
   claim result.id == @id
 
-  // Just the choice that stands for the new key earns the mark.
+  // Just the choice that stands for the new key earns the mark, and nothing else changes.
   claim if change is :rekey(new) {
-    result.is_withdrawn == @is_withdrawn and result.pairing == @pairing and every choice: Choice {
+    result == Standing { ..self, key: result.key } and every choice: Choice {
       (choice == result.key) == (@partner(choice) == some(new.key))
     }
   }
 
-  claim if change is :withdraw { result.counted_key() is none }
+  // A withdrawn question counts for nobody, but keeps its key, its pairing and its survivor.
+  claim if change is :withdraw {
+    result.counted_key() is none and result == Standing { ..self, is_withdrawn: true }
+  }
 
   // A merge changes nobody's marks, and each choice follows its partner to the new survivor.
   claim if change is :merge(merge) {
     result.counted_key() == @counted_key()
+      and result.key == @key
       and result.merged_into == some(merge.into)
+      and result.pairing is not none
       and every choice: Choice {
         if @partner(choice) is some(partner) {
           result.partner(choice) == merge.pairing.choices.get(partner - 1)
@@ -74,6 +79,39 @@ pub fn Standing.counted_key(self) -> Choice? {
   claim if result is some(key) { key == @key }
 
   if @is_withdrawn { none } else { @key }
+}
+
+// The two would give the same marks to a candidate who picked the same thing on each.
+spec fn Standing.follows(self, survivor: Standing) -> Bool {
+  @merged_into == some(survivor.id)
+    and @pairing is not none
+    and survivor.pairing is none
+    and @is_withdrawn == survivor.is_withdrawn
+    and @partner(@key) == some(survivor.key)
+}
+
+// Nobody is marked differently because their paper had the duplicate.
+pub proof fn a_duplicate_keeps_up(duplicate: Standing, survivor: Standing, change: Change) {
+  require duplicate.follows(survivor), change is not :merge(_)
+  require if change is :rekey(new) {
+    duplicate.pairing is some(pairing) and new.key <= pairing.count()
+  }
+
+  claim duplicate.after(change).follows(survivor.after(change))
+}
+
+// That's still so once the survivor has been merged into another, whose key agrees.
+pub proof fn a_duplicate_moves_on(
+  duplicate: Standing,
+  survivor: Standing,
+  next: Standing,
+  merge: Merge,
+) {
+  require duplicate.follows(survivor)
+  require duplicate.pairing is some(pairing) and pairing.count() == merge.pairing.count()
+  claim if survivor.after(:merge(merge)).follows(next) {
+    duplicate.after(:merge(merge)).follows(next)
+  }
 }
 
 // ## A future paper

@@ -63,7 +63,9 @@ pub fn Shuffle.choice_at(self, place: Choice) -> Choice {
 pub fn Shuffle.place_of(self, choice: Choice) -> Choice {
   require choice <= @count()
   claim result <= @count() and @choices[result - 1] == choice
+  claim never panics
 
+  proof has_every_choice(self)
   1 + (@choices.find(choice) else panic("a shuffle has every choice"))
 }
 
