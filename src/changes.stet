@@ -147,6 +147,17 @@ pub fn repaired(slots: [Slot], id: QuestionId, change: Change) -> List<Slot> {
     every slot in result { slot.question_id != id and slots.has(slot) }
   }
 
+  claim if asks_each_once(slots) { asks_each_once(result) }
+
+  // When the question is removed, the others close the gap in the order that they had.
+  claim if removes(change, slots) and asks_each_once(slots) {
+    every at in 0..slots.size {
+      if slots[at].question_id == id { result == slots[..at] + slots[at + 1..] }
+    }
+  }
+
+  claim if slots.all(slot => slot.question_id != id) { result == slots }
+
   match change {
     :rekey(_) => copy slots
     :merge(merge) if not slots.any(slot => slot.question_id == merge.into) => slots.map(slot => {
@@ -155,6 +166,13 @@ pub fn repaired(slots: [Slot], id: QuestionId, change: Change) -> List<Slot> {
     })
     :withdraw | :merge(_) => slots.filter(slot => slot.question_id != id)
   }
+}
+
+spec fn asks_each_once(slots: [Slot]) -> Bool { slots.all_distinct(slot => slot.question_id) }
+
+spec fn removes(change: Change, slots: [Slot]) -> Bool {
+  change is :withdraw
+    or (change is :merge(merge) and slots.any(slot => slot.question_id == merge.into))
 }
 
 spec fn takes_over(new: Slot, replaced: Slot, merge: Merge) -> Bool {
