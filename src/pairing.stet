@@ -15,6 +15,15 @@ pub fn pair_up(duplicate: Keyed, survivor: Keyed, proposed: List<Int>?) -> Shuff
       and if succeeds { result.choices == partners }
   }
 
+  // With no pairing given, nobody's answer comes to stand for other words.
+  claim if proposed is none and succeeds {
+    every at in 0..duplicate.choices.size {
+      survivor.choices[result.choices[at] - 1] == duplicate.choices[at]
+    }
+  }
+
+  claim if proposed is none and are_true_duplicates(duplicate, survivor) { succeeds }
+
   if duplicate.choices.size != survivor.choices.size { fail Mismatch.different_counts }
 
   partners = proposed else partners_by_words(duplicate.choices, survivor.choices)
@@ -35,6 +44,16 @@ pub fn pair_up(duplicate: Keyed, survivor: Keyed, proposed: List<Int>?) -> Shuff
 // It leaves out a choice that has no match.
 fn partners_by_words(duplicate: [Text], survivor: [Text]) -> List<Int> {
   duplicate.filter_map(words => survivor.find(words).map(at => at + 1))
+}
+
+// They have the same choices, in any order and each once, and their keys have the same words.
+spec fn are_true_duplicates(duplicate: Keyed, survivor: Keyed) -> Bool {
+  duplicate.choices.size == survivor.choices.size
+    and duplicate.choices.size <= shuffle.max_choices
+    and duplicate.choices.all_distinct(words => words)
+    and (every words in duplicate.choices { survivor.choices.has(words) })
+    and survivor.choices.all_distinct(words => words)
+    and duplicate.choices.get(duplicate.key - 1) == survivor.choices.get(survivor.key - 1)
 }
 
 spec fn may_merge(duplicate: Keyed, survivor: Keyed, partners: [Int]) -> Bool {
