@@ -43,6 +43,10 @@ pub fn rescore(scheme: Scheme, scripts: [Marked]) -> Rescored {
     any at in 0..scripts.size { tells_of(move, scripts[at], result.marks[at].mark) }
   }
 
+  // Nobody is listed twice.
+  claim result.moves.size
+    == scripts.count(script => scheme.mark(script.picks).grade != script.mark.grade)
+
   var marks = List<NextMark>(), moves = List<GradeMove>()
   for script in scripts {
     after = scheme.mark(script.picks)
