@@ -1,8 +1,7 @@
 // Helpers for scenes, which run the real server beside an empty database.
 import json
 import keys { FakeKeys }
-import sql
-import server/db { Db, Schema }
+import server/db { Schema }
 import server/scenarios { Reply, TestClient, as_user }
 import server/test_db
 import ./access { Role }
@@ -72,15 +71,6 @@ pub fn taken_paper(items: [(Int, List<Int>)]) -> Int {
   paper = new_paper(items)
   expect take_edition(paper, edition(paper)).status() == 204
   paper
-}
-
-// Sends a statement that no route would, and returns whether the database refused it.
-pub fn is_refused(statement: sql.Statement) -> Bool {
-  with db.Pool = db.new_pool(), Db = test_db.of_scene() {
-    db.transaction(tx => tx.execute(statement)) catch _ { return true }
-  }
-
-  false
 }
 
 // Each sheet is a candidate and their letters, with a dash for a blank, as in "ann B-A".

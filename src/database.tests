@@ -1,9 +1,26 @@
 // The database keeps these rules by itself, so these tests go around the routes.
 import keys
+import sql
+import server/db { Db }
 import server/scenarios
-import ./board { capital, chief, is_refused, new_question, taken_paper, with_server }
+import server/test_db
+import ./board { capital, chief, new_question, taken_paper, with_server }
 
 with scenarios, Keys, keys.KeyChecks = board.fake_keys()
+
+// Sends the statements as one transaction, and returns the rule or constraint that refused them.
+// Any other failure, such as a mistyped statement, fails the test.
+fn refusal(statements: [sql.Statement]) -> Text? {
+  with db.Pool = db.new_pool(), Db = test_db.of_scene() {
+    db.transaction(tx => for statement in statements { tx.execute(statement) }) catch e {
+      if not e.code.starts_with("23") { fail e }  // That's Postgres's class for broken rules.
+      detail = "{e.detail()}"
+      return (detail.cut_last(' ').1 else fail e).trim_suffix(")")
+    }
+  }
+
+  none
+}
 
 test "the database refuses any change to what a taken paper printed" {
   with_server(() => {
@@ -12,26 +29,30 @@ test "the database refuses any change to what a taken paper printed" {
     _ = taken_paper([(1, [2, 1])])
     _ = new_question(capital, 1)
 
-    expect not is_refused("update question set stem = 'What?' where id = 2")
-    expect is_refused("update question set stem = 'What?' where id = 1")
-    expect is_refused("update question set choices = array['b', 'a'] where id = 1")
-    expect is_refused("update question set passage_id = null where id = 1")
-    expect is_refused("update question set is_locked = false where id = 1")
-    expect is_refused("update passage set text = 'The sun'")
-    expect is_refused("update paper set is_taken = false")
-    expect is_refused("update item set number = 2")
-    expect is_refused("insert into item values (1, 2, 2, array[1, 2, 3])")
-    expect is_refused("delete from item")
+    expect refusal(["update question set stem = 'What?' where id = 2"]) is none
+    expect refusal(["update question set stem = 'What?' where id = 1"]) == "locked_wording_is_final"
+    expect refusal(["update question set choices = array['b', 'a'] where id = 1"])
+      == "locked_wording_is_final"
+    expect refusal(["update question set passage_id = null where id = 1"])
+      == "locked_wording_is_final"
+    expect refusal(["update question set is_locked = false where id = 1"])
+      == "locked_wording_is_final"
+    expect refusal(["update passage set text = 'The sun'"]) == "locked_passage_is_final"
+    expect refusal(["update paper set is_taken = false"]) == "taken_paper_is_final"
+    expect refusal(["update item set number = 2"]) == "item_is_never_updated"
+    expect refusal(["insert into item values (1, 2, 2, array[1, 2, 3])"])
+      == "taken_paper_gains_no_item"
+    expect refusal(["delete from item"]) == "taken_paper_loses_no_item"
   })
 }
 
 test "the database refuses to change or lose an answer or a mark" {
   with_server(() => {
     _ = board.load(taken_paper([(new_question(capital, 1), [3, 1, 2])]), ["ann A"])
-    expect is_refused("update script set picks = array[1]")
-    expect is_refused("update mark set marks = 1")
-    expect is_refused("delete from mark")
-    expect is_refused("delete from script")
+    expect refusal(["update script set picks = array[1]"]) == "script_is_never_updated"
+    expect refusal(["update mark set marks = 1"]) == "mark_is_never_updated"
+    expect refusal(["delete from mark"]) == "mark_is_never_deleted"
+    expect refusal(["delete from script"]) == "mark_script_id_fkey"
   })
 }
 
@@ -41,11 +62,15 @@ test "the database refuses a correction that stops halfway" {
     _ = board.apply(board.merge(1, 2))
     _ = board.new_paper([(3, [1, 2, 3])])
 
-    expect is_refused("update question set key = 2 where id = 2")
-    expect is_refused("update question set is_withdrawn = true where id = 2")
-    expect is_refused("update question set pairing = array[1, 2, 2] where id = 1")
-    expect is_refused("update question set is_withdrawn = true where id = 3")
-    expect is_refused("insert into item values (1, 2, 1, array[1, 2, 3])")
-    expect not is_refused("update question set key = 2 where id in (1, 2)")
+    expect refusal(["update question set key = 2 where id = 2"]) == "duplicate_follows_survivor"
+    expect refusal(["update question set is_withdrawn = true where id = 2"])
+      == "duplicate_follows_survivor"
+    expect refusal(["update question set pairing = array[1, 2, 2] where id = 1"])
+      == "duplicate_follows_survivor"
+    expect refusal(["update question set is_withdrawn = true where id = 3"])
+      == "future_paper_has_none_withdrawn"
+    expect refusal(["insert into item values (1, 2, 1, array[1, 2, 3])"])
+      == "future_paper_has_none_merged"
+    expect refusal(["update question set key = 2 where id in (1, 2)"]) is none
   })
 }
