@@ -191,5 +191,39 @@ pub Migrations is db.Schema {
           or (select merged_into from question where question.id = item.question_id) is null
         """,
     ),
+    db_rules.on_update("correction_is_never_updated", "correction", "false"),
+    db_rules.on_delete("correction_is_never_deleted", "correction", "false"),
+    db_rules.on_update("touched_paper_is_never_updated", "touched_paper", "false"),
+    db_rules.on_delete("touched_paper_is_never_deleted", "touched_paper", "false"),
+    // This is a plain trigger, since a rule can't ask which transaction added a row. That's its
+    // xmin, unless it was added in a savepoint. 23R01 is the code that a broken rule fails with.
+    db.step(
+      "past_correction_gains_no_paper",
+      """
+        create function past_correction_gains_no_paper() returns trigger
+        language plpgsql set search_path from current as $$
+        begin
+          if not exists (select 1 from correction
+            where correction.id = new.correction_id and correction.xmin = pg_current_xact_id()::xid)
+          then
+            raise 'the transaction would break the rule %', tg_name
+              using errcode = '23R01', constraint = tg_name;
+          end if;
+          return null;
+        end $$;
+        create trigger past_correction_gains_no_paper after insert on touched_paper
+          for each row execute function past_correction_gains_no_paper()
+        """,
+    ),
+    db_rules.on_insert(
+      "correction_lists_every_paper",
+      "correction",
+      """
+        not exists (select 1 from question join item on item.question_id = question.id
+          where (question.id = new.question_id or question.merged_into = new.question_id)
+            and not exists (select 1 from touched_paper
+              where touched_paper.correction_id = new.id and touched_paper.paper_id = item.paper_id))
+        """,
+    ),
   ]
 }

@@ -74,3 +74,46 @@ test "the database refuses a correction that stops halfway" {
     expect refusal(["update question set key = 2 where id in (1, 2)"]) is none
   })
 }
+
+// What a route would send to record a correction, and each paper that it touched.
+fn record(question: Int) -> sql.Statement {
+  """
+    insert into correction (question_id, change, previous_key, reason, made_by)
+    values ({question}, json_build_object('kind', 'withdraw'), 1, 'An appeal', 1)
+    """
+}
+
+fn touch(paper: Int) -> sql.Statement {
+  """
+    insert into touched_paper
+    values ((select max(id) from correction), {paper}, 'Geography', 'rescored', array[1], 0)
+    """
+}
+
+test "the database refuses any change to a stored correction, or to its list of papers" {
+  with_server(() => {
+    for _ in 0..2 { _ = taken_paper([(new_question(capital, 1), [3, 1, 2])]) }
+    _ = board.apply(board.withdraw(new_question(capital, 1)))
+    made = board.apply(board.rekey(1, 2))
+
+    expect refusal(["update correction set reason = 'None'"]) == "correction_is_never_updated"
+    expect refusal(["delete from correction where id = 1"]) == "correction_is_never_deleted"
+    expect refusal(["update touched_paper set paper_id = 2"]) == "touched_paper_is_never_updated"
+    expect refusal(["delete from touched_paper"]) == "touched_paper_is_never_deleted"
+    expect refusal([touch(2)]) == "past_correction_gains_no_paper"
+    expect chief().get("/corrections/2").body == made.body
+  })
+}
+
+test "the database refuses a correction that leaves a paper out of its report" {
+  with_server(() => {
+    for _ in 0..3 { _ = taken_paper([(new_question(capital, 1), [3, 1, 2])]) }
+    _ = board.apply(board.merge(1, 2))
+
+    for paper in [1, 2] {
+      expect refusal([record(2), touch(paper)]) == "correction_lists_every_paper"
+    }
+
+    expect refusal([record(2), touch(1), touch(2)]) is none
+  })
+}
