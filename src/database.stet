@@ -225,5 +225,51 @@ pub Migrations is db.Schema {
               where touched_paper.correction_id = new.id and touched_paper.paper_id = item.paper_id))
         """,
     ),
+    // These three leave out a duplicate that's already merged, since it has to follow its survivor.
+    db_rules.on_update(
+      "locked_key_needs_a_correction",
+      "question",
+      """
+        new.key = old.key or not old.is_locked or old.merged_into is not null
+          or new.key = (select (correction.change ->> 'key')::bigint from correction
+            where correction.question_id = new.id order by correction.id desc limit 1)
+        """,
+    ),
+    db_rules.on_update(
+      "withdrawal_needs_a_correction",
+      "question",
+      """
+        old.is_withdrawn or not new.is_withdrawn or old.merged_into is not null
+          or exists (select 1 from correction
+            where correction.question_id = new.id and correction.change ->> 'kind' = 'withdraw')
+        """,
+    ),
+    db_rules.on_update(
+      "merge_needs_a_correction",
+      "question",
+      """
+        new.merged_into is null or old.merged_into is not null
+          or exists (select 1 from correction
+            where correction.question_id = new.id
+              and (correction.change ->> 'into')::bigint = new.merged_into
+              and correction.change -> 'pairing' = to_jsonb(new.pairing))
+        """,
+    ),
+    db_rules.on_update(
+      "withdrawal_is_final",
+      "question",
+      "not old.is_withdrawn or (new.is_withdrawn and new.key = old.key)",
+    ),
+    // A duplicate only moves on with its survivor, and each choice then follows its partner.
+    db_rules.on_update(
+      "merge_is_final",
+      "question",
+      """
+        old.merged_into is null or (new.merged_into = old.merged_into and new.pairing = old.pairing)
+          or exists (select 1 from question survivor
+            where survivor.id = old.merged_into and survivor.merged_into = new.merged_into
+              and new.pairing = array(select survivor.pairing[unnest(old.pairing)::int]))
+        """,
+    ),
   ]
 }

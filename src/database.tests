@@ -22,6 +22,24 @@ fn refusal(statements: [sql.Statement]) -> Text? {
   none
 }
 
+const to_key_2: Str = `{"kind":"rekey","key":2}`
+const withdrawal: Str = `{"kind":"withdraw"}`
+
+// What a route would send to record a correction, and each paper that it touched.
+fn record(question: Int, change: Str) -> sql.Statement {
+  """
+    insert into correction (question_id, change, previous_key, reason, made_by)
+    values ({question}, {change}::text::jsonb, 1, 'An appeal', 1)
+    """
+}
+
+fn touch(paper: Int) -> sql.Statement {
+  """
+    insert into touched_paper
+    values ((select max(id) from correction), {paper}, 'Geography', 'rescored', array[1], 0)
+    """
+}
+
 test "the database refuses any change to what a taken paper printed" {
   with_server(() => {
     _ = chief().post("/passages", `{"title":"Tides","text":"The moon"}`)
@@ -71,23 +89,8 @@ test "the database refuses a correction that stops halfway" {
       == "future_paper_has_none_withdrawn"
     expect refusal(["insert into item values (1, 2, 1, array[1, 2, 3])"])
       == "future_paper_has_none_merged"
-    expect refusal(["update question set key = 2 where id in (1, 2)"]) is none
+    expect refusal([record(2, to_key_2), "update question set key = 2 where id in (1, 2)"]) is none
   })
-}
-
-// What a route would send to record a correction, and each paper that it touched.
-fn record(question: Int) -> sql.Statement {
-  """
-    insert into correction (question_id, change, previous_key, reason, made_by)
-    values ({question}, json_build_object('kind', 'withdraw'), 1, 'An appeal', 1)
-    """
-}
-
-fn touch(paper: Int) -> sql.Statement {
-  """
-    insert into touched_paper
-    values ((select max(id) from correction), {paper}, 'Geography', 'rescored', array[1], 0)
-    """
 }
 
 test "the database refuses any change to a stored correction, or to its list of papers" {
@@ -111,9 +114,48 @@ test "the database refuses a correction that leaves a paper out of its report" {
     _ = board.apply(board.merge(1, 2))
 
     for paper in [1, 2] {
-      expect refusal([record(2), touch(paper)]) == "correction_lists_every_paper"
+      expect refusal([record(2, withdrawal), touch(paper)]) == "correction_lists_every_paper"
     }
 
-    expect refusal([record(2), touch(1), touch(2)]) is none
+    expect refusal([record(2, withdrawal), touch(1), touch(2)]) is none
+  })
+}
+
+test "the database refuses a new key, a withdrawal or a merge that no correction records" {
+  with_server(() => {
+    _ = taken_paper([(new_question(capital, 1), [3, 1, 2])])
+    for _ in 0..2 { _ = new_question(capital, 1) }
+
+    // An earlier correction to the same key doesn't count.
+    for key in [2, 1] { _ = board.apply(board.rekey(1, key)) }
+    rekey: sql.Statement = "update question set key = 2 where id = 1"
+    expect refusal([rekey]) == "locked_key_needs_a_correction"
+    expect refusal([record(1, withdrawal), touch(1), rekey]) == "locked_key_needs_a_correction"
+    expect refusal([record(1, to_key_2), touch(1), rekey]) is none
+
+    withdraw: sql.Statement = "update question set is_withdrawn = true where id = 1"
+    expect refusal([withdraw]) == "withdrawal_needs_a_correction"
+    expect refusal([record(1, withdrawal), touch(1), withdraw]) is none
+
+    merge: sql.Statement =
+      "update question set merged_into = 3, pairing = array[1, 3, 2] where id = 2"
+    expect refusal(["update question set is_locked = true"]) is none
+    expect refusal([merge]) == "merge_needs_a_correction"
+    expect refusal([record(2, `{"kind":"merge","into":3,"pairing":[1,2,3]}`), merge])
+      == "merge_needs_a_correction"
+    expect refusal([record(2, `{"kind":"merge","into":3,"pairing":[1,3,2]}`), merge]) is none
+  })
+}
+
+test "the database refuses to undo or alter a withdrawal or a merge" {
+  with_server(() => {
+    for _ in 0..5 { _ = new_question(capital, 1) }
+    for body in [board.merge(1, 2), board.merge(3, 4), board.withdraw(5)] { _ = board.apply(body) }
+
+    expect refusal(["update question set is_withdrawn = false"]) == "withdrawal_is_final"
+    expect refusal(["update question set merged_into = null"]) == "merge_is_final"
+    expect refusal(["update question set merged_into = 4 where id = 1"]) == "merge_is_final"
+    expect refusal(["update question set pairing = array[1, 3, 2] where id = 1"])
+      == "merge_is_final"
   })
 }
