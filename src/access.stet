@@ -109,6 +109,7 @@ pub fn Chief.scorer(self) -> Scorer { Scorer { sees_future: true } }
 // Serializable transactions would need no lock, but a long rescoring would then conflict with the
 // scorers' loads on every try.
 
+// A trigger in database.stet takes the same lock.
 fn wait_until_alone(edit tx: Tx) {
   _ = tx.one<Int>("select 1 from pg_advisory_xact_lock(hashtext(current_schema() || ' bank'))")
 }

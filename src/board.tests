@@ -1,6 +1,7 @@
 // Helpers for scenes, which run the real server beside an empty database.
 import json
 import keys { FakeKeys }
+import tasks
 import server/db { Schema }
 import server/scenarios { Reply, TestClient, as_user }
 import server/test_db
@@ -134,4 +135,27 @@ pub fn history(script: Int) -> List<Text> {
 
 pub fn merge(duplicate: Int, survivor: Int, pairing: List<Int>? = none) -> Text {
   proposal("merge", duplicate).put("into", survivor).put("pairing", pairing).finish()
+}
+
+const round_trip = 10ms
+const longest_lead = 36
+
+// Runs the test once for each head start that either call can have, in round trips to the database.
+// That reaches the gaps between their statements, which a simulation's few orders tend to miss.
+pub fn overlap<T: Owned>(first: concurrent fn() -> T, second: concurrent fn() -> T) -> List<T> {
+  lead = each(-longest_lead..=longest_lead)
+  scenarios.set_peer("sql", :slow(round_trip))
+  both_begun = Clock.now() + round_trip * lead.abs()
+  outcomes = tasks.map_index(2, i => {
+    is_late = (i == 0) == (lead < 0)
+    if is_late { scenarios.wait(round_trip * lead.abs()) }
+    outcome = if i == 0 { first() } else { second() }
+
+    // If this fails, the call has outgrown `longest_lead`, and its last gaps aren't being tried.
+    if not is_late and lead.abs() == longest_lead { expect Clock.now() <= both_begun }
+    outcome
+  })
+
+  scenarios.set_peer("sql", :ok)
+  outcomes
 }

@@ -271,5 +271,60 @@ pub Migrations is db.Schema {
               and new.pairing = array(select survivor.pairing[unnest(old.pairing)::int]))
         """,
     ),
+    // After a new key or a withdrawal, every script that had the question has to have its latest
+    // marks from that correction. Each paper's first 100 are also counted again from their picks,
+    // which catches a rescoring by the old keys. Counting them all would add a third to its time.
+    //
+    // It's a plain trigger because a rule would note each script and mark that's added, which slows
+    // loads and corrections by a quarter. It takes the writers' lock (access.stet), so that no load
+    // is under way.
+    db.step(
+      "new_key_rescores_every_script",
+      """
+        create function new_key_rescores_every_script() returns trigger
+        language plpgsql set search_path from current as $$
+        declare
+          latest_correction bigint;
+          scheme record;
+        begin
+          perform pg_advisory_xact_lock(hashtext(current_schema() || ' bank'));
+          select max(id) into latest_correction from correction
+          where question_id = coalesce(old.merged_into, old.id);
+
+          for scheme in
+            select item.paper_id, count(*) filter (where not question.is_withdrawn) as out_of,
+              array_agg(case when not question.is_withdrawn then question.key end
+                order by item.number) as keys
+            from item used join item on item.paper_id = used.paper_id
+            join question on question.id = item.question_id
+            where used.question_id = new.id group by item.paper_id
+          loop
+            if exists (
+              select 1 from script where script.paper_id = scheme.paper_id and (
+                select mark.correction_id >= latest_correction from mark
+                where mark.script_id = script.id order by mark.version desc limit 1) is not true
+            ) or exists (
+              select 1 from (
+                select id, picks from script where paper_id = scheme.paper_id order by id limit 100
+              ) sample
+              where (
+                select array[mark.marks, mark.out_of] from mark
+                where mark.script_id = sample.id order by mark.version desc limit 1
+              ) <> (
+                select array[count(*), scheme.out_of]
+                from unnest(sample.picks, scheme.keys) answer (pick, key) where pick = key)
+            ) then
+              raise 'the transaction would break the rule %', tg_name
+                using errcode = '23R01', constraint = tg_name;
+            end if;
+          end loop;
+          return null;
+        end $$;
+        create constraint trigger new_key_rescores_every_script after update on question
+          deferrable initially deferred for each row
+          when (new.key <> old.key or new.is_withdrawn <> old.is_withdrawn)
+          execute function new_key_rescores_every_script()
+        """,
+    ),
   ]
 }

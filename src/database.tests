@@ -12,7 +12,7 @@ with scenarios, Keys, keys.KeyChecks = board.fake_keys()
 // Any other failure, such as a mistyped statement, fails the test.
 fn refusal(statements: [sql.Statement]) -> Text? {
   with db.Pool = db.new_pool(), Db = test_db.of_scene() {
-    db.transaction(tx => for statement in statements { tx.execute(statement) }) catch e {
+    db.read_committed(tx => for statement in statements { tx.execute(statement) }) catch e {
       if not e.code.starts_with("23") { fail e }  // That's Postgres's class for broken rules.
       detail = "{e.detail()}"
       return (detail.cut_last(' ').1 else fail e).trim_suffix(")")
@@ -157,5 +157,71 @@ test "the database refuses to undo or alter a withdrawal or a merge" {
     expect refusal(["update question set merged_into = 4 where id = 1"]) == "merge_is_final"
     expect refusal(["update question set pairing = array[1, 3, 2] where id = 1"])
       == "merge_is_final"
+  })
+}
+
+const rescoring_rule: Text = "new_key_rescores_every_script"
+
+// Gives a script its next marks, from the latest correction.
+fn remark(script: Int, marks: Int, out_of: Int) -> sql.Statement {
+  """
+    insert into mark (script_id, version, marks, out_of, correction_id)
+    select {script}, max(version) + 1, {marks}, {out_of}, (select max(id) from correction)
+    from mark where script_id = {script}
+    """
+}
+
+test "the database refuses a new key or a withdrawal that leaves a script marked as it was" {
+  with_server(() => {
+    (duplicate, survivor) = (new_question(capital, 1), new_question(capital, 1))
+    other = new_question(["yes", "no"], 1)
+    _ = board.load(taken_paper([(other, [1, 2]), (duplicate, [3, 1, 2])]), ["ann AC"])
+    _ = board.load(taken_paper([(survivor, [1, 2, 3])]), ["bo A"])
+    _ = board.apply(board.merge(duplicate, survivor))
+
+    is_rekey = each(true, false)
+    change: List<sql.Statement> = if is_rekey {
+      [record(survivor, to_key_2), "update question set key = 2 where id <= 2"]
+    } else {
+      [record(survivor, withdrawal), "update question set is_withdrawn = true where id <= 2"]
+    }
+
+    made = change + [touch(1), touch(2)]
+    ann = if is_rekey { remark(1, 2, 2) } else { remark(1, 1, 1) }
+    bo = if is_rekey { remark(2, 0, 1) } else { remark(2, 0, 0) }
+    expect refusal(made) == rescoring_rule
+    expect refusal(made + [ann]) == rescoring_rule
+    expect refusal(made + [bo]) == rescoring_rule
+
+    // These give one of them new marks, but by the old key.
+    expect refusal(made + [remark(1, 1, 2), bo]) == rescoring_rule
+    expect refusal(made + [ann, remark(2, 1, 1)]) == rescoring_rule
+    expect refusal(made + [ann, bo]) is none
+  })
+}
+
+test "the database refuses a rescoring that misses the last of many scripts" {
+  with_server(() => {
+    sheets = List.filled_by(101, at => "c{at} -")
+    paper = taken_paper([(new_question(capital, 1), [1, 2, 3])])
+    _ = board.load(paper, sheets.map(sheet => sheet[..]))
+
+    var made: List<sql.Statement> = [record(1, to_key_2), touch(1), "update question set key = 2"]
+    for script in 1..=100 { made.push(remark(script, 0, 1)) }
+    expect refusal(made) == rescoring_rule
+    expect refusal(made + [remark(101, 0, 1)]) is none
+  })
+}
+
+test "a new key that doesn't wait its turn still can't miss a script that's being loaded" {
+  with_server(() => {
+    paper = taken_paper([(new_question(capital, 1), [1, 2, 3])])
+    succeeded = board.overlap(
+      () => board.load(paper, ["ann B"]).status() == 201,
+      () => refusal([record(1, to_key_2), touch(paper), "update question set key = 2"]) is none,
+    )
+
+    expect succeeded[0]
+    expect board.results(paper) == [if succeeded[1] { "ann 1/1 A" } else { "ann 0/1 U" }]
   })
 }
