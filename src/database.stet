@@ -326,5 +326,19 @@ pub Migrations is db.Schema {
           execute function new_key_rescores_every_script()
         """,
     ),
+    db_rules.on_update(
+      "taking_a_paper_locks_its_wording",
+      "paper",
+      """
+        not new.is_taken or not exists (
+          select 1 from item join question on question.id = item.question_id
+          where item.paper_id = new.id and (not question.is_locked or exists (
+            select 1 from passage where passage.id = question.passage_id and not passage.is_locked)))
+        """,
+    ),
+    // Otherwise a row could escape the rules on updates, by being deleted and added again.
+    db_rules.on_delete("paper_is_never_deleted", "paper", "false"),
+    db_rules.on_delete("question_is_never_deleted", "question", "false"),
+    db_rules.on_delete("passage_is_never_deleted", "passage", "false"),
   ]
 }

@@ -64,6 +64,37 @@ test "the database refuses any change to what a taken paper printed" {
   })
 }
 
+test "the database refuses to take a paper without locking what it printed" {
+  with_server(() => {
+    _ = chief().post("/passages", `{"title":"Tides","text":"The moon"}`)
+    _ = chief().post("/questions", `{"stem":"Which?","choices":["a","b"],"key":1,"passage_id":1}`)
+    _ = board.new_paper([(1, [2, 1])])
+
+    taking: sql.Statement = "update paper set is_taken = true"
+    locks: List<sql.Statement> = [
+      "update question set is_locked = true",
+      "update passage set is_locked = true",
+    ]
+    for lock in locks {
+      expect refusal([taking, lock]) == "taking_a_paper_locks_its_wording"
+    }
+
+    expect refusal(locks + [taking]) is none
+  })
+}
+
+test "the database refuses to delete a paper, a question or a passage" {
+  with_server(() => {
+    _ = chief().post("/passages", `{"title":"Tides","text":"The moon"}`)
+    _ = taken_paper([(new_question(capital, 1), [3, 1, 2])])
+    _ = new_question(capital, 1)
+
+    expect refusal(["delete from item", "delete from paper"]) == "paper_is_never_deleted"
+    expect refusal(["delete from question where id = 2"]) == "question_is_never_deleted"
+    expect refusal(["delete from passage"]) == "passage_is_never_deleted"
+  })
+}
+
 test "the database refuses to change or lose an answer or a mark" {
   with_server(() => {
     _ = board.load(taken_paper([(new_question(capital, 1), [3, 1, 2])]), ["ann A"])
