@@ -73,6 +73,71 @@ test "two questions can't be merged into each other at once" {
   })
 }
 
+// Sends an author's edit while the paper that it would change is being taken.
+fn edit_while_taking(path: Str, edited: Str) {
+  with_server(() => {
+    ann = board.hire("ann", :author)
+    _ = ann.post("/passages", `{"title":"Tides","text":"The moon"}`)
+    _ = ann.post("/questions", `{"stem":"Which?","choices":["a","b"],"key":1,"passage_id":1}`)
+    paper = board.new_paper([(1, [2, 1])])
+    handed_out = chief().get("/papers/{paper}")
+
+    replies = board.overlap(
+      () => board.take_edition(paper, handed_out.text_at("edition")),
+      () => ann.put(path, edited),
+    )
+
+    now = chief().get("/papers/{paper}")
+    is_taken = now.json_at("is_taken") == "true"
+    expect (now.json_at("booklet") == handed_out.json_at("booklet")) == is_taken
+    expect replies.map(reply => reply.status()) == if is_taken { [204, 409] } else { [409, 200] }
+  })
+}
+
+test "a question's edit and the taking of its paper never both succeed" {
+  edit_while_taking("/questions/1", `{"stem":"Which?","choices":["b","a"],"key":2,"passage_id":1}`)
+}
+
+test "a passage's edit and the taking of its paper never both succeed" {
+  edit_while_taking("/passages/1", `{"title":"Tides","text":"The sun"}`)
+}
+
+test "a paper's edit and its taking never both succeed" {
+  edit_while_taking("/papers/1", board.paper_body([(1, [1, 2])]))
+}
+
+test "a merge never pairs up choices that an author is changing" {
+  with_server(() => {
+    for _ in 0..2 { _ = new_question(capital, 1) }
+    replies = board.overlap(
+      () => apply(merge(1, 2)),
+      () => chief().put("/questions/2", board.question_body(["Paris", "Nice", "Lyon"], 1)),
+    )
+
+    is_edited = chief().get("/questions/2").text_at("choices.1") == "Nice"
+    expect replies.map(reply => reply.status()) == if is_edited { [201, 200] } else { [201, 409] }
+    expect chief().get("/questions/1").json_at("pairing")
+      == if is_edited { "[1,3,2]" } else { "[1,2,3]" }
+  })
+}
+
+test "a preview sees all of a correction that's made while it runs, or none of it" {
+  with_server(() => {
+    items = List.filled_by(2, _ => (new_question(capital, 2), List.filled_by(3, at => at + 1)))
+    for sheet in ["ann AA", "bo BA"] { _ = load(taken_paper(items), [sheet]) }
+    replies = board.overlap(
+      () => chief().post("/corrections/preview", rekey(2, 1)),
+      () => apply(rekey(1, 1)),
+    )
+
+    moves = board.report_lines(replies[0]).filter(line => not line.starts_with("paper"))
+    expect moves == ["ann 0/2 U -> 1/2 B", "bo 1/2 B -> 2/2 A"]
+      or moves == ["ann 1/2 B -> 2/2 A", "bo 0/2 U -> 1/2 B"]
+    expect replies[1].status() == 201
+    expect history(1) == ["0/2 U", "1/2 B"] and history(2) == ["1/2 B", "0/2 U"]
+  })
+}
+
 test "whatever fails, a correction is made in full or not at all, and a retry makes it once" {
   set_time_limit(5m)
   with_server(() => {
