@@ -75,7 +75,7 @@ pub fn taken_paper(items: [(Int, List<Int>)]) -> Int {
 }
 
 // Each sheet is a candidate and their letters, with a dash for a blank, as in "ann B-A".
-pub fn load(paper: Int, sheets: [Str]) -> Reply {
+pub fn batch(sheets: [Str]) -> Text {
   scripts = sheets.map(sheet => {
     (candidate, letters) = sheet.cut(' ')
     answers =
@@ -83,7 +83,11 @@ pub fn load(paper: Int, sheets: [Str]) -> Reply {
     json.object().put("candidate", candidate).put("answers", answers).finish()
   })
 
-  chief().post("/papers/{paper}/scripts", `{"scripts":[` + scripts.join(",") + "]}")
+  `{"scripts":[` + scripts.join(",") + "]}"
+}
+
+pub fn load(paper: Int, sheets: [Str]) -> Reply {
+  chief().post("/papers/{paper}/scripts", batch(sheets))
 }
 
 // As in "2/3 B".
@@ -138,13 +142,17 @@ pub fn merge(duplicate: Int, survivor: Int, pairing: List<Int>? = none) -> Text 
 }
 
 const round_trip = 10ms
-const longest_lead = 36
+const longest_lead = 42
 
 // Runs the test once for each head start that either call can have, in round trips to the database.
 // That reaches the gaps between their statements, which a simulation's few orders tend to miss.
 pub fn overlap<T: Owned>(first: concurrent fn() -> T, second: concurrent fn() -> T) -> List<T> {
   lead = each(-longest_lead..=longest_lead)
   scenarios.set_peer("sql", :slow(round_trip))
+
+  // This opens a connection for each, or a short call would be over before the other had one.
+  _ = tasks.map_index(2, _ => chief().get("/papers"))
+
   both_begun = Clock.now() + round_trip * lead.abs()
   outcomes = tasks.map_index(2, i => {
     is_late = (i == 0) == (lead < 0)
