@@ -1,4 +1,7 @@
-import server/scenarios { anonymous }
+import json
+import server/access_test { Customer }
+import server/scenarios { TestClient, anonymous }
+import server/test_db
 import ./board { capital, chief, hire, with_server }
 
 with scenarios, Keys, KeyChecks = board.fake_keys()
@@ -61,3 +64,117 @@ test "to a scorer, a future paper doesn't exist" {
     expect sam.post("/papers/{paper}/scripts", batch).status() == 404
   })
 }
+
+test "a valid write works for its own roles, and changes nothing for the others" {
+  with_server(() => {
+    role = each(Role.all)
+    client = hire("pat", role)
+    question = board.new_question(capital, 1)
+    _ = board.taken_paper([(question, [3, 1, 2])])
+    for _ in 0..2 { _ = board.new_paper([(question, [1, 2, 3])]) }
+
+    passage = `{"title":"Tides","text":"The moon"}`
+    paper = board.paper_body([(question, [2, 1, 3])])
+    sitting = json.object().put("edition", board.edition(3)).finish()
+    writes: List<(Text, Text, Text, Role, Int)> = [
+      ("POST", "/accounts", `{"name":"di","role":"chief"}`, :chief, 201),
+      ("POST", "/accounts/1/token", "", :chief, 201),
+      ("POST", "/passages", passage, :author, 201),
+      ("PUT", "/passages/1", passage, :author, 200),
+      ("POST", "/questions", board.question_body(capital, 1), :author, 201),
+      ("PUT", "/questions/2", board.question_body(capital, 2), :author, 200),
+      ("POST", "/papers", paper, :author, 201),
+      ("PUT", "/papers/2", paper, :author, 200),
+      ("POST", "/papers/3/take", sitting, :chief, 204),
+      ("POST", "/papers/1/scripts", board.batch(["ann B"]), :scorer, 201),
+      ("POST", "/corrections/preview", board.rekey(question, 2), :chief, 200),
+      ("POST", "/corrections", board.rekey(question, 2), :chief, 201),
+    ]
+
+    for (method, path, body, owner, status) in writes {
+      if role == owner or role == :chief {
+        expect client.call(method, path, body).status() == status
+      } else {
+        before = test_db.read_rows()
+        expect client.call(method, path, body).status() == 403
+        expect test_db.read_rows() == before
+      }
+    }
+  })
+}
+
+// It finds the routes by itself, so it covers those that are added later.
+test "no route lets an author or a scorer go beyond their role" {
+  set_time_limit(10m)
+  access_test.run(with_server, set_up_board, [:shared("/*")], read_rows: test_db.rows)
+}
+
+// Adds something and then saves it again, so that the test has an example of each request.
+fn write(author: TestClient, path: Str, body: Str, id_at: Str = "id") -> Int {
+  id = author.post(path, body).int_at(id_at)
+  expect author.put("{path}/{id}", body).status() == 200
+  id
+}
+
+fn write_question(author: TestClient, topic: Str) -> Int {
+  passage = json.object().put("title", "{topic} title").put("text", "{topic} text").finish()
+  question = json.object()
+    .put("stem", "{topic} stem")
+    .put("choices", ["{topic} yes", "{topic} no"])
+    .put("key", 1)
+    .put("passage_id", write(author, "/passages", passage))
+  write(author, "/questions", question.finish())
+}
+
+fn write_paper(author: TestClient, title: Str, questions: [Int]) -> Int {
+  order: List<Int> = [2, 1]
+  body = board.paper_body(questions.map(question => (question, order)))
+  write(author, "/papers", body.replace("Geography", title), "paper.id")
+}
+
+fn set_up_board(name: Str) -> Customer {
+  (author, scorer) = (hire("{name} the author", :author), hire("{name} the scorer", :scorer))
+  _ = write_paper(author, "{name} future paper", [write_question(author, "{name} future")])
+
+  asked = List.filled_by(2, _ => write_question(author, "{name} past"))
+  past = write_paper(author, "{name} past paper", asked)
+  expect board.take_edition(past, board.edition(past)).status() == 204
+  expect scorer.post("/papers/{past}/scripts", board.batch(["{name}-pupil AB"])).status() == 201
+  for body in [
+    board.rekey(asked[0], 2),
+    board.rekey(asked[1], 2),
+    board.merge(asked[0], asked[1], [1, 2]),
+  ] {
+    expect chief().post("/corrections/preview", body).status() == 200
+    expect board.apply(body).status() == 201
+  }
+
+  Customer {
+    people: [chief(), author, scorer],
+    refused: [
+      (
+        author,
+        "/* except /passages/* /questions/* /papers /papers/:id /papers/:id/scheme /healthz",
+      ),
+      (scorer, "GET /* except /papers /papers/:id /papers/:id/scripts /scripts/:id /healthz"),
+      (scorer, "POST PUT PATCH DELETE /* except /papers/:id/scripts"),
+    ],
+    never_changes: [
+      ([author, scorer], "select account::text from account"),
+      ([author, scorer], "select correction::text from correction"),
+      ([author, scorer], "select question::text from question where is_locked"),
+      ([author, scorer], "select paper::text from paper where is_taken"),
+      ([author], "select mark::text from mark"),
+    ],
+    never_sees: [([author], "select candidate from script"), ([scorer], unreleased_words)],
+  }
+}
+
+// The test copies the set-up's requests, so some future papers have a taken one's words.
+const unreleased_words: Sql = """
+  select words from (
+    select title, is_taken from paper
+    union all select unnest(choices || stem), is_locked from question
+    union all select unnest(array[title, text]), is_locked from passage) written (words, is_released)
+  group by words having not bool_or(is_released)
+  """
