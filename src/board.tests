@@ -40,9 +40,11 @@ pub fn new_question(choices: [Str], key: Int) -> Int {
   chief().post("/questions", question_body(choices, key)).int_at("id")
 }
 
-// Each item is a question and the order of its choices. An A needs 75 percent, and a B 50.
-pub fn paper_body(items: [(Int, List<Int>)]) -> Text {
-  boundaries = `[{"grade":"A","percent":75},{"grade":"B","percent":50},{"grade":"U","percent":0}]`
+const usual_boundaries: Str =
+  `[{"grade":"A","percent":75},{"grade":"B","percent":50},{"grade":"U","percent":0}]`
+
+// Each item is a question and the order of its choices.
+pub fn paper_body(items: [(Int, List<Int>)], boundaries: Str = usual_boundaries) -> Text {
   listed = items.map(((question, order)) => {
     json.object().put("question_id", question).put("choice_order", order).finish()
   })

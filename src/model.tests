@@ -1,69 +1,115 @@
 // Runs generated histories on the server and on a plain model. The model knows a choice only by its
 // meaning, which is a color, so it has none of the server's numbers, shuffles or pairings.
+import json { Json }
 import keys
+import random
 import server/scenarios
 import ./board { apply, chief, report_lines, with_server }
 
 with scenarios, Keys, keys.KeyChecks = board.fake_keys()
 
-type Color = red | green | blue
-type QuestionNumber = Int where 1 <= it <= 4
-type OrderNumber = Int where 0 <= it <= 5
+type Color = red | green | blue | gold | pink
+type ChoiceCount = Int where 2 <= it <= 5
+type QuestionNumber = Int where 1 <= it <= 5
 
-const orders: List<List<Color>> = [
-  [:red, :green, :blue],
-  [:green, :blue, :red],
-  [:blue, :green, :red],
-  [:blue, :red, :green],
-  [:red, :blue, :green],
-  [:green, :red, :blue],
-]
+// Two questions have the same words for a color only if they're in the same style.
+type Style = pale | deep | dull
 
-// Each question has its own words for the colors, and was written in its own order.
-fn words(question: Int, color: Color) -> Text { "{color.name} {question}" }
+// A question as its author wrote it.
+data Written { colors: List<Color>, style: Style }
+
+fn Written.words(self, color: Color) -> Text { "{@style.name} {color.name}" }
+fn Written.number_of(self, color: Color) -> Int { position(@colors, color) + 1 }
 fn position(colors: [Color], color: Color) -> Int { colors.find(color) else panic("it has each") }
-fn number_of(question: Int, color: Color) -> Int { position(orders[question], color) + 1 }
+
+// A question has the first few colors, so this turns any color into one of its own.
+fn among(colors: [Color], color: Color) -> Color { Color.all[Int(color) % colors.size] }
+
+fn shuffled_colors(count: Int, edit rng: random.Rng) -> List<Color> {
+  var colors = List.filled_by(count, at => Color.all[at])
+  rng.shuffle(edit colors)
+  colors
+}
+
+data Band is Json { grade: Text, percent: Int }
+
+// `thirds` is out of order, and has a boundary on each side of 1 in 3 and of 2 in 3.
+type Scale = usual | thirds | extremes | single
+
+fn Scale.bands(self) -> List<Band> {
+  percents: List<Int> = match self {
+    :usual => [75, 50, 0]
+    :thirds => [34, 0, 67, 33, 66]
+    :extremes => [0, 1, 100]
+    :single => [0]
+  }
+
+  percents.map(percent => Band { grade: "G{percent}", percent })
+}
 
 data Asked { question: Int, printed: List<Color> }
 data Sitter { script: Int, picked: List<Color?>, history: List<Text> }
-data Exam { asked: List<Asked>, is_taken: Bool = false, sitters: List<Sitter> = [] }
+data Exam { asked: List<Asked>, scale: Scale, is_taken: Bool = false, sitters: List<Sitter> = [] }
 
 // `answers` has the questions that are still in the bank.
 data Model {
+  questions: List<Written> = [],
   answers: Map<Int, Color> = Map(),
   merged_into: Map<Int, Int> = Map(),
   exams: List<Exam> = [],
   scripts: Int = 0,
 }
 
+fn Model.written(self, question: Int) -> Written { @questions[question - 1] }
+
 fn Model.survivor(self, question: Int) -> Int {
   @survivor(@merged_into.get(question) else return question)
 }
 
-fn Model.mark(self, asked: [Asked], picked: [Color?]) -> Text {
+fn Model.mark(self, exam: Exam, picked: [Color?]) -> Text {
   var right = 0, counted = 0
-  for at, each in asked {
+  for at, each in exam.asked {
     answer = @answers.get(@survivor(each.question)) else continue
     counted += 1
     if picked[at] == answer { right += 1 }
   }
 
   if counted == 0 { return "0/0 none" }
-  grade = if 4 * right >= 3 * counted { "A" } else if 2 * right >= counted { "B" } else { "U" }
-  "{right}/{counted} {grade}"
+  var percent = 100 * right / counted
+  bands = exam.scale.bands()
+  while not bands.any(band => band.percent == percent) { percent -= 1 }
+  "{right}/{counted} G{percent}"
 }
 
-fn Model.set_paper(edit self, order: Int) {
-  var asked =
-    @answers.keys().map(question => Asked { question, printed: orders[(order + question) % 6] })
-  if order % 2 == 1 { asked.reverse() }
-  if order >= 4 { _ = asked.pop() }
+fn Model.add_question(edit self, written: Written, answer: Color) {
+  @questions.push(written)
+  @answers[@questions.size] = answer
+  choices = written.colors.map(color => written.words(color))
+  expect board.new_question(choices.map(choice => choice[..]), written.number_of(answer))
+    == @questions.size
+}
+
+// The seed shuffles the questions and their choices. If it's odd, one question is left out.
+fn Model.set_paper(edit self, seed: u8, scale: Scale) {
+  var rng = random.new(seed), asked = List<Asked>()
+  for question, _ in @answers {
+    asked.push(Asked {
+      question,
+      printed: shuffled_colors(@written(question).colors.size, edit rng),
+    })
+  }
+
+  rng.shuffle(edit asked)
+  if seed % 2 == 1 { _ = asked.pop() }
   if asked.is_empty() { return }
 
-  items =
-    asked.map(each => (each.question, each.printed.map(color => number_of(each.question, color))))
-  @exams.push(Exam { asked })
-  expect board.new_paper(items) == @exams.size
+  items = asked.map(each => {
+    (each.question, each.printed.map(color => @written(each.question).number_of(color)))
+  })
+
+  @exams.push(Exam { asked, scale })
+  body = board.paper_body(items, json.encode(scale.bands()))
+  expect chief().post("/papers", body).int_at("paper.id") == @exams.size
 }
 
 // The paper is taken first, if it hasn't been.
@@ -74,27 +120,36 @@ fn Model.sit(edit self, paper: Int, colors: [Color?]) {
     expect board.take_edition(paper, board.edition(paper)).status() == 204
   }
 
-  picked = List.filled_by(exam.asked.size, at => colors[at])
+  picked = List.filled_by(
+    exam.asked.size,
+    at => colors[at % colors.size].map(color => among(exam.asked[at].printed, color)),
+  )
   var letters = ""
   for at, each in exam.asked {
-    letters.push(if picked[at] is some(color) { "ABC"[position(each.printed, color)] } else { '-' })
+    letters.push(
+      if picked[at] is some(color) { "ABCDE"[position(each.printed, color)] } else { '-' }
+    )
   }
 
   @scripts += 1
   expect board.load(paper, ["c{@scripts} {letters}"]).int_at("scripts.0.id") == @scripts
-  sitter = Sitter { script: @scripts, picked, history: [@mark(exam.asked, picked)] }
+  sitter = Sitter { script: @scripts, picked, history: [@mark(exam, picked)] }
   @exams[paper - 1].is_taken = true
   @exams[paper - 1].sitters.push(sitter)
 }
 
-type Fix = rekey(Color) | withdraw | merge(QuestionNumber)
+type Pairing = given | by_words
+type Fix = rekey(Color) | withdraw | merge(QuestionNumber, Pairing)
 
 fn Model.allows(self, question: Int, fix: Fix) -> Bool {
   answer = @answers.get(question) else return false
   match fix {
     :rekey(color) => color != answer
     :withdraw => true
-    :merge(into) => into != question and @answers.get(into) == answer
+    :merge(into, pairing) => into != question
+      and @answers.get(into) == answer
+      and @written(into).colors.size == @written(question).colors.size
+      and (pairing is :given or @written(into).style == @written(question).style)
   }
 }
 
@@ -104,7 +159,7 @@ fn Model.correct(edit self, question: Int, fix: Fix) -> List<Text> {
   match fix {
     :rekey(color) => @answers[question] = color
     :withdraw => _ = @answers.swap_remove(question)
-    :merge(into) => {
+    :merge(into, _) => {
       _ = @answers.swap_remove(question)
       @merged_into[question] = into
     }
@@ -121,7 +176,7 @@ fn Model.correct(edit self, question: Int, fix: Fix) -> List<Text> {
     effect = if exam.is_taken { "rescored" } else { @exams[at].repair(numbers[0] - 1, fix) }
     report.push("paper {at + 1} {effect} {numbers} of {exam.sitters.size}")
     for index, sitter in exam.sitters {
-      (was, now) = (before.mark(exam.asked, sitter.picked), @mark(exam.asked, sitter.picked))
+      (was, now) = (before.mark(exam, sitter.picked), @mark(exam, sitter.picked))
       @exams[at].sitters[index].history.push(now)
       if was.cut(' ').1 != now.cut(' ').1 { report.push("c{sitter.script} {was} -> {now}") }
     }
@@ -132,7 +187,7 @@ fn Model.correct(edit self, question: Int, fix: Fix) -> List<Text> {
 
 fn Exam.repair(edit self, at: Int, fix: Fix) -> Text {
   if fix is :rekey(_) { return "rekeyed" }
-  if fix is :merge(into) and not @asked.any(each => each.question == into) {
+  if fix is :merge(into, _) and not @asked.any(each => each.question == into) {
     @asked[at].question = into
     return "question_replaced"
   }
@@ -141,17 +196,22 @@ fn Exam.repair(edit self, at: Int, fix: Fix) -> Text {
   "question_removed"
 }
 
-fn Model.try_fix(edit self, question: Int, fix: Fix) {
+fn Model.try_fix(edit self, question: Int, wanted: Fix) {
+  written = @written(question)
+  fix: Fix = if wanted is :rekey(color) { :rekey(among(written.colors, color)) } else { wanted }
   body = match fix {
-    :rekey(color) => board.rekey(question, number_of(question, color))
+    :rekey(color) => board.rekey(question, written.number_of(color))
     :withdraw => board.withdraw(question)
-    :merge(into) =>
-      board.merge(question, into, orders[question].map(color => number_of(into, color)))
+    :merge(into, :by_words) => board.merge(question, into)
+    :merge(into, :given) => {
+      partners = written.colors.filter_map(color => @written(into).colors.find(color))
+      board.merge(question, into, partners.map(at => at + 1))
+    }
   }
 
   (preview, made) = (chief().post("/corrections/preview", body), apply(body))
   if not @allows(question, fix) {
-    is_own = fix is :merge(into) and into == question and @answers.has(question)
+    is_own = fix is :merge(into, _) and into == question and @answers.has(question)
     expect made.status() == if is_own { 400 } else { 409 }
     expect preview.body == made.body
     return
@@ -170,11 +230,12 @@ fn Model.expect_same_as_server(self) {
       path = "booklet.questions.{index}"
       expect printed.int_at("{path}.number") == index + 1
       for place, color in each.printed {
-        expect printed.text_at("{path}.choices.{place}.text") == words(each.question, color)
+        expect printed.text_at("{path}.choices.{place}.text")
+          == @written(each.question).words(color)
       }
 
       answer = @answers.get(@survivor(each.question)) else continue
-      expect keys[index] == "ABC"[position(each.printed, answer)]
+      expect keys[index] == "ABCDE"[position(each.printed, answer)]
     }
 
     for sitter in exam.sitters {
@@ -183,7 +244,7 @@ fn Model.expect_same_as_server(self) {
       for index, picked in sitter.picked {
         if picked is some(color) {
           expect script.text_at("answers.{index}.picked.text")
-            == words(exam.asked[index].question, color)
+            == @written(exam.asked[index].question).words(color)
         } else {
           expect script.json_at("answers.{index}.picked") == "null"
         }
@@ -194,57 +255,75 @@ fn Model.expect_same_as_server(self) {
 
 // `agree_and_merge` corrects the duplicate's key first, since few merges would succeed by chance.
 type Action =
-  | set_paper(OrderNumber)
-  | sit(u8, [Color?; 4])
+  | set_paper(u8, Scale)
+  | sit(u8, [Color?; 5])
   | fix(QuestionNumber, Fix)
-  | agree_and_merge(QuestionNumber, QuestionNumber)
+  | agree_and_merge(QuestionNumber, QuestionNumber, Pairing)
+
+fn Model.act(edit self, action: Action) {
+  match action {
+    :set_paper(seed, scale) => @set_paper(seed, scale)
+    :sit(paper, colors) => @sit(Int(paper) % @exams.size + 1, colors)
+    :fix(question, fix) => @try_fix(question, fix)
+    :agree_and_merge(question, into, pairing) => {
+      if @answers.get(into) is some(color) { @try_fix(question, :rekey(color)) }
+      @try_fix(question, :merge(into, pairing))
+    }
+  }
+}
+
+// The first four questions could all be merged, and are on a paper that has been taken. The fifth
+// has another number of choices.
+fn starting_board(count: ChoiceCount, scale: Scale) -> Model {
+  var model = Model {}, rng = random.new(count)
+  for style in [Style.pale, :pale, :deep, :pale] {
+    model.add_question(Written { colors: shuffled_colors(count, edit rng), style }, :red)
+  }
+
+  model.set_paper(0, scale)
+  model.sit(1, [:red, :red, :green, :blue])
+  model.sit(1, [:green, :blue, :red, none])
+  model.add_question(Written { colors: shuffled_colors(7 - count, edit rng), style: :pale }, :red)
+  model.set_paper(5, :usual)
+  model
+}
 
 // A list would often be too short to correct a question after a merge.
 type Actions = [Action; 16]
 
-fn play(actions: [Action]) {
-  var model = Model {}
-  for question in 1..=4 {
-    choices = orders[question].map(color => words(question, color))
-    _ = board.new_question(choices.map(choice => choice[..]), number_of(question, :red))
-    model.answers[question] = :red
-  }
-
-  for order in [0, 5] { model.set_paper(order) }
-  model.sit(1, [:red, :red, :green, :blue])
-  model.sit(1, [:green, :blue, :red, none])
-
-  for action in actions {
-    match action {
-      :set_paper(order) => model.set_paper(order)
-      :sit(paper, colors) => model.sit(Int(paper) % model.exams.size + 1, colors)
-      :fix(question, fix) => model.try_fix(question, fix)
-      :agree_and_merge(question, into) => {
-        if model.answers.get(into) is some(color) { model.try_fix(question, :rekey(color)) }
-        model.try_fix(question, :merge(into))
-      }
-    }
-  }
-
-  model.expect_same_as_server()
-}
-
-test "the server agrees with a model that knows choices by their meaning" (actions: Actions) {
+test "the server agrees with a model that knows choices by their meaning" (
+  count: ChoiceCount,
+  scale: Scale,
+  actions: Actions,
+) {
   set_time_limit(5m)
-  with_server(() => play(actions))
+  with_server(() => {
+    var model = starting_board(count, scale)
+    for action in actions { model.act(action) }
+    model.expect_same_as_server()
+  })
 }
+
+const chain_of_merges: List<Action> = [
+  :fix(4, :rekey(:green)),
+  :fix(3, :merge(4, :given)),
+  :fix(5, :merge(1, :given)),
+  :fix(3, :merge(1, :by_words)),
+  :fix(2, :merge(1, :by_words)),
+  :agree_and_merge(1, 3, :given),
+  :set_paper(2, :thirds),
+  :agree_and_merge(3, 4, :given),
+  :sit(1, [:green, :blue, :blue, :blue, :gold]),
+  :fix(4, :rekey(:blue)),
+  :sit(0, [:green, :green, :green, :red, :pink]),
+  :fix(4, :withdraw),
+]
 
 test "the server agrees with the model along a chain of merges" {
-  with_server(() => play([
-    :fix(4, :rekey(:blue)),
-    :fix(3, :merge(4)),
-    :fix(2, :merge(1)),
-    :agree_and_merge(1, 3),
-    :set_paper(3),
-    :agree_and_merge(3, 4),
-    :sit(1, [:green, :blue, :blue, :blue]),
-    :fix(4, :rekey(:green)),
-    :sit(0, [:green, :green, :green, :red]),
-    :fix(4, :withdraw),
-  ]))
+  with_server(() => {
+    var model = starting_board(each(2..=5), each(Scale.all))
+    for action in chain_of_merges { model.act(action) }
+    expect model.survivor(2) == 4
+    model.expect_same_as_server()
+  })
 }
