@@ -10,16 +10,29 @@ with scenarios, Keys, keys.KeyChecks = board.fake_keys()
 
 type Color = red | green | blue | gold | pink
 type ChoiceCount = Int where 2 <= it <= 5
-type QuestionNumber = Int where 1 <= it <= 5
+type PassageNumber = Int where 1 <= it <= 3
+
+// It wraps around, if the bank has fewer.
+type QuestionNumber = Int where 1 <= it <= 8
 
 // Two questions have the same words for a color only if they're in the same style.
 type Style = pale | deep | dull
 
 // A question as its author wrote it.
-data Written { colors: List<Color>, style: Style }
+data Written { colors: List<Color>, style: Style, passage: PassageNumber? = none }
 
 fn Written.words(self, color: Color) -> Text { "{@style.name} {color.name}" }
 fn Written.number_of(self, color: Color) -> Int { position(@colors, color) + 1 }
+
+fn Written.body(self, answer: Color) -> Text {
+  json.object()
+    .put("stem", "Which is {@style.name}?")
+    .put("choices", @colors.map(color => @words(color)))
+    .put("key", @number_of(answer))
+    .put("passage_id", @passage)
+    .finish()
+}
+
 fn position(colors: [Color], color: Color) -> Int { colors.find(color) else panic("it has each") }
 
 // A question has the first few colors, so this turns any color into one of its own.
@@ -58,8 +71,12 @@ data Model {
   merged_into: Map<Int, Int> = Map(),
   exams: List<Exam> = [],
   scripts: Int = 0,
+  passages: List<Text> = [],
+  corrected: Set<Int> = Set(),
+  reports: List<Text> = [],
 }
 
+fn Model.wrapped(self, number: Int) -> Int { (number - 1) % @questions.size + 1 }
 fn Model.written(self, question: Int) -> Written { @questions[question - 1] }
 
 fn Model.survivor(self, question: Int) -> Int {
@@ -84,13 +101,56 @@ fn Model.mark(self, exam: Exam, picked: [Color?]) -> Text {
 fn Model.add_question(edit self, written: Written, answer: Color) {
   @questions.push(written)
   @answers[@questions.size] = answer
-  choices = written.colors.map(color => written.words(color))
-  expect board.new_question(choices.map(choice => choice[..]), written.number_of(answer))
-    == @questions.size
+  expect chief().post("/questions", written.body(answer)).int_at("id") == @questions.size
+}
+
+fn Exam.asks(self, question: Int) -> Bool { @asked.any(each => each.question == question) }
+
+// If the edit is refused, the author writes it as a new question.
+fn Model.edit_question(edit self, question: Int, new: Written, answer: Color) {
+  was = @written(question)
+  is_refused = @corrected.has(question)
+    or @exams.any(
+      exam => exam.asks(question) and (exam.is_taken or new.colors.size != was.colors.size)
+    )
+  status = chief().put("/questions/{question}", new.body(answer)).status()
+  expect status == if is_refused { 409 } else { 200 }
+  if is_refused { return @add_question(new, answer) }
+
+  @questions[question - 1] = new
+  @answers[question] = answer
+  for edit exam in @exams {
+    for edit each in exam.asked {
+      if each.question != question { continue }
+      each.printed = each.printed.map(color => new.colors[position(was.colors, color)])
+    }
+  }
+}
+
+fn passage_body(text: Str) -> Text {
+  json.object().put("title", "Paint").put("text", text).finish()
+}
+
+// In the order that they're first needed.
+fn Model.passages_on(self, exam: Exam) -> List<Int> {
+  var needed = List<Int>()
+  for each in exam.asked {
+    needed.push_unique(@written(each.question).passage else continue)
+  }
+
+  needed
+}
+
+fn Model.edit_passage(edit self, passage: Int) {
+  text = "{@passages[passage - 1]} and more"
+  is_refused = @exams.any(exam => exam.is_taken and @passages_on(exam).has(passage))
+  status = chief().put("/passages/{passage}", passage_body(text)).status()
+  expect status == if is_refused { 409 } else { 200 }
+  if not is_refused { @passages[passage - 1] = text }
 }
 
 // The seed shuffles the questions and their choices. If it's odd, one question is left out.
-fn Model.set_paper(edit self, seed: u8, scale: Scale) {
+fn Model.draft_paper(self, seed: u8, scale: Scale) -> Exam? {
   var rng = random.new(seed), asked = List<Asked>()
   for question, _ in @answers {
     asked.push(Asked {
@@ -101,15 +161,29 @@ fn Model.set_paper(edit self, seed: u8, scale: Scale) {
 
   rng.shuffle(edit asked)
   if seed % 2 == 1 { _ = asked.pop() }
-  if asked.is_empty() { return }
+  if asked.is_empty() { none } else { Exam { asked, scale } }
+}
 
-  items = asked.map(each => {
+fn Model.paper_body(self, exam: Exam) -> Text {
+  items = exam.asked.map(each => {
     (each.question, each.printed.map(color => @written(each.question).number_of(color)))
   })
 
-  @exams.push(Exam { asked, scale })
-  body = board.paper_body(items, json.encode(scale.bands()))
-  expect chief().post("/papers", body).int_at("paper.id") == @exams.size
+  board.paper_body(items, json.encode(exam.scale.bands()))
+}
+
+fn Model.set_paper(edit self, seed: u8, scale: Scale) {
+  exam = @draft_paper(seed, scale) else return
+  expect chief().post("/papers", @paper_body(exam)).int_at("paper.id") == @exams.size + 1
+  @exams.push(exam)
+}
+
+fn Model.edit_paper(edit self, paper: Int, seed: u8, scale: Scale) {
+  exam = @draft_paper(seed, scale) else return
+  is_refused = @exams[paper - 1].is_taken
+  status = chief().put("/papers/{paper}", @paper_body(exam)).status()
+  expect status == if is_refused { 409 } else { 200 }
+  if not is_refused { @exams[paper - 1] = exam }
 }
 
 // The paper is taken first, if it hasn't been.
@@ -156,12 +230,14 @@ fn Model.allows(self, question: Int, fix: Fix) -> Bool {
 // Returns the impact report.
 fn Model.correct(edit self, question: Int, fix: Fix) -> List<Text> {
   before = copy self
+  @corrected.add(question)
   match fix {
     :rekey(color) => @answers[question] = color
     :withdraw => _ = @answers.swap_remove(question)
     :merge(into, _) => {
       _ = @answers.swap_remove(question)
       @merged_into[question] = into
+      @corrected.add(into)
     }
   }
 
@@ -196,9 +272,15 @@ fn Exam.repair(edit self, at: Int, fix: Fix) -> Text {
   "question_removed"
 }
 
-fn Model.try_fix(edit self, question: Int, wanted: Fix) {
+fn Model.try_fix(edit self, number: QuestionNumber, wanted: Fix) {
+  question = @wrapped(number)
   written = @written(question)
-  fix: Fix = if wanted is :rekey(color) { :rekey(among(written.colors, color)) } else { wanted }
+  fix: Fix = match wanted {
+    :rekey(color) => :rekey(among(written.colors, color))
+    :withdraw => :withdraw
+    :merge(into, pairing) => :merge(@wrapped(into), pairing)
+  }
+
   body = match fix {
     :rekey(color) => board.rekey(question, written.number_of(color))
     :withdraw => board.withdraw(question)
@@ -220,11 +302,19 @@ fn Model.try_fix(edit self, question: Int, wanted: Fix) {
   expect report_lines(made) == @correct(question, fix)
   expect preview.json_at("papers") == made.json_at("papers")
   expect chief().get("/corrections/{made.int_at("correction.id")}").body == made.body
+  @reports.push(made.body)
 }
 
 fn Model.expect_same_as_server(self) {
+  for at, report in @reports { expect chief().get("/corrections/{at + 1}").body == report }
+
   for at, exam in @exams {
     (printed, keys) = (chief().get("/papers/{at + 1}"), board.key_letters(at + 1))
+    expect printed.int_at("booklet.passages.size") == @passages_on(exam).size
+    for index, passage in @passages_on(exam) {
+      expect printed.text_at("booklet.passages.{index}.text") == @passages[passage - 1]
+    }
+
     expect printed.int_at("booklet.questions.size") == exam.asked.size
     for index, each in exam.asked {
       path = "booklet.questions.{index}"
@@ -266,9 +356,38 @@ fn Model.act(edit self, action: Action) {
     :sit(paper, colors) => @sit(Int(paper) % @exams.size + 1, colors)
     :fix(question, fix) => @try_fix(question, fix)
     :agree_and_merge(question, into, pairing) => {
-      if @answers.get(into) is some(color) { @try_fix(question, :rekey(color)) }
+      if @answers.get(@wrapped(into)) is some(color) { @try_fix(question, :rekey(color)) }
       @try_fix(question, :merge(into, pairing))
     }
+  }
+}
+
+data Rewrite { seed: u8, style: Style, passage: PassageNumber?, new_count: ChoiceCount? }
+
+type Edit =
+  | question(QuestionNumber, Rewrite)
+  | newest_question(Rewrite)
+  | passage(PassageNumber)
+  | paper(u8, u8, Scale)
+
+fn Model.rewrite(edit self, question: Int, rewrite: Rewrite) {
+  var rng = random.new(rewrite.seed)
+  colors = shuffled_colors(rewrite.new_count else @written(question).colors.size, edit rng)
+  answer = colors[rng.below(colors.size)]
+  @edit_question(
+    question,
+    Written { colors, style: rewrite.style, passage: rewrite.passage },
+    answer,
+  )
+}
+
+// Most questions are soon locked, and the newest is the likeliest not to be.
+fn Model.try_edit(edit self, wanted: Edit) {
+  match wanted {
+    :question(number, rewrite) => @rewrite(@wrapped(number), rewrite)
+    :newest_question(rewrite) => @rewrite(@questions.size, rewrite)
+    :passage(passage) => @edit_passage(passage)
+    :paper(paper, seed, scale) => @edit_paper(Int(paper) % @exams.size + 1, seed, scale)
   }
 }
 
@@ -276,14 +395,21 @@ fn Model.act(edit self, action: Action) {
 // has another number of choices.
 fn starting_board(count: ChoiceCount, scale: Scale) -> Model {
   var model = Model {}, rng = random.new(count)
-  for style in [Style.pale, :pale, :deep, :pale] {
-    model.add_question(Written { colors: shuffled_colors(count, edit rng), style }, :red)
+  for passage in 1..=3 {
+    model.passages.push("Passage {passage}")
+    expect chief().post("/passages", passage_body("Passage {passage}")).int_at("id") == passage
+  }
+
+  firsts: List<(Style, PassageNumber?)> = [(:pale, 1), (:pale, none), (:deep, 1), (:pale, none)]
+  for (style, passage) in firsts {
+    model.add_question(Written { colors: shuffled_colors(count, edit rng), style, passage }, :red)
   }
 
   model.set_paper(0, scale)
   model.sit(1, [:red, :red, :green, :blue])
   model.sit(1, [:green, :blue, :red, none])
-  model.add_question(Written { colors: shuffled_colors(7 - count, edit rng), style: :pale }, :red)
+  colors = shuffled_colors(7 - count, edit rng)
+  model.add_question(Written { colors, style: :pale, passage: 2 }, :red)
   model.set_paper(5, :usual)
   model
 }
@@ -300,6 +426,23 @@ test "the server agrees with a model that knows choices by their meaning" (
   with_server(() => {
     var model = starting_board(count, scale)
     for action in actions { model.act(action) }
+    model.expect_same_as_server()
+  })
+}
+
+test "the server agrees with the model while authors edit between corrections" (
+  count: ChoiceCount,
+  scale: Scale,
+  steps: [(Edit, Action); 16],
+) {
+  set_time_limit(5m)
+  with_server(() => {
+    var model = starting_board(count, scale)
+    for (authors_edit, action) in steps {
+      model.try_edit(authors_edit)
+      model.act(action)
+    }
+
     model.expect_same_as_server()
   })
 }
