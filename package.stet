@@ -8,3 +8,7 @@ limits src/main.stet
   // One file says which rows a statement can reach. Plain SQL can reach any.
   only src/access may use server/tables
   nobody may use db.unchecked
+
+  // These two go round the callers' types: one takes no turn, and one reads keys for a scorer.
+  only src/corrections may use src/access.as_chief
+  only src/scripts, src/impact may use src/access.Scorer.keyed_items
