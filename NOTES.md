@@ -7,6 +7,11 @@
 - **May a rescoring lower a grade?** Here it may, and the impact report lists those who go down as
   well as those who go up. The chief examiner can preview that first.
 - **Can a scorer mend answers that were typed in wrongly?** Not here. Loaded answers are final.
+- **May a scorer work out a key that a future paper reuses?** Here they can. They aren't shown keys,
+  but they see picks and marks, so loading invented scripts tells them a taken paper's.
+- **May a scorer know that future papers exist?** Here they can tell. Ids count up, so a gap in them
+  shows a hidden paper or passage. An order that was drawn for a taken paper also avoids those of the
+  future papers that were written before it.
 
 ## Rules that must always hold
 1. My recorded answer is the choice that I picked, however my paper was shuffled, and whatever is
@@ -18,6 +23,7 @@
 5. A correction reaches every paper that uses the question, or a duplicate that was merged into it.
    No future paper keeps a withdrawn question, and no past one is left marked by an old key.
 6. The impact report lists every paper touched and every candidate whose grade moves, and no others.
+   It reads the same ever after.
 7. Only the chief examiner makes corrections. Scorers see neither keys nor future papers, and
    authors don't see candidates.
 
@@ -36,6 +42,7 @@
 - If a paper gives no order for a question, it gets one that no other paper has, while any is left.
   An order that an author gives may repeat another paper's.
 - Duplicates may have different stems and passages. Choices with the same words have to be paired.
+  Only the two questions are compared, and not the duplicates that were merged into them earlier.
 - A taken paper that had both duplicates keeps and counts both. A future one keeps the survivor.
 - Withdrawals and merges are final. A merged question is corrected through its survivor.
 - Every correction adds new marks to each script on the papers that it touches, even if they're the
@@ -43,7 +50,6 @@
 - A preview reserves nothing, so the correction's own report also has what was loaded in between.
 - A candidate is any text, compared exactly, and has one script for each paper. One bad script
   refuses its whole batch.
-- Scorers aren't shown keys, but they see picks and marks, so they could work out a taken paper's.
 - Other writes wait while a correction runs, and fail if that uses up their 30 seconds. A correction
   has 10 minutes, and changes nothing if it runs out.
 - Nothing is ever deleted.

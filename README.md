@@ -76,26 +76,53 @@ same `idempotency-key` header isn't done twice, apart from issuing a token. An e
 
 ## What's proved, and what isn't
 
-These are **proved** of the functions that make each decision, for every call that returns:
+These are **proved** of the functions that make each decision, for every call that returns. Each
+proof stops at its function, so it says nothing of the SQL that feeds it or saves its answer.
 
-- A letter is recorded as the choice that was printed beside it, and a blank as a blank. Answers are
-  refused for their letters exactly when one wasn't printed (letters.stet).
+- A question prints every choice, under letters that run from A with none repeated. A letter is
+  recorded as the choice that was printed beside it, and a blank as a blank. Answers are refused for
+  their letters exactly when one wasn't printed (letters.stet).
 - A merge passes the check only if the choices pair up one to one and the keys agree. A given pairing
-  that does so passes, unless it separates two choices with the same words (pairing.stet).
-- A merge leaves the key that a question is marked by as it was. A later key goes to just the choice
-  that was paired with it (changes.stet).
-- A repaired future paper loses the withdrawn question and no other. A survivor takes its duplicate's
-  place with each partner under the same letter, unless it's on the paper already (changes.stet).
+  that does so passes, unless it separates two choices with the same words. With none given, only
+  equal words are paired, and two questions with the same choices and the same right answer always
+  pass (pairing.stet).
+- A new key changes only the key, and a withdrawal only whether the question counts. A merge leaves
+  the key that a question is marked by as it was. If a later correction is applied to both a duplicate
+  and its survivor, their keys still agree, and they're withdrawn together (changes.stet).
+- A repaired future paper loses the withdrawn question and no other. The rest keep their order, and
+  none is repeated. A survivor takes its duplicate's place with each partner under the same letter,
+  unless it's on the paper already, and then the duplicate is just removed (changes.stet).
 - Marks count the right answers to questions that aren't withdrawn, and the grade is that of the
   highest boundary reached (marking.stet).
 - Rescoring gives each script that it's handed a new version of its marks, and lists exactly those
-  whose grade moves (rescoring.stet).
+  whose grade moves, once each (rescoring.stet).
 
-The **database checks** these at every commit, whichever route writes: a taken paper's numbers and
-orders never change, nor does locked wording, no answer or mark is updated or deleted, a duplicate's
-key agrees with its survivor's, and no future paper has a withdrawn or merged question.
+The **database checks** these at run time, whichever route writes (database.stet):
 
-The rest is **only tested**: finding all the papers, duplicates and scripts that a correction
-touches, saving the results, the report as it's sent, locking what a taken paper printed, and who may
-see what. The tests include generated histories against a plain model, races, crashes and the largest
-requests. On four cores, a correction that rescored a million scripts took 19 seconds.
+- Taking a paper locks its questions and passages. Its numbers and orders then never change, nor does
+  locked wording.
+- No answer, mark or correction is updated or deleted, and a correction's list of papers never
+  changes. No paper, question or passage is deleted.
+- A withdrawal, a merge or a new key for a locked question needs a stored correction that says so.
+  Withdrawals and merges can't be undone.
+- After a new key or a withdrawal, every script that had the question, or a duplicate of it, has new
+  marks from that correction. The marks of each paper's first 100 scripts are also counted again from
+  their answers. The other scripts' marks aren't, nor is any grade.
+- A correction lists every paper that still has its question, or a duplicate that's merged into it.
+- A duplicate's key agrees with its survivor's, and no future paper has a withdrawn or merged question.
+
+The rest is **only tested**:
+
+- That the marks and grades which are saved are the right ones, including a script's first, and that a
+  report has just the right papers and candidates. Generated histories are compared with a plain
+  model. They have 2 to 5 choices, four sets of boundaries, both ways of pairing, passages and
+  authors' edits (model.tests).
+- That edits, loads, previews, corrections and the taking of a paper can overlap, and that a
+  correction survives a crash (races.tests).
+- Who may use each route, including any that's added later (access.tests).
+- That a scorer's replies don't depend on a future paper or on a key, nor an author's on the
+  candidates. Each scene is played with two versions of the secret, and the replies are compared byte
+  for byte (privacy.tests). That leaves out timing, and what NOTES.md says that marks, ids and drawn
+  orders give away.
+- The largest requests (test/full_size.py). On four cores, a correction that rescored a million
+  scripts has taken from 20 seconds to a minute, depending on the machine.
