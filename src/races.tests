@@ -10,11 +10,17 @@ import ./board {
 
 with scenarios, Keys, keys.KeyChecks = board.fake_keys()
 
-// Sends both at once, in each order that the simulation tries, and returns their statuses.
-fn race(
-  first: concurrent fn() -> scenarios.Reply,
-  second: concurrent fn() -> scenarios.Reply,
-) -> List<Int> {
+type Request = concurrent fn() -> scenarios.Reply
+
+// Sends both at once, and returns their statuses. Each way has its own test, since one that can
+// reach `simulate` would run every head start in many orders.
+type Race = fn(Request, Request) -> List<Int>
+
+fn with_each_head_start(first: Request, second: Request) -> List<Int> {
+  board.overlap(first, second).map(reply => reply.status())
+}
+
+fn in_simulated_orders(first: Request, second: Request) -> List<Int> {
   simulate(only: [], () => tasks.map_index(2, i => if i == 0 {
     first().status()
   } else {
@@ -22,7 +28,7 @@ fn race(
   }))
 }
 
-test "a script that's loaded during a correction ends up marked by the new key" {
+fn load_during_correction(race: Race) {
   with_server(() => {
     paper = taken_paper([(new_question(capital, 2), [3, 1, 2])])
     expect race(() => load(paper, ["ann B"]), () => apply(rekey(1, 1))) == [201, 201]
@@ -36,7 +42,15 @@ test "a script that's loaded during a correction ends up marked by the new key" 
   })
 }
 
-test "two corrections to one paper at once both count" {
+test "a script that's loaded during a correction ends up marked by the new key" {
+  load_during_correction(in_simulated_orders)
+}
+
+test "a load and a correction can overlap by any amount" {
+  load_during_correction(with_each_head_start)
+}
+
+fn correct_twice_at_once(race: Race) {
   with_server(() => {
     paper =
       taken_paper([(new_question(capital, 2), [3, 1, 2]), (new_question(capital, 2), [1, 2, 3])])
@@ -46,7 +60,13 @@ test "two corrections to one paper at once both count" {
   })
 }
 
-test "a paper that's taken during a withdrawal is either refused or keeps its numbers" {
+test "two corrections to one paper at once both count" {
+  correct_twice_at_once(in_simulated_orders)
+}
+
+test "two corrections can overlap by any amount" { correct_twice_at_once(with_each_head_start) }
+
+fn take_during_withdrawal(race: Race) {
   with_server(() => {
     paper = board.new_paper(List.filled_by(2, _ => (new_question(capital, 1), [1, 2, 3])))
     edition = board.edition(paper)
@@ -57,7 +77,15 @@ test "a paper that's taken during a withdrawal is either refused or keeps its nu
   })
 }
 
-test "a paper that's written during a withdrawal doesn't keep the question" {
+test "a paper that's taken during a withdrawal is either refused or keeps its numbers" {
+  take_during_withdrawal(in_simulated_orders)
+}
+
+test "taking a paper and a withdrawal can overlap by any amount" {
+  take_during_withdrawal(with_each_head_start)
+}
+
+fn write_during_withdrawal(race: Race) {
   with_server(() => {
     body = board.paper_body([(new_question(capital, 1), [1, 2, 3])])
     statuses = race(() => chief().post("/papers", body), () => apply(withdraw(1)))
@@ -66,11 +94,27 @@ test "a paper that's written during a withdrawal doesn't keep the question" {
   })
 }
 
-test "two questions can't be merged into each other at once" {
+test "a paper that's written during a withdrawal doesn't keep the question" {
+  write_during_withdrawal(in_simulated_orders)
+}
+
+test "writing a paper and a withdrawal can overlap by any amount" {
+  write_during_withdrawal(with_each_head_start)
+}
+
+fn merge_both_ways_at_once(race: Race) {
   with_server(() => {
     for _ in 0..2 { _ = new_question(capital, 1) }
     expect race(() => apply(merge(1, 2)), () => apply(merge(2, 1))).sorted() == [201, 409]
   })
+}
+
+test "two questions can't be merged into each other at once" {
+  merge_both_ways_at_once(in_simulated_orders)
+}
+
+test "two opposite merges can overlap by any amount" {
+  merge_both_ways_at_once(with_each_head_start)
 }
 
 // Sends an author's edit while the paper that it would change is being taken.
