@@ -176,3 +176,15 @@ test "a merged question can't be corrected or set again, and its survivor can't 
     expect chief().put("/questions/{survivor}", board.question_body(capital, 2)).status() == 409
   })
 }
+
+test "a merge can't turn Lyon into Nice by way of a translation" {
+  with_server(() => {
+    (french, italian) = (new_question(capital, 1), new_question(["Parigi", "Lione", "Nizza"], 1))
+    expect apply(merge(french, italian, [1, 2, 3])).status() == 201
+
+    again = new_question(capital, 1)
+    (duplicate, survivor) = each((italian, again), (again, italian))
+    expect apply(merge(duplicate, survivor, [1, 3, 2])).status() == 409
+    expect apply(merge(duplicate, survivor, [1, 2, 3])).status() == 201
+  })
+}
