@@ -41,8 +41,8 @@
 - A question keeps its number of choices while it's on a paper, and is on each paper at most once.
 - If a paper gives no order for a question, it gets one that no other paper has, while any is left.
   An order that an author gives may repeat another paper's.
-- Duplicates may have different stems and passages. Choices with the same words have to be paired.
-  Only the two questions are compared, and not the duplicates that were merged into them earlier.
+- Duplicates may have different stems and passages. Choices with the same words have to be paired,
+  which includes the words of the duplicates that were merged into either question earlier.
 - A taken paper that had both duplicates keeps and counts both. A future one keeps the survivor.
 - Withdrawals and merges are final. A merged question is corrected through its survivor.
 - Every correction adds new marks to each script on the papers that it touches, even if they're the

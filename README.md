@@ -83,9 +83,10 @@ proof stops at its function, so it says nothing of the SQL that feeds it or save
   recorded as the choice that was printed beside it, and a blank as a blank. Answers are refused for
   their letters exactly when one wasn't printed (letters.stet).
 - A merge passes the check only if the choices pair up one to one and the keys agree. A given pairing
-  that does so passes, unless it separates two choices with the same words. With none given, only
-  equal words are paired, and two questions with the same choices and the same right answer always
-  pass (pairing.stet).
+  that does so passes, unless it separates two choices with the same words, counting those of their
+  earlier duplicates. With none given, only equal words are paired, and two questions with the same
+  choices and the same right answer pass, with that same exception (pairing.stet). Finding the
+  earlier duplicates' words is only tested (merges.tests).
 - A new key changes only the key, and a withdrawal only whether the question counts. A merge leaves
   the key that a question is marked by as it was. If a later correction is applied to both a duplicate
   and its survivor, their keys still agree, and they're withdrawn together (changes.stet).

@@ -11,7 +11,7 @@ import server/verbs { Verbs }
 import ./access { Author, Chief, ChiefsTurn, CorrectionId, QuestionId }
 import ./changes { Change, Merge, NewKey, Standing }
 import ./impact { Plan, Summary, Touched }
-import ./pairing { Keyed, Mismatch }
+import ./pairing { Keyed, Mismatch, Wording }
 import ./papers
 import ./questions { Question }
 import ./rescoring { NextMark }
@@ -54,7 +54,8 @@ fn vet(chief: Chief, edit tx: Tx, proposal: Proposal) -> Change {
       }
 
       survivor = questions.find_in_use(chief.author(), edit tx, asked.into, "into")
-      partners = pairing.pair_up(keyed(question), keyed(survivor), asked.pairing) catch mismatch {
+      (from, to) = (keyed(chief, edit tx, question), keyed(chief, edit tx, survivor))
+      partners = pairing.pair_up(from, to, asked.pairing) catch mismatch {
         fail merge_refusal(mismatch)
       }
 
@@ -63,7 +64,13 @@ fn vet(chief: Chief, edit tx: Tx, proposal: Proposal) -> Change {
   }
 }
 
-fn keyed(question: Question) -> Keyed { Keyed { choices: question.choices, key: question.key } }
+fn keyed(chief: Chief, edit tx: Tx, question: Question) -> Keyed {
+  inherited = tx.all<Wording>("""
+    select distinct unnest(choices) as words, unnest(pairing) as choice
+    from {chief.author().questions()} where merged_into = {question.id}
+    """)
+  Keyed { choices: question.choices, key: question.key, inherited }
+}
 
 fn merge_refusal(mismatch: Mismatch) -> error.Error {
   match mismatch {

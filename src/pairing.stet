@@ -1,7 +1,22 @@
 // Decides whether two questions may be merged, and which of their choices go together.
+import sql { Row }
 import ./shuffle { Choice, Shuffle }
 
-pub data Keyed { choices: List<Text>, key: Choice }
+// Words that a candidate may have picked a choice by.
+pub data Wording is Row { words: Text, choice: Choice }
+
+// `inherited` has the words of the duplicates that were merged into this question earlier.
+pub data Keyed { choices: List<Text>, key: Choice, inherited: List<Wording> }
+
+fn Keyed.wordings(self) -> List<Wording> {
+  require @choices.size <= shuffle.max_choices
+  claim result.size == @choices.size + @inherited.size and result[@choices.size..] == @inherited
+  claim every at in 0..@choices.size {
+    result[at].words == @choices[at] and result[at].choice == at + 1
+  }
+
+  List.filled_by(@choices.size, at => Wording { words: @choices[at], choice: at + 1 }) + @inherited
+}
 
 pub type Mismatch = different_counts | not_one_to_one | same_words_apart | keys_disagree
 
@@ -31,8 +46,10 @@ pub fn pair_up(duplicate: Keyed, survivor: Keyed, proposed: List<Int>?) -> Shuff
   if pairing.count() != duplicate.choices.size { fail Mismatch.not_one_to_one }
 
   // A slip here would give a later key's marks to candidates who picked something else.
-  for at, words in duplicate.choices {
-    if survivor.choices.has(words) and survivor.choices[pairing.choices[at] - 1] != words {
+  theirs = survivor.wordings()
+  for mine in duplicate.wordings() {
+    partner = pairing.choice_at(mine.choice)
+    if theirs.any(other => other.words == mine.words and other.choice != partner) {
       fail Mismatch.same_words_apart
     }
   }
@@ -46,7 +63,8 @@ fn partners_by_words(duplicate: [Text], survivor: [Text]) -> List<Int> {
   duplicate.filter_map(words => survivor.find(words).map(at => at + 1))
 }
 
-// They have the same choices, in any order and each once, and their keys have the same words.
+// They have the same choices, in any order and each once, and their keys have the same words. No
+// earlier merge has made some words stand for one of those here, and for another there.
 spec fn are_true_duplicates(duplicate: Keyed, survivor: Keyed) -> Bool {
   duplicate.choices.size == survivor.choices.size
     and duplicate.choices.size <= shuffle.max_choices
@@ -54,6 +72,13 @@ spec fn are_true_duplicates(duplicate: Keyed, survivor: Keyed) -> Bool {
     and (every words in duplicate.choices { survivor.choices.has(words) })
     and survivor.choices.all_distinct(words => words)
     and duplicate.choices.get(duplicate.key - 1) == survivor.choices.get(survivor.key - 1)
+    and every mine in duplicate.wordings() {
+      every other in survivor.wordings() {
+        if mine.words == other.words {
+          duplicate.choices.get(mine.choice - 1) == survivor.choices.get(other.choice - 1)
+        }
+      }
+    }
 }
 
 spec fn may_merge(duplicate: Keyed, survivor: Keyed, partners: [Int]) -> Bool {
@@ -61,9 +86,9 @@ spec fn may_merge(duplicate: Keyed, survivor: Keyed, partners: [Int]) -> Bool {
     and partners.size == survivor.choices.size
     and shuffle.is_one_to_one(partners)
     and partners.get(duplicate.key - 1) == some(survivor.key)
-    and every at in 0..partners.size {
-      if survivor.choices.has(duplicate.choices[at]) {
-        survivor.choices[partners[at] - 1] == duplicate.choices[at]
+    and every mine in duplicate.wordings() {
+      every other in survivor.wordings() {
+        if mine.words == other.words { partners.get(mine.choice - 1) == some(other.choice) }
       }
     }
 }

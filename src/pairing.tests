@@ -1,7 +1,8 @@
 const survivor_choices: List<Text> = ["Paris", "Lyon", "Nice"]
 
 fn paired(choices: List<Text>, key: Choice, proposed: List<Int>?) -> List<Choice> {
-  pair_up(Keyed { choices, key }, Keyed { choices: survivor_choices, key: 1 }, proposed).choices
+  survivor = Keyed { choices: survivor_choices, key: 1, inherited: [] }
+  pair_up(Keyed { choices, key, inherited: [] }, survivor, proposed).choices
 }
 
 expect paired(["Nice", "Paris", "Lyon"], 2, none) == [3, 1, 2]
