@@ -169,3 +169,31 @@ pub fn overlap<T: Owned>(first: concurrent fn() -> T, second: concurrent fn() ->
   scenarios.set_peer("sql", :ok)
   outcomes
 }
+
+// Begins a slow correction, and then `waiting`, whose writes queue up behind it. `meanwhile` runs
+// while they wait, and has to finish before the correction does.
+pub fn behind_a_correction<T: Owned>(waiting: concurrent fn() -> T, meanwhile: fn()) -> T {
+  question = new_question(capital, 1)
+  for _ in 0..60 { _ = new_paper([(question, [1, 2, 3])]) }
+
+  scenarios.set_peer("sql", :slow(round_trip))
+  (finished_at, outcome, corrected_at) = tasks.all(
+    () => {
+      scenarios.wait(round_trip * 35)
+      meanwhile()
+      Clock.now()
+    },
+    () => {
+      scenarios.wait(round_trip * 10)
+      waiting()
+    },
+    () => {
+      expect apply(rekey(question, 2)).status() == 201
+      Clock.now()
+    },
+  )
+
+  scenarios.set_peer("sql", :ok)
+  expect finished_at < corrected_at
+  outcome
+}

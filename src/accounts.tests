@@ -1,0 +1,18 @@
+import keys
+import server/scenarios
+import ./board { capital, chief, hire, new_question, with_server }
+
+with scenarios, Keys, keys.KeyChecks = board.fake_keys()
+
+test "a withdrawal that's waiting for its turn is refused once its token has been ended" {
+  with_server(() => {
+    (dismissed, question) = (hire("di", :chief), new_question(capital, 1))
+    withdrawal = board.behind_a_correction(
+      () => dismissed.post("/corrections", board.withdraw(question)),
+      () => { expect chief().post("/accounts/2/token", "").status() == 201 },
+    )
+
+    expect withdrawal.status() == 401
+    expect chief().get("/questions/{question}").json_at("is_withdrawn") == "false"
+  })
+}
