@@ -12,3 +12,7 @@ limits src/main.stet
   // These two go round the callers' types: one takes no turn, and one reads keys for a scorer.
   only src/corrections may use src/access.as_chief
   only src/scripts, src/impact may use src/access.Scorer.keyed_items
+
+  // A route that took one of the library's callers would write without a turn.
+  nobody may use http.SignedIn.admit
+  only src/corrections may use http.Staff.admit

@@ -65,33 +65,36 @@ test "to a scorer, a future paper doesn't exist" {
   })
 }
 
+// Sets the board up for them. Each is a method, a path, a body, its role and its status.
+fn valid_writes() -> List<(Text, Text, Text, Role, Int)> {
+  question = board.new_question(capital, 1)
+  _ = board.taken_paper([(question, [3, 1, 2])])
+  for _ in 0..2 { _ = board.new_paper([(question, [1, 2, 3])]) }
+
+  passage = `{"title":"Tides","text":"The moon"}`
+  paper = board.paper_body([(question, [2, 1, 3])])
+  sitting = json.object().put("edition", board.edition(3)).finish()
+  [
+    ("POST", "/accounts", `{"name":"di","role":"chief"}`, :chief, 201),
+    ("POST", "/accounts/1/token", "", :chief, 201),
+    ("POST", "/passages", passage, :author, 201),
+    ("PUT", "/passages/1", passage, :author, 200),
+    ("POST", "/questions", board.question_body(capital, 1), :author, 201),
+    ("PUT", "/questions/2", board.question_body(capital, 2), :author, 200),
+    ("POST", "/papers", paper, :author, 201),
+    ("PUT", "/papers/2", paper, :author, 200),
+    ("POST", "/papers/3/take", sitting, :chief, 204),
+    ("POST", "/papers/1/scripts", board.batch(["ann B"]), :scorer, 201),
+    ("POST", "/corrections/preview", board.rekey(question, 2), :chief, 200),
+    ("POST", "/corrections", board.rekey(question, 2), :chief, 201),
+  ]
+}
+
 test "a valid write works for its own roles, and changes nothing for the others" {
   with_server(() => {
     role = each(Role.all)
     client = hire("pat", role)
-    question = board.new_question(capital, 1)
-    _ = board.taken_paper([(question, [3, 1, 2])])
-    for _ in 0..2 { _ = board.new_paper([(question, [1, 2, 3])]) }
-
-    passage = `{"title":"Tides","text":"The moon"}`
-    paper = board.paper_body([(question, [2, 1, 3])])
-    sitting = json.object().put("edition", board.edition(3)).finish()
-    writes: List<(Text, Text, Text, Role, Int)> = [
-      ("POST", "/accounts", `{"name":"di","role":"chief"}`, :chief, 201),
-      ("POST", "/accounts/1/token", "", :chief, 201),
-      ("POST", "/passages", passage, :author, 201),
-      ("PUT", "/passages/1", passage, :author, 200),
-      ("POST", "/questions", board.question_body(capital, 1), :author, 201),
-      ("PUT", "/questions/2", board.question_body(capital, 2), :author, 200),
-      ("POST", "/papers", paper, :author, 201),
-      ("PUT", "/papers/2", paper, :author, 200),
-      ("POST", "/papers/3/take", sitting, :chief, 204),
-      ("POST", "/papers/1/scripts", board.batch(["ann B"]), :scorer, 201),
-      ("POST", "/corrections/preview", board.rekey(question, 2), :chief, 200),
-      ("POST", "/corrections", board.rekey(question, 2), :chief, 201),
-    ]
-
-    for (method, path, body, owner, status) in writes {
+    for (method, path, body, owner, status) in valid_writes() {
       if role == owner or role == :chief {
         expect client.call(method, path, body).status() == status
       } else {
@@ -100,6 +103,22 @@ test "a valid write works for its own roles, and changes nothing for the others"
         expect test_db.read_rows() == before
       }
     }
+  })
+}
+
+test "no write gets its turn once its token has been ended" {
+  with_server(() => {
+    dismissed = hire("di", :chief)
+    writes = valid_writes().filter(((_, path, _, _, _)) => {
+      not path.starts_with("/accounts") and path != "/corrections/preview"  // These don't wait.
+    })
+
+    (method, path, body, _, _) = each(writes)
+    reply = board.behind_a_correction(
+      () => dismissed.call(method, path, body),
+      () => { expect chief().post("/accounts/2/token", "").status() == 201 },
+    )
+    expect reply.status() == 401
   })
 }
 

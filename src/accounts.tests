@@ -16,3 +16,15 @@ test "a withdrawal that's waiting for its turn is refused once its token has bee
     expect chief().get("/questions/{question}").json_at("is_withdrawn") == "false"
   })
 }
+
+test "a chief examiner can't keep their access by renewing a token as it's being ended" {
+  with_server(() => {
+    dismissed = hire("di", :chief)
+    replies = board.overlap(
+      () => chief().post("/accounts/2/token", ""),
+      () => dismissed.post("/accounts/2/token", ""),
+    )
+
+    expect board.with_token("successor", replies[0].text_at("token")).get("/papers").status() == 200
+  })
+}
