@@ -26,6 +26,7 @@
    It reads the same ever after.
 7. Only the chief examiner makes corrections. Scorers see neither keys nor future papers, and
    authors don't see candidates.
+8. Once a token has been ended, no write of its gets a turn. One that has its turn already finishes.
 
 ## Other rules
 - A question has one key and is worth one mark. A wrong answer or a blank costs nothing.

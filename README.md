@@ -120,7 +120,8 @@ The rest is **only tested**:
   authors' edits (model.tests).
 - That edits, loads, previews, corrections and the taking of a paper can overlap, and that a
   correction survives a crash (races.tests).
-- Who may use each route, including any that's added later (access.tests).
+- Who may use each route, including any that's added later, and that a write is refused if its token
+  is ended while it waits (access.tests).
 - That a scorer's replies don't depend on a future paper or on a key, nor an author's on the
   candidates. Each scene is played with two versions of the secret, and the replies are compared byte
   for byte (privacy.tests). That leaves out timing, and what NOTES.md says that marks, ids and drawn

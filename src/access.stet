@@ -21,51 +21,57 @@ pub Role is Json
 pub Role is Row
 
 // The first migration adds this account, which is a chief examiner's.
-const admin_id: Str = "1"
+const admin_id = 1
+
+// Who sent a request. There's no hash for ADMIN_TOKEN, which no request can end.
+pub type Bearer { account_id: Int, token_hash: [u8; 32]? }
+
+fn name_of(bearer: Bearer) -> Text { "{bearer.account_id}" }
 
 data TokenOwner is Row { id: Int, role: Role }
 
 // The first chief examiner's token is a setting. Every other is stored, as its hash.
-pub fn sign_in(request: http.SignInRequest, admin_token: keys.Key) -> auth.SignIn<Text> {
+pub fn sign_in(request: http.SignInRequest, admin_token: keys.Key) -> auth.SignIn<Bearer> {
   proof = auth.verify_key("ADMIN_TOKEN", request.bearer(), admin_token) catch e {
     return auth.key_unavailable(e)
   }
 
   if proof is not none {
-    return auth.by_proof_lookup(proof, _ => :found(copy admin_id, Int(Role.chief)))
+    admin = Bearer { account_id: admin_id, token_hash: none }
+    return auth.by_proof_lookup_with_id(proof, _ => :found(admin, Int(Role.chief)), name_of)
   }
 
-  auth.by_hash(request.bearer(), hash => {
+  auth.by_hash_with_id(request.bearer(), hash => {
     owner = Accounts.whole().find_by_token<TokenOwner>("token_hash", hash) else return :unknown
-    :found("{owner.id}", Int(owner.role))
-  })
+    :found(Bearer { account_id: owner.id, token_hash: hash }, Int(owner.role))
+  }, name_of)
 }
 
 // The chief examiner may do whatever another role may.
-fn has_role(caller: SignedIn<Text>, role: Role) -> Bool {
+fn has_role(caller: SignedIn<Bearer>, role: Role) -> Bool {
   caller.role == Int(role) or caller.role == Int(Role.chief)
 }
 
 pub check Author {}
 
-fn as_author(caller: SignedIn<Text>) -> Author {
+fn as_author(caller: SignedIn<Bearer>) -> Author {
   if not has_role(caller, :author) { fail error.forbidden() }
   Author {}
 }
 
-pub Author is verbs.Caller<Text> {
+pub Author is verbs.Caller<Bearer> {
   checks = ["not a scorer"]
   may_write = false
-  fn admit(take by: SignedIn<Text>, _given: (), edit _tx: NoDatabase) -> Author { as_author(by) }
+  fn admit(take by: SignedIn<Bearer>, _given: (), edit _tx: NoDatabase) -> Author { as_author(by) }
 }
 
 // Anyone who's signed in may read papers, but a scorer only those that have been taken.
 pub check Reader { sees_future: Bool }
 
-pub Reader is verbs.Caller<Text> {
+pub Reader is verbs.Caller<Bearer> {
   checks = []
   may_write = false
-  fn admit(take by: SignedIn<Text>, _given: (), edit _tx: NoDatabase) -> Reader {
+  fn admit(take by: SignedIn<Bearer>, _given: (), edit _tx: NoDatabase) -> Reader {
     Reader { sees_future: has_role(by, :author) }
   }
 }
@@ -74,29 +80,27 @@ pub fn Author.reader(self) -> Reader { Reader { sees_future: true } }
 
 pub check Scorer { sees_future: Bool }
 
-fn as_scorer(caller: SignedIn<Text>) -> Scorer {
+fn as_scorer(caller: SignedIn<Bearer>) -> Scorer {
   if not has_role(caller, :scorer) { fail error.forbidden() }
   Scorer { sees_future: has_role(caller, :author) }
 }
 
-pub Scorer is verbs.Caller<Text> {
+pub Scorer is verbs.Caller<Bearer> {
   checks = ["not an author"]
   may_write = false
-  fn admit(take by: SignedIn<Text>, _given: (), edit _tx: NoDatabase) -> Scorer { as_scorer(by) }
+  fn admit(take by: SignedIn<Bearer>, _given: (), edit _tx: NoDatabase) -> Scorer { as_scorer(by) }
 }
 
 pub fn Scorer.reader(self) -> Reader { Reader { sees_future: @sees_future } }
 
 pub check Chief { pub account_id: Int }
 
-pub fn as_chief(staff: Staff<Text>) -> Chief {
-  Chief { account_id: staff.id.to_int() else panic("sign_in gives an account's number") }
-}
+pub fn as_chief(staff: Staff<Bearer>) -> Chief { Chief { account_id: staff.id.account_id } }
 
-pub Chief is verbs.Caller<Text> {
+pub Chief is verbs.Caller<Bearer> {
   checks = ["not a scorer", "not an author"]
   may_write = false
-  fn admit(take by: Staff<Text>, _given: (), edit _tx: NoDatabase) -> Chief { as_chief(by) }
+  fn admit(take by: Staff<Bearer>, _given: (), edit _tx: NoDatabase) -> Chief { as_chief(by) }
 }
 
 pub fn Chief.author(self) -> Author { Author {} }
@@ -109,48 +113,69 @@ pub fn Chief.scorer(self) -> Scorer { Scorer { sees_future: true } }
 // Serializable transactions would need no lock, but a long rescoring would then conflict with the
 // scorers' loads on every try.
 
-// A trigger in database.stet takes the same lock.
-fn wait_until_alone(edit tx: Tx) {
-  _ = tx.one<Int>("select 1 from pg_advisory_xact_lock(hashtext(current_schema() || ' bank'))")
-}
+// Loads only add scripts, so several can run at once. Accounts have a lock of their own, so that a
+// token can be ended during a correction.
+type Turn = alone | with_other_loads | for_accounts
 
-// Loads only add scripts, so several can run at once.
-fn wait_until_only_loads(edit tx: Tx) {
-  _ = tx.one<Int>(
-    "select 1 from pg_advisory_xact_lock_shared(hashtext(current_schema() || ' bank'))"
-  )
+// A trigger in database.stet takes the bank's lock too.
+fn wait_for_turn(edit tx: Tx, bearer: Bearer, turn: Turn) {
+  _ = match turn {
+    :alone =>
+      tx.one<Int>("select 1 from pg_advisory_xact_lock(hashtext(current_schema() || ' bank'))")
+    :with_other_loads => tx.one<Int>(
+      "select 1 from pg_advisory_xact_lock_shared(hashtext(current_schema() || ' bank'))"
+    )
+    :for_accounts =>
+      tx.one<Int>("select 1 from pg_advisory_xact_lock(hashtext(current_schema() || ' accounts'))")
+  }
+
+  // The token may have been ended during that wait.
+  hash = bearer.token_hash else return
+  if tx.one<Int>("select id from {Accounts.rows()} where token_hash = {hash}") is none {
+    fail error.new(401, "That token has been replaced.")
+  }
 }
 
 pub check AuthorsTurn { pub author: Author }
 
-pub AuthorsTurn is verbs.Caller<Text> {
+pub AuthorsTurn is verbs.Caller<Bearer> {
   checks = ["not a scorer"]
-  fn admit(take by: SignedIn<Text>, _given: (), edit tx: Tx) -> AuthorsTurn {
+  fn admit(take by: SignedIn<Bearer>, _given: (), edit tx: Tx) -> AuthorsTurn {
     author = as_author(by)
-    wait_until_alone(edit tx)
+    wait_for_turn(edit tx, by.id, :alone)
     AuthorsTurn { author }
   }
 }
 
 pub check ScorersTurn { pub scorer: Scorer }
 
-pub ScorersTurn is verbs.Caller<Text> {
+pub ScorersTurn is verbs.Caller<Bearer> {
   checks = ["not an author"]
-  fn admit(take by: SignedIn<Text>, _given: (), edit tx: Tx) -> ScorersTurn {
+  fn admit(take by: SignedIn<Bearer>, _given: (), edit tx: Tx) -> ScorersTurn {
     scorer = as_scorer(by)
-    wait_until_only_loads(edit tx)
+    wait_for_turn(edit tx, by.id, :with_other_loads)
     ScorersTurn { scorer }
   }
 }
 
 pub check ChiefsTurn { pub chief: Chief }
 
-pub ChiefsTurn is verbs.Caller<Text> {
+pub ChiefsTurn is verbs.Caller<Bearer> {
   checks = ["not a scorer", "not an author"]
-  fn admit(take by: Staff<Text>, _given: (), edit tx: Tx) -> ChiefsTurn {
+  fn admit(take by: Staff<Bearer>, _given: (), edit tx: Tx) -> ChiefsTurn {
     chief = as_chief(by)
-    wait_until_alone(edit tx)
+    wait_for_turn(edit tx, by.id, :alone)
     ChiefsTurn { chief }
+  }
+}
+
+pub check AccountsTurn {}
+
+pub AccountsTurn is verbs.Caller<Bearer> {
+  checks = ["not a scorer", "not an author"]
+  fn admit(take by: Staff<Bearer>, _given: (), edit tx: Tx) -> AccountsTurn {
+    wait_for_turn(edit tx, by.id, :for_accounts)
+    AccountsTurn {}
   }
 }
 
@@ -159,7 +184,7 @@ pub ChiefsTurn is verbs.Caller<Text> {
 pub type Accounts {}
 Accounts is tables.Shared { name = "account" }
 
-pub fn accounts(_: Staff<Text>) -> Writable<Accounts, Everyone> { Accounts.rows() }
+pub fn AccountsTurn.accounts(self) -> Writable<Accounts, Everyone> { Accounts.rows() }
 
 // ## The bank
 

@@ -3,12 +3,12 @@ import json { Json }
 import sql { Row }
 import server/auth
 import server/db { Tx }
-import server/http { Created, Staff }
+import server/http { Created }
 import server/row
 import server/verbs { Verbs }
-import ./access { Role }
+import ./access { AccountsTurn, Bearer, Role }
 
-pub fn add_routes(edit router: http.Router<Text>) {
+pub fn add_routes(edit router: http.Router<Bearer>) {
   router.change("POST /accounts", add_account)
 
   // A token is never stored, so a retry can't be sent the same one. It gets a new one.
@@ -20,16 +20,16 @@ type Name = Text where 1 <= it.char_count() <= 100
 data NewAccount is Json { name: Name, role: Role }
 data Added is Json, Row { id: Int }
 
-fn add_account(chief: Staff<Text>, edit tx: Tx, new: NewAccount) -> Created<Added> {
+fn add_account(turn: AccountsTurn, edit tx: Tx, new: NewAccount) -> Created<Added> {
   Created(row.required(tx.execute_one<Added>("""
-    insert into {access.accounts(chief)} (name, role) values ({new.name}, {new.role})
+    insert into {turn.accounts()} (name, role) values ({new.name}, {new.role})
     returning *
     """)))
 }
 
 // The account's last token stops working. `must_change` fails with 404 if no row matches.
-fn replace_token(chief: Staff<Text>, edit tx: Tx, id: Int) -> http.Response {
+fn replace_token(turn: AccountsTurn, edit tx: Tx, id: Int) -> http.Response {
   token = auth.new_token()
-  tx.must_change("update {access.accounts(chief)} set token_hash = {token.hash} where id = {id}")
+  tx.must_change("update {turn.accounts()} set token_hash = {token.hash} where id = {id}")
   http.json_with_token(201, "token", token)
 }

@@ -8,7 +8,7 @@ import server/http { Created, Staff }
 import server/row
 import server/row_ids
 import server/verbs { Verbs }
-import ./access { Author, Chief, ChiefsTurn, CorrectionId, QuestionId }
+import ./access { Author, Bearer, Chief, ChiefsTurn, CorrectionId, QuestionId }
 import ./changes { Change, Merge, NewKey, Standing }
 import ./impact { Plan, Summary, Touched }
 import ./pairing { Keyed, Mismatch, Wording }
@@ -20,7 +20,7 @@ import ./shuffle { Choice }
 // One correction may rescore a whole country's scripts.
 pub const large_job = http.Options { time_limit: 10m, cpu: 60s, memory: 1 << 30 }
 
-pub fn add_routes(edit router: http.Router<Text>) {
+pub fn add_routes(edit router: http.Router<Bearer>) {
   router.with(large_job, group => {
     group.write("POST /corrections/preview", preview)
     group.change("POST /corrections", correct)
@@ -85,7 +85,7 @@ fn merge_refusal(mismatch: Mismatch) -> error.Error {
 data Preview is Json { papers: List<Touched> }
 
 // It's a POST for the sake of its body. It only reads a snapshot, so it needs no turn.
-fn preview(staff: Staff<Text>, proposal: Proposal) -> Preview {
+fn preview(staff: Staff<Bearer>, proposal: Proposal) -> Preview {
   chief = access.as_chief(staff)
   db.snapshot(tx => {
     change = vet(chief, edit tx, proposal)

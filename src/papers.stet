@@ -9,13 +9,13 @@ import server/owned
 import server/row
 import server/row_ids
 import server/verbs { Verbs }
-import ./access { Author, AuthorsTurn, PaperId, QuestionId, Reader }
+import ./access { Author, AuthorsTurn, Bearer, PaperId, QuestionId, Reader }
 import ./changes { Slot }
 import ./letters { Letter }
 import ./marking { Boundaries }
 import ./shuffle { Choice, Shuffle }
 
-pub fn add_routes(edit router: http.Router<Text>) {
+pub fn add_routes(edit router: http.Router<Bearer>) {
   router.change("POST /papers", add_paper)
   router.read("GET /papers", list_papers)
   router.change("PUT /papers/:id", edit_paper)

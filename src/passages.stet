@@ -7,9 +7,9 @@ import server/http { Created }
 import server/owned
 import server/row
 import server/verbs { Verbs }
-import ./access { Author, AuthorsTurn, PassageId }
+import ./access { Author, AuthorsTurn, Bearer, PassageId }
 
-pub fn add_routes(edit router: http.Router<Text>) {
+pub fn add_routes(edit router: http.Router<Bearer>) {
   router.change("POST /passages", add_passage)
   router.read("GET /passages", list_passages)
   router.query("GET /passages/:id", show_passage)

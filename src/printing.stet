@@ -7,11 +7,11 @@ import sql { Row }
 import server/db { Tx }
 import server/http
 import server/verbs { Verbs }
-import ./access { ChiefsTurn, PaperId, PassageId, Reader }
+import ./access { Bearer, ChiefsTurn, PaperId, PassageId, Reader }
 import ./letters { Printed }
 import ./papers
 
-pub fn add_routes(edit router: http.Router<Text>) {
+pub fn add_routes(edit router: http.Router<Bearer>) {
   router.query("GET /papers/:id", show_paper)
   router.change("POST /papers/:id/take", take_paper)
 }

@@ -7,10 +7,10 @@ import server/http { Created }
 import server/owned
 import server/row
 import server/verbs { Verbs }
-import ./access { Author, AuthorsTurn, PassageId, QuestionId }
+import ./access { Author, AuthorsTurn, Bearer, PassageId, QuestionId }
 import ./shuffle { Choice, Shuffle, max_choices }
 
-pub fn add_routes(edit router: http.Router<Text>) {
+pub fn add_routes(edit router: http.Router<Bearer>) {
   router.change("POST /questions", add_question)
   router.read("GET /questions", list_questions)
   router.query("GET /questions/:id", show_question)

@@ -6,13 +6,13 @@ import server/db { Page, Tx }
 import server/http
 import server/owned
 import server/verbs { Verbs }
-import ./access { Chief, CorrectionId, PaperId, QuestionId, ScriptId }
+import ./access { Bearer, Chief, CorrectionId, PaperId, QuestionId, ScriptId }
 import ./corrections { Correction, Report }
 import ./impact { Summary, Touched }
 import ./marking { Mark }
 import ./rescoring { GradeMove }
 
-pub fn add_routes(edit router: http.Router<Text>) {
+pub fn add_routes(edit router: http.Router<Bearer>) {
   router.read("GET /corrections", list_corrections)
   router.with(corrections.large_job, group => group.query("GET /corrections/:id", show_report))
 }

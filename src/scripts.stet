@@ -7,13 +7,13 @@ import server/http { Created }
 import server/owned
 import server/row_ids
 import server/verbs { Verbs }
-import ./access { CorrectionId, PaperId, Scorer, ScorersTurn, ScriptId }
+import ./access { Bearer, CorrectionId, PaperId, Scorer, ScorersTurn, ScriptId }
 import ./letters { Letter }
 import ./marking { Mark, Scheme }
 import ./papers
 import ./shuffle { Choice, Shuffle }
 
-pub fn add_routes(edit router: http.Router<Text>) {
+pub fn add_routes(edit router: http.Router<Bearer>) {
   router.with(http.Options { max_body: 8 << 20, cpu: 10s }, group => {
     group.change("POST /papers/:id/scripts", load_scripts)
   })
