@@ -199,3 +199,16 @@ test "whatever fails, a correction is made in full or not at all, and a retry ma
     for script in [1, 2] { expect history(script) == ["0/1 U", "1/1 A"] }
   })
 }
+
+test "marks can be read while many loads wait for a correction" {
+  with_server(() => {
+    paper = taken_paper([(new_question(capital, 1), [3, 1, 2])])
+    _ = load(paper, ["ann B"])
+    statuses = board.behind_a_correction(
+      () => tasks.map_index(20, i => load(paper, ["c{i} B"]).status()),
+      () => { expect results(paper) == ["ann 1/1 A"] },
+    )
+
+    expect statuses.all(status => status == 201)
+  })
+}
