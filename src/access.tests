@@ -1,4 +1,5 @@
 import json
+import tasks
 import server/access_test { Customer }
 import server/scenarios { TestClient, anonymous }
 import server/test_db
@@ -106,19 +107,41 @@ test "a valid write works for its own roles, and changes nothing for the others"
   })
 }
 
+fn writes_to_the_bank() -> List<(Text, Text, Text, Role, Int)> {
+  valid_writes().filter(((_, path, _, _, _)) => {
+    not path.starts_with("/accounts") and path != "/corrections/preview"
+  })
+}
+
 test "no write gets its turn once its token has been ended" {
   with_server(() => {
     dismissed = hire("di", :chief)
-    writes = valid_writes().filter(((_, path, _, _, _)) => {
-      not path.starts_with("/accounts") and path != "/corrections/preview"  // These don't wait.
-    })
-
-    (method, path, body, _, _) = each(writes)
+    (method, path, body, _, _) = each(writes_to_the_bank())
     reply = board.behind_a_correction(
       () => dismissed.call(method, path, body),
       () => { expect chief().post("/accounts/2/token", "").status() == 201 },
     )
     expect reply.status() == 401
+  })
+}
+
+test "however many writes wait for a correction, every other route still answers" {
+  set_time_limit(2m)
+  with_server(() => {
+    (method, path, body, _, _) = each(writes_to_the_bank())
+    var others = routes.filter(route => route.0 == "GET").map(route => (route.0, route.1, Text("")))
+    others.push(("POST", "/corrections/preview", board.withdraw(1)))
+    others.push(("POST", "/accounts", `{"name":"di","role":"chief"}`))
+    others.push(("POST", "/accounts/1/token", ""))
+
+    statuses = board.behind_a_correction(
+      () => tasks.map_index(20, _ => chief().call(method, path, body).status()),
+      () => {
+        replies = tasks.map(others, other => chief().call(other.0, other.1, other.2))
+        expect replies.all(reply => reply.status() is 200 | 201 | 404)
+      },
+    )
+    expect statuses.all(status => status < 500)
   })
 }
 
