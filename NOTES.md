@@ -51,8 +51,9 @@
 - A preview reserves nothing, so the correction's own report also has what was loaded in between.
 - A candidate is any text, compared exactly, and has one script for each paper. One bad script
   refuses its whole batch.
-- Other writes wait while a correction runs, and fail if that uses up their 30 seconds. A correction
-  has 10 minutes, and changes nothing if it runs out.
+- Other writes to the bank wait while a correction runs, but reads, previews and writes to accounts
+  go on. A write may queue for 30 seconds, and then has 30 more, or 10 minutes if it's a correction.
+  One that runs out of time as it waits gets 503, and changes nothing.
 - Nothing is ever deleted.
 - Sizes: 2 to 26 different choices of 1,000 bytes, a stem of 10,000, a passage of 50,000, a title or a
   candidate of 200, a grade of 40, a reason of 2,000, 500 questions on a paper, and 2,000 scripts in

@@ -16,6 +16,7 @@ database:
 
 `stet release` writes the program to out/. It reads ADMIN_TOKEN, DATABASE_URL, and optionally HOST,
 PORT and HOSTS (the names that it answers to). ADMIN_TOKEN signs in the first chief examiner.
+SQL_POOL is how many connections it opens (16), of which writes to the bank may use half.
 
 In another shell with the same ADMIN_TOKEN, this sets a wrongly keyed question, and then corrects it:
 
@@ -121,7 +122,7 @@ The rest is **only tested**:
 - That edits, loads, previews, corrections and the taking of a paper can overlap, and that a
   correction survives a crash (races.tests).
 - Who may use each route, including any that's added later, and that a write is refused if its token
-  is ended while it waits (access.tests).
+  is ended while it waits. Writes that wait hold up no other route (access.tests).
 - That a scorer's replies don't depend on a future paper or on a key, nor an author's on the
   candidates. Each scene is played with two versions of the secret, and the replies are compared byte
   for byte (privacy.tests). That leaves out timing, and what NOTES.md says that marks, ids and drawn

@@ -8,6 +8,7 @@ import system
 import server/config
 import server/db { Db, Tx }
 import server/http
+import server/slots { SlotTable, Slots }
 import ./access { Bearer, Role }
 import ./accounts
 import ./database
@@ -18,16 +19,20 @@ import ./printing
 import ./papers
 import ./questions
 import ./passages
+import ./write_queue { WriteQueue }
 
 fn add_routes(edit router: http.Router<Bearer>) {
-  accounts.add_routes(edit router)
-  passages.add_routes(edit router)
-  questions.add_routes(edit router)
-  papers.add_routes(edit router)
-  printing.add_routes(edit router)
   scripts.add_routes(edit router)
-  corrections.add_routes(edit router)
-  reports.add_routes(edit router)
+  router.with(http.Options { max_body: 512 << 10 }, group => {
+    accounts.add_routes(edit group)
+    passages.add_routes(edit group)
+    questions.add_routes(edit group)
+    papers.add_routes(edit group)
+    printing.add_routes(edit group)
+    corrections.add_routes(edit group)
+    reports.add_routes(edit group)
+  })
+
   router.health("/healthz", () => true)
 }
 
@@ -41,7 +46,10 @@ fn main() {
     fail config.invalid("ADMIN_TOKEN", "it's under 16 bytes, so it could be guessed")
   }
 
-  http_config = http.Config { max_body: 512 << 10, staff_role: Int(Role.chief) }
+  // That's for a batch of scripts. The queue can't read a body ahead if its route raises the limit.
+  http_config = http.Config { max_body: 8 << 20, staff_role: Int(Role.chief) }
+  connections = settings.int("SQL_POOL", min: 1) else 16
+  queue = WriteQueue { most_at_once: max(connections / 2, 1), max_body: http_config.max_body }
 
   // Check the settings first, since a migration can't be undone.
   http_config.validate(host)
@@ -52,16 +60,19 @@ fn main() {
 
   // Up to four cores serve requests. They share what's created above, and the database's
   // connections. Each has its own copy of anything that's created inside this call.
-  cores.each(config.core_count(port), _ => {
-    with Db = opened {
-      http.serve(
-        host,
-        port,
-        http_config,
-        request => access.sign_in(request, admin_token),
-        http.json_errors,
-        add_routes,
-      )
-    }
-  })
+  with Slots = SlotTable.new() {
+    cores.each(config.core_count(port), _ => {
+      with Db = opened {
+        http.serve(
+          host,
+          port,
+          http_config,
+          request => access.sign_in(request, admin_token),
+          http.json_errors,
+          add_routes,
+          order: queue,
+        )
+      }
+    })
+  }
 }

@@ -14,7 +14,7 @@ import ./papers
 import ./shuffle { Choice, Shuffle }
 
 pub fn add_routes(edit router: http.Router<Bearer>) {
-  router.with(http.Options { max_body: 8 << 20, cpu: 10s }, group => {
+  router.with(http.Options { cpu: 10s }, group => {
     group.change("POST /papers/:id/scripts", load_scripts)
   })
 

@@ -6,6 +6,7 @@ CANDIDATES sets how many sit each of that rescoring's five papers.
 import json
 import os
 import random
+import socket
 import subprocess
 import threading
 import time
@@ -143,11 +144,27 @@ def withdraw_while_loading(question, paper):
             assert call("GET", f"/scripts/{script}")["history"][-1]["mark"]["out_of"] == 59
 
 
+def write_beside_stalled_uploads():
+    """A batch that's still arriving mustn't take a place in the queue of writes."""
+    head = (
+        f"POST /papers/1/scripts HTTP/1.1\r\nhost: 127.0.0.1\r\nauthorization: Bearer {TOKEN}\r\n"
+        "content-type: application/json\r\ncontent-length: 1000000\r\n\r\n{"
+    )
+    uploads = [socket.create_connection(("127.0.0.1", int(os.environ["PORT"]))) for _ in range(20)]
+    for upload in uploads:
+        upload.sendall(head.encode())
+    time.sleep(0.5)
+    call("POST", "/passages", {"title": "Tides", "text": "The moon"}, timed=True)
+    for upload in uploads:
+        upload.close()
+
+
 server = subprocess.Popen([os.environ["PROGRAM"]], env={**os.environ, "ADMIN_TOKEN": TOKEN})
 try:
     wait_until_ready()
     largest_requests()
     large_rescoring()
+    write_beside_stalled_uploads()
 finally:
     server.terminate()
     server.wait()

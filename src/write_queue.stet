@@ -1,0 +1,33 @@
+// A write holds one of the database's connections while it waits for its turn (access.stet). So
+// only some may wait there, and the rest wait here, which leaves connections for everyone else.
+import error
+import server/http
+import server/slots
+import ./access { Bearer }
+
+// `most_at_once` writes may have a connection, and `max_body` is the largest that any route takes.
+pub data WriteQueue { most_at_once: Int, max_body: Size }
+
+pub WriteQueue is http.Order<Bearer> {
+  fn answer(
+    self,
+    edit arrived: http.Arrived<Bearer>,
+    steps: http.OrderSteps<Bearer>,
+  ) -> http.Response {
+    arrived.require_path()
+    route = arrived.require_route()
+    if not route.writes or not waits_for_the_bank(arrived.pattern(route)) {
+      return arrived.run(steps, route)
+    }
+
+    // These come first, so that neither a stranger nor a slow upload takes anyone's place.
+    arrived.require_caller()
+    arrived.read_body(steps, @max_body)
+    slots.run_when_free("writes", () => @most_at_once, forever, () => arrived.run(steps, route))
+      else fail error.unavailable("a write ran out of time in the queue")
+  }
+}
+
+fn waits_for_the_bank(path: Str) -> Bool {
+  not path.starts_with("/accounts") and path != "/corrections/preview"
+}
