@@ -7,6 +7,7 @@ import json
 import os
 import random
 import socket
+import string
 import subprocess
 import threading
 import time
@@ -79,6 +80,18 @@ def largest_requests():
     assert len(call("POST", "/corrections", correction, timed=True)["papers"][0]["grade_moves"]) == 2_000
     for path in ["/passages", "/questions", f"/papers/{paper}/scripts", f"/scripts/{loaded[0]['id']}"]:
         call("GET", path, timed=True)
+
+
+def well_used_questions():
+    """Drawing an order looks at every earlier paper that has the question."""
+    question = {"stem": "Which?", "choices": list(string.ascii_lowercase), "key": 1}
+    questions = [call("POST", "/questions", question)["id"] for _ in range(500)]
+    used = [rng.sample(range(1, 27), 26) for _ in range(300)]
+    for order in used:
+        items = [{"question_id": question, "choice_order": order} for question in questions]
+        call("POST", "/papers", {"title": "Earlier", "boundaries": BOUNDARIES, "items": items})
+
+    take_paper(questions, timed=True)
 
 
 def grade(picks, keys):
@@ -163,6 +176,7 @@ server = subprocess.Popen([os.environ["PROGRAM"]], env={**os.environ, "ADMIN_TOK
 try:
     wait_until_ready()
     largest_requests()
+    well_used_questions()
     large_rescoring()
     write_beside_stalled_uploads()
 finally:
