@@ -49,7 +49,8 @@ def wait_until_ready():
 
 
 def words(size):
-    return rng.randbytes(size // 2).hex()
+    """The costliest text of that size, since JSON takes six bytes for a control character."""
+    return rng.randbytes(4).hex().ljust(size, "\x01")
 
 
 def take_paper(questions, boundaries=BOUNDARIES, timed=False):
@@ -78,7 +79,9 @@ def largest_requests():
 
     correction = {"kind": "rekey", "question_id": questions[0], "key": 1, "reason": words(2_000)}
     assert len(call("POST", "/corrections", correction, timed=True)["papers"][0]["grade_moves"]) == 2_000
-    for path in ["/passages", "/questions", f"/papers/{paper}/scripts", f"/scripts/{loaded[0]['id']}"]:
+    reads = ["/passages", "/passages/1", "/questions", "/questions/1", "/corrections", "/corrections/1"]
+    reads += ["/papers", f"/papers/{paper}/scheme", f"/papers/{paper}/scripts", f"/scripts/{loaded[0]['id']}"]
+    for path in reads:
         call("GET", path, timed=True)
 
 
