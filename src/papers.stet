@@ -16,9 +16,12 @@ import ./marking { Boundaries }
 import ./shuffle { Choice, Shuffle }
 
 pub fn add_routes(edit router: http.Router<Bearer>) {
-  router.change("POST /papers", add_paper)
+  router.with(http.Options { cpu: 10s }, group => {
+    group.change("POST /papers", add_paper)
+    group.change("PUT /papers/:id", edit_paper)
+  })
+
   router.read("GET /papers", list_papers)
-  router.change("PUT /papers/:id", edit_paper)
   router.query("GET /papers/:id/scheme", show_scheme)
 }
 
@@ -93,13 +96,7 @@ fn lay_out(author: Author, edit tx: Tx, paper_id: PaperId, wanted: [Wanted]) -> 
     from {author.questions()} where id = any({ids})
     """)
 
-  undecided = wanted.filter(item => item.choice_order is none).map(item => item.question_id)
-  used = tx.all<Slot>("""
-    select distinct question_id, choice_order from {author.items()}
-    where question_id = any({undecided}) and paper_id <> {paper_id}
-    """)
-
-  var slots = List<Slot>(), rng = random.new(Random.below(1 << 62))
+  var slots = List<Slot>()
   for at, item in wanted {
     question = found.first_where(each => each.id == item.question_id)
       else fail bad_item(at, "There's no such question.")
@@ -108,8 +105,7 @@ fn lay_out(author: Author, edit tx: Tx, paper_id: PaperId, wanted: [Wanted]) -> 
       fail bad_item(at, "That question was merged into question {survivor}.")
     }
 
-    avoided = used.filter(each => each.question_id == question.id).map(each => each.choice_order)
-    choice_order = item.choice_order else Shuffle.fresh(question.choice_count, avoided, edit rng)
+    choice_order = item.choice_order else draw_order(author, edit tx, paper_id, question)
     if choice_order.count() != question.choice_count {
       fail bad_item(at, "The order has to have each of the question's choices.")
     }
@@ -118,6 +114,17 @@ fn lay_out(author: Author, edit tx: Tx, paper_id: PaperId, wanted: [Wanted]) -> 
   }
 
   slots
+}
+
+// It reads one question's orders at a time, since a whole paper's grow too many to hold.
+fn draw_order(author: Author, edit tx: Tx, paper_id: PaperId, question: Offered) -> Shuffle {
+  used = tx.all<Slot>("""
+    select distinct question_id, choice_order from {author.items()}
+    where question_id = {question.id} and paper_id <> {paper_id}
+    """)
+
+  var rng = random.new(Random.below(1 << 62))
+  Shuffle.fresh(question.choice_count, used.map(slot => slot.choice_order), edit rng)
 }
 
 fn bad_item(at: Int, take reason: error.Sentence) -> error.Error {

@@ -12,8 +12,11 @@ import ./letters { Printed }
 import ./papers
 
 pub fn add_routes(edit router: http.Router<Bearer>) {
-  router.query("GET /papers/:id", show_paper)
-  router.change("POST /papers/:id/take", take_paper)
+  // The largest booklet has 43 MB of text, which JSON's escapes can make six times as long.
+  router.with(http.Options { cpu: 20s, memory: 2 << 30 }, group => {
+    group.query("GET /papers/:id", show_paper)
+    group.change("POST /papers/:id/take", take_paper)
+  })
 }
 
 data PrintedPassage is Json, Row { id: PassageId, title: Text, text: Text }
