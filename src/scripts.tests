@@ -53,3 +53,11 @@ test "when two scorers load one candidate at once, only one does" {
     expect statuses.sorted() == [201, 409] and results(paper) == ["ann 1/1 A"]
   })
 }
+
+test "a scorer who loses a race is told which candidate was already loaded" {
+  with_server(() => {
+    paper = taken_paper([(new_question(capital, 1), [3, 1, 2])])
+    replies = board.overlap(() => load(paper, ["ann B"]), () => load(paper, ["ann B"]))
+    expect replies.count(reply => reply.contains("already_loaded")) == 1
+  })
+}
