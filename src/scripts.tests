@@ -57,7 +57,19 @@ test "when two scorers load one candidate at once, only one does" {
 test "a scorer who loses a race is told which candidate was already loaded" {
   with_server(() => {
     paper = taken_paper([(new_question(capital, 1), [3, 1, 2])])
-    replies = board.overlap(() => load(paper, ["ann B"]), () => load(paper, ["ann B"]))
-    expect replies.count(reply => reply.contains("already_loaded")) == 1
+    replies =
+      board.overlap(() => load(paper, ["ann B", "bo B"]), () => load(paper, ["cy A", "ann A"]))
+
+    // It has to end just as if one had been sent after the other.
+    (refused, field, marks) = if replies[0].status() == 201 {
+      (1, "scripts[1].candidate", "ann 1/1 A, bo 1/1 A")
+    } else {
+      (0, "scripts[0].candidate", "cy 0/1 U, ann 0/1 U")
+    }
+
+    expect replies[1 - refused].status() == 201 and replies[refused].status() == 409
+    expect replies[refused].text_at("code") == "already_loaded"
+    expect replies[refused].text_at("field") == field
+    expect results(paper).join(", ") == marks
   })
 }
