@@ -62,14 +62,14 @@ fn load_scripts(turn: ScorersTurn, edit tx: Tx, id: PaperId, batch: Batch) -> Cr
     scripts.push(NewScript { paper_id: id, candidate: sheet.candidate, picks })
   }
 
-  earlier = stored_ids(scorer, edit tx, id, batch.scripts)
-  if batch.scripts.find_where(sheet => earlier.has(sheet.candidate)) is some(at) {
+  // Looking first would miss a load that's still under way, but the insert waits for one.
+  _ = tx.insert_all(scorer.scripts(), scripts, on_conflict: "(paper_id, candidate) do nothing")
+  ids = added_ids(scorer, edit tx, id, batch.scripts)
+  if batch.scripts.find_where(sheet => not ids.has(sheet.candidate)) is some(at) {
     refusal = error.conflict("That candidate's answers are already loaded.", code: "already_loaded")
     fail error.with_field(refusal, "scripts[{at}].candidate")
   }
 
-  _ = tx.insert_all(scorer.scripts(), scripts)
-  ids = stored_ids(scorer, edit tx, id, batch.scripts)
   scheme = Scheme { keys: items.map(item => item.key), boundaries: paper.boundaries.value }
   loaded = scripts.map(script => Loaded {
     id: ids.get(script.candidate) else panic("the script was just added"),
@@ -96,11 +96,13 @@ fn read_sheet(orders: [Shuffle], sheet: Sheet, at: Int) -> List<Choice?> {
   }
 }
 
-fn stored_ids(scorer: Scorer, edit tx: Tx, paper: PaperId, sheets: [Sheet]) -> Map<Text, ScriptId> {
+// A script is saved with its first marks, so only those that this load has added have none.
+fn added_ids(scorer: Scorer, edit tx: Tx, paper: PaperId, sheets: [Sheet]) -> Map<Text, ScriptId> {
   candidates = sheets.map(sheet => Text(sheet.candidate))
   stored = tx.all<Stored>("""
     select id, candidate from {scorer.scripts()}
     where paper_id = {paper} and candidate = any({candidates})
+      and (select max(mark.version) from {scorer.marks()} where mark.script_id = script.id) is null
     """)
   Map.of(stored, script => (script.candidate, script.id))
 }
