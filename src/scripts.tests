@@ -73,3 +73,16 @@ test "a scorer who loses a race is told which candidate was already loaded" {
     expect results(paper).join(", ") == marks
   })
 }
+
+test "no kind of space around a candidate lets them be loaded twice" {
+  with_server(() => {
+    paper = taken_paper([(new_question(capital, 1), [3, 1, 2])])
+    expect load(paper, ["ann B"]).status() == 201
+    for space in ["\t", "\u{a0}", "\u{2009}", "\u{3000}"] {
+      expect load(paper, ["ann{space} A"]).status() == 400
+      expect load(paper, ["{space}ann A"]).status() == 400
+    }
+
+    expect load(paper, ["ann\u{a0}lee A"]).status() == 201
+  })
+}
