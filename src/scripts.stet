@@ -2,6 +2,7 @@
 import error
 import json { Json }
 import sql { Row }
+import unicode
 import server/db { Page, Tx }
 import server/http { Created }
 import server/owned
@@ -26,7 +27,7 @@ pub fn add_routes(edit router: http.Router<Bearer>) {
 
 // A stray space would let the same candidate be loaded twice.
 type Candidate = Text
-  where 1 <= it.size <= 200 and it == it.trim(),
+  where 1 <= it.size <= 200 and it == unicode.trim(it),
     "must have 1 to 200 bytes, and no space around them"
 
 // The letter that they picked for each question in turn, or null for a blank.
