@@ -127,5 +127,7 @@ The rest is **only tested**:
   candidates. Each scene is played with two versions of the secret, and the replies are compared byte
   for byte (privacy.tests). That leaves out timing, and what NOTES.md says that marks, ids and drawn
   orders give away.
+- That a stored report's grade moves read the same later (model.tests). They're worked out from the
+  marks, and the database would let direct SQL add a mark to a past correction.
 - The largest requests (test/full_size.py). On four cores, a correction that rescored a million
   scripts has taken from 20 seconds to a minute, depending on the machine.
