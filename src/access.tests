@@ -178,15 +178,15 @@ fn set_up_board(name: Str) -> Customer {
   (author, scorer) = (hire("{name} the author", :author), hire("{name} the scorer", :scorer))
   _ = write_paper(author, "{name} future paper", [write_question(author, "{name} future")])
 
-  asked = List.filled_by(3, _ => write_question(author, "{name} past"))
+  asked = List.filled_by(2, _ => write_question(author, "{name} past"))
   past = write_paper(author, "{name} past paper", asked)
   expect board.take_edition(past, board.edition(past)).status() == 204
-  expect scorer.post("/papers/{past}/scripts", board.batch(["{name}-pupil ABA"])).status() == 201
+  expect scorer.post("/papers/{past}/scripts", board.batch(["{name}-pupil AB"])).status() == 201
   for body in [
     board.rekey(asked[0], 2),
     board.rekey(asked[1], 2),
     board.merge(asked[0], asked[1], [1, 2]),
-    board.withdraw(asked[2]),
+    board.withdraw(write_question(author, "{name} spare")),
   ] {
     expect chief().post("/corrections/preview", body).status() == 200
     expect board.apply(body).status() == 201
