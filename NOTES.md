@@ -1,26 +1,9 @@
 # Notes
 
 ## Open questions about the spec
-- **What does a withdrawal do to marks?** Here the question counts for nobody: it leaves both the
-  candidate's marks and the total, and grade boundaries are percentages. Some boards give everyone
-  the mark instead.
-- **May a rescoring lower a grade?** Here it may, and the impact report lists those who go down as
-  well as those who go up. The chief examiner can preview that first.
-- **Can a scorer mend answers that were typed in wrongly?** Not here. Loaded answers are final.
-- **May a scorer work out a key that a future paper reuses?** Here they can. They aren't shown keys,
-  but they see picks and marks, so loading invented scripts tells them a taken paper's. That works
-  from the moment that it's taken, which is before it's handed out.
-- **May a scorer know that future papers exist?** Here they can tell. Ids count up, so a gap in them
-  shows a hidden paper or passage. An order that was drawn for a taken paper also avoids those of the
-  future papers that were written before it.
 - **Should taking a paper confirm its boundaries and keys?** Here its edition covers only what's
   printed. An author may change those after the chief examiner has looked, and the paper is still
-  taken. Its boundaries can then never be corrected.
-- **Must each paper have a different order?** Here an order that an author gives, or that a merge
-  carries over, may repeat another paper's. Refusing that would limit a yes-or-no question to two papers.
-- **How many scripts may one correction reach?** Here its marks and report have to fit in 1 GiB. A
-  million whose grades all move do. With three million, it fails and changes nothing. More would need a
-  higher limit, or a report that's sent in pages.
+  taken.
 
 ## Rules that must always hold
 1. My recorded answer is the choice that I picked, however my paper was shuffled, and whatever is
@@ -40,6 +23,9 @@
 ## Other rules
 - A question has one key and is worth one mark. A wrong answer or a blank costs nothing.
 - A paper's boundaries are whole percentages, one of which is 0. Marks aren't rounded up to reach one.
+- Loaded answers and a taken paper's boundaries are final.
+- A withdrawn question counts for nobody: it leaves both a candidate's marks and the total.
+- A rescoring may lower a grade.
 - If all of a taken paper's questions are withdrawn, its candidates have 0 out of 0 and no grade.
 - A withdrawal closes the gap in a future paper, and nothing replaces the question. A paper that's
   left empty can't be taken until an author refills it.
@@ -50,6 +36,7 @@
   examiner merge the old one into it.
 - A question keeps its number of choices while it's on a paper, and is on each paper at most once.
 - If a paper gives no order for a question, it gets one that no other paper has, while any is left.
+  An order that an author gives, or that a merge carries over, may repeat another paper's.
 - Duplicates may have different stems and passages. Choices with the same words have to be paired,
   which includes the words of the duplicates that were merged into either question earlier.
 - A taken paper that had both duplicates keeps and counts both. A future one keeps the survivor.
@@ -59,12 +46,16 @@
 - A preview reserves nothing, so the correction's own report also has what was loaded in between.
 - A candidate is any text with no space around it, compared exactly, and has one script for each
   paper. One bad script refuses its whole batch.
+- Scorers may infer a taken paper's keys from marks, even keys that are reused. They may also infer
+  that hidden papers exist, from gaps in ids and from drawn orders.
 - Other writes to the bank wait while a correction runs, but reads, previews and writes to accounts
   go on. A write may queue for 30 seconds, and then has 30 more, or 10 minutes if it's a correction.
   One that runs out of time as it waits gets 503, and changes nothing.
 - A shutdown waits about 9 seconds for a correction, and then undoes it.
-- A new token for the first account doesn't end ADMIN_TOKEN. Only changing that setting does.
+- Only changing its setting ends ADMIN_TOKEN. A new token for the first account doesn't.
 - Nothing is ever deleted.
+- One correction can rescore a million scripts. If its marks and report outgrow 1 GiB, as three
+  million moved grades do, it fails and changes nothing.
 - Sizes: 2 to 26 different choices of 1,000 bytes, a stem of 10,000, a passage of 50,000, a title or a
   candidate of 200, a grade of 40, a reason of 2,000, 500 questions on a paper, and 2,000 scripts in
   a batch.
