@@ -36,7 +36,7 @@ const routes: List<(Text, Text, List<Role>)> = [
 
 test "each route lets in just its roles, and shows a scorer no key and an author no candidate" {
   with_server(() => {
-    _ = board.load(board.taken_paper([(board.new_question(capital, 1), [3, 1, 2])]), ["zebedee A"])
+    _ = board.load(board.sat_paper([(board.new_question(capital, 1), [3, 1, 2])]), ["zebedee A"])
     _ = board.apply(board.rekey(1, 3))
     staff = [
       (Role.author, hire("ann", :author), "zebedee"),
@@ -69,7 +69,7 @@ test "to a scorer, a future paper doesn't exist" {
 // Sets the board up for them. Each is a method, a path, a body, its role and its status.
 fn valid_writes() -> List<(Text, Text, Text, Role, Int)> {
   question = board.new_question(capital, 1)
-  _ = board.taken_paper([(question, [3, 1, 2])])
+  _ = board.sat_paper([(question, [3, 1, 2])])
   for _ in 0..2 { _ = board.new_paper([(question, [1, 2, 3])]) }
 
   passage = `{"title":"Tides","text":"The moon"}`

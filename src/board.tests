@@ -70,7 +70,8 @@ pub fn take_edition(paper: Int, edition_taken: Str) -> Reply {
   chief().post("/papers/{paper}/take", json.object().put("edition", edition_taken).finish())
 }
 
-pub fn taken_paper(items: [(Int, List<Int>)]) -> Int {
+// A paper that is ready for its scripts.
+pub fn sat_paper(items: [(Int, List<Int>)]) -> Int {
   paper = new_paper(items)
   expect take_edition(paper, edition(paper)).status() == 204
   paper

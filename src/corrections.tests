@@ -2,7 +2,7 @@ import keys
 import server/scenarios
 import ./board {
   apply, history, capital, chief, key_letters, load, merge, new_paper, new_question, rekey,
-  report_lines, results, taken_paper, with_server, withdraw,
+  report_lines, results, sat_paper, with_server, withdraw,
 }
 
 with scenarios, Keys, keys.KeyChecks = board.fake_keys()
@@ -11,10 +11,10 @@ with scenarios, Keys, keys.KeyChecks = board.fake_keys()
 // different order on each. Paper 4 doesn't use it.
 fn set_up() {
   (city, other) = (new_question(capital, 2), new_question(["yes", "no"], 1))
-  _ = load(taken_paper([(city, [3, 1, 2]), (other, [1, 2])]), ["ann BA", "bo CA", "cy AB"])
-  _ = load(taken_paper([(other, [2, 1]), (city, [1, 3, 2])]), ["di AA", "ed B-"])
+  _ = load(sat_paper([(city, [3, 1, 2]), (other, [1, 2])]), ["ann BA", "bo CA", "cy AB"])
+  _ = load(sat_paper([(other, [2, 1]), (city, [1, 3, 2])]), ["di AA", "ed B-"])
   _ = new_paper([(city, [2, 3, 1]), (other, [1, 2])])
-  _ = load(taken_paper([(other, [1, 2])]), ["fay A"])
+  _ = load(sat_paper([(other, [1, 2])]), ["fay A"])
 }
 
 const rekeyed_report: List<Text> = [
@@ -140,7 +140,7 @@ test "a paper that had both duplicates keeps both if it was taken, and otherwise
   with_server(() => {
     (duplicate, survivor) = (new_question(["no", "yes"], 2), new_question(["yes", "no"], 1))
     both: List<(Int, List<Int>)> = [(duplicate, [1, 2]), (survivor, [1, 2])]
-    _ = load(taken_paper(both), ["ann AB"])
+    _ = load(sat_paper(both), ["ann AB"])
     _ = new_paper(both)
 
     merged = report_lines(apply(merge(duplicate, survivor)))

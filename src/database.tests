@@ -4,7 +4,7 @@ import sql
 import server/db { Db }
 import server/scenarios
 import server/test_db
-import ./board { capital, chief, new_question, taken_paper, with_server }
+import ./board { capital, chief, new_question, sat_paper, with_server }
 
 with scenarios, Keys, keys.KeyChecks = board.fake_keys()
 
@@ -44,7 +44,7 @@ test "the database refuses any change to what a taken paper printed" {
   with_server(() => {
     _ = chief().post("/passages", `{"title":"Tides","text":"The moon"}`)
     _ = chief().post("/questions", `{"stem":"Which?","choices":["a","b"],"key":1,"passage_id":1}`)
-    _ = taken_paper([(1, [2, 1])])
+    _ = sat_paper([(1, [2, 1])])
     _ = new_question(capital, 1)
 
     expect refusal(["update question set stem = 'What?' where id = 2"]) is none
@@ -86,7 +86,7 @@ test "the database refuses to take a paper without locking what it printed" {
 test "the database refuses to delete a paper, a question or a passage" {
   with_server(() => {
     _ = chief().post("/passages", `{"title":"Tides","text":"The moon"}`)
-    _ = taken_paper([(new_question(capital, 1), [3, 1, 2])])
+    _ = sat_paper([(new_question(capital, 1), [3, 1, 2])])
     _ = new_question(capital, 1)
 
     expect refusal(["delete from item", "delete from paper"]) == "paper_is_never_deleted"
@@ -97,7 +97,7 @@ test "the database refuses to delete a paper, a question or a passage" {
 
 test "the database refuses to change or lose an answer or a mark" {
   with_server(() => {
-    _ = board.load(taken_paper([(new_question(capital, 1), [3, 1, 2])]), ["ann A"])
+    _ = board.load(sat_paper([(new_question(capital, 1), [3, 1, 2])]), ["ann A"])
     expect refusal(["update script set picks = array[1]"]) == "script_is_never_updated"
     expect refusal(["update mark set marks = 1"]) == "mark_is_never_updated"
     expect refusal(["delete from mark"]) == "mark_is_never_deleted"
@@ -126,7 +126,7 @@ test "the database refuses a correction that stops halfway" {
 
 test "the database refuses any change to a stored correction, or to its list of papers" {
   with_server(() => {
-    for _ in 0..2 { _ = taken_paper([(new_question(capital, 1), [3, 1, 2])]) }
+    for _ in 0..2 { _ = sat_paper([(new_question(capital, 1), [3, 1, 2])]) }
     _ = board.apply(board.withdraw(new_question(capital, 1)))
     made = board.apply(board.rekey(1, 2))
 
@@ -141,7 +141,7 @@ test "the database refuses any change to a stored correction, or to its list of 
 
 test "the database refuses a correction that leaves a paper out of its report" {
   with_server(() => {
-    for _ in 0..3 { _ = taken_paper([(new_question(capital, 1), [3, 1, 2])]) }
+    for _ in 0..3 { _ = sat_paper([(new_question(capital, 1), [3, 1, 2])]) }
     _ = board.apply(board.merge(1, 2))
 
     for paper in [1, 2] {
@@ -154,7 +154,7 @@ test "the database refuses a correction that leaves a paper out of its report" {
 
 test "the database refuses a new key, a withdrawal or a merge that no correction records" {
   with_server(() => {
-    _ = taken_paper([(new_question(capital, 1), [3, 1, 2])])
+    _ = sat_paper([(new_question(capital, 1), [3, 1, 2])])
     for _ in 0..2 { _ = new_question(capital, 1) }
 
     // An earlier correction to the same key doesn't count.
@@ -206,8 +206,8 @@ test "the database refuses a new key or a withdrawal that leaves a script marked
   with_server(() => {
     (duplicate, survivor) = (new_question(capital, 1), new_question(capital, 1))
     other = new_question(["yes", "no"], 1)
-    _ = board.load(taken_paper([(other, [1, 2]), (duplicate, [3, 1, 2])]), ["ann AC"])
-    _ = board.load(taken_paper([(survivor, [1, 2, 3])]), ["bo A"])
+    _ = board.load(sat_paper([(other, [1, 2]), (duplicate, [3, 1, 2])]), ["ann AC"])
+    _ = board.load(sat_paper([(survivor, [1, 2, 3])]), ["bo A"])
     _ = board.apply(board.merge(duplicate, survivor))
 
     is_rekey = each(true, false)
@@ -234,7 +234,7 @@ test "the database refuses a new key or a withdrawal that leaves a script marked
 test "the database refuses a rescoring that misses the last of many scripts" {
   with_server(() => {
     sheets = List.filled_by(101, at => "c{at} -")
-    paper = taken_paper([(new_question(capital, 1), [1, 2, 3])])
+    paper = sat_paper([(new_question(capital, 1), [1, 2, 3])])
     _ = board.load(paper, sheets.map(sheet => sheet[..]))
 
     var made: List<sql.Statement> = [record(1, to_key_2), touch(1), "update question set key = 2"]
@@ -246,7 +246,7 @@ test "the database refuses a rescoring that misses the last of many scripts" {
 
 test "a new key that doesn't wait its turn still can't miss a script that's being loaded" {
   with_server(() => {
-    paper = taken_paper([(new_question(capital, 1), [1, 2, 3])])
+    paper = sat_paper([(new_question(capital, 1), [1, 2, 3])])
     succeeded = board.overlap(
       () => board.load(paper, ["ann B"]).status() == 201,
       () => refusal([record(1, to_key_2), touch(paper), "update question set key = 2"]) is none,

@@ -1,8 +1,8 @@
 import keys
 import server/scenarios
 import ./board {
-  capital, chief, hire, new_paper, new_question, paper_body, question_body, take_edition,
-  taken_paper, with_server,
+  capital, chief, hire, new_paper, new_question, paper_body, question_body, take_edition, sat_paper,
+  with_server,
 }
 
 with scenarios, Keys, keys.KeyChecks = board.fake_keys()
@@ -55,7 +55,7 @@ test "nothing that was printed on a taken paper can be edited" {
     body = `{"stem":"Which?","choices":["yes","no"],"key":1,"passage_id":1}`
     _ = chief().post("/passages", passage)
     question = chief().post("/questions", body).int_at("id")
-    paper = taken_paper([(question, [2, 1])])
+    paper = sat_paper([(question, [2, 1])])
 
     expect chief().put("/passages/1", passage).text_at("code") == "locked"
     expect chief().put("/questions/{question}", body).text_at("code") == "locked"

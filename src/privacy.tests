@@ -3,7 +3,7 @@
 import keys
 import server/scenarios { Reply, TestClient }
 import server/two_worlds
-import ./board { apply, capital, chief, hire, load, new_question, taken_paper, with_server }
+import ./board { apply, capital, chief, hire, load, new_question, sat_paper, with_server }
 
 with scenarios, Keys, keys.KeyChecks = board.fake_keys()
 
@@ -30,7 +30,7 @@ test "a scorer can't tell that a future paper has been written" {
   set_time_limit(5m)
   two_worlds.run(with_server, worlds => {
     (sam, question) = (hire("sam", :scorer), new_question(capital, 1))
-    _ = load(taken_paper([(question, [3, 1, 2])]), ["ann B"])
+    _ = load(sat_paper([(question, [3, 1, 2])]), ["ann B"])
     _ = worlds.secretly(
       owner: chief(),
       outsiders: [sam],
@@ -56,7 +56,7 @@ test "a scorer can't tell what's on a future paper, from later papers and correc
       () => write_future_paper("glaciers", 3),
     )
 
-    _ = load(taken_paper([(1, [3, 1, 2])]), ["ann B"])
+    _ = load(sat_paper([(1, [3, 1, 2])]), ["ann B"])
     for body in [board.merge(1, 2), board.rekey(2, 3), board.withdraw(2)] {
       expect apply(body).status() == 201
       for path in ["/papers/2", "/scripts/1"] { expect sam.get(path).status() == 200 }
@@ -74,7 +74,7 @@ test "a scorer can't tell a key, other than by a candidate's marks" {
     with_server,
     worlds => {
       (sam, question) = (hire("sam", :scorer), new_question(capital, 1))
-      _ = load(taken_paper([(question, [1, 3, 2])]), ["ann A", "bo -"])
+      _ = load(sat_paper([(question, [1, 3, 2])]), ["ann A", "bo -"])
       _ = worlds.secretly_either(
         owner: chief(),
         outsiders: [sam],
@@ -92,7 +92,7 @@ test "an author can't tell whether a paper has candidates, even once they've bee
   set_time_limit(5m)
   two_worlds.run(with_server, worlds => {
     (ann, question) = (hire("ann", :author), new_question(capital, 1))
-    paper = taken_paper([(question, [3, 1, 2])])
+    paper = sat_paper([(question, [3, 1, 2])])
     _ = write_future_paper("tides", question)
     _ = worlds.secretly(owner: chief(), outsiders: [ann], () => load(paper, ["bo B", "cy C"]))
 

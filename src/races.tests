@@ -4,8 +4,8 @@ import tasks
 import server/scenarios
 import server/test_db
 import ./board {
-  apply, capital, chief, history, load, merge, new_question, rekey, results, taken_paper,
-  with_server, withdraw,
+  apply, capital, chief, history, load, merge, new_question, rekey, results, sat_paper, with_server,
+  withdraw,
 }
 
 with scenarios, Keys, keys.KeyChecks = board.fake_keys()
@@ -30,7 +30,7 @@ fn in_simulated_orders(first: Request, second: Request) -> List<Int> {
 
 fn load_during_correction(race: Race) {
   with_server(() => {
-    paper = taken_paper([(new_question(capital, 2), [3, 1, 2])])
+    paper = sat_paper([(new_question(capital, 2), [3, 1, 2])])
     expect race(() => load(paper, ["ann B"]), () => apply(rekey(1, 1))) == [201, 201]
     expect results(paper) == ["ann 1/1 A"]
 
@@ -53,7 +53,7 @@ test "a load and a correction can overlap by any amount" {
 fn correct_twice_at_once(race: Race) {
   with_server(() => {
     paper =
-      taken_paper([(new_question(capital, 2), [3, 1, 2]), (new_question(capital, 2), [1, 2, 3])])
+      sat_paper([(new_question(capital, 2), [3, 1, 2]), (new_question(capital, 2), [1, 2, 3])])
     _ = load(paper, ["ann BA"])
     expect race(() => apply(rekey(1, 1)), () => apply(rekey(2, 1))) == [201, 201]
     expect history(1) == ["0/2 U", "1/2 B", "2/2 A"]
@@ -168,7 +168,7 @@ test "a merge never pairs up choices that an author is changing" {
 test "a preview sees all of a correction that's made while it runs, or none of it" {
   with_server(() => {
     items = List.filled_by(2, _ => (new_question(capital, 2), List.filled_by(3, at => at + 1)))
-    for sheet in ["ann AA", "bo BA"] { _ = load(taken_paper(items), [sheet]) }
+    for sheet in ["ann AA", "bo BA"] { _ = load(sat_paper(items), [sheet]) }
     replies = board.overlap(
       () => chief().post("/corrections/preview", rekey(2, 1)),
       () => apply(rekey(1, 1)),
@@ -186,7 +186,7 @@ test "whatever fails, a correction is made in full or not at all, and a retry ma
   set_time_limit(5m)
   with_server(() => {
     question = new_question(capital, 2)
-    for _ in 0..2 { _ = load(taken_paper([(question, [3, 1, 2])]), ["ann B"]) }
+    for _ in 0..2 { _ = load(sat_paper([(question, [3, 1, 2])]), ["ann B"]) }
     retrying = chief().with_header("idempotency-key", "appeal-1")
 
     _ = simulate(() => retrying.post("/corrections", rekey(question, 1)))
@@ -202,7 +202,7 @@ test "whatever fails, a correction is made in full or not at all, and a retry ma
 
 test "marks can be read while many loads wait for a correction" {
   with_server(() => {
-    paper = taken_paper([(new_question(capital, 1), [3, 1, 2])])
+    paper = sat_paper([(new_question(capital, 1), [3, 1, 2])])
     _ = load(paper, ["ann B"])
     statuses = board.behind_a_correction(
       () => tasks.map_index(20, i => load(paper, ["c{i} B"]).status()),

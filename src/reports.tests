@@ -1,7 +1,7 @@
 import keys
 import server/scenarios
 import ./board {
-  apply, capital, chief, load, new_paper, new_question, paper_body, rekey, taken_paper, with_server,
+  apply, capital, chief, load, new_paper, new_question, paper_body, rekey, sat_paper, with_server,
   withdraw,
 }
 
@@ -10,7 +10,7 @@ with scenarios, Keys, keys.KeyChecks = board.fake_keys()
 test "a report reads the same after later scripts, edits and corrections" {
   with_server(() => {
     (city, other) = (new_question(capital, 2), new_question(["yes", "no"], 1))
-    past = taken_paper([(city, [3, 1, 2])])
+    past = sat_paper([(city, [3, 1, 2])])
     future = new_paper([(other, [1, 2]), (city, [1, 2, 3])])
     _ = load(past, ["ann B", "bo C", "cy A"])
     first = apply(rekey(city, 1))

@@ -2,7 +2,7 @@ import keys
 import tasks
 import server/scenarios
 import ./board {
-  capital, chief, hire, load, new_paper, new_question, results, taken_paper, with_server,
+  capital, chief, hire, load, new_paper, new_question, results, sat_paper, with_server,
 }
 
 with scenarios, Keys, keys.KeyChecks = board.fake_keys()
@@ -10,7 +10,7 @@ with scenarios, Keys, keys.KeyChecks = board.fake_keys()
 test "the same letter is a different choice on another paper" {
   with_server(() => {
     question = new_question(capital, 1)
-    (first, second) = (taken_paper([(question, [3, 1, 2])]), taken_paper([(question, [1, 3, 2])]))
+    (first, second) = (sat_paper([(question, [3, 1, 2])]), sat_paper([(question, [1, 3, 2])]))
     expect load(first, ["ann B", "bo A", "cy -"]).status() == 201
     expect load(second, ["di B"]).text_at("scripts.0.mark.grade") == "U"
     expect results(first) == ["ann 1/1 A", "bo 0/1 U", "cy 0/1 U"]
@@ -26,7 +26,7 @@ test "the same letter is a different choice on another paper" {
 
 test "one bad script refuses its whole batch, and the reply says where" {
   with_server(() => {
-    paper = taken_paper([(new_question(capital, 1), [3, 1, 2])])
+    paper = sat_paper([(new_question(capital, 1), [3, 1, 2])])
     expect load(paper, ["ann B", "bo D"]).text_at("field") == "scripts[1].answers[0]"
     expect load(paper, ["ann B", "bo AA"]).text_at("field") == "scripts[1].answers"
     expect load(paper, ["ann B", "bo b"]).status() == 400
@@ -48,7 +48,7 @@ test "a future paper takes no answers" {
 
 test "when two scorers load one candidate at once, only one does" {
   with_server(() => {
-    paper = taken_paper([(new_question(capital, 1), [3, 1, 2])])
+    paper = sat_paper([(new_question(capital, 1), [3, 1, 2])])
     statuses = tasks.map_index(2, _ => load(paper, ["ann B"]).status())
     expect statuses.sorted() == [201, 409] and results(paper) == ["ann 1/1 A"]
   })
@@ -56,7 +56,7 @@ test "when two scorers load one candidate at once, only one does" {
 
 test "a scorer who loses a race is told which candidate was already loaded" {
   with_server(() => {
-    paper = taken_paper([(new_question(capital, 1), [3, 1, 2])])
+    paper = sat_paper([(new_question(capital, 1), [3, 1, 2])])
     replies =
       board.overlap(() => load(paper, ["ann B", "bo B"]), () => load(paper, ["cy A", "ann A"]))
 
@@ -76,7 +76,7 @@ test "a scorer who loses a race is told which candidate was already loaded" {
 
 test "no kind of space around a candidate lets them be loaded twice" {
   with_server(() => {
-    paper = taken_paper([(new_question(capital, 1), [3, 1, 2])])
+    paper = sat_paper([(new_question(capital, 1), [3, 1, 2])])
     expect load(paper, ["ann B"]).status() == 201
     for space in ["\t", "\u{a0}", "\u{2009}", "\u{3000}"] {
       expect load(paper, ["ann{space} A"]).status() == 400
