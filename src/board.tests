@@ -70,11 +70,24 @@ pub fn take_edition(paper: Int, edition_taken: Str) -> Reply {
   chief().post("/papers/{paper}/take", json.object().put("edition", edition_taken).finish())
 }
 
+pub fn take_paper(paper: Int) { expect take_edition(paper, edition(paper)).status() == 204 }
+
 // A paper that is ready for its scripts.
 pub fn sat_paper(items: [(Int, List<Int>)]) -> Int {
   paper = new_paper(items)
-  expect take_edition(paper, edition(paper)).status() == 204
+  take_paper(paper)
   paper
+}
+
+pub fn example_body(pass_percent: Int) -> Text {
+  boundaries = `[{"grade":"pass","percent":PASS},{"grade":"fail","percent":0}]`
+  paper_body([(1, [3, 1, 2]), (2, [1, 2])], boundaries.replace("PASS", "{pass_percent}"))
+}
+
+// Writes questions 1 and 2 in an empty bank, and a future paper on which their keys are B and A.
+pub fn example_paper() -> Int {
+  expect new_question(capital, 1) == 1 and new_question(["yes", "no"], 1) == 2
+  chief().post("/papers", example_body(50)).int_at("paper.id")
 }
 
 // Each sheet is a candidate and their letters, with a dash for a blank, as in "ann B-A".

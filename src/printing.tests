@@ -64,3 +64,14 @@ test "nothing that was printed on a taken paper can be edited" {
     expect hire("sam", :scorer).get("/papers/{paper}").body == chief().get("/papers/{paper}").body
   })
 }
+
+test "a scorer can't read a paper, or have it marked, just because it has been taken" {
+  with_server(() => {
+    (paper, sam) = (board.example_paper(), hire("sam", :scorer))
+    board.take_paper(paper)
+    expect sam.get("/papers").int_at("items.size") == 0
+    expect sam.get("/papers/{paper}").status() == 404
+    expect sam.get("/papers/{paper}/scripts").status() == 404
+    expect sam.post("/papers/{paper}/scripts", board.batch(["ann BB"])).status() == 404
+  })
+}
