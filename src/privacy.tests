@@ -66,6 +66,23 @@ test "a scorer can't tell what's on a future paper, from later papers and correc
   })
 }
 
+// The other tests show that a future paper gives nothing away, so nor does one that can't be told
+// from it. This one shares a question with a paper that the scorer may see.
+test "a scorer can't tell a paper that's waiting to be sat from a future one" {
+  set_time_limit(5m)
+  two_worlds.run(with_server, worlds => {
+    (sam, question) = (hire("sam", :scorer), new_question(capital, 1))
+    _ = load(sat_paper([(question, [3, 1, 2])]), ["ann B"])
+    paper = write_future_paper("tides", question).int_at("paper.id")
+    edition = board.edition(paper)
+    _ = worlds.secretly(owner: chief(), outsiders: [sam], () => board.take_edition(paper, edition))
+
+    for body in [board.rekey(question, 2), board.withdraw(2)] { expect apply(body).status() == 201 }
+    for id in [1, paper] { probe(sam, id) }
+    worlds.also_get(["/papers?limit=1", "/papers/2", "/papers/2/scripts?candidate=ed"])
+  })
+}
+
 // Marks have to depend on keys (NOTES.md), so nobody here picks either of the two. That's why the
 // scene sends its own loads, in place of made-up ones.
 test "a scorer can't tell a key, other than by a candidate's marks" {
