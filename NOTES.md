@@ -16,9 +16,11 @@
    No future paper keeps a withdrawn question, and no past one is left marked by an old key.
 6. The impact report lists every paper touched and every candidate whose grade moves, and no others.
    It reads the same ever after.
-7. Only the chief examiner makes corrections. Scorers see neither keys nor future papers, and
-   authors don't see candidates.
+7. Only the chief examiner makes corrections. Scorers aren't shown keys, and authors don't see
+   candidates.
 8. Once a token has been ended, no write of its gets a turn. One that has its turn already finishes.
+9. A scorer can neither read a paper nor have anything marked against it until the chief examiner
+   has opened it.
 
 ## Other rules
 - A question has one key and is worth one mark. A wrong answer or a blank costs nothing.
@@ -31,6 +33,8 @@
   left empty can't be taken until an author refills it.
 - A paper can be taken only in its current edition, so it has to be printed again after an edit or a
   repair that changes what it prints.
+- Corrections treat a taken paper the same, open or not. Papers that were taken before opening was
+  added are open.
 - Authors can't edit a question once it has been on a taken paper or part of any correction, nor a
   passage once it has been on a taken paper. To reword one, write a new question, and have the chief
   examiner merge the old one into it.
@@ -46,7 +50,7 @@
 - A preview reserves nothing, so the correction's own report also has what was loaded in between.
 - A candidate is any text with no space around it, compared exactly, and has one script for each
   paper. One bad script refuses its whole batch.
-- Scorers may infer a taken paper's keys from marks, even keys that are reused. They may also infer
+- Scorers may infer an open paper's keys from marks, even keys that are reused. They may also infer
   that hidden papers exist, from gaps in ids and from drawn orders.
 - Other writes to the bank wait while a correction runs, but reads, previews and writes to accounts
   go on. A write may queue for 30 seconds, and then has 30 more, or 10 minutes if it's a correction.

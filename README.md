@@ -29,6 +29,9 @@ In another shell with the same ADMIN_TOKEN, this sets a wrongly keyed question, 
     # The paper prints A Nice, B Paris and C Lyon.
     edition=$(api /papers/1 | sed 's/.*"edition":"\([^"]*\)".*/\1/')
     api /papers/1/take "{\"edition\": \"$edition\"}"
+
+    # The candidates sit it, and then it's opened for marking.
+    api /papers/1/open '{}'
     api /papers/1/scripts '{"scripts": [{"candidate": "ann", "answers": ["B"]}, {"candidate": "bo", "answers": ["C"]}]}'
 
     # Ann moves from fail to pass, and Bo the other way.
@@ -52,12 +55,17 @@ Callers send a bearer token. The chief examiner may use every route.
 | `GET /papers/:id/scheme` | Authors | Shows each question's order and key letter |
 | `GET /papers`, `/papers/:id` | Authors, scorers | Lists papers, or prints one as candidates see it, with its `edition` |
 | `POST /papers/:id/take` | | Takes `{edition}`, and fixes the paper for good. Call it before handing the paper out |
+| `POST /papers/:id/open` | | Shows a taken paper to scorers, for good. It has no body. Call it after the sitting |
 | `POST /papers/:id/scripts` | Scorers | Loads and marks `{scripts: [{candidate, answers}]}`. Each answer is a letter, or null |
 | `GET /papers/:id/scripts?candidate=` | Scorers | Lists current marks and grades |
 | `GET /scripts/:id` | Scorers | Shows what a candidate picked, and every mark that they've had |
 | `POST /corrections/preview` | | Returns a correction's impact report, and changes nothing |
 | `POST /corrections` | | Makes the correction, and returns its impact report |
 | `GET /corrections?question_id=`, `/corrections/:id` | | Lists past corrections, or shows one's report again |
+
+A paper has `is_taken` and `is_open`. Until it's open, it doesn't exist for scorers, and the chief
+examiner's loads get 409: `not_taken` for a future paper, and `not_open` for a taken one. Opening a
+future paper gets 409 `not_taken`, and an open one `already_open`.
 
 Choices are numbered from 1 as their author wrote them, so a `choice_order` of `[3, 1, 2]` prints the
 third under A. A correction has a `question_id`, a `reason` and one of these:
@@ -102,7 +110,7 @@ proof stops at its function, so it says nothing of the SQL that feeds it or save
 The **database checks** these at run time, whichever route writes (database.stet):
 
 - Taking a paper locks its questions and passages. Its numbers and orders then never change, nor does
-  locked wording.
+  locked wording. The paper itself can only be opened, which can't be undone or done earlier.
 - No answer, mark or correction is updated or deleted, and a correction's list of papers never
   changes. No paper, question or passage is deleted.
 - A withdrawal, a merge or a new key for a locked question needs a stored correction that says so.
@@ -123,7 +131,7 @@ The rest is **only tested**:
   correction survives a crash (races.tests).
 - Who may use each route, including any that's added later, and that a write is refused if its token
   is ended while it waits. Writes that wait hold up no other route (access.tests).
-- That a scorer's replies don't depend on a future paper or on a key, nor an author's on the
+- That a scorer's replies don't depend on a paper that isn't open or on a key, nor an author's on the
   candidates. Each scene is played with two versions of the secret, and the replies are compared byte
   for byte (privacy.tests). That leaves out timing, and what NOTES.md says that marks, ids and drawn
   orders give away.

@@ -65,24 +65,24 @@ pub Author is verbs.Caller<Bearer> {
   fn admit(take by: SignedIn<Bearer>, _given: (), edit _tx: NoDatabase) -> Author { as_author(by) }
 }
 
-// Anyone who's signed in may read papers, but a scorer only those that have been taken.
-pub check Reader { sees_future: Bool }
+// Anyone who's signed in may read papers, but a scorer only those that are open.
+pub check Reader { sees_unopened: Bool }
 
 pub Reader is verbs.Caller<Bearer> {
   checks = []
   may_write = false
   fn admit(take by: SignedIn<Bearer>, _given: (), edit _tx: NoDatabase) -> Reader {
-    Reader { sees_future: has_role(by, :author) }
+    Reader { sees_unopened: has_role(by, :author) }
   }
 }
 
-pub fn Author.reader(self) -> Reader { Reader { sees_future: true } }
+pub fn Author.reader(self) -> Reader { Reader { sees_unopened: true } }
 
-pub check Scorer { sees_future: Bool }
+pub check Scorer { sees_unopened: Bool }
 
 fn as_scorer(caller: SignedIn<Bearer>) -> Scorer {
   if not has_role(caller, :scorer) { fail error.forbidden() }
-  Scorer { sees_future: has_role(caller, :author) }
+  Scorer { sees_unopened: has_role(caller, :author) }
 }
 
 pub Scorer is verbs.Caller<Bearer> {
@@ -91,7 +91,7 @@ pub Scorer is verbs.Caller<Bearer> {
   fn admit(take by: SignedIn<Bearer>, _given: (), edit _tx: NoDatabase) -> Scorer { as_scorer(by) }
 }
 
-pub fn Scorer.reader(self) -> Reader { Reader { sees_future: @sees_future } }
+pub fn Scorer.reader(self) -> Reader { Reader { sees_unopened: @sees_unopened } }
 
 pub check Chief { pub account_id: Int }
 
@@ -104,7 +104,7 @@ pub Chief is verbs.Caller<Bearer> {
 }
 
 pub fn Chief.author(self) -> Author { Author {} }
-pub fn Chief.scorer(self) -> Scorer { Scorer { sees_future: true } }
+pub fn Chief.scorer(self) -> Scorer { Scorer { sees_unopened: true } }
 
 // ## Callers who write
 // Writes take turns, so what a handler has read is still true when it commits. The callers above
@@ -228,7 +228,7 @@ pub fn Author.papers(self) -> Writable<Papers, Everyone> { Papers.rows() }
 pub fn Author.items(self) -> Writable<Items, Everyone> { Items.rows() }
 
 pub fn Reader.papers(self) -> Rows<Papers> {
-  Papers.rows().where("is_taken or {@sees_future}").read_only()
+  Papers.rows().where("is_open or {@sees_unopened}").read_only()
 }
 
 // A question as it's set on a paper. It has no key, since a future paper may use it again.
@@ -250,9 +250,14 @@ pub fn Reader.set_questions(self, edit tx: Tx, paper_id: PaperId) -> List<SetQue
     """)
 }
 
-// A passage is locked once it has been on a paper that was taken.
-pub fn Reader.passages(self) -> Rows<Passages> {
-  Passages.rows().where("is_locked or {@sees_future}").read_only()
+pub fn Reader.passages_on(self, paper_id: PaperId) -> Rows<Passages> {
+  Passages.rows()
+    .where("""
+      id in (select question.passage_id
+        from {Items.rows()} join {Questions.rows()} on question.id = item.question_id
+        where item.paper_id in (select paper.id from {@papers()} where paper.id = {paper_id}))
+      """)
+    .read_only()
 }
 
 // ## Candidates

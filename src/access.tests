@@ -25,6 +25,7 @@ const routes: List<(Text, Text, List<Role>)> = [
   ("PUT", "/papers/1", [:author]),
   ("GET", "/papers/1/scheme", [:author]),
   ("POST", "/papers/1/take", []),
+  ("POST", "/papers/99/open", []),
   ("POST", "/papers/1/scripts", [:scorer]),
   ("GET", "/papers/1/scripts", [:scorer]),
   ("GET", "/scripts/1", [:scorer]),
@@ -70,7 +71,8 @@ test "to a scorer, a future paper doesn't exist" {
 fn valid_writes() -> List<(Text, Text, Text, Role, Int)> {
   question = board.new_question(capital, 1)
   _ = board.sat_paper([(question, [3, 1, 2])])
-  for _ in 0..2 { _ = board.new_paper([(question, [1, 2, 3])]) }
+  for _ in 0..3 { _ = board.new_paper([(question, [1, 2, 3])]) }
+  board.take_paper(4)
 
   passage = `{"title":"Tides","text":"The moon"}`
   paper = board.paper_body([(question, [2, 1, 3])])
@@ -85,6 +87,7 @@ fn valid_writes() -> List<(Text, Text, Text, Role, Int)> {
     ("POST", "/papers", paper, :author, 201),
     ("PUT", "/papers/2", paper, :author, 200),
     ("POST", "/papers/3/take", sitting, :chief, 204),
+    ("POST", "/papers/4/open", "", :chief, 204),
     ("POST", "/papers/1/scripts", board.batch(["ann B"]), :scorer, 201),
     ("POST", "/corrections/preview", board.rekey(question, 2), :chief, 200),
     ("POST", "/corrections", board.rekey(question, 2), :chief, 201),
@@ -177,10 +180,14 @@ fn write_paper(author: TestClient, title: Str, questions: [Int]) -> Int {
 fn set_up_board(name: Str) -> Customer {
   (author, scorer) = (hire("{name} the author", :author), hire("{name} the scorer", :scorer))
   _ = write_paper(author, "{name} future paper", [write_question(author, "{name} future")])
+  board.take_paper(write_paper(author, "{name} next paper", [
+    write_question(author, "{name} next"),
+  ]))
 
   asked = List.filled_by(2, _ => write_question(author, "{name} past"))
   past = write_paper(author, "{name} past paper", asked)
-  expect board.take_edition(past, board.edition(past)).status() == 204
+  board.take_paper(past)
+  expect board.open(past).status() == 204
   expect scorer.post("/papers/{past}/scripts", board.batch(["{name}-pupil AB"])).status() == 201
   for body in [
     board.rekey(asked[0], 2),
@@ -213,11 +220,17 @@ fn set_up_board(name: Str) -> Customer {
   }
 }
 
-// The test copies the set-up's requests, so some future papers have a taken one's words.
+// The test copies the set-up's requests, so some hidden papers have an open one's words.
 const unreleased_words: Sql = """
+  with released as (
+    select question.id, question.passage_id from question
+    join item on item.question_id = question.id join paper on paper.id = item.paper_id
+    where paper.is_open)
   select words from (
-    select title, is_taken from paper
-    union all select unnest(choices || stem), is_locked from question
-    union all select unnest(array[title, text]), is_locked from passage) written (words, is_released)
+    select title, is_open from paper
+    union all select unnest(choices || stem), id in (select id from released) from question
+    union all select unnest(array[title, text]),
+      exists (select 1 from released where passage_id = passage.id) from passage
+  ) written (words, is_released)
   group by words having not bool_or(is_released)
   """

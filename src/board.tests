@@ -72,10 +72,13 @@ pub fn take_edition(paper: Int, edition_taken: Str) -> Reply {
 
 pub fn take_paper(paper: Int) { expect take_edition(paper, edition(paper)).status() == 204 }
 
+pub fn open(paper: Int) -> Reply { chief().post("/papers/{paper}/open", "") }
+
 // A paper that is ready for its scripts.
 pub fn sat_paper(items: [(Int, List<Int>)]) -> Int {
   paper = new_paper(items)
   take_paper(paper)
+  expect open(paper).status() == 204
   paper
 }
 

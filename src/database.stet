@@ -340,5 +340,28 @@ pub Migrations is db.Schema {
     db_rules.on_delete("paper_is_never_deleted", "paper", "false"),
     db_rules.on_delete("question_is_never_deleted", "question", "false"),
     db_rules.on_delete("passage_is_never_deleted", "passage", "false"),
+    // The papers that were taken before this step are open. An older build would show scorers the
+    // later ones too, so it mustn't start.
+    db.step(
+      "add_opening",
+      """
+        alter table paper add is_open boolean not null default true;
+        alter table paper alter is_open set default false;
+        update paper set is_open = false where not is_taken
+        """,
+    ).block_rollback(),
+    db.step(
+      "open_paper_is_taken",
+      "alter table paper add constraint open_paper_is_taken check (is_taken or not is_open)",
+    ),
+    db_rules.on_update(
+      "taken_paper_can_only_be_opened",
+      "paper",
+      """
+        not old.is_taken or (not old.is_open and new.is_open and new.is_taken
+          and new.id = old.id and new.title = old.title and new.boundaries = old.boundaries)
+        """,
+    ),
+    db_rules.drop("taken_paper_is_final"),
   ]
 }

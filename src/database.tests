@@ -56,11 +56,30 @@ test "the database refuses any change to what a taken paper printed" {
     expect refusal(["update question set is_locked = false where id = 1"])
       == "locked_wording_is_final"
     expect refusal(["update passage set text = 'The sun'"]) == "locked_passage_is_final"
-    expect refusal(["update paper set is_taken = false"]) == "taken_paper_is_final"
+    expect refusal(["update paper set is_taken = false, is_open = false"])
+      == "taken_paper_can_only_be_opened"
     expect refusal(["update item set number = 2"]) == "item_is_never_updated"
     expect refusal(["insert into item values (1, 2, 2, array[1, 2, 3])"])
       == "taken_paper_gains_no_item"
     expect refusal(["delete from item"]) == "taken_paper_loses_no_item"
+  })
+}
+
+test "the database lets a taken paper be opened, once, and changed in no other way" {
+  with_server(() => {
+    paper = board.example_paper()
+    opening: sql.Statement = "update paper set is_open = true"
+    expect refusal([opening]) == "open_paper_is_taken"
+
+    board.take_paper(paper)
+    rule = "taken_paper_can_only_be_opened"
+    expect refusal(["update paper set is_taken = false"]) == rule
+    expect refusal(["update paper set boundaries = '[]'"]) == rule
+    expect refusal(["update paper set boundaries = '[]', is_open = true"]) == rule
+    expect refusal(["update paper set title = 'Logic', is_open = true"]) == rule
+    expect refusal([opening]) is none
+    expect refusal(["update paper set is_open = false"]) == rule
+    expect refusal(["update paper set boundaries = '[]'"]) == rule
   })
 }
 

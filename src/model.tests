@@ -191,7 +191,8 @@ fn Model.sit(edit self, paper: Int, colors: [Color?]) {
   exam = copy @exams[paper - 1]
   if exam.asked.is_empty() { return }
   if not exam.is_taken {
-    expect board.take_edition(paper, board.edition(paper)).status() == 204
+    board.take_paper(paper)
+    expect board.open(paper).status() == 204
   }
 
   picked = List.filled_by(

@@ -25,11 +25,12 @@ pub fn add_routes(edit router: http.Router<Bearer>) {
   router.query("GET /papers/:id/scheme", show_scheme)
 }
 
-// A paper is a future one until it's taken.
+// A paper is a future one until it's taken, and is hidden from scorers until it's then opened.
 pub data Paper is Json, Row {
   id: PaperId,
   title: Text,
   is_taken: Bool,
+  is_open: Bool,
   boundaries: json.AsText<Boundaries>,
 }
 
@@ -44,6 +45,15 @@ pub fn find_future(author: Author, edit tx: Tx, id: PaperId) -> Paper {
   paper = find(author.reader(), edit tx, id)
   if paper.is_taken {
     fail error.conflict("That paper has been taken.", code: "taken")
+  }
+
+  paper
+}
+
+pub fn find_taken(reader: Reader, edit tx: Tx, id: PaperId) -> Paper {
+  paper = find(reader, edit tx, id)
+  if not paper.is_taken {
+    fail error.conflict("That paper hasn't been taken.", code: "not_taken")
   }
 
   paper

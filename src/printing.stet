@@ -1,4 +1,5 @@
-// A paper as its candidates see it, and the moment from which that can no longer change.
+// A paper as its candidates see it. Taking it fixes that for good, and opening it shows it to
+// scorers.
 import codec
 import error
 import json { Json }
@@ -17,6 +18,8 @@ pub fn add_routes(edit router: http.Router<Bearer>) {
     group.query("GET /papers/:id", show_paper)
     group.change("POST /papers/:id/take", take_paper)
   })
+
+  router.change("POST /papers/:id/open", open_paper)
 }
 
 data PrintedPassage is Json, Row { id: PassageId, title: Text, text: Text }
@@ -40,6 +43,7 @@ data Booklet is Json {
 data PrintedPaper is Json {
   id: PaperId,
   is_taken: Bool,
+  is_open: Bool,
   edition: Text,
   booklet: Booklet,
   withdrawn_numbers: List<Int>,
@@ -58,13 +62,20 @@ fn show_paper(reader: Reader, edit tx: Tx, id: PaperId) -> PrintedPaper {
 
   passage_ids = questions.filter_map(question => question.passage_id)
   passages = tx.all<PrintedPassage>("""
-    select id, title, text from {reader.passages()} where id = any({passage_ids})
+    select id, title, text from {reader.passages_on(id)}
     order by array_position({passage_ids}::bigint[], id)
     """)
 
   booklet = Booklet { title: paper.title, passages, questions }
   edition = codec.hex(sha256.sha256(json.encode(booklet)))
-  PrintedPaper { id, is_taken: paper.is_taken, edition, booklet, withdrawn_numbers }
+  PrintedPaper {
+    id,
+    is_taken: paper.is_taken,
+    is_open: paper.is_open,
+    edition,
+    booklet,
+    withdrawn_numbers,
+  }
 }
 
 data Sitting is Json { edition: Text }
@@ -93,4 +104,13 @@ fn take_paper(turn: ChiefsTurn, edit tx: Tx, id: PaperId, sitting: Sitting) {
     where id in (select item.question_id from {author.items()} where item.paper_id = {id})
       and not is_locked
     """)
+}
+
+fn open_paper(turn: ChiefsTurn, edit tx: Tx, id: PaperId) {
+  author = turn.chief.author()
+  if papers.find_taken(author.reader(), edit tx, id).is_open {
+    fail error.conflict("That paper is already open.", code: "already_open")
+  }
+
+  tx.must_change("update {author.papers()} set is_open = true where id = {id}")
 }

@@ -75,3 +75,44 @@ test "a scorer can't read a paper, or have it marked, just because it has been t
     expect sam.post("/papers/{paper}/scripts", board.batch(["ann BB"])).status() == 404
   })
 }
+
+test "only the chief examiner opens a paper, just once, and scorers can then load its scripts" {
+  with_server(() => {
+    (paper, sam) = (board.example_paper(), hire("sam", :scorer))
+    board.take_paper(paper)
+    early = board.load(paper, ["ann BB"])
+    expect early.status() == 409 and early.text_at("code") == "not_open"
+    for client in [sam, hire("al", :author)] {
+      expect client.post("/papers/{paper}/open", "").status() == 403
+    }
+
+    expect chief().get("/papers/{paper}").json_at("is_open") == "false"
+    expect chief().get("/papers/{paper}/scheme").json_at("paper.is_open") == "false"
+    expect board.open(paper).status() == 204
+    again = board.open(paper)
+    expect again.status() == 409 and again.text_at("code") == "already_open"
+
+    expect sam.get("/papers").json_at("items.0.is_open") == "true"
+    expect sam.get("/papers/{paper}").json_at("is_open") == "true"
+    expect sam.post("/papers/{paper}/scripts", board.batch(["ann BB"])).status() == 201
+    expect board.results(paper) == ["ann 1/2 pass"]
+  })
+}
+
+test "a paper is opened only after it's taken, and a withdrawal in between keeps its numbers" {
+  with_server(() => {
+    (paper, sam) = (board.example_paper(), hire("sam", :scorer))
+    early = board.open(paper)
+    expect early.status() == 409 and early.text_at("code") == "not_taken"
+
+    board.take_paper(paper)
+    expect board.report_lines(board.apply(board.withdraw(1))) == ["paper 1 rescored [1] of 0"]
+    expect sam.get("/papers/{paper}").status() == 404
+
+    expect board.open(paper).status() == 204
+    printed = sam.get("/papers/{paper}")
+    expect [0, 1].map(at => printed.int_at("booklet.questions.{at}.number")) == [1, 2]
+    expect board.load(paper, ["ann BB"]).status() == 201
+    expect board.results(paper) == ["ann 0/1 fail"]
+  })
+}

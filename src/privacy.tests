@@ -24,6 +24,7 @@ fn probe(scorer: TestClient, paper: Int) {
 
   _ = scorer.put("/papers/{paper}", board.paper_body([(1, [1, 2, 3])]))
   _ = scorer.put("/questions/2", board.question_body(capital, 1))
+  _ = scorer.put("/passages/1", `{"title":"Tides","text":"The moon"}`)
 }
 
 test "a scorer can't tell that a future paper has been written" {

@@ -50,9 +50,9 @@ Loaded is row_ids.Searchable { skip mark }
 // One bad script refuses the whole batch.
 fn load_scripts(turn: ScorersTurn, edit tx: Tx, id: PaperId, batch: Batch) -> Created<LoadedBatch> {
   scorer = turn.scorer
-  paper = papers.find(scorer.reader(), edit tx, id)
-  if not paper.is_taken {
-    fail error.conflict("That paper hasn't been taken.", code: "not_taken")
+  paper = papers.find_taken(scorer.reader(), edit tx, id)
+  if not paper.is_open {
+    fail error.conflict("That paper hasn't been opened.", code: "not_open")
   }
 
   items = scorer.keyed_items(edit tx, id)

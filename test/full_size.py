@@ -59,6 +59,7 @@ def take_paper(questions, boundaries=BOUNDARIES, timed=False):
     scheme = call("POST", "/papers", {"title": "Big", "boundaries": boundaries, "items": items}, timed)
     path = f"/papers/{scheme['paper']['id']}"
     call("POST", path + "/take", {"edition": call("GET", path, timed=timed)["edition"]}, timed)
+    call("POST", path + "/open", timed=timed)
     return scheme["paper"]["id"], scheme["items"]
 
 
