@@ -111,6 +111,7 @@ The **database checks** these at run time, whichever route writes (database.stet
 
 - Taking a paper locks its questions and passages. Its numbers and orders then never change, nor does
   locked wording. The paper itself can only be opened, which can't be undone or done earlier.
+- A script is added only to an open paper.
 - No answer, mark or correction is updated or deleted, and a correction's list of papers never
   changes. No paper, question or passage is deleted.
 - A withdrawal, a merge or a new key for a locked question needs a stored correction that says so.

@@ -363,5 +363,23 @@ pub Migrations is db.Schema {
         """,
     ),
     db_rules.drop("taken_paper_is_final"),
+    // It's a plain trigger so that it runs once for a batch, where a rule would for each script.
+    db.step(
+      "script_needs_an_open_paper",
+      """
+        create function script_needs_an_open_paper() returns trigger
+        language plpgsql set search_path from current as $$
+        begin
+          if exists (select 1 from paper where id in (select paper_id from added) and not is_open)
+          then
+            raise 'the transaction would break the rule %', tg_name
+              using errcode = '23R01', constraint = tg_name;
+          end if;
+          return null;
+        end $$;
+        create trigger script_needs_an_open_paper after insert on script
+          referencing new table as added execute function script_needs_an_open_paper()
+        """,
+    ),
   ]
 }

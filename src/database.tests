@@ -83,6 +83,19 @@ test "the database lets a taken paper be opened, once, and changed in no other w
   })
 }
 
+test "the database refuses a script until its paper is open" {
+  with_server(() => {
+    paper = board.example_paper()
+    script: sql.Statement =
+      "insert into script (paper_id, candidate, picks) values ({paper}, 'ann', array[1, 1])"
+    expect refusal([script]) == "script_needs_an_open_paper"
+    board.take_paper(paper)
+    expect refusal([script]) == "script_needs_an_open_paper"
+    _ = board.open(paper)
+    expect refusal([script]) is none
+  })
+}
+
 test "the database refuses to take a paper without locking what it printed" {
   with_server(() => {
     _ = chief().post("/passages", `{"title":"Tides","text":"The moon"}`)

@@ -62,7 +62,14 @@ fn Scale.bands(self) -> List<Band> {
 
 data Asked { question: Int, printed: List<Color> }
 data Sitter { script: Int, picked: List<Color?>, history: List<Text> }
-data Exam { asked: List<Asked>, scale: Scale, is_taken: Bool = false, sitters: List<Sitter> = [] }
+
+data Exam {
+  asked: List<Asked>,
+  scale: Scale,
+  is_taken: Bool = false,
+  is_open: Bool = false,
+  sitters: List<Sitter> = [],
+}
 
 // `answers` has the questions that are still in the bank.
 data Model {
@@ -186,14 +193,25 @@ fn Model.edit_paper(edit self, paper: Int, seed: u8, scale: Scale) {
   if not is_refused { @exams[paper - 1] = exam }
 }
 
-// The paper is taken first, if it hasn't been.
+fn Model.take_paper(edit self, paper: Int) {
+  edit exam = @exams[paper - 1]
+  if exam.is_taken or exam.asked.is_empty() { return }
+  board.take_paper(paper)
+  exam.is_taken = true
+}
+
+fn Model.open(edit self, paper: Int) {
+  edit exam = @exams[paper - 1]
+  expect board.open(paper).status() == if exam.is_taken and not exam.is_open { 204 } else { 409 }
+  exam.is_open = exam.is_taken
+}
+
+// The paper is taken and opened first, if it hasn't been.
 fn Model.sit(edit self, paper: Int, colors: [Color?]) {
+  @take_paper(paper)
+  @open(paper)
   exam = copy @exams[paper - 1]
-  if exam.asked.is_empty() { return }
-  if not exam.is_taken {
-    board.take_paper(paper)
-    expect board.open(paper).status() == 204
-  }
+  if not exam.is_open { return }
 
   picked = List.filled_by(
     exam.asked.size,
@@ -209,7 +227,6 @@ fn Model.sit(edit self, paper: Int, colors: [Color?]) {
   @scripts += 1
   expect board.load(paper, ["c{@scripts} {letters}"]).int_at("scripts.0.id") == @scripts
   sitter = Sitter { script: @scripts, picked, history: [@mark(exam, picked)] }
-  @exams[paper - 1].is_taken = true
   @exams[paper - 1].sitters.push(sitter)
 }
 
@@ -309,7 +326,10 @@ fn Model.try_fix(edit self, number: QuestionNumber, wanted: Fix) {
 fn Model.expect_same_as_server(self) {
   for at, report in @reports { expect chief().get("/corrections/{at + 1}").body == report }
 
+  scorer = board.hire("sam", :scorer)
   for at, exam in @exams {
+    expect scorer.get("/papers/{at + 1}").status() == if exam.is_open { 200 } else { 404 }
+
     (printed, keys) = (chief().get("/papers/{at + 1}"), board.key_letters(at + 1))
     expect printed.int_at("booklet.passages.size") == @passages_on(exam).size
     for index, passage in @passages_on(exam) {
@@ -347,6 +367,7 @@ fn Model.expect_same_as_server(self) {
 // `agree_and_merge` corrects the duplicate's key first, since few merges would succeed by chance.
 type Action =
   | set_paper(u8, Scale)
+  | take_paper(u8)
   | sit(u8, [Color?; 5])
   | fix(QuestionNumber, Fix)
   | agree_and_merge(QuestionNumber, QuestionNumber, Pairing)
@@ -354,6 +375,7 @@ type Action =
 fn Model.act(edit self, action: Action) {
   match action {
     :set_paper(seed, scale) => @set_paper(seed, scale)
+    :take_paper(paper) => @take_paper(Int(paper) % @exams.size + 1)
     :sit(paper, colors) => @sit(Int(paper) % @exams.size + 1, colors)
     :fix(question, fix) => @try_fix(question, fix)
     :agree_and_merge(question, into, pairing) => {

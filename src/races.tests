@@ -150,6 +150,16 @@ test "a paper's edit and its taking never both succeed" {
   edit_while_taking("/papers/1", board.paper_body([(1, [1, 2])]))
 }
 
+test "a paper that's opened twice at once is opened by just one of them" {
+  with_server(() => {
+    paper = board.example_paper()
+    board.take_paper(paper)
+    replies = board.overlap(() => board.open(paper), () => board.open(paper))
+    expect replies.map(reply => reply.status()).sorted() == [204, 409]
+    expect replies.any(reply => reply.contains("already_open"))
+  })
+}
+
 test "a merge never pairs up choices that an author is changing" {
   with_server(() => {
     for _ in 0..2 { _ = new_question(capital, 1) }
