@@ -76,7 +76,7 @@ fn valid_writes() -> List<(Text, Text, Text, Role, Int)> {
 
   passage = `{"title":"Tides","text":"The moon"}`
   paper = board.paper_body([(question, [2, 1, 3])])
-  sitting = json.object().put("edition", board.edition(3)).finish()
+  sitting = board.approval(3)
   [
     ("POST", "/accounts", `{"name":"di","role":"chief"}`, :chief, 201),
     ("POST", "/accounts/1/token", "", :chief, 201),

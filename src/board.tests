@@ -66,11 +66,12 @@ pub fn key_letters(paper: Int) -> Text {
 
 pub fn edition(paper: Int) -> Text { chief().get("/papers/{paper}").text_at("edition") }
 
-pub fn take_edition(paper: Int, edition_taken: Str) -> Reply {
-  chief().post("/papers/{paper}/take", json.object().put("edition", edition_taken).finish())
-}
+// What the chief examiner would send to take the paper, having looked at it as it is now.
+pub fn approval(paper: Int) -> Text { json.object().put("edition", edition(paper)).finish() }
 
-pub fn take_paper(paper: Int) { expect take_edition(paper, edition(paper)).status() == 204 }
+pub fn take_with(paper: Int, body: Str) -> Reply { chief().post("/papers/{paper}/take", body) }
+
+pub fn take_paper(paper: Int) { expect take_with(paper, approval(paper)).status() == 204 }
 
 pub fn open(paper: Int) -> Reply { chief().post("/papers/{paper}/open", "") }
 

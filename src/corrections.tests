@@ -100,7 +100,7 @@ test "with every question withdrawn, a past paper has no grades and a future one
     set_up()
     for question in [1, 2] { _ = apply(withdraw(question)) }
     expect history(1) == ["1/2 B", "1/1 A", "0/0 none"]
-    expect board.take_edition(3, board.edition(3)).text_at("code") == "empty"
+    expect board.take_with(3, board.approval(3)).text_at("code") == "empty"
   })
 }
 

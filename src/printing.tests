@@ -1,7 +1,7 @@
 import keys
 import server/scenarios
 import ./board {
-  capital, chief, hire, new_paper, new_question, paper_body, question_body, take_edition, sat_paper,
+  capital, chief, hire, new_paper, new_question, paper_body, question_body, take_with, sat_paper,
   with_server,
 }
 
@@ -41,11 +41,22 @@ test "a paper can't be taken in an edition that's out of date" {
   with_server(() => {
     question = new_question(capital, 1)
     paper = new_paper([(question, [3, 1, 2])])
-    stale = board.edition(paper)
+    stale = board.approval(paper)
     _ = chief().put("/questions/{question}", question_body(["Lyon", "Paris", "Nice"], 2))
-    expect take_edition(paper, stale).text_at("code") == "stale_edition"
-    expect take_edition(paper, board.edition(paper)).status() == 204
-    expect take_edition(paper, board.edition(paper)).text_at("code") == "taken"
+    expect take_with(paper, stale).text_at("code") == "stale_edition"
+    expect take_with(paper, board.approval(paper)).status() == 204
+    expect take_with(paper, board.approval(paper)).text_at("code") == "taken"
+  })
+}
+
+test "a paper can't be taken with a pass mark or a key that was changed after it was approved" {
+  with_server(() => {
+    (paper, al) = (board.example_paper(), hire("al", :author))
+    approved = board.approval(paper)
+    (path, body) =
+      each(("/papers/{paper}", board.example_body(5)), ("/questions/1", question_body(capital, 2)))
+    expect al.put(path, body).status() == 200
+    expect take_with(paper, approved).status() == 409
   })
 }
 

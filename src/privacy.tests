@@ -75,8 +75,8 @@ test "a scorer can't tell a paper that's waiting to be sat from a future one" {
     (sam, question) = (hire("sam", :scorer), new_question(capital, 1))
     _ = load(sat_paper([(question, [3, 1, 2])]), ["ann B"])
     paper = write_future_paper("tides", question).int_at("paper.id")
-    edition = board.edition(paper)
-    _ = worlds.secretly(owner: chief(), outsiders: [sam], () => board.take_edition(paper, edition))
+    approved = board.approval(paper)
+    _ = worlds.secretly(owner: chief(), outsiders: [sam], () => board.take_with(paper, approved))
 
     for body in [board.rekey(question, 2), board.withdraw(2)] { expect apply(body).status() == 201 }
     for id in [1, paper] { probe(sam, id) }

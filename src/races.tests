@@ -69,8 +69,8 @@ test "two corrections can overlap by any amount" { correct_twice_at_once(with_ea
 fn take_during_withdrawal(race: Race) {
   with_server(() => {
     paper = board.new_paper(List.filled_by(2, _ => (new_question(capital, 1), [1, 2, 3])))
-    edition = board.edition(paper)
-    statuses = race(() => board.take_edition(paper, edition), () => apply(withdraw(1)))
+    approved = board.approval(paper)
+    statuses = race(() => board.take_with(paper, approved), () => apply(withdraw(1)))
     questions = chief().get("/papers/{paper}").int_at("booklet.questions.size")
     expect (statuses == [204, 201] and questions == 2)
       or (statuses == [409, 201] and questions == 1)
@@ -124,10 +124,10 @@ fn edit_while_taking(path: Str, edited: Str) {
     _ = ann.post("/passages", `{"title":"Tides","text":"The moon"}`)
     _ = ann.post("/questions", `{"stem":"Which?","choices":["a","b"],"key":1,"passage_id":1}`)
     paper = board.new_paper([(1, [2, 1])])
-    handed_out = chief().get("/papers/{paper}")
+    (handed_out, approved) = (chief().get("/papers/{paper}"), board.approval(paper))
 
     replies = board.overlap(
-      () => board.take_edition(paper, handed_out.text_at("edition")),
+      () => board.take_with(paper, approved),
       () => ann.put(path, edited),
     )
 
