@@ -1,9 +1,9 @@
 # Notes
 
 ## Open questions about the spec
-- **Should taking a paper confirm its boundaries and keys?** Here its edition covers only what's
-  printed. An author may change those after the chief examiner has looked, and the paper is still
-  taken.
+- **Is a paper saved "unchanged" if the request leaves its orders out?** Here it isn't. Each order
+  that's left out is drawn afresh, so both editions may change. Sending the orders that the mark
+  scheme shows keeps them.
 
 ## Rules that must always hold
 1. My recorded answer is the choice that I picked, however my paper was shuffled, and whatever is
@@ -21,6 +21,7 @@
 8. Once a token has been ended, no write of its gets a turn. One that has its turn already finishes.
 9. A scorer can neither read a paper nor have anything marked against it until the chief examiner
    has opened it.
+10. A paper is taken only with the boundaries and keys that the chief examiner confirmed.
 
 ## Other rules
 - A question has one key and is worth one mark. A wrong answer or a blank costs nothing.
@@ -33,6 +34,7 @@
   left empty can't be taken until an author refills it.
 - A paper can be taken only in its current edition, so it has to be printed again after an edit or a
   repair that changes what it prints.
+- Both editions go by content, so undoing a change brings the earlier one back.
 - Corrections treat a taken paper the same, open or not. Papers that were taken before opening was
   added are open.
 - Authors can't edit a question once it has been on a taken paper or part of any correction, nor a

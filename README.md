@@ -28,7 +28,8 @@ In another shell with the same ADMIN_TOKEN, this sets a wrongly keyed question, 
 
     # The paper prints A Nice, B Paris and C Lyon.
     edition=$(api /papers/1 | sed 's/.*"edition":"\([^"]*\)".*/\1/')
-    api /papers/1/take "{\"edition\": \"$edition\"}"
+    scheme=$(api /papers/1/scheme | sed 's/.*"scheme_edition":"\([^"]*\)".*/\1/')
+    api /papers/1/take "{\"edition\": \"$edition\", \"scheme_edition\": \"$scheme\"}"
 
     # The candidates sit it, and then it's opened for marking.
     api /papers/1/open '{}'
@@ -52,9 +53,9 @@ Callers send a bearer token. The chief examiner may use every route.
 | `POST /questions`, `PUT /questions/:id` | Authors | Saves `{stem, choices, key, passage_id?}` |
 | `GET /passages`, `/passages/:id`, `/questions?passage_id=`, `/questions/:id` | Authors | Reads the bank |
 | `POST /papers`, `PUT /papers/:id` | Authors | Saves a future paper: `{title, boundaries, items: [{question_id, choice_order?}]}` |
-| `GET /papers/:id/scheme` | Authors | Shows each question's order and key letter |
+| `GET /papers/:id/scheme` | Authors | Shows the mark scheme, as saving a paper does: each question's order and key letter, and the `scheme_edition` |
 | `GET /papers`, `/papers/:id` | Authors, scorers | Lists papers, or prints one as candidates see it, with its `edition` |
-| `POST /papers/:id/take` | | Takes `{edition}`, and fixes the paper for good. Call it before handing the paper out |
+| `POST /papers/:id/take` | | Takes `{edition, scheme_edition}`, and fixes the paper for good. Call it before handing the paper out |
 | `POST /papers/:id/open` | | Shows a taken paper to scorers, for good. It has no body. Call it after the sitting |
 | `POST /papers/:id/scripts` | Scorers | Loads and marks `{scripts: [{candidate, answers}]}`. Each answer is a letter, or null |
 | `GET /papers/:id/scripts?candidate=` | Scorers | Lists current marks and grades |
@@ -62,6 +63,10 @@ Callers send a bearer token. The chief examiner may use every route.
 | `POST /corrections/preview` | | Returns a correction's impact report, and changes nothing |
 | `POST /corrections` | | Makes the correction, and returns its impact report |
 | `GET /corrections?question_id=`, `/corrections/:id` | | Lists past corrections, or shows one's report again |
+
+The `edition` covers what's printed, and the `scheme_edition` the boundaries and key letters, so a
+new key needs no reprint. Taking a paper gets 409 `stale_edition` if the first is out of date, and
+otherwise `stale_scheme` if the second is.
 
 A paper has `is_taken` and `is_open`. Until it's open, it doesn't exist for scorers, and the chief
 examiner's loads get 409: `not_taken` for a future paper, and `not_open` for a taken one. Opening a
@@ -128,7 +133,9 @@ The rest is **only tested**:
   report has just the right papers and candidates. Generated histories are compared with a plain
   model. They have 2 to 5 choices, four sets of boundaries, both ways of pairing, passages and
   authors' edits (model.tests).
-- That edits, loads, previews, corrections and the taking of a paper can overlap, and that a
+- That a paper is taken only with the booklet, boundaries and keys that were approved, whatever edits
+  and corrections come in between (approval.tests).
+- That edits, loads, previews, corrections and the taking or opening of a paper can overlap, and that a
   correction survives a crash (races.tests).
 - Who may use each route, including any that's added later, and that a write is refused if its token
   is ended while it waits. Writes that wait hold up no other route (access.tests).

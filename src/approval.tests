@@ -1,10 +1,73 @@
-// Generated edits and corrections come between the chief examiner's look at a paper and its taking.
+// Edits and corrections that come between the chief examiner's look at a paper and its taking.
 import json { Json }
 import keys
 import server/scenarios
 import ./board { apply, chief, with_server }
 
 with scenarios, Keys, keys.KeyChecks = board.fake_keys()
+
+fn refusal_code(paper: Int, approval: Str) -> Text {
+  reply = board.take_with(paper, approval)
+  expect reply.status() == 409
+  reply.text_at("code")
+}
+
+test "a new pass mark needs approving again, but no reprint" {
+  with_server(() => {
+    (paper, al) = (board.example_paper(), board.hire("al", :author))
+    (edition, approved) = (board.edition(paper), board.approval(paper))
+    expect al.put("/papers/{paper}", board.example_body(50)).status() == 200
+    expect board.approval(paper) == approved
+
+    saved = al.put("/papers/{paper}", board.example_body(5))
+    expect board.edition(paper) == edition
+    expect refusal_code(paper, approved) == "stale_scheme"
+    expect chief().get("/papers/{paper}").json_at("is_taken") == "false"
+
+    scheme_edition = saved.text_at("scheme_edition")
+    for (name, value) in [("edition", edition), ("scheme_edition", scheme_edition)] {
+      expect board.take_with(paper, json.object().put(name, value).finish()).status() == 400
+    }
+
+    both = json.object().put("edition", edition).put("scheme_edition", scheme_edition).finish()
+    expect board.take_with(paper, both).status() == 204
+  })
+}
+
+test "so does a new key, whether it's from an author or a correction" {
+  with_server(() => {
+    (paper, al) = (board.example_paper(), board.hire("al", :author))
+    (edition, first) = (board.edition(paper), board.approval(paper))
+    expect al.put("/questions/1", board.question_body(board.capital, 2)).status() == 200
+    expect refusal_code(paper, first) == "stale_scheme" and board.edition(paper) == edition
+
+    second = board.approval(paper)
+    expect apply(board.rekey(1, 3)).status() == 201
+    expect refusal_code(paper, second) == "stale_scheme" and board.edition(paper) == edition
+
+    retitled = board.example_body(50).replace("Geography", "Logic")
+    expect al.put("/papers/{paper}", retitled).status() == 200
+    expect refusal_code(paper, second) == "stale_edition"
+  })
+}
+
+test "the reply to a new paper has its scheme's edition, which no reply to a scorer has" {
+  with_server(() => {
+    body = board.paper_body([(board.new_question(board.capital, 1), [3, 1, 2])])
+    scheme_edition = chief().post("/papers", body).text_at("scheme_edition")
+    expect scheme_edition == board.scheme_edition(1)
+
+    board.take_paper(1)
+    _ = board.open(1)
+    sam = board.hire("sam", :scorer)
+    expect not sam.post("/papers/1/scripts", board.batch(["ann B"])).contains(scheme_edition)
+    for path in ["/papers", "/papers/1", "/papers/1/scheme", "/papers/1/scripts", "/scripts/1"] {
+      expect not sam.get(path).contains(scheme_edition)
+    }
+  })
+}
+
+// ## Generated changes
 
 // Questions 1 and 2 are on the paper, and 3 is a duplicate of 2.
 type Question = Int where 1 <= it <= 3
@@ -51,13 +114,20 @@ fn make(change: Change) {
   expect chief().put("/papers/1", body).status() == 200
 }
 
-data Look { booklet: Text, boundaries: Text, key_letters: Text, approval: Text }
+data Look {
+  booklet: Text,
+  boundaries: Text,
+  key_letters: Text,
+  scheme_edition: Text,
+  approval: Text,
+}
 
 fn look() -> Look {
   Look {
     booklet: chief().get("/papers/1").json_at("booklet"),
     boundaries: chief().get("/papers/1/scheme").json_at("paper.boundaries"),
     key_letters: board.key_letters(1),
+    scheme_edition: board.scheme_edition(1),
     approval: board.approval(1),
   }
 }
@@ -74,11 +144,12 @@ test "an approval stands exactly while the booklet, the boundaries and the keys 
       make(change)
       now = look()
       for seen in looks {
+        is_marked_alike = seen.boundaries == now.boundaries and seen.key_letters == now.key_letters
+        expect (seen.scheme_edition == now.scheme_edition) == is_marked_alike
         if seen.booklet != now.booklet {
-          expect board.take_with(paper, seen.approval).text_at("code") == "stale_edition"
-        } else if seen.boundaries != now.boundaries or seen.key_letters != now.key_letters {
-          refusal = board.take_with(paper, seen.approval)
-          expect refusal.status() == 409 and refusal.text_at("code") == "stale_scheme"
+          expect refusal_code(paper, seen.approval) == "stale_edition"
+        } else if not is_marked_alike {
+          expect refusal_code(paper, seen.approval) == "stale_scheme"
         } else {
           expect seen.approval == now.approval
         }

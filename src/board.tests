@@ -66,8 +66,14 @@ pub fn key_letters(paper: Int) -> Text {
 
 pub fn edition(paper: Int) -> Text { chief().get("/papers/{paper}").text_at("edition") }
 
+pub fn scheme_edition(paper: Int) -> Text {
+  chief().get("/papers/{paper}/scheme").text_at("scheme_edition")
+}
+
 // What the chief examiner would send to take the paper, having looked at it as it is now.
-pub fn approval(paper: Int) -> Text { json.object().put("edition", edition(paper)).finish() }
+pub fn approval(paper: Int) -> Text {
+  json.object().put("edition", edition(paper)).put("scheme_edition", scheme_edition(paper)).finish()
+}
 
 pub fn take_with(paper: Int, body: Str) -> Reply { chief().post("/papers/{paper}/take", body) }
 

@@ -1,7 +1,9 @@
 // Putting a paper together from the bank's questions.
+import codec
 import error
 import json { Json }
 import random
+import sha256
 import sql { Row }
 import server/db { Page, Tx }
 import server/http { Created }
@@ -154,7 +156,7 @@ pub fn save_slots(author: Author, edit tx: Tx, paper_id: PaperId, slots: [Slot])
 
 data KeyedItem is Row { number: Int, slot: Slot, key: Choice, is_withdrawn: Bool }
 
-data SchemeLine is Json {
+pub data SchemeLine is Json {
   number: Int,
   question_id: QuestionId,
   choice_order: Shuffle,
@@ -162,9 +164,14 @@ data SchemeLine is Json {
   is_withdrawn: Bool,
 }
 
-data MarkScheme is Json { paper: Paper, items: List<SchemeLine> }
+// The edition changes whenever the boundaries or a key letter do. The keys could be found from it
+// by trial, so it's as secret as they are.
+pub data MarkScheme is Json { paper: Paper, scheme_edition: Text, items: List<SchemeLine> }
+pub MarkScheme is row_ids.Searchable { skip scheme_edition }
 
-fn show_scheme(author: Author, edit tx: Tx, id: PaperId) -> MarkScheme {
+data Marking is Json { boundaries: Boundaries, keys: List<Letter> }
+
+pub fn show_scheme(author: Author, edit tx: Tx, id: PaperId) -> MarkScheme {
   paper = find(author.reader(), edit tx, id)
   keyed = tx.all<KeyedItem>("""
     select item.number, item.question_id, item.choice_order, question.key, question.is_withdrawn
@@ -183,5 +190,6 @@ fn show_scheme(author: Author, edit tx: Tx, id: PaperId) -> MarkScheme {
     }
   })
 
-  MarkScheme { paper, items }
+  marking = Marking { boundaries: paper.boundaries.value, keys: items.map(item => item.key) }
+  MarkScheme { paper, scheme_edition: codec.hex(sha256.sha256(json.encode(marking))), items }
 }

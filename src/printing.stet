@@ -78,16 +78,20 @@ fn show_paper(reader: Reader, edit tx: Tx, id: PaperId) -> PrintedPaper {
   }
 }
 
-data Sitting is Json { edition: Text }
+data Sitting is Json { edition: Text, scheme_edition: Text }
 
 // Asking for the edition stops a copy that was printed before a repair or an edit from being marked
-// as if it were the paper as it is now.
+// as if it were the paper as it is now. The scheme's edition does the same for what isn't printed.
 fn take_paper(turn: ChiefsTurn, edit tx: Tx, id: PaperId, sitting: Sitting) {
   author = turn.chief.author()
   _ = papers.find_future(author, edit tx, id)
   printed = show_paper(author.reader(), edit tx, id)
   if printed.edition != sitting.edition {
     fail error.conflict("The paper has changed since that edition.", code: "stale_edition")
+  }
+
+  if papers.show_scheme(author, edit tx, id).scheme_edition != sitting.scheme_edition {
+    fail error.conflict("The mark scheme has changed since that edition.", code: "stale_scheme")
   }
 
   if printed.booklet.questions.is_empty() {

@@ -126,10 +126,7 @@ fn edit_while_taking(path: Str, edited: Str) {
     paper = board.new_paper([(1, [2, 1])])
     (handed_out, approved) = (chief().get("/papers/{paper}"), board.approval(paper))
 
-    replies = board.overlap(
-      () => board.take_with(paper, approved),
-      () => ann.put(path, edited),
-    )
+    replies = board.overlap(() => board.take_with(paper, approved), () => ann.put(path, edited))
 
     now = chief().get("/papers/{paper}")
     is_taken = now.json_at("is_taken") == "true"
@@ -148,6 +145,22 @@ test "a passage's edit and the taking of its paper never both succeed" {
 
 test "a paper's edit and its taking never both succeed" {
   edit_while_taking("/papers/1", board.paper_body([(1, [1, 2])]))
+}
+
+test "a paper is never taken with a pass mark or a key that an author is changing" {
+  with_server(() => {
+    paper = board.example_paper()
+    approved = board.approval(paper)
+    (path, edited) =
+      each(("/papers/1", board.example_body(5)), ("/questions/1", board.question_body(capital, 2)))
+    replies = board.overlap(() => board.take_with(paper, approved), () => chief().put(path, edited))
+
+    scheme = chief().get("/papers/{paper}/scheme")
+    is_taken = scheme.json_at("paper.is_taken") == "true"
+    expect (scheme.int_at("paper.boundaries.0.percent") == 50 and board.key_letters(paper) == "BA")
+      == is_taken
+    expect replies.map(reply => reply.status()) == if is_taken { [204, 409] } else { [409, 200] }
+  })
 }
 
 test "a paper that's opened twice at once is opened by just one of them" {

@@ -58,7 +58,8 @@ def take_paper(questions, boundaries=BOUNDARIES, timed=False):
     items = [{"question_id": question} for question in questions]
     scheme = call("POST", "/papers", {"title": "Big", "boundaries": boundaries, "items": items}, timed)
     path = f"/papers/{scheme['paper']['id']}"
-    call("POST", path + "/take", {"edition": call("GET", path, timed=timed)["edition"]}, timed)
+    edition = call("GET", path, timed=timed)["edition"]
+    call("POST", path + "/take", {"edition": edition, "scheme_edition": scheme["scheme_edition"]}, timed)
     call("POST", path + "/open", timed=timed)
     return scheme["paper"]["id"], scheme["items"]
 
