@@ -128,6 +128,12 @@ pub fn results(paper: Int) -> List<Text> {
   page.at("items").items().map(item => "{item.at("candidate").text()} {mark_text(item.at("mark"))}")
 }
 
+// The names on the scripts that a search finds.
+pub fn search(paper: Int, name: Str) -> List<Text> {
+  page = json.parse(chief().get("/papers/{paper}/scripts?candidate={name.percent_encode()}").body)
+  page.at("items").items().map(item => item.at("candidate").text())
+}
+
 fn proposal(kind: Str, question: Int) -> json.Writer {
   json.object().put("kind", kind).put("question_id", question).put("reason", "An appeal")
 }

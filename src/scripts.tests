@@ -86,3 +86,34 @@ test "no kind of space around a candidate lets them be loaded twice" {
     expect load(paper, ["ann\u{a0}lee A"]).status() == 201
   })
 }
+
+test "two spellings of an accent are one candidate, who's shown as they were loaded" {
+  with_server(() => {
+    paper = board.example_paper()
+    board.take_paper(paper)
+    _ = board.open(paper)
+    expect load(paper, ["Jose\u{301} BB"]).text_at("scripts.0.candidate") == "Jose\u{301}"
+
+    again = load(paper, ["Jos\u{e9} BB"])
+    expect again.status() == 409 and again.text_at("code") == "already_loaded"
+    expect again.text_at("field") == "scripts[0].candidate"
+    for name in ["Jose\u{301}", "Jos\u{e9}"] { expect board.search(paper, name) == ["Jose\u{301}"] }
+
+    expect load(paper, ["Ren\u{e9} BB", "Rene\u{301} BB"]).status() == 400
+    expect results(paper) == ["Jose\u{301} 1/2 pass"]
+    for sheet in ["Jose BB", "jos\u{e9} BB"] { expect load(paper, [sheet]).status() == 201 }
+  })
+}
+
+test "an invisible character beside a name is refused, as a space is" {
+  with_server(() => {
+    paper = board.example_paper()
+    board.take_paper(paper)
+    _ = board.open(paper)
+    for sheet in ["\u{feff}ann BB", "ann\u{200b} BB"] {
+      expect load(paper, [sheet]).status() == 400
+    }
+
+    expect load(paper, ["ann BB"]).status() == 201
+  })
+}
