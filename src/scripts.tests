@@ -78,7 +78,7 @@ test "no kind of space around a candidate lets them be loaded twice" {
   with_server(() => {
     paper = sat_paper([(new_question(capital, 1), [3, 1, 2])])
     expect load(paper, ["ann B"]).status() == 201
-    for space in ["\t", "\u{a0}", "\u{2009}", "\u{3000}"] {
+    for space in ["\t", "\u{a0}", "\u{2009}", "\u{3000}", "\u{200b}", "\u{feff}"] {
       expect load(paper, ["ann{space} A"]).status() == 400
       expect load(paper, ["{space}ann A"]).status() == 400
     }

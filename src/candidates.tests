@@ -1,0 +1,77 @@
+// Which names are one candidate. The spellings are listed by hand, so nothing here normalizes text.
+import keys
+import server/scenarios
+import ./board { load, with_server }
+
+with scenarios, Keys, keys.KeyChecks = board.fake_keys()
+
+// Each row is a different candidate, with the ways to spell them.
+const people: List<List<Text>> = [
+  ["Jos\u{e9}", "Jose\u{301}"],
+  ["jos\u{e9}", "jose\u{301}"],
+  ["Jo\u{200b}s\u{e9}", "Jo\u{200b}se\u{301}"],
+  ["Jose"],
+  ["\u{c5}sa", "\u{212b}sa", "A\u{30a}sa"],
+  ["L\u{1ec7}", "Le\u{323}\u{302}", "Le\u{302}\u{323}", "L\u{ea}\u{323}"],
+  ["\u{d55c}", "\u{1112}\u{1161}\u{11ab}", "\u{d558}\u{11ab}"],
+  // A ligature only equals its letters in NFKC.
+  ["So\u{fb01}a"],
+  ["Sofia"],
+  // This letter is from Unicode 16, which is newer than many versions of Postgres.
+  ["\u{16d68}", "\u{16d67}\u{16d67}"],
+]
+
+// Both numbers wrap around.
+data Name { person: u8, spelling: u8 }
+
+fn Name.row(self) -> Int { Int(@person) % people.size }
+fn Name.text(self) -> Text { people[@row()][Int(@spelling) % people[@row()].size] }
+
+fn new_paper() -> Int {
+  board.sat_paper([(board.new_question(board.capital, 1), [3, 1, 2])])
+}
+
+test "each candidate gets one script, which any of their spellings finds" (
+  batches: [(Name, Name?); 12],
+) {
+  set_time_limit(5m)
+  with_server(() => {
+    paper = new_paper()
+    var loaded_as = Map<Int, Text>()
+    for (first, second) in batches {
+      names: List<Name> = if second is some(other) { [first, other] } else { [first] }
+      sheets = names.map(name => "{name.text()} B")
+      reply = load(paper, sheets.map(sheet => sheet[..]))
+      if second?.row() == first.row() {
+        expect reply.status() == 400
+      } else if names.find_where(name => loaded_as.has(name.row())) is some(at) {
+        expect reply.status() == 409 and reply.text_at("code") == "already_loaded"
+        expect reply.text_at("field") == "scripts[{at}].candidate"
+      } else {
+        expect reply.status() == 201
+        for name in names { loaded_as[name.row()] = name.text() }
+      }
+    }
+
+    expect board.results(paper).size == loaded_as.size
+    for row, spellings in people {
+      expected: List<Text> = if loaded_as.get(row) is some(name) { [name] } else { [] }
+      for spelling in spellings { expect board.search(paper, spelling) == expected }
+    }
+  })
+}
+
+test "when two spellings of a candidate are loaded at once, only one is" {
+  with_server(() => {
+    (paper, spellings) = (new_paper(), people[0])
+    replies = board.overlap(
+      () => load(paper, ["{spellings[0]} B"]),
+      () => load(paper, ["{spellings[1]} B"]),
+    )
+
+    winner = if replies[0].status() == 201 { 0 } else { 1 }
+    expect replies[1 - winner].status() == 409
+    expect replies[1 - winner].text_at("code") == "already_loaded"
+    expect board.results(paper) == ["{spellings[winner]} 1/1 A"]
+  })
+}
