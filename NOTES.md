@@ -22,6 +22,7 @@
 9. A scorer can neither read a paper nor have anything marked against it until the chief examiner
    has opened it.
 10. A paper is taken only with the boundaries and keys that the chief examiner confirmed.
+11. No load gives a candidate a second script on a paper.
 
 ## Other rules
 - A question has one key and is worth one mark. A wrong answer or a blank costs nothing.
@@ -50,8 +51,9 @@
 - Every correction adds new marks to each script on the papers that it touches, even if they're the
   same. A script that's loaded later is marked by the keys as they are then.
 - A preview reserves nothing, so the correction's own report also has what was loaded in between.
-- A candidate is any text with no space around it, compared exactly, and has one script for each
-  paper. One bad script refuses its whole batch.
+- One bad script refuses its whole batch.
+- Scripts that were stored before names were compared in NFC all stay, and are found and rescored,
+  even if one candidate has several or a name would now be refused.
 - Scorers may infer an open paper's keys from marks, even keys that are reused. They may also infer
   that hidden papers exist, from gaps in ids and from drawn orders.
 - Other writes to the bank wait while a correction runs, but reads, previews and writes to accounts

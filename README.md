@@ -18,6 +18,10 @@ database:
 PORT and HOSTS (the names that it answers to). ADMIN_TOKEN signs in the first chief examiner.
 SQL_POOL is how many connections it opens (16), of which writes to the bank may use half.
 
+To upgrade from a build that has no `/open` route, stop that build first, since it shows scorers every
+taken paper. It won't start again. The first start then records each stored name's NFC before it
+serves, which takes about two and a half minutes for a million scripts, and resumes if it's cut off.
+
 In another shell with the same ADMIN_TOKEN, this sets a wrongly keyed question, and then corrects it:
 
     api() { curl -sS "127.0.0.1:8080$1" -H "Authorization: Bearer $ADMIN_TOKEN" ${2:+--json "$2"}; echo; }
@@ -72,6 +76,11 @@ A paper has `is_taken` and `is_open`. Until it's open, it doesn't exist for scor
 examiner's loads get 409: `not_taken` for a future paper, and `not_open` for a taken one. Opening a
 future paper gets 409 `not_taken`, and an open one `already_open`.
 
+Names that are equal in Unicode's NFC are one candidate, in loads and in `?candidate=`, and each is
+shown as it was loaded. Any other difference, including case, makes another candidate. A name can't
+begin or end with a space, U+200B or U+FEFF. A candidate who's in a batch twice gets 400, and one who
+already has a script on the paper gets 409 `already_loaded`.
+
 Choices are numbered from 1 as their author wrote them, so a `choice_order` of `[3, 1, 2]` prints the
 third under A. A correction has a `question_id`, a `reason` and one of these:
 
@@ -116,7 +125,8 @@ The **database checks** these at run time, whichever route writes (database.stet
 
 - Taking a paper locks its questions and passages. Its numbers and orders then never change, nor does
   locked wording. The paper itself can only be opened, which can't be undone or done earlier.
-- A script is added only to an open paper.
+- A script is added only to an open paper, and only if none there has the same NFC name. The server
+  works out that name, which is only tested (candidates.tests and upgrade.tests).
 - No answer, mark or correction is updated or deleted, and a correction's list of papers never
   changes. No paper, question or passage is deleted.
 - A withdrawal, a merge or a new key for a locked question needs a stored correction that says so.

@@ -277,6 +277,9 @@ Marks is tables.Shared { name = "mark" }
 pub fn Scorer.scripts(self) -> Writable<Scripts, Everyone> { Scripts.rows() }
 pub fn Scorer.marks(self) -> Writable<Marks, Everyone> { Marks.rows() }
 
+// An upgrade runs before the server has any caller.
+pub fn scripts_to_upgrade() -> Writable<Scripts, Everyone> { Scripts.rows() }
+
 // A withdrawn question has no key.
 pub data KeyedItem is Row { question_id: QuestionId, choice_order: Shuffle, key: Choice? }
 

@@ -381,5 +381,26 @@ pub Migrations is db.Schema {
           referencing new table as added execute function script_needs_an_open_paper()
         """,
     ),
+    // Earlier scripts get their nfc_name from upgrade.stet. A candidate may have several of those,
+    // which it numbers. Every later script is number 1, so that it clashes with the first.
+    db.step(
+      "add_nfc_names",
+      """
+        alter table script add nfc_name text, add spelling_number bigint not null default 1,
+          add constraint script_has_an_nfc_name check (nfc_name is not null) not valid,
+          drop constraint one_script_each,
+          add constraint one_script_each unique (paper_id, nfc_name, spelling_number);
+        create index script_without_nfc_name on script (id) where nfc_name is null
+        """,
+    ).block_rollback(),
+    db_rules.on_update(
+      "script_only_gains_its_nfc_name",
+      "script",
+      """
+        old.nfc_name is null and new.id = old.id and new.paper_id = old.paper_id
+          and new.candidate = old.candidate and new.picks = old.picks
+        """,
+    ),
+    db_rules.drop("script_is_never_updated"),
   ]
 }

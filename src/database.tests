@@ -86,13 +86,25 @@ test "the database lets a taken paper be opened, once, and changed in no other w
 test "the database refuses a script until its paper is open" {
   with_server(() => {
     paper = board.example_paper()
-    script: sql.Statement =
-      "insert into script (paper_id, candidate, picks) values ({paper}, 'ann', array[1, 1])"
+    script: sql.Statement = "insert into script (paper_id, candidate, nfc_name, picks) values (1, 'ann', 'ann', array[1, 1])"
     expect refusal([script]) == "script_needs_an_open_paper"
     board.take_paper(paper)
     expect refusal([script]) == "script_needs_an_open_paper"
     _ = board.open(paper)
     expect refusal([script]) is none
+  })
+}
+
+fn add_script(name: Str, nfc_name: Text?) -> sql.Statement {
+  "insert into script (paper_id, candidate, nfc_name, picks) values (1, {name}, {nfc_name}, array[1])"
+}
+
+test "the database refuses a second script with the same NFC name, or one with none" {
+  with_server(() => {
+    _ = board.load(sat_paper([(new_question(capital, 1), [3, 1, 2])]), ["Jose\u{301} A"])
+    expect refusal([add_script("Jos\u{e9}", "Jos\u{e9}")]) == "one_script_each"
+    expect refusal([add_script("Jos\u{e9}", none)]) == "script_has_an_nfc_name"
+    expect refusal([add_script("Jose", "Jose")]) is none
   })
 }
 
@@ -130,7 +142,8 @@ test "the database refuses to delete a paper, a question or a passage" {
 test "the database refuses to change or lose an answer or a mark" {
   with_server(() => {
     _ = board.load(sat_paper([(new_question(capital, 1), [3, 1, 2])]), ["ann A"])
-    expect refusal(["update script set picks = array[1]"]) == "script_is_never_updated"
+    expect refusal(["update script set picks = array[1]"]) == "script_only_gains_its_nfc_name"
+    expect refusal(["update script set nfc_name = 'bo'"]) == "script_only_gains_its_nfc_name"
     expect refusal(["update mark set marks = 1"]) == "mark_is_never_updated"
     expect refusal(["delete from mark"]) == "mark_is_never_deleted"
     expect refusal(["delete from script"]) == "mark_script_id_fkey"

@@ -19,6 +19,7 @@ import ./printing
 import ./papers
 import ./questions
 import ./passages
+import ./upgrade
 import ./write_queue { WriteQueue }
 
 fn add_routes(edit router: http.Router<Bearer>) {
@@ -57,6 +58,7 @@ fn main() {
   // Writes take turns by a lock, across all copies of the server (access.stet).
   var opened = db.open_from_settings(db.all_read_committed())
   opened.migrate<database.Migrations>()
+  with Db = opened { upgrade.add_nfc_names() }
 
   // Up to four cores serve requests. They share what's created above, and the database's
   // connections. Each has its own copy of anything that's created inside this call.

@@ -25,20 +25,24 @@ pub fn add_routes(edit router: http.Router<Bearer>) {
 
 // ## Loading
 
-// A stray space would let the same candidate be loaded twice.
+fn is_padding(c: Char) -> Bool { c.is_space() or c is '\u{200b}' | '\u{feff}' }
+
+// Stray padding would let the same candidate be loaded twice. Names that are equal in NFC are one
+// candidate, so a script is kept under that form, beside its name as it was loaded.
 type Candidate = Text
-  where 1 <= it.size <= 200 and it == unicode.trim(it),
-    "must have 1 to 200 bytes, and no space around them"
+  where 1 <= it.size <= 200 and it == unicode.trim_where(it, is_padding),
+    "must have 1 to 200 bytes, and no space, U+200B or U+FEFF around them"
 
 // The letter that they picked for each question in turn, or null for a blank.
 data Sheet is Json { candidate: Candidate, answers: List<Letter?> }
 
 type Sheets = List<Sheet>
-  where 1 <= it.size <= 2_000 and Set.of(it.map(sheet => copy sheet.candidate)).size == it.size,
+  where 1 <= it.size <= 2_000
+      and Set.of(it.map(sheet => unicode.nfc(sheet.candidate))).size == it.size,
     "must be for 1 to 2,000 different candidates"
 
 data Batch is Json { scripts: Sheets }
-data NewScript is Row { paper_id: PaperId, candidate: Text, picks: List<Choice?> }
+data NewScript is Row { paper_id: PaperId, candidate: Text, nfc_name: Text, picks: List<Choice?> }
 data FirstMark is Row { script_id: ScriptId, mark: Mark }
 data Stored is Row { id: ScriptId, candidate: Text }
 data Loaded is Json { id: ScriptId, candidate: Text, mark: Mark }
@@ -60,12 +64,17 @@ fn load_scripts(turn: ScorersTurn, edit tx: Tx, id: PaperId, batch: Batch) -> Cr
   var scripts = List<NewScript>()
   for at, sheet in batch.scripts {
     picks = read_sheet(orders, sheet, at)
-    scripts.push(NewScript { paper_id: id, candidate: sheet.candidate, picks })
+    nfc_name = unicode.nfc(sheet.candidate)
+    scripts.push(NewScript { paper_id: id, candidate: sheet.candidate, nfc_name, picks })
   }
 
   // Looking first would miss a load that's still under way, but the insert waits for one.
-  _ = tx.insert_all(scorer.scripts(), scripts, on_conflict: "(paper_id, candidate) do nothing")
-  ids = added_ids(scorer, edit tx, id, batch.scripts)
+  _ = tx.insert_all(
+    scorer.scripts(),
+    scripts,
+    on_conflict: "(paper_id, nfc_name, spelling_number) do nothing",
+  )
+  ids = added_ids(scorer, edit tx, id, scripts)
   if batch.scripts.find_where(sheet => not ids.has(sheet.candidate)) is some(at) {
     refusal = error.conflict("That candidate's answers are already loaded.", code: "already_loaded")
     fail error.with_field(refusal, "scripts[{at}].candidate")
@@ -98,11 +107,16 @@ fn read_sheet(orders: [Shuffle], sheet: Sheet, at: Int) -> List<Choice?> {
 }
 
 // A script is saved with its first marks, so only those that this load has added have none.
-fn added_ids(scorer: Scorer, edit tx: Tx, paper: PaperId, sheets: [Sheet]) -> Map<Text, ScriptId> {
-  candidates = sheets.map(sheet => Text(sheet.candidate))
+fn added_ids(
+  scorer: Scorer,
+  edit tx: Tx,
+  paper: PaperId,
+  sent: [NewScript],
+) -> Map<Text, ScriptId> {
+  names = sent.map(script => copy script.nfc_name)
   stored = tx.all<Stored>("""
     select id, candidate from {scorer.scripts()}
-    where paper_id = {paper} and candidate = any({candidates})
+    where paper_id = {paper} and nfc_name = any({names})
       and (select max(mark.version) from {scorer.marks()} where mark.script_id = script.id) is null
     """)
   Map.of(stored, script => (script.candidate, script.id))
@@ -127,7 +141,13 @@ fn list_results(
       where mark.script_id = script.id order by mark.version desc limit 1) latest
     where script.paper_id = {id}
     """
-  if filter.candidate is some(candidate) { rows = rows.where("candidate = {candidate}") }
+  if filter.candidate is some(name) {
+    rows = rows.where("""
+      id in (select script.id from {scorer.scripts()}
+        where script.paper_id = {id} and script.nfc_name = {unicode.nfc(name)})
+      """)
+  }
+
   tx.page<Result>(rows, "id", paging.page())
 }
 

@@ -1,0 +1,91 @@
+// The server starts on rows from before papers were opened, and before names were compared in NFC.
+import keys
+import sql
+import server/db { Schema }
+import server/scenarios
+import server/test_db
+import ./board { chief, load, search }
+import ./database
+import ./main
+
+with scenarios, Keys, keys.KeyChecks = board.fake_keys()
+
+// The last of these is passage_is_never_deleted.
+const earlier_steps = 42
+
+// Paper 1 has been taken, and paper 2 is a future one.
+const earlier_rows: [Sql] = [
+  """
+    insert into question (stem, choices, key, is_locked) values
+      ('Which?', array['Paris', 'Lyon', 'Nice'], 1, true), ('Which?', array['yes', 'no'], 1, true)
+    """,
+  """
+    insert into paper (title, boundaries)
+    select 'Geography', jsonb_build_array(
+      jsonb_build_object('grade', 'pass', 'percent', 50),
+      jsonb_build_object('grade', 'fail', 'percent', 0))
+    from generate_series(1, 2)
+    """,
+  "insert into item values (1, 1, 1, array[3, 1, 2]), (1, 2, 2, array[1, 2]), (2, 1, 2, array[2, 1])",
+  "update paper set is_taken = true where id = 1",
+  """
+    insert into script (paper_id, candidate, picks) values
+      (1, 'Jos\u{e9}', array[1, 2]), (1, 'Jose\u{301}', array[1, 2]), (1, 'Zoe\u{308}', array[3, 2]),
+      (1, '\u{feff}ann', array[3, 2]), (1, '\u{16d67}\u{16d67}', array[3, 2]),
+      (1, '\u{ac00}\u{11a7}', array[3, 2])
+    """,
+  """
+    insert into mark (script_id, marks, out_of, grade)
+    select id, (id <= 2)::int, 2, case when id <= 2 then 'pass' else 'fail' end from script
+    """,
+]
+
+fn after_upgrading(scene: fn()) {
+  test_db.run(main.main, database.Migrations.steps[..earlier_steps], inserts: earlier_rows, scene)
+}
+
+test "a paper that was taken before the upgrade is open, and one that's taken later isn't" {
+  after_upgrading(() => {
+    board.take_paper(2)
+    listed = board.hire("sam", :scorer).get("/papers")
+    expect listed.int_at("items.size") == 1 and listed.int_at("items.0.id") == 1
+    expect listed.json_at("items.0.is_open") == "true"
+  })
+}
+
+test "scripts from before the upgrade all stay, are found and rescored, and aren't loaded again" {
+  after_upgrading(() => {
+    expect search(1, "Jos\u{e9}") == ["Jos\u{e9}", "Jose\u{301}"]
+    expect search(1, "Zo\u{eb}") == ["Zoe\u{308}"]
+    expect search(1, "\u{feff}ann") == ["\u{feff}ann"]
+    for name in ["Zo\u{eb}", "Jos\u{e9}", "Jose\u{301}"] {
+      refusal = load(1, ["{name} BB"])
+      expect refusal.status() == 409 and refusal.text_at("code") == "already_loaded"
+    }
+
+    expect board.report_lines(board.apply(board.rekey(1, 2))) == [
+      "paper 1 rescored [1] of 6",
+      "Jos\u{e9} 1/2 pass -> 0/2 fail",
+      "Jose\u{301} 1/2 pass -> 0/2 fail",
+    ]
+  })
+}
+
+// Postgres 15 doesn't join the first pair, and drops the second's last letter.
+test "a name from before the upgrade has the NFC that a load would give it" {
+  after_upgrading(() => {
+    expect load(1, ["\u{16d68} BB"]).text_at("code") == "already_loaded"
+    expect load(1, ["\u{ac00} BB"]).status() == 201
+  })
+}
+
+test "an upgrade reaches the last of many scripts" {
+  more: Sql = """
+    insert into script (paper_id, candidate, picks)
+    select 1, 'e\u{301}' || number, array[1, 1] from generate_series(1, 501) number
+    """
+  steps = database.Migrations.steps[..earlier_steps]
+  test_db.run(main.main, steps, inserts: earlier_rows + [more], () => {
+    expect test_db.rows("select id from script where nfc_name is null").is_empty()
+  })
+}
