@@ -67,3 +67,22 @@ test "papers that leave the order open each get a different one" {
     expect chief().post("/papers", body).status() == 201
   })
 }
+
+const five_orders: List<List<Int>> = [[1, 2, 3], [1, 3, 2], [2, 1, 3], [2, 3, 1], [3, 1, 2]]
+
+// With ten questions, a draw that overlooked those papers would pass once in 60 million runs.
+test "a drawn order avoids those of future, taken and open papers alike" {
+  with_server(() => {
+    (is_taken, is_open) = each((false, false), (true, false), (true, true))
+    questions = List.filled_by(10, _ => new_question(capital, 1))
+    for order in five_orders {
+      paper = new_paper(questions.map(question => (question, order)))
+      if is_taken { board.take_paper(paper) }
+      if is_open { expect board.open(paper).status() == 204 }
+    }
+
+    body = paper_body(questions.map(question => (question, List<Int>())))
+    drawn = chief().post("/papers", body.replace(`,"choice_order":[]`, ""))
+    for at in 0..10 { expect drawn.json_at("items.{at}.choice_order") == "[3,2,1]" }
+  })
+}
