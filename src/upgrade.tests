@@ -1,6 +1,7 @@
 // The server starts on rows from before papers were opened, and before names were compared in NFC.
 import keys
 import sql
+import tasks
 import server/db { Schema }
 import server/scenarios
 import server/test_db
@@ -79,13 +80,25 @@ test "a name from before the upgrade has the NFC that a load would give it" {
   })
 }
 
-test "an upgrade reaches the last of many scripts" {
-  more: Sql = """
-    insert into script (paper_id, candidate, picks)
-    select 1, 'e\u{301}' || number, array[1, 1] from generate_series(1, 501) number
-    """
+// There are several reads' worth, and each candidate's two spellings are in different ones.
+const many_scripts: Sql = """
+  insert into script (paper_id, candidate, picks)
+  select 1, spelling || number, array[1, 1]
+  from unnest(array['\u{e9}', 'e\u{301}']) spelling, generate_series(1, 510) number
+  order by spelling
+  """
+
+test "two servers that upgrade at once reach every script between them" {
+  set_time_limit(2m)
   steps = database.Migrations.steps[..earlier_steps]
-  test_db.run(main.main, steps, inserts: earlier_rows + [more], () => {
+  test_db.run(main.main, steps, autostart: false, inserts: earlier_rows + [many_scripts], () => {
+    with db.Pool = db.new_pool() {
+      var opened = test_db.of_scene()
+      opened.migrate<database.Migrations>()
+      with db.Db = opened { _ = tasks.map_index(2, _ => add_nfc_names()) }
+    }
+
     expect test_db.rows("select id from script where nfc_name is null").is_empty()
+    expect test_db.rows("select id from script where spelling_number = 2").size == 511
   })
 }

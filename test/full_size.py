@@ -11,7 +11,9 @@ import string
 import subprocess
 import threading
 import time
+import unicodedata
 import urllib.error
+import urllib.parse
 import urllib.request
 from concurrent.futures import ThreadPoolExecutor
 
@@ -76,7 +78,11 @@ def largest_requests():
     paper, items = take_paper(questions, boundaries, timed=True)
     keys = [item["key"] for item in items]
     scripts = [{"candidate": words(200), "answers": keys} for _ in range(2_000)]
+    scripts[-1]["candidate"] = "\U0001d160" * 50  # NFC makes it three times as long.
     loaded = call("POST", f"/papers/{paper}/scripts", {"scripts": scripts}, timed=True)["scripts"]
+    spelling = urllib.parse.quote(unicodedata.normalize("NFD", scripts[-1]["candidate"]))
+    found = call("GET", f"/papers/{paper}/scripts?candidate={spelling}")["items"]
+    assert [script["id"] for script in found] == [loaded[-1]["id"]]
     assert [script["mark"]["marks"] for script in loaded] == [500] * 2_000
 
     correction = {"kind": "rekey", "question_id": questions[0], "key": 1, "reason": words(2_000)}
