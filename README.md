@@ -18,8 +18,8 @@ database:
 PORT and HOSTS (the names that it answers to). ADMIN_TOKEN signs in the first chief examiner.
 SQL_POOL is how many connections it opens (16), of which writes to the bank may use half.
 
-To upgrade from a build that has no `/open` route, stop that build first, since it shows scorers every
-taken paper. It won't start again. The first start then records each stored name's NFC before it
+To upgrade from a build that has no `/open` route, stop that build first, since it shows scorers
+every taken paper. It won't start again. The first start then records each stored name's NFC before it
 serves, which takes about two and a half minutes for a million scripts, and resumes if it's cut off.
 
 In another shell with the same ADMIN_TOKEN, this sets a wrongly keyed question, and then corrects it:
@@ -145,8 +145,9 @@ The rest is **only tested**:
   authors' edits (model.tests).
 - That a paper is taken only with the booklet, boundaries and keys that were approved, whatever edits
   and corrections come in between (approval.tests).
-- That edits, loads, previews, corrections and the taking or opening of a paper can overlap, and that a
-  correction survives a crash (races.tests).
+- That edits, loads, previews, corrections and the taking or opening of a paper can overlap, and that
+  a correction survives a crash (races.tests).
+- That a drawn order is one that no other paper has, taken or not, while any is left (papers.tests).
 - Who may use each route, including any that's added later, and that a write is refused if its token
   is ended while it waits. Writes that wait hold up no other route (access.tests).
 - That a scorer's replies don't depend on a paper that isn't open or on a key, nor an author's on the
