@@ -156,5 +156,5 @@ The rest is **only tested**:
   orders give away.
 - That a stored report's grade moves read the same later (model.tests). They're worked out from the
   marks, and the database would let direct SQL add a mark to a past correction.
-- The largest requests (test/full_size.py). On four cores, a correction that rescored a million
+- The largest requests (the scripts in test/). On four cores, a correction that rescored a million
   scripts has taken from 20 seconds to a minute, depending on the machine.

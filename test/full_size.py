@@ -3,67 +3,24 @@
 
 CANDIDATES sets how many sit each of that rescoring's five papers.
 """
-import json
 import os
 import random
 import socket
-import string
-import subprocess
 import threading
 import time
 import unicodedata
-import urllib.error
 import urllib.parse
-import urllib.request
 from concurrent.futures import ThreadPoolExecutor
 
-TOKEN = "the-chief-examiner's-test-token"
+from built_server import TOKEN, call, running, take_paper
+
 CANDIDATES = int(os.environ.get("CANDIDATES", 4000))
-BOUNDARIES = [{"grade": "pass", "percent": 25}, {"grade": "fail", "percent": 0}]
 rng = random.Random(1)
-
-
-def call(method, path, body=None, timed=False):
-    request = urllib.request.Request(
-        os.environ["URL"] + path,
-        method=method,
-        data=None if body is None else json.dumps(body).encode(),
-        headers={"authorization": f"Bearer {TOKEN}", "content-type": "application/json"},
-    )
-    started = time.monotonic()
-    try:
-        with urllib.request.urlopen(request, timeout=600) as response:
-            reply = response.read()
-    except urllib.error.HTTPError as error:
-        raise SystemExit(f"{method} {path}: {error.code} {error.read()[:300]}")
-    if timed:
-        print(f"{method} {path}: {time.monotonic() - started:.2f} s, {len(reply):,} bytes")
-    return json.loads(reply) if reply else None
-
-
-def wait_until_ready():
-    for _ in range(600):
-        try:
-            return urllib.request.urlopen(os.environ["URL"] + "/healthz").close()
-        except OSError:
-            time.sleep(0.1)
-    raise SystemExit("the server didn't start")
 
 
 def words(size):
     """The costliest text of that size, since JSON takes six bytes for a control character."""
     return rng.randbytes(4).hex().ljust(size, "\x01")
-
-
-def take_paper(questions, boundaries=BOUNDARIES, timed=False):
-    """Returns the paper's id and its items, whose orders the server draws."""
-    items = [{"question_id": question} for question in questions]
-    scheme = call("POST", "/papers", {"title": "Big", "boundaries": boundaries, "items": items}, timed)
-    path = f"/papers/{scheme['paper']['id']}"
-    edition = call("GET", path, timed=timed)["edition"]
-    call("POST", path + "/take", {"edition": edition, "scheme_edition": scheme["scheme_edition"]}, timed)
-    call("POST", path + "/open", timed=timed)
-    return scheme["paper"]["id"], scheme["items"]
 
 
 def largest_requests():
@@ -91,18 +48,6 @@ def largest_requests():
     reads += ["/papers", f"/papers/{paper}/scheme", f"/papers/{paper}/scripts", f"/scripts/{loaded[0]['id']}"]
     for path in reads:
         call("GET", path, timed=True)
-
-
-def well_used_questions():
-    """Drawing an order looks at every earlier paper that has the question."""
-    question = {"stem": "Which?", "choices": list(string.ascii_lowercase), "key": 1}
-    questions = [call("POST", "/questions", question)["id"] for _ in range(500)]
-    used = [rng.sample(range(1, 27), 26) for _ in range(300)]
-    for order in used:
-        items = [{"question_id": question, "choice_order": order} for question in questions]
-        call("POST", "/papers", {"title": "Earlier", "boundaries": BOUNDARIES, "items": items})
-
-    take_paper(questions, timed=True)
 
 
 def grade(picks, keys):
@@ -183,13 +128,7 @@ def write_beside_stalled_uploads():
         upload.close()
 
 
-server = subprocess.Popen([os.environ["PROGRAM"]], env={**os.environ, "ADMIN_TOKEN": TOKEN})
-try:
-    wait_until_ready()
+with running():
     largest_requests()
-    well_used_questions()
     large_rescoring()
     write_beside_stalled_uploads()
-finally:
-    server.terminate()
-    server.wait()
