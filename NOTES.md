@@ -1,9 +1,9 @@
 # Notes
 
 ## Open questions about the spec
-- **Is a paper saved "unchanged" if the request leaves its orders out?** Here it isn't. Each order
-  that's left out is drawn afresh, so both editions may change. Sending the orders that the mark
-  scheme shows keeps them.
+- **Is a published grade protected for the script or for the candidate?** Here it's for the script.
+  That only differs for a candidate who had two scripts on a paper before names were compared in NFC.
+  Both are listed and published, and each keeps its own grade.
 
 ## Rules that must always hold
 1. My recorded answer is the choice that I picked, however my paper was shuffled, and whatever is
@@ -16,33 +16,42 @@
    No future paper keeps a withdrawn question, and no past one is left marked by an old key.
 6. The impact report lists every paper touched and every candidate whose grade moves, and no others.
    It reads the same ever after.
-7. Only the chief examiner makes corrections. Scorers aren't shown keys, and authors don't see
-   candidates.
+7. Only the chief examiner makes corrections and publishes. Scorers aren't shown keys, and authors
+   don't see candidates or learn of publications.
 8. Once a token has been ended, no write of its gets a turn. One that has its turn already finishes.
 9. A scorer can neither read a paper nor have anything marked against it until the chief examiner
    has opened it.
 10. A paper is taken only with the boundaries and keys that the chief examiner confirmed.
 11. No load gives a candidate a second script on a paper.
+12. Once my grade has been published, no correction leaves me with a lower one.
+13. A publication has exactly the results that the chief examiner confirmed, and reads the same ever
+    after.
+14. Apart from a held grade, every mark and grade is what it would have been if nothing had been
+    published.
 
 ## Other rules
 - A question has one key and is worth one mark. A wrong answer or a blank costs nothing.
 - A paper's boundaries are whole percentages, one of which is 0. Marks aren't rounded up to reach one.
 - Loaded answers and a taken paper's boundaries are final.
 - A withdrawn question counts for nobody: it leaves both a candidate's marks and the total.
-- A rescoring may lower a grade.
-- If all of a taken paper's questions are withdrawn, its candidates have 0 out of 0 and no grade.
+- A rescoring may lower a grade, but only as far as the script's last published one. So an improved
+  grade can fall again until it's published, and a late script isn't protected until it is.
+- A grade is higher if its boundary has a higher percent, and any grade is higher than none.
+- If all of a taken paper's questions are withdrawn, its candidates have 0 out of 0, and no grade
+  unless one was published. A script with no grade can't be published.
 - A withdrawal closes the gap in a future paper, and nothing replaces the question. A paper that's
   left empty can't be taken until an author refills it.
 - A paper can be taken only in its current edition, so it has to be printed again after an edit or a
   repair that changes what it prints.
-- Both editions go by content, so undoing a change brings the earlier one back.
+- Editions go by content, including `results_edition`, so undoing a change brings the earlier one back.
 - Corrections treat a taken paper the same, open or not. Papers that were taken before opening was
   added are open.
 - Authors can't edit a question once it has been on a taken paper or part of any correction, nor a
   passage once it has been on a taken paper. To reword one, write a new question, and have the chief
   examiner merge the old one into it.
 - A question keeps its number of choices while it's on a paper, and is on each paper at most once.
-- If a paper gives no order for a question, it gets one that no other paper has, while any is left.
+- Saving a paper keeps the order of each question that's already on it, unless the request gives
+  another. A newly added question with no order gets one that no other paper has, while any is left.
   An order that an author gives, or that a merge carries over, may repeat another paper's.
 - Duplicates may have different stems and passages. Choices with the same words have to be paired,
   which includes the words of the duplicates that were merged into either question earlier.
@@ -51,6 +60,9 @@
 - Every correction adds new marks to each script on the papers that it touches, even if they're the
   same. A script that's loaded later is marked by the keys as they are then.
 - A preview reserves nothing, so the correction's own report also has what was loaded in between.
+- A publication that overlaps a correction, a load or another publication ends as if one of them had
+  wholly come first.
+- Nothing that was stored before publishing was added counts as published.
 - One bad script refuses its whole batch.
 - Scripts that were stored before names were compared in NFC all stay, and are found and rescored,
   even if one candidate has several or a name would now be refused.
@@ -64,6 +76,7 @@
 - Nothing is ever deleted.
 - One correction can rescore a million scripts. If its marks and report outgrow 1 GiB, as three
   million moved grades do, it fails and changes nothing.
+- One publication can take a million scripts too.
 - Sizes: 2 to 26 different choices of 1,000 bytes, a stem of 10,000, a passage of 50,000, a title or a
   candidate of 200, a grade of 40, a reason of 2,000, 500 questions on a paper, and 2,000 scripts in
   a batch.
