@@ -69,7 +69,8 @@ fn list_papers(reader: Reader, paging: owned.Wanted<100>) -> Page<Paper> {
 
 type Title = Text where it.size <= 200 and not it.is_blank(), "must have 1 to 200 bytes"
 
-// If there's no order, one is drawn that no other paper has for that question.
+// If there's no order, a question that's on the paper already keeps its own. A new one has one
+// drawn that no other paper has for it.
 data Wanted is Json { question_id: QuestionId, choice_order: Shuffle? = none }
 
 type WantedItems = List<Wanted>
@@ -107,6 +108,9 @@ fn lay_out(author: Author, edit tx: Tx, paper_id: PaperId, wanted: [Wanted]) -> 
     select id, cardinality(choices) as choice_count, is_withdrawn, merged_into
     from {author.questions()} where id = any({ids})
     """)
+  current = tx.all<Slot>(
+    "select question_id, choice_order from {author.items()} where paper_id = {paper_id}"
+  )
 
   var slots = List<Slot>()
   for at, item in wanted {
@@ -117,7 +121,8 @@ fn lay_out(author: Author, edit tx: Tx, paper_id: PaperId, wanted: [Wanted]) -> 
       fail bad_item(at, "That question was merged into question {survivor}.")
     }
 
-    choice_order = item.choice_order else draw_order(author, edit tx, paper_id, question)
+    kept = current.first_where(slot => slot.question_id == question.id)?.choice_order
+    choice_order = item.choice_order else kept else draw_order(author, edit tx, paper_id, question)
     if choice_order.count() != question.choice_count {
       fail bad_item(at, "The order has to have each of the question's choices.")
     }

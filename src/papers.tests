@@ -1,5 +1,6 @@
+import json
 import keys
-import server/scenarios
+import server/scenarios { Reply }
 import ./board {
   new_paper, new_question, capital, chief, hire, key_letters, paper_body, question_body,
   with_server,
@@ -84,5 +85,47 @@ test "a drawn order avoids those of future, taken and open papers alike" {
     body = paper_body(questions.map(question => (question, List<Int>())))
     drawn = chief().post("/papers", body.replace(`,"choice_order":[]`, ""))
     for at in 0..10 { expect drawn.json_at("items.{at}.choice_order") == "[3,2,1]" }
+  })
+}
+
+// Only the questions in `given` have an order in the request.
+fn body_without_orders(questions: [Int], given: Map<Int, List<Int>> = Map()) -> Text {
+  items = questions.map(question => (question, given.get(question) else List<Int>()))
+  paper_body(items).replace(`,"choice_order":[]`, "")
+}
+
+fn orders(scheme: Reply) -> List<Text> {
+  List.filled_by(scheme.int_at("items.size"), at => scheme.json_at("items.{at}.choice_order"))
+}
+
+test "saving a paper keeps its questions' orders, unless the request gives another" {
+  with_server(() => {
+    al = hire("al", :author)
+    questions = List.filled_by(11, _ => new_question(["w", "x", "y", "z"], 1))
+    body = body_without_orders(questions[..10])
+    first = al.post("/papers", body)
+    edition = board.edition(1)
+    expect al.put("/papers/1", body).body == first.body and board.edition(1) == edition
+
+    easier = al.put("/papers/1", body.replace(`"percent":50`, `"percent":40`))
+    expect easier.json_at("items") == first.json_at("items") and board.edition(1) == edition
+    expect easier.text_at("scheme_edition") != first.text_at("scheme_edition")
+
+    var expected = orders(first)
+    another = json.decode<List<Int>>(expected[3]).reversed()
+    expected[3] = json.encode(another)
+    given = Map.of_pairs([(questions[3], another)])
+    grown = al.put("/papers/1", body_without_orders(questions.reversed(), given))
+    expect orders(grown)[1..] == expected.reversed()
+  })
+}
+
+test "a kept order is the paper's own, even if another has it or a merge carried it over" {
+  with_server(() => {
+    (duplicate, survivor) = (new_question(capital, 1), new_question(["Nice", "Paris", "Lyon"], 2))
+    _ = new_paper([(survivor, [1, 3, 2])])
+    for _ in 0..2 { _ = new_paper([(duplicate, [3, 1, 2])]) }
+    expect board.apply(board.merge(duplicate, survivor)).status() == 201
+    expect orders(chief().put("/papers/2", body_without_orders([survivor]))) == ["[1,2,3]"]
   })
 }
