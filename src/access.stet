@@ -11,6 +11,7 @@ import server/http { SignedIn, Staff }
 import server/row_ids { Id }
 import server/tables
 import server/verbs { NoDatabase }
+import ./rescoring { Marked }
 import ./shuffle { Choice, Shuffle }
 
 // ## Callers
@@ -277,6 +278,20 @@ Marks is tables.Shared { name = "mark" }
 pub fn Scorer.scripts(self) -> Writable<Scripts, Everyone> { Scripts.rows() }
 pub fn Scorer.marks(self) -> Writable<Marks, Everyone> { Marks.rows() }
 
+pub fn Scorer.marked_scripts(self, paper_id: PaperId) -> Rows<Marked> {
+  """
+    select script.id, script.candidate, script.picks, latest.*, published.grade as published_grade
+    from {Scripts.rows()} cross join lateral (
+      select mark.version, mark.marks, mark.out_of, mark.grade from {Marks.rows()}
+      where mark.script_id = script.id order by mark.version desc limit 1) latest
+    left join lateral (
+      select published_result.grade from {PublishedResults.rows()}
+      where published_result.script_id = script.id
+      order by published_result.publication_id desc limit 1) published on true
+    where script.paper_id = {paper_id}
+    """
+}
+
 // An upgrade runs before the server has any caller.
 pub fn scripts_to_upgrade() -> Writable<Scripts, Everyone> { Scripts.rows() }
 
@@ -309,3 +324,23 @@ TouchedPapers is tables.Shared { name = "touched_paper" }
 
 pub fn Chief.corrections(self) -> Writable<Corrections, Everyone> { Corrections.rows() }
 pub fn Chief.touched_papers(self) -> Writable<TouchedPapers, Everyone> { TouchedPapers.rows() }
+
+// ## Publications
+
+pub type Publications {}
+pub type PublicationId = Id<Publications>
+Publications is tables.Shared { name = "publication" }
+
+pub Publications is row_ids.Table {
+  Key = Int
+  fn column() -> row_ids.Column { Publications.whole().ids_in("id") }
+}
+
+pub type PublishedResults {}
+PublishedResults is tables.Shared { name = "published_result" }
+
+pub fn Chief.publications(self) -> Writable<Publications, Everyone> { Publications.rows() }
+
+pub fn Chief.published_results(self) -> Writable<PublishedResults, Everyone> {
+  PublishedResults.rows()
+}

@@ -33,12 +33,17 @@ const routes: List<(Text, Text, List<Role>)> = [
   ("POST", "/corrections", []),
   ("GET", "/corrections", []),
   ("GET", "/corrections/1", []),
+  ("GET", "/papers/1/pending", []),
+  ("POST", "/papers/1/publish", []),
+  ("GET", "/papers/1/publications", []),
+  ("GET", "/publications/1", []),
 ]
 
 test "each route lets in just its roles, and shows a scorer no key and an author no candidate" {
   with_server(() => {
     _ = board.load(board.sat_paper([(board.new_question(capital, 1), [3, 1, 2])]), ["zebedee A"])
     _ = board.apply(board.rekey(1, 3))
+    _ = board.publish(1)
     staff = [
       (Role.author, hire("ann", :author), "zebedee"),
       (Role.scorer, hire("sam", :scorer), "key"),
@@ -70,7 +75,7 @@ test "to a scorer, a future paper doesn't exist" {
 // Sets the board up for them. Each is a method, a path, a body, its role and its status.
 fn valid_writes() -> List<(Text, Text, Text, Role, Int)> {
   question = board.new_question(capital, 1)
-  _ = board.sat_paper([(question, [3, 1, 2])])
+  _ = board.load(board.sat_paper([(question, [3, 1, 2])]), ["bo B"])
   for _ in 0..3 { _ = board.new_paper([(question, [1, 2, 3])]) }
   board.take_paper(4)
 
@@ -88,6 +93,7 @@ fn valid_writes() -> List<(Text, Text, Text, Role, Int)> {
     ("PUT", "/papers/2", paper, :author, 200),
     ("POST", "/papers/3/take", sitting, :chief, 204),
     ("POST", "/papers/4/open", "", :chief, 204),
+    ("POST", "/papers/1/publish", board.confirmation(board.results_edition(1)), :chief, 201),
     ("POST", "/papers/1/scripts", board.batch(["ann B"]), :scorer, 201),
     ("POST", "/corrections/preview", board.rekey(question, 2), :chief, 200),
     ("POST", "/corrections", board.rekey(question, 2), :chief, 201),
@@ -189,6 +195,7 @@ fn set_up_board(name: Str) -> Customer {
   board.take_paper(past)
   expect board.open(past).status() == 204
   expect scorer.post("/papers/{past}/scripts", board.batch(["{name}-pupil AB"])).status() == 201
+  expect board.publish(past).status() == 201
   for body in [
     board.rekey(asked[0], 2),
     board.rekey(asked[1], 2),
@@ -214,6 +221,8 @@ fn set_up_board(name: Str) -> Customer {
       ([author, scorer], "select correction::text from correction"),
       ([author, scorer], "select question::text from question where is_locked"),
       ([author, scorer], "select paper::text from paper where is_taken"),
+      ([author, scorer], "select publication::text from publication"),
+      ([author, scorer], "select published_result::text from published_result"),
       ([author], "select mark::text from mark"),
     ],
     never_sees: [([author], "select candidate from script"), ([scorer], unreleased_words)],

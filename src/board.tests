@@ -173,6 +173,45 @@ pub fn merge(duplicate: Int, survivor: Int, pairing: List<Int>? = none) -> Text 
   proposal("merge", duplicate).put("into", survivor).put("pairing", pairing).finish()
 }
 
+// Writes questions 1 to 4 in an empty bank, and an open paper on which each key is A. On it ann has
+// 3 for a merit, bo 2 for a pass, and cy 1 for a fail.
+pub fn class_paper() -> Int {
+  order: List<Int> = [1, 2]
+  items = List.filled_by(4, _ => (new_question(["yes", "no"], 1), order))
+  boundaries =
+    `[{"grade":"merit","percent":75},{"grade":"pass","percent":50},{"grade":"fail","percent":0}]`
+  paper = chief().post("/papers", paper_body(items, boundaries)).int_at("paper.id")
+  take_paper(paper)
+  expect open(paper).status() == 204
+  expect load(paper, ["ann AAAB", "bo ABAB", "cy BABB"]).status() == 201
+  paper
+}
+
+// A pending list's results or a publication's, as in "cy fail -> pass".
+pub fn result_lines(reply: Reply) -> List<Text> {
+  list = json.parse(reply.body)
+  list.at("results").items().map(each => {
+    previous = each.at("previous_grade").opt_text() else "none"
+    "{each.at("candidate").text()} {previous} -> {each.at("grade").text()}"
+  })
+}
+
+pub fn pending(paper: Int) -> List<Text> { result_lines(chief().get("/papers/{paper}/pending")) }
+
+pub fn results_edition(paper: Int) -> Text {
+  chief().get("/papers/{paper}/pending").text_at("results_edition")
+}
+
+pub fn confirmation(confirmed: Str) -> Text {
+  json.object().put("results_edition", confirmed).finish()
+}
+
+pub fn publish_with(paper: Int, confirmed: Str) -> Reply {
+  chief().post("/papers/{paper}/publish", confirmation(confirmed))
+}
+
+pub fn publish(paper: Int) -> Reply { publish_with(paper, results_edition(paper)) }
+
 const round_trip = 10ms
 const longest_lead = 42
 

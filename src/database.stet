@@ -402,5 +402,24 @@ pub Migrations is db.Schema {
         """,
     ),
     db_rules.drop("script_is_never_updated"),
+    // An older build would lower published grades, so it mustn't start.
+    db.step(
+      "create_publication",
+      """
+        create table publication (
+          id bigserial primary key,
+          paper_id bigint not null references paper,
+          made_by bigint not null references account,
+          made_at timestamptz not null default now());
+        create index publication_by_paper on publication (paper_id, id);
+        create table published_result (
+          publication_id bigint not null references publication,
+          script_id bigint not null references script,
+          previous_grade text,
+          grade text not null,
+          primary key (script_id, publication_id));
+        create index result_by_publication on published_result (publication_id)
+        """,
+    ).block_rollback(),
   ]
 }

@@ -97,12 +97,8 @@ fn Plan.rescore(edit self, chief: Chief, edit tx: Tx, paper: Paper) {
   var candidates = 0, grade_moves = List<GradeMove>(), last_id = ScriptId(0)
   loop {
     scripts = tx.all<Marked>("""
-      select script.id, script.candidate, script.picks, latest.*
-      from {scorer.scripts()} cross join lateral (
-        select mark.version, mark.marks, mark.out_of, mark.grade from {scorer.marks()}
-        where mark.script_id = script.id order by mark.version desc limit 1) latest
-      where script.paper_id = {paper.id} and script.id > {last_id}
-      order by script.id limit {scripts_per_read}
+      select * from {scorer.marked_scripts(paper.id)} marked
+      where id > {last_id} order by id limit {scripts_per_read}
       """)
     last_id = (scripts.last() else break).id
     rescored = rescoring.rescore(scheme, scripts)

@@ -16,6 +16,7 @@ import ./reports
 import ./corrections
 import ./scripts
 import ./printing
+import ./publications
 import ./papers
 import ./questions
 import ./passages
@@ -32,6 +33,7 @@ fn add_routes(edit router: http.Router<Bearer>) {
     printing.add_routes(edit group)
     corrections.add_routes(edit group)
     reports.add_routes(edit group)
+    publications.add_routes(edit group)
   })
 
   router.health("/healthz", () => true)

@@ -61,6 +61,15 @@ pub fn find_taken(reader: Reader, edit tx: Tx, id: PaperId) -> Paper {
   paper
 }
 
+pub fn find_open(reader: Reader, edit tx: Tx, id: PaperId) -> Paper {
+  paper = find_taken(reader, edit tx, id)
+  if not paper.is_open {
+    fail error.conflict("That paper hasn't been opened.", code: "not_open")
+  }
+
+  paper
+}
+
 fn list_papers(reader: Reader, paging: owned.Wanted<100>) -> Page<Paper> {
   db.page<Paper>(reader.papers(), "id", paging.page())
 }

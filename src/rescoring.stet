@@ -5,13 +5,14 @@ import ./access { ScriptId }
 import ./marking { Mark, Scheme }
 import ./shuffle { Choice }
 
-// A script with its latest marks.
+// A script with its latest marks, and the last grade that was published for it.
 pub data Marked is Row {
   id: ScriptId,
   candidate: Text,
   picks: List<Choice?>,
   version: Int,
   mark: Mark,
+  published_grade: Text? = none,
 }
 
 // The marks that come next in a script's history.

@@ -54,11 +54,7 @@ Loaded is row_ids.Searchable { skip mark }
 // One bad script refuses the whole batch.
 fn load_scripts(turn: ScorersTurn, edit tx: Tx, id: PaperId, batch: Batch) -> Created<LoadedBatch> {
   scorer = turn.scorer
-  paper = papers.find_taken(scorer.reader(), edit tx, id)
-  if not paper.is_open {
-    fail error.conflict("That paper hasn't been opened.", code: "not_open")
-  }
-
+  paper = papers.find_open(scorer.reader(), edit tx, id)
   items = scorer.keyed_items(edit tx, id)
   orders = items.map(item => item.choice_order)
   var scripts = List<NewScript>()
