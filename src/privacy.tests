@@ -22,6 +22,7 @@ fn probe(scorer: TestClient, paper: Int) {
     _ = scorer.post("/papers/{paper}/scripts", board.batch([sheet]))
   }
 
+  _ = scorer.post("/papers/{paper}/publish", board.confirmation("any"))
   _ = scorer.put("/papers/{paper}", board.paper_body([(1, [1, 2, 3])]))
   _ = scorer.put("/questions/2", board.question_body(capital, 1))
   _ = scorer.put("/passages/1", `{"title":"Tides","text":"The moon"}`)
@@ -121,5 +122,20 @@ test "an author can't tell whether a paper has candidates, even once they've bee
     for id in [1, 2] {
       _ = ann.put("/papers/{id}", board.paper_body([(question, [1, 2, 3])]))
     }
+  })
+}
+
+test "an author can't tell whether a paper has been published, even after a correction" {
+  set_time_limit(5m)
+  two_worlds.run(with_server, worlds => {
+    (al, paper) = (hire("al", :author), board.class_paper())
+    confirmed = board.results_edition(paper)
+    _ = worlds.secretly(owner: chief(), outsiders: [al], () => board.publish_with(paper, confirmed))
+
+    expect apply(board.rekey(1, 2)).status() == 201
+    _ = al.post("/papers/{paper}/publish", board.confirmation(confirmed))
+    _ = al.put("/papers/{paper}", board.paper_body([(1, [1, 2])]))
+    _ = al.put("/questions/1", board.question_body(capital, 1))
+    worlds.also_get(["/publications/1"])
   })
 }

@@ -29,7 +29,8 @@ test "the pending results are published once, and no mark is changed or added" {
 
     expect pending(paper).is_empty()
     expect_conflict(publish(paper), "nothing_to_publish")
-    expect board.history(1) == ["3/4 merit"]
+    ann = hire("sam", :scorer).get("/scripts/1")
+    expect ann.text_at("published_grade") == "merit" and board.history(1) == ["3/4 merit"]
   })
 }
 
@@ -88,5 +89,26 @@ test "a paper's publications are listed oldest first, a page at a time, and with
     rest = chief().get("/papers/{paper}/publications?after={page.text_at("next")}")
     expect rest.int_at("items.size") == 1 and rest.int_at("items.0.id") == 3
     expect rest.int_at("items.0.made_by") == 2
+  })
+}
+
+test "a scorer sees each script's last published grade" {
+  with_server(() => {
+    (paper, sam) = (class_paper(), hire("sam", :scorer))
+    _ = publish(paper)
+    _ = load(paper, ["di AABB"])
+    _ = apply(rekey(1, 2))
+    expect sam.get("/scripts/3").text_at("published_grade") == "fail"
+    expect sam.get("/scripts/4").json_at("published_grade") == "null"
+    expect not sam.get("/scripts/4").json_at("history.0").contains("correction_id")
+
+    listed = sam.get("/papers/{paper}/scripts")
+    expect [0, 1, 2, 3].map(at => listed.json_at("items.{at}.published_grade"))
+      == [`"merit"`, `"pass"`, `"fail"`, "null"]
+
+    _ = publish(paper)
+    expect sam.get("/scripts/3").text_at("published_grade") == "pass"
+    expect sam.get("/papers/{paper}/scripts?candidate=cy").text_at("items.0.published_grade")
+      == "pass"
   })
 }

@@ -6,6 +6,7 @@ import unicode
 import server/db { Page, Tx }
 import server/http { Created }
 import server/owned
+import server/row
 import server/row_ids
 import server/verbs { Verbs }
 import ./access { Bearer, CorrectionId, PaperId, Scorer, ScorersTurn, ScriptId }
@@ -120,7 +121,16 @@ fn added_ids(
 
 // ## Reading
 
-data Result is Json, Row { id: ScriptId, candidate: Text, version: Int, mark: Mark }
+data Result is Row {
+  id: ScriptId,
+  candidate: Text,
+  version: Int,
+  mark: Mark,
+  published_grade: Text?,
+}
+
+Result is Json { writes_null = true }
+
 data Filter is http.Query { candidate: Text? = none }
 
 fn list_results(
@@ -131,12 +141,7 @@ fn list_results(
   paging: owned.Wanted<1000>,
 ) -> Page<Result> {
   _ = papers.find(scorer.reader(), edit tx, id)
-  var rows: sql.Rows<Result> = """
-    select script.id, script.candidate, latest.* from {scorer.scripts()} cross join lateral (
-      select mark.version, mark.marks, mark.out_of, mark.grade from {scorer.marks()}
-      where mark.script_id = script.id order by mark.version desc limit 1) latest
-    where script.paper_id = {id}
-    """
+  var rows = scorer.marked_scripts(id)
   if filter.candidate is some(name) {
     rows = rows.where("""
       id in (select script.id from {scorer.scripts()}
@@ -161,13 +166,16 @@ data Marking is Json, Row {
 }
 
 // The history has the oldest marks first, and the current ones last.
-data ScriptView is Json {
+data ScriptView {
   id: ScriptId,
   paper_id: PaperId,
   candidate: Text,
   answers: List<Answer>,
   history: List<Marking>,
+  published_grade: Text?,
 }
+
+ScriptView is Json { writes_null = true }
 
 fn show_script(scorer: Scorer, edit tx: Tx, id: ScriptId) -> ScriptView {
   script = error.found(tx.find<Script>(scorer.scripts(), id))
@@ -184,5 +192,13 @@ fn show_script(scorer: Scorer, edit tx: Tx, id: ScriptId) -> ScriptView {
 
   history =
     tx.all<Marking>("select * from {scorer.marks()} where script_id = {id} order by version")
-  ScriptView { id, paper_id: script.paper_id, candidate: script.candidate, answers, history }
+  marked = row.required(tx.find<Result>(scorer.marked_scripts(script.paper_id), id))
+  ScriptView {
+    id,
+    paper_id: script.paper_id,
+    candidate: script.candidate,
+    answers,
+    history,
+    published_grade: marked.published_grade,
+  }
 }
