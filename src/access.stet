@@ -282,8 +282,8 @@ pub fn Scorer.marked_scripts(self, paper_id: PaperId) -> Rows<Marked> {
   """
     select script.id, script.candidate, script.picks, latest.*, published.grade as published_grade
     from {Scripts.rows()} cross join lateral (
-      select mark.version, mark.marks, mark.out_of, mark.grade from {Marks.rows()}
-      where mark.script_id = script.id order by mark.version desc limit 1) latest
+      select mark.version, mark.marks, mark.out_of, mark.grade, mark.is_held, mark.earned_grade
+      from {Marks.rows()} where mark.script_id = script.id order by mark.version desc limit 1) latest
     left join lateral (
       select published_result.grade from {PublishedResults.rows()}
       where published_result.script_id = script.id

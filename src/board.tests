@@ -116,10 +116,12 @@ pub fn load(paper: Int, sheets: [Str]) -> Reply {
   chief().post("/papers/{paper}/scripts", batch(sheets))
 }
 
-// As in "2/3 B".
+// As in "2/3 B", or "2/3 A (B)" for a held mark that earns a B.
 pub fn mark_text(mark: json.Node) -> Text {
   grade = mark.at("grade").opt_text() else "none"
-  "{mark.at("marks").int()}/{mark.at("out_of").int()} {grade}"
+  text = "{mark.at("marks").int()}/{mark.at("out_of").int()} {grade}"
+  if not mark.json().contains(`"earned_grade"`) { return text }
+  "{text} ({mark.at("earned_grade").opt_text() else "none"})"
 }
 
 // Each candidate's current marks, as in "ann 2/3 B".

@@ -421,5 +421,9 @@ pub Migrations is db.Schema {
         create index result_by_publication on published_result (publication_id)
         """,
     ).block_rollback(),
+    db.step(
+      "add_held_marks",
+      "alter table mark add is_held boolean not null default false, add earned_grade text",
+    ),
   ]
 }

@@ -32,3 +32,18 @@ test "boundaries give every candidate exactly one grade" {
     expect json.try_decode<Boundaries>(text) is none
   }
 }
+
+test "a published grade is held by its boundary's percent, and not by its place or its name" {
+  (keys, picks): (List<Choice?>, List<Choice?>) = ([1, 2], [1, 1])
+  for published in [none, some("fail"), some("pass")] {
+    expect scheme(keys).remark(picks, published) == Mark { marks: 1, out_of: 2, grade: "pass" }
+  }
+
+  expect scheme(keys).remark(picks, "merit")
+    == Mark { marks: 1, out_of: 2, grade: "merit", is_held: true, earned_grade: "pass" }
+}
+
+test "even the lowest grade is higher than none" {
+  expect scheme([none]).remark([1], "fail")
+    == Mark { marks: 0, out_of: 0, grade: "fail", is_held: true, earned_grade: none }
+}

@@ -50,17 +50,21 @@ data MoveRow is Row {
   old_marks: Size,
   old_out_of: Size,
   old_grade: Text?,
+  old_is_held: Bool,
+  old_earned_grade: Text?,
 }
 
 // Marks are never changed, so the scripts' histories say whose grade a correction moved.
 fn grade_moves(chief: Chief, edit tx: Tx, id: CorrectionId, paper_id: PaperId) -> List<GradeMove> {
   scorer = chief.scorer()
   rows = tx.all<MoveRow>("""
-    select mark.script_id, script.candidate, mark.marks, mark.out_of, mark.grade, earlier.*
+    select mark.script_id, script.candidate, mark.marks, mark.out_of, mark.grade, mark.is_held,
+      mark.earned_grade, earlier.*
     from {scorer.scripts()} join {scorer.marks()} on mark.script_id = script.id
     cross join lateral (select mark.version - 1 as version) wanted
     cross join lateral (
-      select mark.marks as old_marks, mark.out_of as old_out_of, mark.grade as old_grade
+      select mark.marks as old_marks, mark.out_of as old_out_of, mark.grade as old_grade,
+        mark.is_held as old_is_held, mark.earned_grade as old_earned_grade
       from {scorer.marks()} where mark.script_id = script.id and mark.version = wanted.version) earlier
     where script.paper_id = {paper_id} and mark.correction_id = {id}
       and mark.grade is distinct from earlier.old_grade
@@ -70,7 +74,13 @@ fn grade_moves(chief: Chief, edit tx: Tx, id: CorrectionId, paper_id: PaperId) -
   rows.map(row => GradeMove {
     script_id: row.script_id,
     candidate: row.candidate,
-    before: Mark { marks: row.old_marks, out_of: row.old_out_of, grade: row.old_grade },
-    after: row.after,
+    before: Mark {
+      marks: row.old_marks,
+      out_of: row.old_out_of,
+      grade: row.old_grade,
+      is_held: row.old_is_held,
+      earned_grade: row.old_earned_grade,
+    }.shown(),
+    after: row.after.shown(),
   })
 }

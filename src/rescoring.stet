@@ -2,7 +2,7 @@
 import json { Json }
 import sql { Row }
 import ./access { ScriptId }
-import ./marking { Mark, Scheme }
+import ./marking { Mark, Scheme, ShownMark }
 import ./shuffle { Choice }
 
 // A script with its latest marks, and the last grade that was published for it.
@@ -18,7 +18,12 @@ pub data Marked is Row {
 // The marks that come next in a script's history.
 pub data NextMark is Row { script_id: ScriptId, version: Int, mark: Mark }
 
-pub data GradeMove is Json { script_id: ScriptId, candidate: Text, before: Mark, after: Mark }
+pub data GradeMove is Json {
+  script_id: ScriptId,
+  candidate: Text,
+  before: ShownMark,
+  after: ShownMark,
+}
 
 pub data Rescored { marks: List<NextMark>, moves: List<GradeMove> }
 
@@ -28,7 +33,7 @@ pub fn rescore(scheme: Scheme, scripts: [Marked]) -> Rescored {
   claim every at in 0..scripts.size {
     result.marks[at].script_id == scripts[at].id
       and result.marks[at].version == scripts[at].version + 1
-      and result.marks[at].mark == scheme.mark(scripts[at].picks)
+      and result.marks[at].mark == scheme.remark(scripts[at].picks, scripts[at].published_grade)
   }
 
   // Nobody's grade changes without their being listed.
@@ -45,19 +50,20 @@ pub fn rescore(scheme: Scheme, scripts: [Marked]) -> Rescored {
   }
 
   // Nobody is listed twice.
-  claim result.moves.size
-    == scripts.count(script => scheme.mark(script.picks).grade != script.mark.grade)
+  claim result.moves.size == scripts.count(
+    script => scheme.remark(script.picks, script.published_grade).grade != script.mark.grade
+  )
 
   var marks = List<NextMark>(), moves = List<GradeMove>()
   for script in scripts {
-    after = scheme.mark(script.picks)
+    after = scheme.remark(script.picks, script.published_grade)
     marks.push(NextMark { script_id: script.id, version: script.version + 1, mark: after })
     if after.grade != script.mark.grade {
       moves.push(GradeMove {
         script_id: script.id,
         candidate: script.candidate,
-        before: script.mark,
-        after,
+        before: script.mark.shown(),
+        after: after.shown(),
       })
     }
   }
@@ -68,6 +74,6 @@ pub fn rescore(scheme: Scheme, scripts: [Marked]) -> Rescored {
 spec fn tells_of(move: GradeMove, script: Marked, after: Mark) -> Bool {
   move.script_id == script.id
     and move.candidate == script.candidate
-    and move.before == script.mark
-    and move.after == after
+    and move.before == script.mark.shown()
+    and move.after == after.shown()
 }

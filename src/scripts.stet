@@ -11,8 +11,9 @@ import server/row_ids
 import server/verbs { Verbs }
 import ./access { Bearer, CorrectionId, PaperId, Scorer, ScorersTurn, ScriptId }
 import ./letters { Letter }
-import ./marking { Mark, Scheme }
+import ./marking { Mark, Scheme, ShownMark }
 import ./papers
+import ./rescoring { Marked }
 import ./shuffle { Choice, Shuffle }
 
 pub fn add_routes(edit router: http.Router<Bearer>) {
@@ -46,7 +47,7 @@ data Batch is Json { scripts: Sheets }
 data NewScript is Row { paper_id: PaperId, candidate: Text, nfc_name: Text, picks: List<Choice?> }
 data FirstMark is Row { script_id: ScriptId, mark: Mark }
 data Stored is Row { id: ScriptId, candidate: Text }
-data Loaded is Json { id: ScriptId, candidate: Text, mark: Mark }
+data Loaded is Json { id: ScriptId, candidate: Text, mark: ShownMark }
 data LoadedBatch is Json { scripts: List<Loaded> }
 
 // The grade is from the script's own paper.
@@ -78,16 +79,18 @@ fn load_scripts(turn: ScorersTurn, edit tx: Tx, id: PaperId, batch: Batch) -> Cr
   }
 
   scheme = Scheme { keys: items.map(item => item.key), boundaries: paper.boundaries.value }
-  loaded = scripts.map(script => Loaded {
-    id: ids.get(script.candidate) else panic("the script was just added"),
-    candidate: script.candidate,
+  marks = scripts.map(script => FirstMark {
+    script_id: ids.get(script.candidate) else panic("the script was just added"),
     mark: scheme.mark(script.picks),
   })
 
-  _ = tx.insert_all(
-    scorer.marks(),
-    loaded.map(each => FirstMark { script_id: each.id, mark: each.mark }),
-  )
+  _ = tx.insert_all(scorer.marks(), marks)
+  loaded = List.filled_by(marks.size, at => Loaded {
+    id: marks[at].script_id,
+    candidate: scripts[at].candidate,
+    mark: marks[at].mark.shown(),
+  })
+
   Created(LoadedBatch { scripts: loaded })
 }
 
@@ -121,15 +124,10 @@ fn added_ids(
 
 // ## Reading
 
-data Result is Row {
-  id: ScriptId,
-  candidate: Text,
-  version: Int,
-  mark: Mark,
-  published_grade: Text?,
-}
-
-Result is Json { writes_null = true }
+// A row has a Mark, and a reply a ShownMark.
+data Result<M> { id: ScriptId, candidate: Text, version: Int, mark: M, published_grade: Text? }
+Result<M: Row> is Row
+Result<M: Json> is Json { writes_null = true }
 
 data Filter is http.Query { candidate: Text? = none }
 
@@ -139,7 +137,7 @@ fn list_results(
   id: PaperId,
   filter: Filter,
   paging: owned.Wanted<1000>,
-) -> Page<Result> {
+) -> Page<Result<ShownMark>> {
   _ = papers.find(scorer.reader(), edit tx, id)
   var rows = scorer.marked_scripts(id)
   if filter.candidate is some(name) {
@@ -149,7 +147,16 @@ fn list_results(
       """)
   }
 
-  tx.page<Result>(rows, "id", paging.page())
+  page = tx.page<Result<Mark>>(rows, "id", paging.page())
+  items = page.items.map(each => Result {
+    id: each.id,
+    candidate: each.candidate,
+    version: each.version,
+    mark: each.mark.shown(),
+    published_grade: each.published_grade,
+  })
+
+  Page { items, next: page.next }
 }
 
 data Script is Row { id: ScriptId, paper_id: PaperId, candidate: Text, picks: List<Choice?> }
@@ -158,12 +165,9 @@ data Answer { number: Int, is_withdrawn: Bool, picked: Picked? }
 Answer is Json { writes_null = true }
 
 // The first marks come from no correction.
-data Marking is Json, Row {
-  version: Int,
-  mark: Mark,
-  correction_id: CorrectionId?,
-  marked_at: Moment,
-}
+data Marking<M> { version: Int, mark: M, correction_id: CorrectionId?, marked_at: Moment }
+Marking<M: Row> is Row
+Marking<M: Json> is Json
 
 // The history has the oldest marks first, and the current ones last.
 data ScriptView {
@@ -171,7 +175,7 @@ data ScriptView {
   paper_id: PaperId,
   candidate: Text,
   answers: List<Answer>,
-  history: List<Marking>,
+  history: List<Marking<ShownMark>>,
   published_grade: Text?,
 }
 
@@ -190,9 +194,16 @@ fn show_script(scorer: Scorer, edit tx: Tx, id: ScriptId) -> ScriptView {
     answers.push(Answer { number: question.number, is_withdrawn: question.is_withdrawn, picked })
   }
 
-  history =
-    tx.all<Marking>("select * from {scorer.marks()} where script_id = {id} order by version")
-  marked = row.required(tx.find<Result>(scorer.marked_scripts(script.paper_id), id))
+  markings =
+    tx.all<Marking<Mark>>("select * from {scorer.marks()} where script_id = {id} order by version")
+  history = markings.map(each => Marking {
+    version: each.version,
+    mark: each.mark.shown(),
+    correction_id: each.correction_id,
+    marked_at: each.marked_at,
+  })
+
+  marked = row.required(tx.find<Marked>(scorer.marked_scripts(script.paper_id), id))
   ScriptView {
     id,
     paper_id: script.paper_id,
