@@ -153,7 +153,8 @@ pub fn report_lines(reply: Reply) -> List<Text> {
   for paper in report.at("papers").items() {
     (id, effect) = (paper.at("paper_id").int(), paper.at("effect").text())
     numbers = paper.at("numbers").decode<List<Int>>()
-    lines.push("paper {id} {effect} {numbers} of {paper.at("candidates").int()}")
+    held = paper.at("held").opt_int().map(count => ", {count} held") else ""
+    lines.push("paper {id} {effect} {numbers} of {paper.at("candidates").int()}{held}")
     for move in paper.at("grade_moves").items() {
       (before, after) = (mark_text(move.at("before")), mark_text(move.at("after")))
       lines.push("{move.at("candidate").text()} {before} -> {after}")

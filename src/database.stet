@@ -425,5 +425,6 @@ pub Migrations is db.Schema {
       "add_held_marks",
       "alter table mark add is_held boolean not null default false, add earned_grade text",
     ),
+    db.step("add_held_counts", "alter table touched_paper add held bigint"),
   ]
 }

@@ -35,8 +35,9 @@ fn rekey_and_merge() -> List<scenarios.Reply> {
 test "a correction holds the published grades that it would lower, and raises the others" {
   after_publishing(() => {
     reports = rekey_and_merge()
-    expect report_lines(reports[0]) == ["paper 1 rescored [1] of 3", "cy 1/4 fail -> 2/4 pass"]
-    expect report_lines(reports[1]) == ["paper 1 rescored [4] of 3"]
+    expect report_lines(reports[0])
+      == ["paper 1 rescored [1] of 3, 2 held", "cy 1/4 fail -> 2/4 pass"]
+    expect report_lines(reports[1]) == ["paper 1 rescored [4] of 3, 2 held"]
 
     ann = board.hire("sam", :scorer).get("/scripts/1")
     expect ann.json_at("history.0.mark") == `{"marks":3,"out_of":4,"grade":"merit"}`
@@ -51,7 +52,7 @@ test "an improved grade that hasn't been published can fall again" {
   after_publishing(() => {
     _ = rekey_and_merge()
     expect report_lines(correct(rekey(1, 1)))
-      == ["paper 1 rescored [1] of 3", "cy 2/4 pass -> 1/4 fail"]
+      == ["paper 1 rescored [1] of 3, 0 held", "cy 2/4 pass -> 1/4 fail"]
     expect results(1) == ["ann 3/4 merit", "bo 2/4 pass", "cy 1/4 fail"] and pending(1).is_empty()
   })
 }
@@ -61,7 +62,7 @@ test "an improved grade is held once it's published too, and earlier records rea
     first = chief().get("/publications/1")
     reports = rekey_and_merge()
     expect result_lines(publish(1)) == ["cy fail -> pass"]
-    expect report_lines(correct(rekey(1, 1))) == ["paper 1 rescored [1] of 3"]
+    expect report_lines(correct(rekey(1, 1))) == ["paper 1 rescored [1] of 3, 1 held"]
     expect results(1) == ["ann 3/4 merit", "bo 2/4 pass", "cy 1/4 pass (fail)"]
 
     expect chief().get("/papers/1/publications").int_at("items.size") == 2
@@ -77,10 +78,10 @@ test "published grades outlast the withdrawal of every question" {
   after_publishing(() => {
     reports = [2, 4, 1, 3].map(question => correct(withdraw(question)))
     expect reports.map(report => report_lines(report)) == [
-      ["paper 1 rescored [2] of 3"],
-      ["paper 1 rescored [4] of 3", "bo 2/3 pass -> 2/2 merit"],
-      ["paper 1 rescored [1] of 3"],
-      ["paper 1 rescored [3] of 3", "bo 1/1 merit -> 0/0 pass (none)"],
+      ["paper 1 rescored [2] of 3, 1 held"],
+      ["paper 1 rescored [4] of 3, 0 held", "bo 2/3 pass -> 2/2 merit"],
+      ["paper 1 rescored [1] of 3, 0 held"],
+      ["paper 1 rescored [3] of 3, 3 held", "bo 1/1 merit -> 0/0 pass (none)"],
     ]
     expect reports[3].json_at("papers.0.grade_moves.0.after")
       == `{"marks":0,"out_of":0,"grade":"pass","earned_grade":null}`
@@ -97,7 +98,7 @@ test "a late script isn't protected until it's published" {
     _ = load(1, ["di AABB"])
     expect chief().get("/scripts/4").json_at("published_grade") == "null"
     expect report_lines(correct(withdraw(1)))
-      == ["paper 1 rescored [1] of 4", "di 2/4 pass -> 1/3 fail"]
+      == ["paper 1 rescored [1] of 4, 2 held", "di 2/4 pass -> 1/3 fail"]
     expect pending(1) == ["di none -> fail"]
   })
 }
@@ -110,5 +111,16 @@ test "a report shows what was earned when a grade rises from being held" {
     expect history(4) == ["2/4 pass", "2/3 pass", "2/2 merit", "1/2 pass", "0/2 pass (fail)"]
     _ = correct(withdraw(1))
     expect report_lines(correct(rekey(4, 1))).has("di 0/1 pass (fail) -> 1/1 merit")
+  })
+}
+
+test "only a paper that has been published has a count of held grades" {
+  after_publishing(() => {
+    _ = load(board.sat_paper([(1, [1, 2])]), ["ann A"])
+    _ = board.new_paper([(1, [2, 1])])
+    report = correct(rekey(1, 2))
+    expect report.int_at("papers.0.held") == 2
+    for at in [1, 2] { expect not report.json_at("papers.{at}").contains("held") }
+    expect results(2) == ["ann 0/1 U"]
   })
 }

@@ -16,13 +16,15 @@ pub Effect is Json
 pub Effect is Row
 
 // `numbers` are those that the question had on the paper before the correction, and `candidates` is
-// how many were rescored.
+// how many were rescored. `held` is how many of those are held afterwards, and is only there if the
+// paper had been published.
 pub data Summary is Json, Row {
   paper_id: PaperId,
   title: Text,
   effect: Effect,
   numbers: List<Int>,
   candidates: Size,
+  held: Size? = none,
 }
 
 // One paper's part of the impact report.
@@ -35,6 +37,8 @@ pub data Plan {
   report: List<Touched> = [],
 }
 
+data Using is Row { paper: Paper, is_published: Bool }
+
 pub fn plan(chief: Chief, edit tx: Tx, id: QuestionId, change: Change) -> Plan {
   author = chief.author()
 
@@ -46,14 +50,16 @@ pub fn plan(chief: Chief, edit tx: Tx, id: QuestionId, change: Change) -> Plan {
   ids = before.map(standing => standing.id)
   var planned = Plan { standings: before.map(standing => standing.after(change)) }
 
-  using = tx.all<Paper>("""
-    select * from {author.papers()}
+  using = tx.all<Using>("""
+    select *, id in (select publication.paper_id from {chief.publications()}) as is_published
+    from {author.papers()}
     where id in (select item.paper_id from {author.items()} where item.question_id = any({ids}))
     order by id
     """)
-  for paper in using {
+  for each in using {
+    Using { paper, is_published } = each
     if paper.is_taken {
-      planned.rescore(chief, edit tx, paper)
+      planned.rescore(chief, edit tx, paper, is_published)
     } else {
       planned.repair(chief, edit tx, paper, id, change)
     }
@@ -85,7 +91,7 @@ fn Plan.repair(edit self, chief: Chief, edit tx: Tx, paper: Paper, id: QuestionI
 // So that a large paper's answers aren't all in memory at once.
 const scripts_per_read = 500
 
-fn Plan.rescore(edit self, chief: Chief, edit tx: Tx, paper: Paper) {
+fn Plan.rescore(edit self, chief: Chief, edit tx: Tx, paper: Paper, is_published: Bool) {
   scorer = chief.scorer()
   items = scorer.keyed_items(edit tx, paper.id)
   keys = items.map(item => {
@@ -94,7 +100,7 @@ fn Plan.rescore(edit self, chief: Chief, edit tx: Tx, paper: Paper) {
   })
 
   scheme = Scheme { keys, boundaries: paper.boundaries.value }
-  var candidates = 0, grade_moves = List<GradeMove>(), last_id = ScriptId(0)
+  var candidates = 0, held = 0, grade_moves = List<GradeMove>(), last_id = ScriptId(0)
   loop {
     scripts = tx.all<Marked>("""
       select * from {scorer.marked_scripts(paper.id)} marked
@@ -103,6 +109,7 @@ fn Plan.rescore(edit self, chief: Chief, edit tx: Tx, paper: Paper) {
     last_id = (scripts.last() else break).id
     rescored = rescoring.rescore(scheme, scripts)
     candidates += scripts.size
+    held += rescored.marks.count(next => next.mark.is_held)
     grade_moves.append(rescored.moves)
     @marks.append(rescored.marks)
   }
@@ -114,6 +121,7 @@ fn Plan.rescore(edit self, chief: Chief, edit tx: Tx, paper: Paper) {
     effect: :rescored,
     numbers,
     candidates,
+    held: if is_published { held } else { none },
   }
 
   @report.push(Touched { summary: Flat(summary), grade_moves })

@@ -28,7 +28,7 @@ fn list_corrections(chief: Chief, filter: Filter, paging: owned.Wanted<100>) -> 
 fn show_report(chief: Chief, edit tx: Tx, id: CorrectionId) -> Report {
   correction = error.found(tx.find<Correction>(chief.corrections(), id))
   summaries = tx.all<Summary>("""
-    select paper_id, title, effect, numbers, candidates from {chief.touched_papers()}
+    select paper_id, title, effect, numbers, candidates, held from {chief.touched_papers()}
     where correction_id = {id} order by paper_id
     """)
 
