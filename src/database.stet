@@ -426,5 +426,61 @@ pub Migrations is db.Schema {
       "alter table mark add is_held boolean not null default false, add earned_grade text",
     ),
     db.step("add_held_counts", "alter table touched_paper add held bigint"),
+    db_rules.on_update("publication_is_never_updated", "publication", "false"),
+    db_rules.on_delete("publication_is_never_deleted", "publication", "false"),
+    db_rules.on_update("published_result_is_never_updated", "published_result", "false"),
+    db_rules.on_delete("published_result_is_never_deleted", "published_result", "false"),
+    // It goes by xmin, as past_correction_gains_no_paper does, and runs once for a batch.
+    db.step(
+      "past_publication_gains_no_result",
+      """
+        create function past_publication_gains_no_result() returns trigger
+        language plpgsql set search_path from current as $$
+        begin
+          if exists (select 1 from publication
+            where id in (select publication_id from added) and not xmin = pg_current_xact_id()::xid)
+          then
+            raise 'the transaction would break the rule %', tg_name
+              using errcode = '23R01', constraint = tg_name;
+          end if;
+          return null;
+        end $$;
+        create trigger past_publication_gains_no_result after insert on published_result
+          referencing new table as added execute function past_publication_gains_no_result()
+        """,
+    ),
+    // This also stops an older build that's still serving. It runs once for a batch, and looks up
+    // the boundaries once for each pair of grades. A script's first marks can't have been
+    // published.
+    db.step(
+      "published_grade_is_never_lowered",
+      """
+        create function published_grade_is_never_lowered() returns trigger
+        language plpgsql set search_path from current as $$
+        begin
+          if exists (
+            select 1 from (
+              select distinct told.publication_id, told.grade as told, added.grade as given
+              from added cross join lateral (
+                select publication_id, grade from published_result where script_id = added.script_id
+                order by publication_id desc limit 1) told
+              where added.version > 1 and added.grade is distinct from told.grade
+            ) moved
+            where (
+              select max(percent) filter (where grade = moved.given)
+                > max(percent) filter (where grade = moved.told)
+              from publication join paper on paper.id = publication.paper_id,
+                jsonb_to_recordset(paper.boundaries) boundary (grade text, percent bigint)
+              where publication.id = moved.publication_id) is not true
+          ) then
+            raise 'the transaction would break the rule %', tg_name
+              using errcode = '23R01', constraint = tg_name;
+          end if;
+          return null;
+        end $$;
+        create trigger published_grade_is_never_lowered after insert on mark
+          referencing new table as added execute function published_grade_is_never_lowered()
+        """,
+    ),
   ]
 }

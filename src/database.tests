@@ -301,3 +301,44 @@ test "a new key that doesn't wait its turn still can't miss a script that's bein
     expect board.results(paper) == [if succeeded[1] { "ann 1/1 A" } else { "ann 0/1 U" }]
   })
 }
+
+test "the database refuses any change to a publication, or to its results" {
+  with_server(() => {
+    made = board.publish(board.class_paper())
+    _ = board.load(1, ["di AABB"])
+
+    expect refusal(["update publication set made_at = now()"]) == "publication_is_never_updated"
+    expect refusal(["update published_result set grade = 'pass'"])
+      == "published_result_is_never_updated"
+    expect refusal(["delete from published_result"]) == "published_result_is_never_deleted"
+    expect refusal(["delete from published_result", "delete from publication"])
+      == "publication_is_never_deleted"
+    expect refusal(["insert into published_result values (1, 4, null, 'pass')"])
+      == "past_publication_gains_no_result"
+    expect chief().get("/publications/1").body == made.body
+  })
+}
+
+fn regrade(script: Int, grade: Text?) -> sql.Statement {
+  """
+    insert into mark (script_id, version, marks, out_of, grade)
+    select {script}, max(version) + 1, 0, 4, {grade} from mark where script_id = {script}
+    """
+}
+
+test "the database refuses a mark whose grade is lower than the last published one" {
+  with_server(() => {
+    _ = board.publish(board.class_paper())
+    _ = board.load(1, ["di AABB"])
+
+    // Bo was told pass, and di nothing.
+    rule = "published_grade_is_never_lowered"
+    lower: List<Text?> = ["fail", "unheard of", none]
+    for grade in lower { expect refusal([regrade(2, grade)]) == rule }
+    for grade in ["merit", "pass", "merit"] { expect refusal([regrade(2, grade)]) is none }
+    expect refusal([regrade(4, "fail")]) is none
+
+    _ = board.publish(1)
+    expect refusal([regrade(2, "pass")]) == rule
+  })
+}
