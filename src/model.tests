@@ -61,7 +61,28 @@ fn Scale.bands(self) -> List<Band> {
 }
 
 data Asked { question: Int, printed: List<Color> }
-data Sitter { script: Int, picked: List<Color?>, history: List<Text> }
+
+// `told` has each grade that has been published for them.
+data Sitter { script: Int, picked: List<Color?>, history: List<Text>, told: List<Text> = [] }
+
+fn grade_in(mark: Str) -> Text {
+  mark.words().get(1) else panic("a mark has a grade, or none")
+}
+
+fn height(grade: Str) -> Int {
+  if grade == "none" { -1 } else { grade[1..].to_int() else panic("a grade names its percent") }
+}
+
+fn Sitter.current(self) -> Text {
+  @history.last() else panic("a script is marked as it's loaded")
+}
+
+// It goes by the best grade that they were ever told, where the server goes by the last.
+fn Sitter.protected(self, mark: Str) -> Text {
+  best = @told.max_by(grade => height(grade)) else return mark
+  earned = grade_in(mark)
+  if height(best) > height(earned) { "{mark.cut(' ').0} {best} ({earned})" } else { mark }
+}
 
 data Exam {
   asked: List<Asked>,
@@ -81,6 +102,8 @@ data Model {
   passages: List<Text> = [],
   corrected: Set<Int> = Set(),
   reports: List<Text> = [],
+  publications: List<Text> = [],
+  editions: Map<List<Text>, Text> = Map(),
 }
 
 fn Model.wrapped(self, number: Int) -> Int { (number - 1) % @questions.size + 1 }
@@ -268,12 +291,18 @@ fn Model.correct(edit self, question: Int, fix: Fix) -> List<Text> {
 
     if numbers.is_empty() { continue }
     effect = if exam.is_taken { "rescored" } else { @exams[at].repair(numbers[0] - 1, fix) }
-    report.push("paper {at + 1} {effect} {numbers} of {exam.sitters.size}")
+    var moves = List<Text>(), held = 0
     for index, sitter in exam.sitters {
-      (was, now) = (before.mark(exam, sitter.picked), @mark(exam, sitter.picked))
+      (was, now) = (sitter.current(), sitter.protected(@mark(exam, sitter.picked)))
       @exams[at].sitters[index].history.push(now)
-      if was.cut(' ').1 != now.cut(' ').1 { report.push("c{sitter.script} {was} -> {now}") }
+      if now.has('(') { held += 1 }
+      if grade_in(was) != grade_in(now) { moves.push("c{sitter.script} {was} -> {now}") }
     }
+
+    is_published = exam.sitters.any(sitter => not sitter.told.is_empty())
+    holding: Text = if is_published { ", {held} held" } else { "" }
+    report.push("paper {at + 1} {effect} {numbers} of {exam.sitters.size}{holding}")
+    report.append(moves)
   }
 
   report
@@ -323,7 +352,45 @@ fn Model.try_fix(edit self, number: QuestionNumber, wanted: Fix) {
   @reports.push(made.body)
 }
 
+fn Exam.pending(self) -> List<Text> {
+  var lines = List<Text>()
+  for sitter in @sitters {
+    (told, grade) = (sitter.told.last() else "none", grade_in(sitter.current()))
+    if grade != "none" and grade != told { lines.push("c{sitter.script} {told} -> {grade}") }
+  }
+
+  lines
+}
+
+// Two lists have to have the same edition exactly if they have the same results.
+fn Model.read_pending(edit self, paper: Int) -> Text {
+  (reply, lines) = (chief().get("/papers/{paper}/pending"), @exams[paper - 1].pending())
+  expect board.result_lines(reply) == lines
+  edition = reply.text_at("results_edition")
+  for seen, its_edition in @editions { expect (seen == lines) == (its_edition == edition) }
+  @editions[lines] = edition
+  edition
+}
+
+// `confirmed` may have been read some steps ago.
+fn Model.publish(edit self, paper: Int, confirmed: Str) {
+  is_stale = confirmed != @read_pending(paper)
+  (made, lines) = (board.publish_with(paper, confirmed), @exams[paper - 1].pending())
+  if is_stale or lines.is_empty() {
+    expect made.text_at("code") == if is_stale { "stale_results" } else { "nothing_to_publish" }
+    return
+  }
+
+  expect made.status() == 201 and board.result_lines(made) == lines
+  @publications.push(made.body)
+  for edit sitter in @exams[paper - 1].sitters {
+    grade = grade_in(sitter.current())
+    if grade != "none" { sitter.told.push(grade) }
+  }
+}
+
 fn Model.expect_same_as_server(self) {
+  for at, made in @publications { expect chief().get("/publications/{at + 1}").body == made }
   for at, report in @reports { expect chief().get("/corrections/{at + 1}").body == report }
 
   scorer = board.hire("sam", :scorer)
@@ -352,6 +419,7 @@ fn Model.expect_same_as_server(self) {
     for sitter in exam.sitters {
       expect board.history(sitter.script) == sitter.history
       script = chief().get("/scripts/{sitter.script}")
+      expect script.json_at("published_grade") == json.encode(sitter.told.last())
       for index, picked in sitter.picked {
         if picked is some(color) {
           expect script.text_at("answers.{index}.picked.text")
@@ -464,6 +532,36 @@ test "the server agrees with the model while authors edit between corrections" (
     for (authors_edit, action) in steps {
       model.try_edit(authors_edit)
       model.act(action)
+    }
+
+    model.expect_same_as_server()
+  })
+}
+
+type Publishing = not_yet | as_read_before | as_read_after
+
+test "the server agrees with the model while results are published between corrections" (
+  count: ChoiceCount,
+  scale: Scale,
+  steps: [(Action, u8, Publishing); 16],
+) {
+  set_time_limit(5m)
+  with_server(() => {
+    var model = starting_board(count, scale)
+    model.publish(1, model.read_pending(1))
+    for (action, number, publishing) in steps {
+      open = List
+        .filled_by(model.exams.size, at => at + 1)
+        .filter(paper => model.exams[paper - 1].is_open)
+      paper = open[Int(number) % open.size]
+      before = model.read_pending(paper)
+      model.act(action)
+      after = model.read_pending(paper)
+      match publishing {
+        :not_yet => {}
+        :as_read_before => model.publish(paper, before)
+        :as_read_after => model.publish(paper, after)
+      }
     }
 
     model.expect_same_as_server()

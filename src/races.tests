@@ -235,3 +235,97 @@ test "marks can be read while many loads wait for a correction" {
     expect statuses.all(status => status == 201)
   })
 }
+
+fn publish_during_correction(race: Race) {
+  with_server(() => {
+    paper = board.class_paper()
+    confirmed = board.results_edition(paper)
+    statuses = race(() => board.publish_with(paper, confirmed), () => apply(rekey(1, 2)))
+
+    id = chief().get("/corrections").int_at("items.0.id")
+    heading = board.report_lines(chief().get("/corrections/{id}"))[0]
+    if statuses[0] == 201 {
+      expect statuses == [201, 201] and heading == "paper 1 rescored [1] of 3, 2 held"
+      expect results(paper) == ["ann 2/4 merit (pass)", "bo 1/4 pass (fail)", "cy 2/4 pass"]
+      expect board.pending(paper) == ["cy fail -> pass"]
+    } else {
+      expect statuses == [409, 201] and heading == "paper 1 rescored [1] of 3"
+      expect results(paper) == ["ann 2/4 pass", "bo 1/4 fail", "cy 2/4 pass"]
+      expect board.pending(paper) == ["ann none -> pass", "bo none -> fail", "cy none -> pass"]
+    }
+  })
+}
+
+test "results that are published during a correction are either held or refused" {
+  publish_during_correction(in_simulated_orders)
+}
+
+test "a publication and a correction can overlap by any amount" {
+  publish_during_correction(with_each_head_start)
+}
+
+test "a publication never includes a script that's loaded while it runs" {
+  with_server(() => {
+    paper = board.class_paper()
+    confirmed = board.results_edition(paper)
+    replies =
+      board.overlap(() => board.publish_with(paper, confirmed), () => load(paper, ["di AABB"]))
+
+    expect replies[1].status() == 201
+    if replies[0].status() == 201 {
+      expect board.result_lines(replies[0]).size == 3
+        and board.pending(paper) == ["di none -> pass"]
+    } else {
+      expect replies[0].text_at("code") == "stale_results" and board.pending(paper).size == 4
+    }
+  })
+}
+
+test "results that are published twice at once are published by just one of them" {
+  with_server(() => {
+    paper = board.class_paper()
+    confirmed = board.results_edition(paper)
+    replies = board.overlap(
+      () => board.publish_with(paper, confirmed),
+      () => board.publish_with(paper, confirmed),
+    )
+
+    expect replies.map(reply => reply.status()).sorted() == [201, 409]
+    expect replies.any(reply => reply.contains("stale_results"))
+    expect chief().get("/papers/{paper}/publications").int_at("items.size") == 1
+  })
+}
+
+test "a preview sees all of a publication that's made while it runs, or none of it" {
+  with_server(() => {
+    paper = board.class_paper()
+    confirmed = board.results_edition(paper)
+    replies = board.overlap(
+      () => chief().post("/corrections/preview", withdraw(1)),
+      () => board.publish_with(paper, confirmed),
+    )
+
+    lines = board.report_lines(replies[0])
+    expect replies[1].status() == 201
+    expect lines == ["paper 1 rescored [1] of 3, 2 held"]
+      or lines
+        == ["paper 1 rescored [1] of 3", "ann 3/4 merit -> 2/3 pass", "bo 2/4 pass -> 1/3 fail"]
+  })
+}
+
+test "whatever fails, a publication is made in full or not at all, and a retry makes it once" {
+  set_time_limit(5m)
+  with_server(() => {
+    paper = board.class_paper()
+    (listed, body) = (board.pending(paper), board.confirmation(board.results_edition(paper)))
+    retrying = chief().with_header("idempotency-key", "results-day")
+
+    _ = simulate(() => retrying.post("/papers/{paper}/publish", body))
+    is_made = chief().get("/papers/{paper}/publications").int_at("items.size") == 1
+    expect board.pending(paper) == if is_made { [] } else { listed }
+
+    again = retrying.post("/papers/{paper}/publish", body)
+    expect again.status() == 201 and board.result_lines(again) == listed
+    expect chief().get("/papers/{paper}/publications").int_at("items.size") == 1
+  })
+}

@@ -72,6 +72,16 @@ test "scripts from before the upgrade all stay, are found and rescored, and aren
   })
 }
 
+test "nothing from before the upgrade counts as published, and each old script can be" {
+  after_upgrading(() => {
+    expect chief().get("/scripts/1").json_at("published_grade") == "null"
+    expect board.pending(1).size == 6 and board.publish(1).status() == 201
+    expect board.report_lines(board.apply(board.rekey(1, 2)))
+      == ["paper 1 rescored [1] of 6, 2 held"]
+    expect board.history(2) == ["1/2 pass", "0/2 pass (fail)"]
+  })
+}
+
 // Postgres 15 doesn't join the first pair, and drops the second's last letter.
 test "a name from before the upgrade has the NFC that a load would give it" {
   after_upgrading(() => {
