@@ -68,15 +68,15 @@
   even if one candidate has several or a name would now be refused.
 - Scorers may infer an open paper's keys from marks, even keys that are reused. They may also infer
   that hidden papers exist, from gaps in ids and from drawn orders.
-- Other writes to the bank wait while a correction runs, but reads, previews and writes to accounts
-  go on. A write may queue for 30 seconds, and then has 30 more, or 10 minutes if it's a correction.
-  One that runs out of time as it waits gets 503, and changes nothing.
-- A shutdown waits about 9 seconds for a correction, and then undoes it.
+- Other writes to the bank wait while a correction or a publication runs, but reads, previews and
+  writes to accounts go on. A write may queue for 30 seconds, and then has 30 more, or 10 minutes if
+  it's one of those two. One that runs out of time as it waits gets 503, and changes nothing.
+- A shutdown waits about 9 seconds for a correction or a publication, and then undoes it.
 - Only changing its setting ends ADMIN_TOKEN. A new token for the first account doesn't.
 - Nothing is ever deleted.
-- One correction can rescore a million scripts. If its marks and report outgrow 1 GiB, as three
-  million moved grades do, it fails and changes nothing.
-- One publication can take a million scripts too.
+- One correction can rescore a million scripts. If its marks and report outgrow 2 GiB, it fails and
+  changes nothing.
+- One publication can take a million scripts too, however long their names are.
 - Sizes: 2 to 26 different choices of 1,000 bytes, a stem of 10,000, a passage of 50,000, a title or a
   candidate of 200, a grade of 40, a reason of 2,000, 500 questions on a paper, and 2,000 scripts in
   a batch.

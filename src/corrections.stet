@@ -18,7 +18,7 @@ import ./rescoring { NextMark }
 import ./shuffle { Choice }
 
 // One correction may rescore a whole country's scripts.
-pub const large_job = http.Options { time_limit: 10m, cpu: 60s, memory: 1 << 30 }
+pub const large_job = http.Options { time_limit: 10m, cpu: 60s, memory: 2 << 30 }
 
 pub fn add_routes(edit router: http.Router<Bearer>) {
   router.with(large_job, group => {
