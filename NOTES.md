@@ -43,7 +43,7 @@
   left empty can't be taken until an author refills it.
 - A paper can be taken only in its current edition, so it has to be printed again after an edit or a
   repair that changes what it prints.
-- Editions go by content, including `results_edition`, so undoing a change brings the earlier one back.
+- All three editions go by content, so undoing a change brings the earlier one back.
 - Corrections treat a taken paper the same, open or not. Papers that were taken before opening was
   added are open.
 - Authors can't edit a question once it has been on a taken paper or part of any correction, nor a

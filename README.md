@@ -3,8 +3,8 @@
 An exam board's question bank, as an HTTP service on Postgres. A question is reused on several
 papers, with its choices in a different order on each. When the chief examiner corrects a key,
 merges duplicates or withdraws a question, the service repairs future papers, rescores past ones,
-and reports every paper touched and every candidate whose grade moves. NOTES.md has the decisions
-that the spec left open.
+and reports every paper touched and every candidate whose grade moves. Once results are published, no
+correction takes a grade away. NOTES.md has the decisions that the spec left open.
 
 ## Running it
 
@@ -21,6 +21,9 @@ SQL_POOL is how many connections it opens (16), of which writes to the bank may 
 To upgrade from a build that has no `/open` route, stop that build first, since it shows scorers
 every taken paper. It won't start again. The first start then records each stored name's NFC before it
 serves, which takes about two and a half minutes for a million scripts, and resumes if it's cut off.
+
+Stop a build that has no `/publish` route before you publish anything. It won't start again on the
+upgraded database, and while it runs, any correction of its that would lower a published grade fails.
 
 In another shell with the same ADMIN_TOKEN, this sets a wrongly keyed question, and then corrects it:
 
@@ -45,6 +48,12 @@ In another shell with the same ADMIN_TOKEN, this sets a wrongly keyed question, 
     api /corrections "$fix"
     api /scripts/1
 
+    # Both are told their grades. Ann then keeps her pass, even if the question is withdrawn.
+    results=$(api /papers/1/pending | sed 's/.*"results_edition":"\([^"]*\)".*/\1/')
+    api /papers/1/publish "{\"results_edition\": \"$results\"}"
+    api /corrections '{"kind": "withdraw", "question_id": 1, "reason": "Off the syllabus"}'
+    api /papers/1/scripts
+
 ## Routes
 
 Callers send a bearer token. The chief examiner may use every route.
@@ -62,11 +71,14 @@ Callers send a bearer token. The chief examiner may use every route.
 | `POST /papers/:id/take` | | Takes `{edition, scheme_edition}`, and fixes the paper for good. Call it before handing the paper out |
 | `POST /papers/:id/open` | | Shows a taken paper to scorers, for good. It has no body. Call it after the sitting |
 | `POST /papers/:id/scripts` | Scorers | Loads and marks `{scripts: [{candidate, answers}]}`. Each answer is a letter, or null |
-| `GET /papers/:id/scripts?candidate=` | Scorers | Lists current marks and grades |
-| `GET /scripts/:id` | Scorers | Shows what a candidate picked, and every mark that they've had |
+| `GET /papers/:id/scripts?candidate=` | Scorers | Lists current marks and grades, each with its `published_grade` |
+| `GET /scripts/:id` | Scorers | Shows what a candidate picked, every mark that they've had, and their `published_grade` |
 | `POST /corrections/preview` | | Returns a correction's impact report, and changes nothing |
 | `POST /corrections` | | Makes the correction, and returns its impact report |
 | `GET /corrections?question_id=`, `/corrections/:id` | | Lists past corrections, or shows one's report again |
+| `GET /papers/:id/pending` | | Lists the `results` that are waiting to be published, with their `results_edition` |
+| `POST /papers/:id/publish` | | Takes `{results_edition}`, and publishes that whole list, for good |
+| `GET /papers/:id/publications`, `/publications/:id` | | Lists a paper's publications without their `results`, or shows one again |
 
 The `edition` covers what's printed, and the `scheme_edition` the boundaries and key letters, so a
 new key needs no reprint. Taking a paper gets 409 `stale_edition` if the first is out of date, and
@@ -82,7 +94,10 @@ begin or end with a space, U+200B or U+FEFF. A candidate who's in a batch twice 
 already has a script on the paper gets 409 `already_loaded`.
 
 Choices are numbered from 1 as their author wrote them, so a `choice_order` of `[3, 1, 2]` prints the
-third under A. A correction has a `question_id`, a `reason` and one of these:
+third under A. If it's left out, a question that's already on the paper keeps its order, and a new one
+has one drawn.
+
+A correction has a `question_id`, a `reason` and one of these:
 
 - `"kind": "rekey", "key": 1`
 - `"kind": "withdraw"`
@@ -91,7 +106,17 @@ third under A. A correction has a `question_id`, a `reason` and one of these:
 
 A report's `papers` each have an `effect` (`rescored`, `rekeyed`, `question_replaced` or
 `question_removed`), the question's `numbers` there, how many `candidates` were rescored, and the
-`grade_moves`, with marks before and after.
+`grade_moves`, with marks before and after. A paper that had been published by then also has `held`,
+which is how many of its scripts are held after the correction.
+
+A script is pending if it has a grade, and that isn't its last published one. Each result is
+`{script_id, candidate, previous_grade, grade}`. Publishing gets 409 `stale_results` if the list has
+changed since that edition, and otherwise `nothing_to_publish` if it's empty. Reading the list or
+publishing it gets `not_taken` or `not_open` as a load does.
+
+A rescoring gives a script the higher of the grade that its marks earn and its last published one.
+If the published one is higher, the mark is *held*, and also has `earned_grade`, which is null if
+every question has been withdrawn. A grade that stays where it was by being held isn't a move.
 
 Lists take `limit` and `after`, which is the last page's `next`. A write that's sent again with the
 same `idempotency-key` header isn't done twice, apart from issuing a token. An error is
@@ -116,8 +141,12 @@ proof stops at its function, so it says nothing of the SQL that feeds it or save
 - A repaired future paper loses the withdrawn question and no other. The rest keep their order, and
   none is repeated. A survivor takes its duplicate's place with each partner under the same letter,
   unless it's on the paper already, and then the duplicate is just removed (changes.stet).
-- Marks count the right answers to questions that aren't withdrawn, and the grade is that of the
+- Marks count the right answers to questions that aren't withdrawn, and they earn the grade of the
   highest boundary reached (marking.stet).
+- Given one of the paper's grades as the published one, a rescoring never gives a lower grade, or
+  none. The mark is held exactly when the published grade is higher than the earned one, and then
+  has both. Otherwise it's just what it would be with nothing published, and its marks and total
+  always are (marking.stet).
 - Rescoring gives each script that it's handed a new version of its marks, and lists exactly those
   whose grade moves, once each (rescoring.stet).
 
@@ -136,6 +165,8 @@ The **database checks** these at run time, whichever route writes (database.stet
   their answers. The other scripts' marks aren't, nor is any grade.
 - A correction lists every paper that still has its question, or a duplicate that's merged into it.
 - A duplicate's key agrees with its survivor's, and no future paper has a withdrawn or merged question.
+- No publication or published result is updated or deleted, and a past publication gains no result.
+- No rescoring's mark has a lower grade than its script's last published one.
 
 The rest is **only tested**:
 
@@ -143,18 +174,23 @@ The rest is **only tested**:
   report has just the right papers and candidates. Generated histories are compared with a plain
   model. They have 2 to 5 choices, four sets of boundaries, both ways of pairing, passages and
   authors' edits (model.tests).
+- That the pending list has just the right scripts, that its edition changes exactly when it does,
+  and that a publication has the list that was confirmed. That each script's last published grade is
+  found, and that a report counts those that are held (model.tests and holding.tests).
 - That a paper is taken only with the booklet, boundaries and keys that were approved, whatever edits
   and corrections come in between (approval.tests).
-- That edits, loads, previews, corrections and the taking or opening of a paper can overlap, and that
-  a correction survives a crash (races.tests).
-- That a drawn order is one that no other paper has, taken or not, while any is left (papers.tests).
+- That edits, loads, previews, corrections, publications and the taking or opening of a paper can
+  overlap, and that a correction or a publication survives a crash (races.tests).
+- That a drawn order is one that no other paper has, taken or not, while any is left, and that
+  saving a paper keeps its orders (papers.tests).
 - Who may use each route, including any that's added later, and that a write is refused if its token
   is ended while it waits. Writes that wait hold up no other route (access.tests).
 - That a scorer's replies don't depend on a paper that isn't open or on a key, nor an author's on the
-  candidates. Each scene is played with two versions of the secret, and the replies are compared byte
-  for byte (privacy.tests). That leaves out timing, and what NOTES.md says that marks, ids and drawn
-  orders give away.
+  candidates or on a publication. Each scene is played with two versions of the secret, and the
+  replies are compared byte for byte (privacy.tests). That leaves out timing, and what NOTES.md says
+  that marks, ids and drawn orders give away.
 - That a stored report's grade moves read the same later (model.tests). They're worked out from the
   marks, and the database would let direct SQL add a mark to a past correction.
 - The largest requests (the scripts in test/). On four cores, a correction that rescored a million
-  scripts has taken from 20 seconds to a minute, depending on the machine.
+  scripts has taken from 20 seconds to a minute, depending on the machine. Publishing a million took
+  20 to 30 seconds. The server then used 0.3 GB with short names, and 3.5 GB with the costliest.
