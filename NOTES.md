@@ -1,9 +1,12 @@
 # Notes
 
 ## Open questions about the spec
-- **Is a published grade protected for the script or for the candidate?** Here it's for the script.
-  That only differs for a candidate who had two scripts on a paper before names were compared in NFC.
-  Both are listed and published, and each keeps its own grade.
+- **Should a past report or publication show a mended name?** Here it keeps the name that the script
+  had when it was made, since rules 6 and 13 say that it reads the same ever after. Its `script_id`
+  leads to the current name.
+- **May a script be respelt while another on its paper has the same name?** That only arises for
+  scripts from before names were compared in NFC. Here it gets 409 `already_loaded`, though sending
+  exactly the name that it has succeeds.
 
 ## Rules that must always hold
 1. My recorded answer is the choice that I picked, however my paper was shuffled, and whatever is
@@ -15,19 +18,20 @@
 5. A correction reaches every paper that uses the question, or a duplicate that was merged into it.
    No future paper keeps a withdrawn question, and no past one is left marked by an old key.
 6. The impact report lists every paper touched and every candidate whose grade moves, and no others.
-   It reads the same ever after.
-7. Only the chief examiner makes corrections and publishes. Scorers aren't shown keys, and authors
-   don't see candidates or learn of publications.
+   It reads the same ever after, even if a script is renamed.
+7. Only the chief examiner makes corrections, publishes and renames scripts. Scorers aren't shown
+   keys, and authors don't see candidates or learn of publications.
 8. Once a token has been ended, no write of its gets a turn. One that has its turn already finishes.
 9. A scorer can neither read a paper nor have anything marked against it until the chief examiner
    has opened it.
 10. A paper is taken only with the boundaries and keys that the chief examiner confirmed.
-11. No load gives a candidate a second script on a paper.
+11. No load or renaming gives a candidate a second script on a paper, even if they overlap.
 12. Once my grade has been published, no correction leaves me with a lower one.
 13. A publication has exactly the results that the chief examiner confirmed, and reads the same ever
-    after.
+    after, even if a script is renamed.
 14. Apart from a held grade, every mark and grade is what it would have been if nothing had been
     published.
+15. Renaming never changes a script's id, answers, marks or grades.
 
 ## Other rules
 - A question has one key and is worth one mark. A wrong answer or a blank costs nothing.
@@ -36,6 +40,8 @@
 - A withdrawn question counts for nobody: it leaves both a candidate's marks and the total.
 - A rescoring may lower a grade, but only as far as the script's last published one. So an improved
   grade can fall again until it's published, and a late script isn't protected until it is.
+- A published grade is protected by script. It stays with a renamed script, and a candidate who has
+  two scripts from before names were compared in NFC keeps a grade for each.
 - A grade is higher if its boundary has a higher percent, and any grade is higher than none.
 - If all of a taken paper's questions are withdrawn, its candidates have 0 out of 0, and no grade
   unless one was published. A script with no grade can't be published.
@@ -60,12 +66,15 @@
 - Every correction adds new marks to each script on the papers that it touches, even if they're the
   same. A script that's loaded later is marked by the keys as they are then.
 - A preview reserves nothing, so the correction's own report also has what was loaded in between.
-- A publication that overlaps a correction, a load or another publication ends as if one of them had
-  wholly come first.
+- A publication or a renaming that overlaps a correction, a load, a publication or a renaming ends as
+  if one of them had wholly come first.
+- The pending list has names, so renaming a script that's on it changes its `results_edition`.
 - Nothing that was stored before publishing was added counts as published.
 - One bad script refuses its whole batch.
 - Scripts that were stored before names were compared in NFC all stay, and are found and rescored,
-  even if one candidate has several or a name would now be refused.
+  even if one candidate has several or a name would now be refused. Such a candidate's name is free
+  only once all of their scripts have been renamed. A name that would now be refused gets 400 in a
+  renaming, even of the script that has it.
 - Scorers may infer an open paper's keys from marks, even keys that are reused. They may also infer
   that hidden papers exist, from gaps in ids and from drawn orders.
 - Other writes to the bank wait while a correction or a publication runs, but reads, previews and
