@@ -292,6 +292,12 @@ pub fn Scorer.marked_scripts(self, paper_id: PaperId) -> Rows<Marked> {
     """
 }
 
+pub type FormerNames {}
+FormerNames is tables.Shared { name = "former_name" }
+
+// Only the database adds to these, as a script is renamed.
+pub fn Chief.former_names(self) -> Rows<FormerNames> { FormerNames.rows().read_only() }
+
 // An upgrade runs before the server has any caller.
 pub fn scripts_to_upgrade() -> Writable<Scripts, Everyone> { Scripts.rows() }
 

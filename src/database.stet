@@ -482,5 +482,47 @@ pub Migrations is db.Schema {
           referencing new table as added execute function published_grade_is_never_lowered()
         """,
     ),
+    // Reports and publications keep the names that they were made with. So whatever renames a
+    // script, this notes its old name, with the last correction and publication that could show it.
+    // It takes the writers' lock (access.stet), so that neither is under way.
+    //
+    // An older build would show the new name in them, so it mustn't start.
+    db.step(
+      "create_former_name",
+      """
+        create table former_name (
+          script_id bigint not null references script,
+          id bigserial,
+          candidate text not null,
+          last_correction_id bigint references correction,
+          last_publication_id bigint references publication,
+          primary key (script_id, id));
+        create function keep_former_name() returns trigger
+        language plpgsql set search_path from current as $$
+        begin
+          perform pg_advisory_xact_lock(hashtext(current_schema() || ' bank'));
+          insert into former_name (script_id, candidate, last_correction_id, last_publication_id)
+          values (
+            old.id, old.candidate, (select max(id) from correction), (select max(id) from publication));
+          return new;
+        end $$;
+        create trigger keep_former_name before update on script
+          for each row when (new.candidate <> old.candidate) execute function keep_former_name()
+        """,
+    ).block_rollback(),
+    db_rules.on_update("former_name_is_never_updated", "former_name", "false"),
+    db_rules.on_delete("former_name_is_never_deleted", "former_name", "false"),
+    // Once it's upgraded, a script can only become number 1, so a new name clashes as in a load.
+    db_rules.on_update(
+      "script_only_changes_its_name",
+      "script",
+      """
+        new.id = old.id and new.paper_id = old.paper_id and new.picks = old.picks
+          and case when old.nfc_name is null then new.candidate = old.candidate
+            else new.spelling_number = 1
+              and (new.nfc_name = old.nfc_name or new.candidate <> old.candidate) end
+        """,
+    ),
+    db_rules.drop("script_only_gains_its_nfc_name"),
   ]
 }

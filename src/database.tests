@@ -142,8 +142,8 @@ test "the database refuses to delete a paper, a question or a passage" {
 test "the database refuses to change or lose an answer or a mark" {
   with_server(() => {
     _ = board.load(sat_paper([(new_question(capital, 1), [3, 1, 2])]), ["ann A"])
-    expect refusal(["update script set picks = array[1]"]) == "script_only_gains_its_nfc_name"
-    expect refusal(["update script set nfc_name = 'bo'"]) == "script_only_gains_its_nfc_name"
+    expect refusal(["update script set picks = array[1]"]) == "script_only_changes_its_name"
+    expect refusal(["update script set nfc_name = 'bo'"]) == "script_only_changes_its_name"
     expect refusal(["update mark set marks = 1"]) == "mark_is_never_updated"
     expect refusal(["delete from mark"]) == "mark_is_never_deleted"
     expect refusal(["delete from script"]) == "mark_script_id_fkey"
@@ -340,5 +340,52 @@ test "the database refuses a mark whose grade is lower than the last published o
 
     _ = board.publish(1)
     expect refusal([regrade(2, "pass")]) == rule
+  })
+}
+
+fn rename(script: Int, name: Str) -> sql.Statement {
+  "update script set candidate = {name}, nfc_name = {name} where id = {script}"
+}
+
+test "the database lets a script be given a name that's free, and changed in no other way" {
+  with_server(() => {
+    _ = board.class_paper()
+    _ = sat_paper([(1, [2, 1])])
+
+    others: List<sql.Statement> = [
+      "update script set candidate = 'di', nfc_name = 'di', picks = array[1] where id = 1",
+      "update script set candidate = 'di', nfc_name = 'di', paper_id = 2 where id = 1",
+      "update script set candidate = 'bo', nfc_name = 'bo', spelling_number = 2 where id = 1",
+    ]
+    for other in others { expect refusal([other]) == "script_only_changes_its_name" }
+    expect refusal([rename(1, "bo")]) == "one_script_each"
+    expect refusal([rename(1, "di")]) is none
+
+    expect refusal(["update former_name set candidate = 'ed'"]) == "former_name_is_never_updated"
+    expect refusal(["delete from former_name"]) == "former_name_is_never_deleted"
+  })
+}
+
+test "a new name that doesn't wait its turn still can't change a report or a publication" {
+  with_server(() => {
+    paper = board.class_paper()
+    (path, body, made_at) = each(
+      ("/corrections", board.rekey(1, 2), "/corrections/1"),
+      ("/papers/1/publish", board.confirmation(board.results_edition(paper)), "/publications/1"),
+    )
+    replies = board.overlap(
+      () => chief().post(path, body),
+      () => {
+        expect refusal([rename(1, "di")]) is none
+        chief().get("/scripts/1")
+      },
+    )
+
+    expect replies[1].text_at("candidate") == "di"
+    if replies[0].status() == 201 {
+      expect chief().get(made_at).body == replies[0].body
+    } else {
+      expect path != "/corrections" and replies[0].text_at("code") == "stale_results"
+    }
   })
 }

@@ -54,12 +54,18 @@ data MoveRow is Row {
   old_earned_grade: Text?,
 }
 
-// Marks are never changed, so the scripts' histories say whose grade a correction moved.
+// Marks are never changed, so the scripts' histories say whose grade a correction moved. A script
+// has the first name that it has given up since then, or else its current one.
 fn grade_moves(chief: Chief, edit tx: Tx, id: CorrectionId, paper_id: PaperId) -> List<GradeMove> {
   scorer = chief.scorer()
   rows = tx.all<MoveRow>("""
-    select mark.script_id, script.candidate, mark.marks, mark.out_of, mark.grade, mark.is_held,
-      mark.earned_grade, earlier.*
+    select mark.script_id, mark.marks, mark.out_of, mark.grade, mark.is_held, mark.earned_grade,
+      earlier.*,
+      coalesce(
+        (select former_name.candidate from {chief.former_names()}
+          where former_name.script_id = script.id and former_name.last_correction_id >= {id}
+          order by former_name.id limit 1),
+        script.candidate) as candidate
     from {scorer.scripts()} join {scorer.marks()} on mark.script_id = script.id
     cross join lateral (select mark.version - 1 as version) wanted
     cross join lateral (
