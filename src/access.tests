@@ -29,6 +29,7 @@ const routes: List<(Text, Text, List<Role>)> = [
   ("POST", "/papers/1/scripts", [:scorer]),
   ("GET", "/papers/1/scripts", [:scorer]),
   ("GET", "/scripts/1", [:scorer]),
+  ("PUT", "/scripts/1/candidate", []),
   ("POST", "/corrections/preview", []),
   ("POST", "/corrections", []),
   ("GET", "/corrections", []),
@@ -95,6 +96,7 @@ fn valid_writes() -> List<(Text, Text, Text, Role, Int)> {
     ("POST", "/papers/4/open", "", :chief, 204),
     ("POST", "/papers/1/publish", board.confirmation(board.results_edition(1)), :chief, 201),
     ("POST", "/papers/1/scripts", board.batch(["ann B"]), :scorer, 201),
+    ("PUT", "/scripts/1/candidate", board.name_body("beau"), :chief, 200),
     ("POST", "/corrections/preview", board.rekey(question, 2), :chief, 200),
     ("POST", "/corrections", board.rekey(question, 2), :chief, 201),
   ]
@@ -194,8 +196,9 @@ fn set_up_board(name: Str) -> Customer {
   past = write_paper(author, "{name} past paper", asked)
   board.take_paper(past)
   expect board.open(past).status() == 204
-  expect scorer.post("/papers/{past}/scripts", board.batch(["{name}-pupil AB"])).status() == 201
-  expect board.publish(past).status() == 201
+  loaded = scorer.post("/papers/{past}/scripts", board.batch(["{name}-pupil AB"]))
+  expect loaded.status() == 201 and board.publish(past).status() == 201
+  expect board.rename(loaded.int_at("scripts.0.id"), "{name}-student").status() == 200
   for body in [
     board.rekey(asked[0], 2),
     board.rekey(asked[1], 2),
@@ -223,9 +226,13 @@ fn set_up_board(name: Str) -> Customer {
       ([author, scorer], "select paper::text from paper where is_taken"),
       ([author, scorer], "select publication::text from publication"),
       ([author, scorer], "select published_result::text from published_result"),
+      ([author, scorer], "select former_name::text from former_name"),
       ([author], "select mark::text from mark"),
     ],
-    never_sees: [([author], "select candidate from script"), ([scorer], unreleased_words)],
+    never_sees: [
+      ([author], "select candidate from script union select candidate from former_name"),
+      ([scorer], unreleased_words),
+    ],
   }
 }
 

@@ -136,6 +136,12 @@ pub fn search(paper: Int, name: Str) -> List<Text> {
   page.at("items").items().map(item => item.at("candidate").text())
 }
 
+pub fn name_body(name: Str) -> Text { json.object().put("candidate", name).finish() }
+
+pub fn rename(script: Int, name: Str) -> Reply {
+  chief().put("/scripts/{script}/candidate", name_body(name))
+}
+
 fn proposal(kind: Str, question: Int) -> json.Writer {
   json.object().put("kind", kind).put("question_id", question).put("reason", "An appeal")
 }
@@ -176,9 +182,9 @@ pub fn merge(duplicate: Int, survivor: Int, pairing: List<Int>? = none) -> Text 
   proposal("merge", duplicate).put("into", survivor).put("pairing", pairing).finish()
 }
 
-// Writes questions 1 to 4 in an empty bank, and an open paper on which each key is A. On it ann has
-// 3 for a merit, bo 2 for a pass, and cy 1 for a fail.
-pub fn class_paper() -> Int {
+// Writes questions 1 to 4 in an empty bank, and an open paper on which each key is A. By default,
+// ann has 3 on it for a merit, bo 2 for a pass, and cy 1 for a fail.
+pub fn class_paper(sheets: [Str] = ["ann AAAB", "bo ABAB", "cy BABB"]) -> Int {
   order: List<Int> = [1, 2]
   items = List.filled_by(4, _ => (new_question(["yes", "no"], 1), order))
   boundaries =
@@ -186,7 +192,7 @@ pub fn class_paper() -> Int {
   paper = chief().post("/papers", paper_body(items, boundaries)).int_at("paper.id")
   take_paper(paper)
   expect open(paper).status() == 204
-  expect load(paper, ["ann AAAB", "bo ABAB", "cy BABB"]).status() == 201
+  expect load(paper, sheets).status() == 201
   paper
 }
 

@@ -1,4 +1,5 @@
-// A script is one candidate's answers to one paper. Scorers load them, and read their marks.
+// A script is one candidate's answers to one paper. Scorers load them, and read their marks. The
+// chief examiner can mend the name on one.
 import error
 import json { Json }
 import sql { Row }
@@ -9,7 +10,7 @@ import server/owned
 import server/row
 import server/row_ids
 import server/verbs { Verbs }
-import ./access { Bearer, CorrectionId, PaperId, Scorer, ScorersTurn, ScriptId }
+import ./access { Bearer, ChiefsTurn, CorrectionId, PaperId, Scorer, ScorersTurn, ScriptId }
 import ./letters { Letter }
 import ./marking { Mark, Scheme, ShownMark }
 import ./papers
@@ -23,6 +24,7 @@ pub fn add_routes(edit router: http.Router<Bearer>) {
 
   router.query("GET /papers/:id/scripts", list_results)
   router.query("GET /scripts/:id", show_script)
+  router.change("PUT /scripts/:id/candidate", rename_script)
 }
 
 // ## Loading
@@ -74,8 +76,7 @@ fn load_scripts(turn: ScorersTurn, edit tx: Tx, id: PaperId, batch: Batch) -> Cr
   )
   ids = added_ids(scorer, edit tx, id, scripts)
   if batch.scripts.find_where(sheet => not ids.has(sheet.candidate)) is some(at) {
-    refusal = error.conflict("That candidate's answers are already loaded.", code: "already_loaded")
-    fail error.with_field(refusal, "scripts[{at}].candidate")
+    fail error.with_field(already_loaded(), "scripts[{at}].candidate")
   }
 
   scheme = Scheme { keys: items.map(item => item.key), boundaries: paper.boundaries.value }
@@ -92,6 +93,10 @@ fn load_scripts(turn: ScorersTurn, edit tx: Tx, id: PaperId, batch: Batch) -> Cr
   })
 
   Created(LoadedBatch { scripts: loaded })
+}
+
+fn already_loaded() -> error.Error {
+  error.conflict("That candidate's answers are already loaded.", code: "already_loaded")
 }
 
 fn read_sheet(orders: [Shuffle], sheet: Sheet, at: Int) -> List<Choice?> {
@@ -181,6 +186,12 @@ data ScriptView {
 
 ScriptView is Json { writes_null = true }
 
+// Their words are from the script's own paper, which is never deleted.
+ScriptView is row_ids.Searchable {
+  skip answers
+  skip history
+}
+
 fn show_script(scorer: Scorer, edit tx: Tx, id: ScriptId) -> ScriptView {
   script = error.found(tx.find<Script>(scorer.scripts(), id))
   var answers = List<Answer>()
@@ -212,4 +223,44 @@ fn show_script(scorer: Scorer, edit tx: Tx, id: ScriptId) -> ScriptView {
     history,
     published_grade: marked.published_grade,
   }
+}
+
+// ## Renaming
+
+data NewName is Json { candidate: Candidate }
+data Named is Row { paper_id: PaperId, candidate: Text, nfc_name: Text }
+
+// The turn keeps loads out, so a name that's free stays free. The database notes the old name, for
+// past reports and publications.
+fn rename_script(turn: ChiefsTurn, edit tx: Tx, id: ScriptId, new: NewName) -> ScriptView {
+  scorer = turn.chief.scorer()
+  scripts = scorer.scripts()
+  was = error.found(
+    tx.one<Named>("select paper_id, candidate, nfc_name from {scripts} where id = {id}")
+  )
+  if new.candidate == was.candidate { return show_script(scorer, edit tx, id) }
+
+  nfc_name = unicode.nfc(new.candidate)
+  namesake = tx.one<ScriptId>("""
+    select id from {scripts}
+    where paper_id = {was.paper_id} and nfc_name = {nfc_name} and id <> {id} limit 1
+    """)
+  if namesake is not none { fail error.with_field(already_loaded(), "candidate") }
+
+  tx.must_change("""
+    update {scripts} set candidate = {new.candidate}, nfc_name = {nfc_name}, spelling_number = 1
+    where id = {id}
+    """)
+
+  // The old name may have other scripts, from before names were compared in NFC. A load only
+  // clashes with number 1, so one of them has to be that.
+  tx.execute("""
+    update {scripts} set spelling_number = 1
+    where spelling_number > 1 and id = (
+      select script.id from {scripts}
+      where script.paper_id = {was.paper_id} and script.nfc_name = {was.nfc_name}
+      order by script.spelling_number limit 1)
+    """)
+
+  show_script(scorer, edit tx, id)
 }

@@ -5,7 +5,7 @@ import tasks
 import server/db { Schema }
 import server/scenarios
 import server/test_db
-import ./board { chief, load, search }
+import ./board { chief, load, rename, search }
 import ./database
 import ./main
 
@@ -79,6 +79,41 @@ test "nothing from before the upgrade counts as published, and each old script c
     expect board.report_lines(board.apply(board.rekey(1, 2)))
       == ["paper 1 rescored [1] of 6, 2 held"]
     expect board.history(2) == ["1/2 pass", "0/2 pass (fail)"]
+  })
+}
+
+test "a name with two scripts from before the upgrade is free only once both are renamed" {
+  after_upgrading(() => {
+    (first, second) = each((1, 2), (2, 1))
+    expect rename(first, "Joe").status() == 200
+    for name in ["Joe", "Jos\u{e9}", "Jose\u{301}"] {
+      expect load(1, ["{name} BB"]).text_at("code") == "already_loaded"
+      expect rename(3, name).text_at("code") == "already_loaded"
+    }
+
+    expect rename(first, "Jos\u{e9}").text_at("code") == "already_loaded"
+    expect rename(second, "Jo").status() == 200
+    expect load(1, ["Jo BB"]).text_at("code") == "already_loaded"
+    expect load(1, ["Jos\u{e9} BB"]).status() == 201
+  })
+}
+
+test "a script that shares its name may be sent its own spelling, but not the other's" {
+  after_upgrading(() => {
+    before = test_db.read_rows()
+    for at, name in ["Jos\u{e9}", "Jose\u{301}"] {
+      expect rename(1 + at, name).text_at("candidate") == name
+      expect rename(2 - at, name).text_at("code") == "already_loaded"
+    }
+
+    expect test_db.read_rows() == before
+  })
+}
+
+test "a name that would now be refused can be mended, but not sent again" {
+  after_upgrading(() => {
+    expect rename(4, "\u{feff}ann").status() == 400
+    expect rename(4, "ann").status() == 200 and search(1, "ann") == ["ann"]
   })
 }
 
