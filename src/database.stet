@@ -524,5 +524,26 @@ pub Migrations is db.Schema {
         """,
     ),
     db_rules.drop("script_only_gains_its_nfc_name"),
+    // Otherwise a name whose first script was renamed could be loaded again beside its others. It's
+    // a plain trigger because a rule would also note each script that's loaded.
+    db.step(
+      "name_keeps_a_first_script",
+      """
+        create function name_keeps_a_first_script() returns trigger
+        language plpgsql set search_path from current as $$
+        begin
+          if (select min(spelling_number) from script
+            where paper_id = old.paper_id and nfc_name = old.nfc_name) > 1
+          then
+            raise 'the transaction would break the rule %', tg_name
+              using errcode = '23R01', constraint = tg_name;
+          end if;
+          return null;
+        end $$;
+        create constraint trigger name_keeps_a_first_script after update on script
+          deferrable initially deferred for each row when (new.nfc_name <> old.nfc_name)
+          execute function name_keeps_a_first_script()
+        """,
+    ),
   ]
 }

@@ -366,6 +366,20 @@ test "the database lets a script be given a name that's free, and changed in no 
   })
 }
 
+test "the database refuses a renaming that leaves the old name's other scripts with no number 1" {
+  with_server(() => {
+    _ = board.class_paper()
+    from_before_nfc: sql.Statement = """
+      insert into script (paper_id, candidate, nfc_name, spelling_number, picks)
+      values (1, 'ann', 'ann', 2, array[1, 1, 1, 1])
+      """
+    expect refusal([from_before_nfc]) is none
+
+    expect refusal([rename(1, "di")]) == "name_keeps_a_first_script"
+    expect refusal([rename(1, "di"), "update script set spelling_number = 1 where id = 4"]) is none
+  })
+}
+
 test "a new name that doesn't wait its turn still can't change a report or a publication" {
   with_server(() => {
     paper = board.class_paper()
