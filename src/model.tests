@@ -63,7 +63,13 @@ fn Scale.bands(self) -> List<Band> {
 data Asked { question: Int, printed: List<Color> }
 
 // `told` has each grade that has been published for them.
-data Sitter { script: Int, picked: List<Color?>, history: List<Text>, told: List<Text> = [] }
+data Sitter {
+  script: Int,
+  name: Text,
+  picked: List<Color?>,
+  history: List<Text>,
+  told: List<Text> = [],
+}
 
 fn grade_in(mark: Str) -> Text {
   mark.words().get(1) else panic("a mark has a grade, or none")
@@ -103,7 +109,7 @@ data Model {
   corrected: Set<Int> = Set(),
   reports: List<Text> = [],
   publications: List<Text> = [],
-  editions: Map<List<Text>, Text> = Map(),
+  editions: Map<List<(Int, Text)>, Text> = Map(),
 }
 
 fn Model.wrapped(self, number: Int) -> Int { (number - 1) % @questions.size + 1 }
@@ -249,7 +255,7 @@ fn Model.sit(edit self, paper: Int, colors: [Color?]) {
 
   @scripts += 1
   expect board.load(paper, ["c{@scripts} {letters}"]).int_at("scripts.0.id") == @scripts
-  sitter = Sitter { script: @scripts, picked, history: [@mark(exam, picked)] }
+  sitter = Sitter { script: @scripts, name: "c{@scripts}", picked, history: [@mark(exam, picked)] }
   @exams[paper - 1].sitters.push(sitter)
 }
 
@@ -296,7 +302,7 @@ fn Model.correct(edit self, question: Int, fix: Fix) -> List<Text> {
       (was, now) = (sitter.current(), sitter.protected(@mark(exam, sitter.picked)))
       @exams[at].sitters[index].history.push(now)
       if now.has('(') { held += 1 }
-      if grade_in(was) != grade_in(now) { moves.push("c{sitter.script} {was} -> {now}") }
+      if grade_in(was) != grade_in(now) { moves.push("{sitter.name} {was} -> {now}") }
     }
 
     is_published = exam.sitters.any(sitter => not sitter.told.is_empty())
@@ -352,11 +358,14 @@ fn Model.try_fix(edit self, number: QuestionNumber, wanted: Fix) {
   @reports.push(made.body)
 }
 
-fn Exam.pending(self) -> List<Text> {
-  var lines = List<Text>()
+// Each result is a script's id and its line.
+fn Exam.pending(self) -> List<(Int, Text)> {
+  var lines = List<(Int, Text)>()
   for sitter in @sitters {
     (told, grade) = (sitter.told.last() else "none", grade_in(sitter.current()))
-    if grade != "none" and grade != told { lines.push("c{sitter.script} {told} -> {grade}") }
+    if grade != "none" and grade != told {
+      lines.push((sitter.script, "{sitter.name} {told} -> {grade}"))
+    }
   }
 
   lines
@@ -365,7 +374,7 @@ fn Exam.pending(self) -> List<Text> {
 // Two lists have to have the same edition exactly if they have the same results.
 fn Model.read_pending(edit self, paper: Int) -> Text {
   (reply, lines) = (chief().get("/papers/{paper}/pending"), @exams[paper - 1].pending())
-  expect board.result_lines(reply) == lines
+  expect board.result_lines(reply) == lines.map(line => line.1)
   edition = reply.text_at("results_edition")
   for seen, its_edition in @editions { expect (seen == lines) == (its_edition == edition) }
   @editions[lines] = edition
@@ -381,11 +390,28 @@ fn Model.publish(edit self, paper: Int, confirmed: Str) {
     return
   }
 
-  expect made.status() == 201 and board.result_lines(made) == lines
+  expect made.status() == 201 and board.result_lines(made) == lines.map(line => line.1)
   @publications.push(made.body)
   for edit sitter in @exams[paper - 1].sitters {
     grade = grade_in(sitter.current())
     if grade != "none" { sitter.told.push(grade) }
+  }
+}
+
+// No script is loaded under the last two, and the first two start on paper 1.
+const names: [Str] = ["c1", "c2", "Sam", "Pat"]
+
+// Both numbers wrap around.
+fn Model.rename(edit self, paper: Int, sitter: u8, name_number: u8) {
+  edit sitters = @exams[paper - 1].sitters
+  (at, name) = (Int(sitter) % sitters.size, names[Int(name_number) % names.size])
+  script = sitters[at].script
+  reply = board.rename(script, name)
+  if sitters.any(other => other.script != script and other.name == name) {
+    expect reply.status() == 409 and reply.text_at("code") == "already_loaded"
+  } else {
+    expect reply.status() == 200 and reply.body == chief().get("/scripts/{script}").body
+    sitters[at].name = name
   }
 }
 
@@ -419,6 +445,7 @@ fn Model.expect_same_as_server(self) {
     for sitter in exam.sitters {
       expect board.history(sitter.script) == sitter.history
       script = chief().get("/scripts/{sitter.script}")
+      expect script.text_at("candidate") == sitter.name
       expect script.json_at("published_grade") == json.encode(sitter.told.last())
       for index, picked in sitter.picked {
         if picked is some(color) {
@@ -540,6 +567,20 @@ test "the server agrees with the model while authors edit between corrections" (
 
 type Publishing = not_yet | as_read_before | as_read_after
 
+// The paper's list is read both before and after the step. The number wraps around the open papers.
+fn Model.publish_around(edit self, number: u8, publishing: Publishing, step: fn(edit Model, Int)) {
+  open = List.filled_by(@exams.size, at => at + 1).filter(paper => @exams[paper - 1].is_open)
+  paper = open[Int(number) % open.size]
+  before = @read_pending(paper)
+  step(edit self, paper)
+  after = @read_pending(paper)
+  match publishing {
+    :not_yet => {}
+    :as_read_before => @publish(paper, before)
+    :as_read_after => @publish(paper, after)
+  }
+}
+
 test "the server agrees with the model while results are published between corrections" (
   count: ChoiceCount,
   scale: Scale,
@@ -550,18 +591,24 @@ test "the server agrees with the model while results are published between corre
     var model = starting_board(count, scale)
     model.publish(1, model.read_pending(1))
     for (action, number, publishing) in steps {
-      open = List
-        .filled_by(model.exams.size, at => at + 1)
-        .filter(paper => model.exams[paper - 1].is_open)
-      paper = open[Int(number) % open.size]
-      before = model.read_pending(paper)
+      model.publish_around(number, publishing, (same, _) => same.act(action))
+    }
+
+    model.expect_same_as_server()
+  })
+}
+
+test "the server agrees with the model while scripts are renamed between publications" (
+  count: ChoiceCount,
+  scale: Scale,
+  steps: [(Action, u8, u8, u8, Publishing); 16],
+) {
+  set_time_limit(5m)
+  with_server(() => {
+    var model = starting_board(count, scale)
+    for (action, number, sitter, name, publishing) in steps {
       model.act(action)
-      after = model.read_pending(paper)
-      match publishing {
-        :not_yet => {}
-        :as_read_before => model.publish(paper, before)
-        :as_read_after => model.publish(paper, after)
-      }
+      model.publish_around(number, publishing, (same, paper) => same.rename(paper, sitter, name))
     }
 
     model.expect_same_as_server()

@@ -329,3 +329,35 @@ test "whatever fails, a publication is made in full or not at all, and a retry m
     expect chief().get("/papers/{paper}/publications").int_at("items.size") == 1
   })
 }
+
+test "a renaming and a correction can overlap by any amount" {
+  with_server(() => {
+    paper = board.class_paper()
+    replies = board.overlap(() => board.rename(1, "anne"), () => apply(rekey(1, 2)))
+
+    // The report has her new name exactly if she was renamed before she had its marks.
+    name = if replies[0].int_at("history.size") == 1 { "anne" } else { "ann" }
+    expect board.report_lines(replies[1])[1] == "{name} 3/4 merit -> 2/4 pass"
+    expect chief().get("/corrections/1").body == replies[1].body
+    expect results(paper)[0] == "anne 2/4 pass"
+  })
+}
+
+test "a publication never has a name that's given while it runs" {
+  with_server(() => {
+    paper = board.class_paper()
+    confirmed = board.results_edition(paper)
+    replies =
+      board.overlap(() => board.publish_with(paper, confirmed), () => board.rename(1, "anne"))
+
+    expect replies[1].status() == 200
+    if replies[0].status() == 201 {
+      expect board.result_lines(replies[0])[0] == "ann none -> merit"
+      expect chief().get("/publications/1").body == replies[0].body
+      expect board.pending(paper).is_empty()
+    } else {
+      expect replies[0].text_at("code") == "stale_results"
+      expect board.pending(paper)[0] == "anne none -> merit"
+    }
+  })
+}
