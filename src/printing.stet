@@ -66,6 +66,8 @@ fn show_paper(reader: Reader, edit tx: Tx, id: PaperId) -> PrintedPaper {
     order by array_position({passage_ids}::bigint[], id)
     """)
 
+  // Writing the largest booklet as JSON, and hashing that, can outlast the usual 3 s.
+  _ = tx.one<Text>("select set_config('idle_in_transaction_session_timeout', '60s', true)")
   booklet = Booklet { title: paper.title, passages, questions }
   edition = codec.hex(sha256.sha256(json.encode(booklet)))
   PrintedPaper {
