@@ -44,8 +44,12 @@ def largest_requests():
 
     correction = {"kind": "rekey", "question_id": questions[0], "key": 1, "reason": words(2_000)}
     assert len(call("POST", "/corrections", correction, timed=True)["papers"][0]["grade_moves"]) == 2_000
+    first = f"/scripts/{loaded[0]['id']}"
+    before, name = call("GET", first), "\U0001d161" * 50
+    assert call("PUT", first + "/candidate", {"candidate": name}, timed=True) == {**before, "candidate": name}
+
     reads = ["/passages", "/passages/1", "/questions", "/questions/1", "/corrections", "/corrections/1"]
-    reads += ["/papers", f"/papers/{paper}/scheme", f"/papers/{paper}/scripts", f"/scripts/{loaded[0]['id']}"]
+    reads += ["/papers", f"/papers/{paper}/scheme", f"/papers/{paper}/scripts", first]
     for path in reads:
         call("GET", path, timed=True)
 

@@ -1,5 +1,5 @@
 #!/usr/bin/env python3
-"""Has the built server publish a large paper, correct it, and publish it again.
+"""Has the built server publish a large paper, correct it, publish it again, and rename scripts.
 
 CANDIDATES sets how many sit it. Their names and grades are the longest that JSON can make them.
 """
@@ -28,6 +28,17 @@ def publish(paper):
     ids = [result["script_id"] for result in made["results"]]
     assert ids == sorted(set(ids))
     return {result["candidate"]: (result["previous_grade"], result["grade"]) for result in made["results"]}
+
+
+def rename_some():
+    """Neither the first report nor the first publication may show the new names."""
+    paths = ["/corrections/1", "/publications/1"]
+    before = [call("GET", path) for path in paths]
+    for move in before[0]["papers"][0]["grade_moves"][:200]:
+        script = move["script_id"]
+        call("PUT", f"/scripts/{script}/candidate", {"candidate": name(f"renamed {script}")})
+    for path, was in zip(paths, before):
+        assert call("GET", path, timed=True) == was
 
 
 def results_day():
@@ -60,3 +71,4 @@ def results_day():
 
 with running():
     results_day()
+    rename_some()
