@@ -292,12 +292,6 @@ pub fn Scorer.marked_scripts(self, paper_id: PaperId) -> Rows<Marked> {
     """
 }
 
-pub type FormerNames {}
-FormerNames is tables.Shared { name = "former_name" }
-
-// Only the database adds to these, as a script is renamed.
-pub fn Chief.former_names(self) -> Rows<FormerNames> { FormerNames.rows().read_only() }
-
 // An upgrade runs before the server has any caller.
 pub fn scripts_to_upgrade() -> Writable<Scripts, Everyone> { Scripts.rows() }
 
@@ -349,4 +343,27 @@ pub fn Chief.publications(self) -> Writable<Publications, Everyone> { Publicatio
 
 pub fn Chief.published_results(self) -> Writable<PublishedResults, Everyone> {
   PublishedResults.rows()
+}
+
+// ## Former names
+
+// Only the database adds to these, as a script is renamed.
+type FormerNames {}
+FormerNames is tables.Shared { name = "former_name" }
+
+pub type Occasion = correction(CorrectionId) | publication(PublicationId)
+data FormerName is Row { script_id: ScriptId, candidate: Text }
+
+// The name that each script had then, if it has been renamed since. Few are, so this is much faster
+// than asking for each row of a long list.
+pub fn Chief.names_at(self, edit tx: Tx, occasion: Occasion) -> Map<ScriptId, Text> {
+  given_up_since = FormerNames.rows().where(match occasion {
+    :correction(id) => "last_correction_id >= {id}"
+    :publication(id) => "last_publication_id >= {id}"
+  })
+
+  names = tx.all<FormerName>("""
+    select distinct on (script_id) script_id, candidate from {given_up_since} order by script_id, id
+    """)
+  Map.of(names, name => (name.script_id, name.candidate))
 }

@@ -115,18 +115,17 @@ fn list_publications(
   tx.page<Heading>(chief.publications().where("paper_id = {id}"), "id", paging.page())
 }
 
-// A script has the first name that it has given up since the publication, or else its current one.
 fn show_publication(chief: Chief, edit tx: Tx, id: PublicationId) -> Publication {
   heading = error.found(tx.find<Heading>(chief.publications(), id))
-  results = tx.all<Result>("""
-    select script_id, previous_grade, grade,
-      coalesce(
-        (select former_name.candidate from {chief.former_names()}
-          where former_name.script_id = script.id and former_name.last_publication_id >= {id}
-          order by former_name.id limit 1),
-        script.candidate) as candidate
+  former_names = chief.names_at(edit tx, :publication(id))
+  var results = tx.all<Result>("""
+    select script_id, script.candidate, previous_grade, grade
     from {chief.published_results()} join {chief.scorer().scripts()} on script.id = script_id
     where publication_id = {id} order by script_id
     """)
+  for edit each in results {
+    if former_names.get(each.script_id) is some(name) { each.candidate = name }
+  }
+
   Publication { heading: Flat(heading), results }
 }

@@ -32,11 +32,12 @@ fn show_report(chief: Chief, edit tx: Tx, id: CorrectionId) -> Report {
     where correction_id = {id} order by paper_id
     """)
 
+  former_names = chief.names_at(edit tx, :correction(id))
   var papers = List<Touched>()
   for summary in summaries {
     papers.push(Touched {
       summary: format.Flat(summary),
-      grade_moves: grade_moves(chief, edit tx, id, summary.paper_id),
+      grade_moves: grade_moves(chief, edit tx, id, summary.paper_id, former_names),
     })
   }
 
@@ -54,18 +55,18 @@ data MoveRow is Row {
   old_earned_grade: Text?,
 }
 
-// Marks are never changed, so the scripts' histories say whose grade a correction moved. A script
-// has the first name that it has given up since then, or else its current one.
-fn grade_moves(chief: Chief, edit tx: Tx, id: CorrectionId, paper_id: PaperId) -> List<GradeMove> {
+// Marks are never changed, so the scripts' histories say whose grade a correction moved.
+fn grade_moves(
+  chief: Chief,
+  edit tx: Tx,
+  id: CorrectionId,
+  paper_id: PaperId,
+  former_names: Map<ScriptId, Text>,
+) -> List<GradeMove> {
   scorer = chief.scorer()
   rows = tx.all<MoveRow>("""
-    select mark.script_id, mark.marks, mark.out_of, mark.grade, mark.is_held, mark.earned_grade,
-      earlier.*,
-      coalesce(
-        (select former_name.candidate from {chief.former_names()}
-          where former_name.script_id = script.id and former_name.last_correction_id >= {id}
-          order by former_name.id limit 1),
-        script.candidate) as candidate
+    select mark.script_id, script.candidate, mark.marks, mark.out_of, mark.grade, mark.is_held,
+      mark.earned_grade, earlier.*
     from {scorer.scripts()} join {scorer.marks()} on mark.script_id = script.id
     cross join lateral (select mark.version - 1 as version) wanted
     cross join lateral (
@@ -79,7 +80,7 @@ fn grade_moves(chief: Chief, edit tx: Tx, id: CorrectionId, paper_id: PaperId) -
 
   rows.map(row => GradeMove {
     script_id: row.script_id,
-    candidate: row.candidate,
+    candidate: former_names.get(row.script_id) else row.candidate,
     before: Mark {
       marks: row.old_marks,
       out_of: row.old_out_of,
