@@ -25,6 +25,9 @@ serves, which takes about two and a half minutes for a million scripts, and resu
 Stop a build that has no `/publish` route before you publish anything. It won't start again on the
 upgraded database, and while it runs, any correction of its that would lower a published grade fails.
 
+Likewise, stop a build that has no `/candidate` route before you rename a script, since it would show
+the new name in past reports and publications. It won't start again either.
+
 In another shell with the same ADMIN_TOKEN, this sets a wrongly keyed question, and then corrects it:
 
     api() { curl -sS "127.0.0.1:8080$1" -H "Authorization: Bearer $ADMIN_TOKEN" ${2:+--json "$2"}; echo; }
@@ -73,6 +76,7 @@ Callers send a bearer token. The chief examiner may use every route.
 | `POST /papers/:id/scripts` | Scorers | Loads and marks `{scripts: [{candidate, answers}]}`. Each answer is a letter, or null |
 | `GET /papers/:id/scripts?candidate=` | Scorers | Lists current marks and grades, each with its `published_grade` |
 | `GET /scripts/:id` | Scorers | Shows what a candidate picked, every mark that they've had, and their `published_grade` |
+| `PUT /scripts/:id/candidate` | | Renames a script to `{candidate}`, and shows it |
 | `POST /corrections/preview` | | Returns a correction's impact report, and changes nothing |
 | `POST /corrections` | | Makes the correction, and returns its impact report |
 | `GET /corrections?question_id=`, `/corrections/:id` | | Lists past corrections, or shows one's report again |
@@ -88,10 +92,15 @@ A paper has `is_taken` and `is_open`. Until it's open, it doesn't exist for scor
 examiner's loads get 409: `not_taken` for a future paper, and `not_open` for a taken one. Opening a
 future paper gets 409 `not_taken`, and an open one `already_open`.
 
-Names that are equal in Unicode's NFC are one candidate, in loads and in `?candidate=`, and each is
-shown as it was loaded. Any other difference, including case, makes another candidate. A name can't
-begin or end with a space, U+200B or U+FEFF. A candidate who's in a batch twice gets 400, and one who
-already has a script on the paper gets 409 `already_loaded`.
+Names that are equal in Unicode's NFC are one candidate, in loads, renamings and `?candidate=`, and
+each is shown as it was sent. Any other difference, including case, makes another candidate. A name
+can't begin or end with a space, U+200B or U+FEFF. A candidate who's in a batch twice gets 400, and one
+who already has a script on the paper gets 409 `already_loaded`.
+
+Renaming changes one script's name, and frees the old one. It gets 409 `already_loaded` if another
+script on the paper has the new name. It isn't a correction, and adds no mark. Past reports and
+publications keep the name that they were made with. The pending list shows the new one, so a list
+that had the script has to be read again before it's published.
 
 Choices are numbered from 1 as their author wrote them, so a `choice_order` of `[3, 1, 2]` prints the
 third under A. If it's left out, a question that's already on the paper keeps its order, and a new one
@@ -154,8 +163,11 @@ The **database checks** these at run time, whichever route writes (database.stet
 
 - Taking a paper locks its questions and passages. Its numbers and orders then never change, nor does
   locked wording. The paper itself can only be opened, which can't be undone or done earlier.
-- A script is added only to an open paper, and only if none there has the same NFC name. The server
-  works out that name, which is only tested (candidates.tests and upgrade.tests).
+- A script is added only to an open paper. It's added or given another NFC name only if none there
+  has that name. The server works out the NFC, which is only tested (candidates.tests, renaming.tests
+  and upgrade.tests).
+- A script's id, paper and answers never change. Each name that it gives up is kept, and is never
+  updated or deleted.
 - No answer, mark or correction is updated or deleted, and a correction's list of papers never
   changes. No paper, question or passage is deleted.
 - A withdrawal, a merge or a new key for a locked question needs a stored correction that says so.
@@ -179,8 +191,11 @@ The rest is **only tested**:
   found, and that a report counts those that are held (model.tests and holding.tests).
 - That a paper is taken only with the booklet, boundaries and keys that were approved, whatever edits
   and corrections come in between (approval.tests).
-- That edits, loads, previews, corrections, publications and the taking or opening of a paper can
-  overlap, and that a correction or a publication survives a crash (races.tests).
+- That a renaming adds no mark and leaves the same scripts pending, and that past reports and
+  publications keep their names (renaming.tests and model.tests).
+- That edits, loads, renamings, previews, corrections, publications and the taking or opening of a
+  paper can overlap, and that a correction or a publication survives a crash (races.tests and
+  renaming.tests).
 - That a drawn order is one that no other paper has, taken or not, while any is left, and that
   saving a paper keeps its orders (papers.tests).
 - Who may use each route, including any that's added later, and that a write is refused if its token
