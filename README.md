@@ -133,29 +133,32 @@ same `idempotency-key` header isn't done twice, apart from issuing a token. An e
 
 ## What's proved, and what isn't
 
-These are **proved** of the functions that make each decision, for every call that returns. Each
-proof stops at its function, so it says nothing of the SQL that feeds it or saves its answer.
+The rules below are **proved** of the functions that make each decision, whenever those return. Each
+proof stops at its function. The code and SQL that find the right keys, papers, scripts and earlier
+duplicates for it, and that save its answer, aren't proved. The two lists after this one cover them.
 
 - A question prints every choice, under letters that run from A with none repeated. A letter is
   recorded as the choice that was printed beside it, and a blank as a blank. Answers are refused for
   their letters exactly when one wasn't printed (letters.stet).
-- A merge passes the check only if the choices pair up one to one and the keys agree. A given pairing
-  that does so passes, unless it separates two choices with the same words, counting those of their
-  earlier duplicates. With none given, only equal words are paired, and two questions with the same
-  choices and the same right answer pass, with that same exception (pairing.stet). Finding the
-  earlier duplicates' words is only tested (merges.tests).
+- Two questions pass the check for a merge only if their choices pair up one to one, their keys agree,
+  and choices with the same words are paired. That includes the words of their earlier duplicates.
+  Any given pairing that meets those conditions passes (pairing.stet).
+
+  "The same words" means byte for byte, so a trailing space or another spelling of é makes them
+  differ. Nothing checks that the choices in a given pairing mean the same.
+- With no pairing given, only choices with the same words are paired. Two questions with the same
+  choices and the same right answer pass, unless their earlier duplicates' words clash (pairing.stet).
 - A new key changes only the key, and a withdrawal only whether the question counts. A merge leaves
   the key that a question is marked by as it was. If a later correction is applied to both a duplicate
   and its survivor, their keys still agree, and they're withdrawn together (changes.stet).
-- A repaired future paper loses the withdrawn question and no other. The rest keep their order, and
-  none is repeated. A survivor takes its duplicate's place with each partner under the same letter,
-  unless it's on the paper already, and then the duplicate is just removed (changes.stet).
+- A withdrawal removes that question from a future paper, and no other. The rest keep their order, and
+  none is repeated. A merge puts the survivor in the duplicate's place, with each choice under its
+  partner's letter. If the survivor is there already, the duplicate is just removed (changes.stet).
 - Marks count the right answers to questions that aren't withdrawn, and they earn the grade of the
-  highest boundary reached (marking.stet).
-- Given one of the paper's grades as the published one, a rescoring never gives a lower grade, or
-  none. The mark is held exactly when the published grade is higher than the earned one, and then
-  has both. Otherwise it's just what it would be with nothing published, and its marks and total
-  always are (marking.stet).
+  highest boundary reached. If every question is withdrawn, they earn no grade (marking.stet).
+- A rescoring leaves a script with at least its published grade. If that's higher than the grade that
+  it earns, the mark is held, and shows both. Publishing changes nothing else about a mark
+  (marking.stet).
 - Rescoring gives each script that it's handed a new version of its marks, and lists exactly those
   whose grade moves, once each (rescoring.stet).
 
@@ -189,6 +192,7 @@ The rest is **only tested**:
 - That the pending list has just the right scripts, that its edition changes exactly when it does,
   and that a publication has the list that was confirmed. That each script's last published grade is
   found, and that a report counts those that are held (model.tests and holding.tests).
+- That a merge's check is given the words of both questions' earlier duplicates (merges.tests).
 - That a paper is taken only with the booklet, boundaries and keys that were approved, whatever edits
   and corrections come in between (approval.tests).
 - That a renaming adds no mark and leaves the same scripts pending, and that past reports and
