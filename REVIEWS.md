@@ -49,3 +49,62 @@ I saw each of these. None breaks a written rule, but each could hurt someone. Th
 11. **Batches with the same candidates in different orders hold up other writes.** Eight at once, of
     2,000 scripts each, took up to 25 s, and an author's write waited 18 s. In the same order they
     took 1.3 s, and two in different orders took 2 s. Each time, one got 201 and the rest 409.
+
+## 2027-01-07, a second review, at 55df9b7
+
+**Two bugs found, both about waiting.** I saw no wrong mark and no lost data. I looked where the first
+review hadn't, through the built server on Postgres 15 with four cores.
+
+- A million scripts spread over 100 or 400 papers, and one large paper among 400 small ones, with
+  several corrections in a row and their reports read again.
+- A million scripts of 500 answers each (99 s a correction), and a chain of 300 merges with 26 choices.
+- Corrections while others read a million pending results, or the largest booklet.
+- SQL_POOL from 1 to 6, writes that run out of time, and a token that's ended while they wait.
+- The database's connections cut during a correction, and then the same correction sent to two copies
+  of the server under one idempotency key. It was undone, and then made once.
+- A dump and a restore, every list a page at a time, unknown and repeated fields, and text that
+  resembles SQL's own, such as a choice, a grade or a name of `NULL`.
+
+### Bugs
+
+1. **Reading a large correction's report just after making it takes minutes.**
+   - Input: 100 open papers with the same 20 questions, and 10,000 scripts on each. Rekey one question,
+     which takes 30 to 42 s, and send `GET /corrections/:id` as soon as the reply comes. Repeat with
+     another question.
+   - Right answer: the report in about 20 s, as when it's read two minutes later. A million scripts is
+     within NOTES.md's limit. And that's just when a chief examiner who lost the reply would read it,
+     since a repeat under an idempotency key gets 409 `already_done`, and is told to fetch it.
+   - What it did: five of six such reads, on two new databases, took 205, 225, 230, 271 and 303 s. The
+     other took 28 s. The two slow ones that I compared with the correction's reply were the same, byte
+     for byte. With 400 papers of 2,500 scripts, reading at once took only 13 and 19 s.
+2. **With SQL_POOL at 4 or less, a correction holds up reads and the ending of a token.**
+   - Input: start with `SQL_POOL=4`, and begin a long correction, such as the one above. Have an author
+     send `POST /passages`, which waits. Then send `GET /scripts/1` and `POST /accounts/:id/token`.
+   - Right answer: both at once. NOTES.md says that "reads, previews and writes to accounts go on", and
+     README.md that "writes that wait hold up no other route". Neither gives a least SQL_POOL, and the
+     server starts with any from 1.
+   - What it did: both took 27 s, until the correction ended. With `SQL_POOL=5` they took 0.02 s.
+   - It also lets in a write that should be refused. I held the bank's lock from psql, had a scorer send
+     12 loads, and asked to end their token. With SQL_POOL from 1 to 4, that request waited too, and one
+     or two of the loads then got 201. With 5, 6 or 16, all 12 got 401.
+
+### For the owner to decide
+
+I saw each of these too. None breaks a written rule. The worst are first.
+
+1. **A chief examiner can act as another, and so outlast their own dismissal.** One issued a token for
+   account 1, and withdrew a question with it. The correction has `made_by` 1, as ADMIN_TOKEN's do, and
+   ADMIN_TOKEN still worked, so its holder wouldn't notice. Once their own token had been ended, they
+   withdrew another. No route lists accounts, or says who issued a token.
+2. **A survivor's passage can be rewritten after a merge.** Ann read "The car is red" and picked red.
+   Her question was merged into a copy, whose own passage had the same words and was on no taken paper.
+   An author changed that one to "The car is blue", and got 200. The key was then corrected to match,
+   and Ann fell from merit to fail, while Bo, who picked blue, rose to merit. The report does list both.
+   Should a merge lock the survivor's passage, as it locks the survivor?
+3. **A drawn order moves a choice that depends on its place.** "None of the above" wasn't last on five
+   of eight papers, with no warning. An author has to give the order on every paper to prevent that.
+4. **A duplicate's list of corrections stops at its merge.** Its survivor was rekeyed, which rescored
+   the duplicate's paper. `GET /corrections?question_id=` for the duplicate still had only the merge,
+   so someone who looks into an appeal by the paper's own question would miss the new key.
+5. **A misspelt filter lists every script.** `?candidat=x` gets 200 with everyone's grades, though an
+   unknown field in a body gets 400. The harm is that of the first review's tenth point.
