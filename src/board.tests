@@ -100,6 +100,15 @@ pub fn example_paper() -> Int {
   chief().post("/papers", example_body(50)).int_at("paper.id")
 }
 
+// Writes question 1 in an empty bank, and an open paper that has just that. Its key is Paris, so
+// ann, who picked Lyon, and bo, who picked Nice, both fail.
+pub fn capital_paper() {
+  boundaries = `[{"grade":"pass","percent":50},{"grade":"fail","percent":0}]`
+  _ = chief().post("/papers", paper_body([(new_question(capital, 1), [1, 2, 3])], boundaries))
+  take_paper(1)
+  expect open(1).status() == 204 and load(1, ["ann B", "bo C"]).status() == 201
+}
+
 // Each sheet is a candidate and their letters, with a dash for a blank, as in "ann B-A".
 pub fn batch(sheets: [Str]) -> Text {
   scripts = sheets.map(sheet => {
@@ -170,6 +179,8 @@ pub fn report_lines(reply: Reply) -> List<Text> {
   lines
 }
 
+pub fn preview(body: Str) -> Reply { chief().post("/corrections/preview", body) }
+
 pub fn apply(body: Str) -> Reply { chief().post("/corrections", body) }
 
 // All of a script's marks, oldest first.
@@ -180,6 +191,10 @@ pub fn history(script: Int) -> List<Text> {
 
 pub fn merge(duplicate: Int, survivor: Int, pairing: List<Int>? = none) -> Text {
   proposal("merge", duplicate).put("into", survivor).put("pairing", pairing).finish()
+}
+
+pub fn expect_conflict(reply: Reply, code: Str) {
+  expect reply.status() == 409 and reply.text_at("code") == code
 }
 
 // Writes questions 1 to 4 in an empty bank, and an open paper on which each key is A. By default,

@@ -1,10 +1,62 @@
-// The model only proposes true pairings. Here the chief examiner pairs choices at random.
+// Which choices a merge may pair.
 import keys
 import random
 import server/scenarios
-import ./board { apply, chief, with_server }
+import ./board { apply, chief, expect_conflict, merge, new_question, preview, with_server }
 
 with scenarios, Keys, keys.KeyChecks = board.fake_keys()
+
+fn made_pairing(body: Str) -> Text {
+  made = apply(body)
+  expect made.status() == 201
+  made.json_at("correction.change.pairing")
+}
+
+test "trailing spaces don't let a merge cross two choices" {
+  with_server(() => {
+    board.capital_paper()
+    survivor = new_question(["Paris", "Lyon ", "Nice "], 1)
+    expect_conflict(preview(merge(1, survivor, [1, 3, 2])), "unpaired")
+    expect_conflict(apply(merge(1, survivor, [1, 3, 2])), "unpaired")
+
+    expect made_pairing(merge(1, survivor)) == "[1,2,3]"
+    expect chief().get("/questions/{survivor}").json_at("choices") == `["Paris","Lyon ","Nice "]`
+    expect board.report_lines(apply(board.rekey(survivor, 2)))
+      == ["paper 1 rescored [1] of 2", "ann 0/1 fail -> 1/1 pass"]
+  })
+}
+
+test "nor does another spelling of an accent" {
+  with_server(() => {
+    duplicate = new_question(["ol\u{e9}", "caf\u{e9}", "th\u{e9}"], 1)
+    survivor = new_question(["ol\u{e9}", "the\u{301}", "cafe\u{301}"], 1)
+    expect_conflict(apply(merge(duplicate, survivor, [1, 2, 3])), "unpaired")
+    expect made_pairing(merge(duplicate, survivor)) == "[1,3,2]"
+  })
+}
+
+test "an earlier duplicate's words are compared in the same way" {
+  with_server(() => {
+    board.capital_paper()
+    survivor = new_question(["Paris.", "Lyon.", "Nice."], 1)
+    expect apply(merge(1, survivor, [1, 2, 3])).status() == 201
+
+    next = new_question(["Paris", "Nice ", "Lyon "], 1)
+    expect_conflict(preview(merge(survivor, next, [1, 2, 3])), "unpaired")
+    expect preview(merge(survivor, next, [1, 3, 2])).status() == 200
+  })
+}
+
+test "choices of one question that differ only by a space are compared exactly" {
+  with_server(() => {
+    (duplicate, survivor) = (new_question(["x", " x", "y"], 1), new_question([" x", "x", "y"], 2))
+    expect_conflict(apply(merge(duplicate, survivor, [1, 2, 3])), "unpaired")
+    expect made_pairing(merge(duplicate, survivor)) == "[2,1,3]"
+  })
+}
+
+// ## Generated merges
+// The model only proposes true pairings. Here the chief examiner pairs choices at random.
 
 // A question in the bank. Each choice has all the words that a candidate may have picked it by.
 data Family { id: Int, choices: List<Set<Text>> }
@@ -33,14 +85,14 @@ test "however questions are merged, the same words always stand for the same cho
       pairing: List<Int> = if rng.below(2) == 0 { [1, 2, 3] } else { [1, 3, 2] }
       for at, partner in pairing { merged.choices[partner - 1].add_all(duplicate.choices[at]) }
 
-      body = board.merge(duplicate.id, merged.id, pairing)
-      (preview, made) = (chief().post("/corrections/preview", body), apply(body))
+      body = merge(duplicate.id, merged.id, pairing)
+      (previewed, made) = (preview(body), apply(body))
       if merged.is_unfair() {
         expect made.status() == 409 and made.text_at("code") == "unpaired"
-        expect preview.body == made.body
+        expect previewed.body == made.body
         bank.push(duplicate)
       } else {
-        expect preview.status() == 200 and made.status() == 201
+        expect previewed.status() == 200 and made.status() == 201
         bank[0] = merged
       }
     }
