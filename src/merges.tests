@@ -58,18 +58,29 @@ test "choices of one question that differ only by a space are compared exactly" 
 // ## Generated merges
 // The model only proposes true pairings. Here the chief examiner pairs choices at random.
 
-// A question in the bank. Each choice has all the words that a candidate may have picked it by.
+// A question in the bank. Each choice has all the cities that a candidate may have picked it as.
 data Family { id: Int, choices: List<Set<Text>> }
+
+const paddings: [Str] = ["", "", " ", "\t\n", "\u{a0}", "\u{3000}", "\u{200b}", "\u{feff} "]
+
+// Returns one of the ways to write the city that a reader can't tell apart.
+fn respelt(city: Str, edit rng: random.Rng) -> Text {
+  letters = city.replace("\u{e8}", if rng.below(2) == 0 { "\u{e8}" } else { "e\u{300}" })
+  "{paddings[rng.below(paddings.size)]}{letters}{paddings[rng.below(paddings.size)]}"
+}
 
 // Every key is the first choice, so only their words can keep two of these from being merged.
 fn new_family(edit rng: random.Rng) -> Family {
-  var cities: List<Str> = ["Lyon", "Nice", "Metz", "Caen", "Pau"]
+  var cities: List<Str> = ["Lyon", "Nice", "S\u{e8}te", "Al\u{e8}s", "Pau"]
   rng.shuffle(edit cities)
   choices: List<Str> = ["Paris", cities[0], cities[1]]
-  Family { id: board.new_question(choices, 1), choices: choices.map(city => Set.of([Text(city)])) }
+  var written = List<Text>()
+  for city in choices { written.push(respelt(city, edit rng)) }
+  id = new_question(written.map(words => words[..]), 1)
+  Family { id, choices: choices.map(city => Set.of([Text(city)])) }
 }
 
-// Some key would mark two candidates differently, though they picked the same words.
+// Some key would mark two candidates differently, though they picked the same city.
 fn Family.is_unfair(self) -> Bool { @choices[1].has_any(@choices[2]) }
 
 test "however questions are merged, the same words always stand for the same choice" (seed: u32) {

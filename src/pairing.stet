@@ -1,6 +1,7 @@
 // Decides whether two questions may be merged, and which of their choices go together.
 import sql { Row }
 import ./shuffle { Choice, Shuffle }
+import ./spelling
 
 // Words that a candidate may have picked a choice by.
 pub data Wording is Row { words: Text, choice: Choice }
@@ -8,14 +9,26 @@ pub data Wording is Row { words: Text, choice: Choice }
 // `inherited` has the words of the duplicates that were merged into this question earlier.
 pub data Keyed { choices: List<Text>, key: Choice, inherited: List<Wording> }
 
-fn Keyed.wordings(self) -> List<Wording> {
+// A wording with its plain form, which is too slow to work out for each comparison.
+data Spelt { words: Text, plain: Text, choice: Choice }
+
+fn spelt(words: Str, choice: Choice) -> Spelt {
+  claim result.words == words and result.plain == spelling.plain(words) and result.choice == choice
+
+  Spelt { words, plain: spelling.plain(words), choice }
+}
+
+// The question's own choices come first.
+fn Keyed.wordings(self) -> List<Spelt> {
   require @choices.size <= shuffle.max_choices
-  claim result.size == @choices.size + @inherited.size and result[@choices.size..] == @inherited
-  claim every at in 0..@choices.size {
-    result[at].words == @choices[at] and result[at].choice == at + 1
+  claim result.size == @choices.size + @inherited.size
+  claim every at in 0..@choices.size { result[at] == spelt(@choices[at], at + 1) }
+  claim every at in 0..@inherited.size {
+    result[@choices.size + at] == spelt(@inherited[at].words, @inherited[at].choice)
   }
 
-  List.filled_by(@choices.size, at => Wording { words: @choices[at], choice: at + 1 }) + @inherited
+  List.filled_by(@choices.size, at => spelt(@choices[at], at + 1))
+    + @inherited.map(each => spelt(each.words, each.choice))
 }
 
 pub type Mismatch = different_counts | not_one_to_one | same_words_apart | keys_disagree
@@ -31,13 +44,14 @@ pub fn pair_up(duplicate: Keyed, survivor: Keyed, proposed: List<Int>?) -> Shuff
   }
 
   // With no pairing given, nobody's answer comes to stand for other words.
-  claim if proposed is none and succeeds {
-    every at in 0..duplicate.choices.size {
-      survivor.choices[result.choices[at] - 1] == duplicate.choices[at]
-    }
-  }
+  claim if proposed is none and succeeds { keeps_the_words(duplicate, survivor, result.choices) }
 
-  claim if proposed is none and are_true_duplicates(duplicate, survivor) { succeeds }
+  // None has to be given if the words say which it is.
+  claim every partners: List<Int> {
+    if proposed is none
+      and may_merge(duplicate, survivor, partners)
+      and keeps_the_words(duplicate, survivor, partners) { succeeds }
+  }
 
   if duplicate.choices.size != survivor.choices.size { fail Mismatch.different_counts }
 
@@ -63,24 +77,6 @@ fn partners_by_words(duplicate: [Text], survivor: [Text]) -> List<Int> {
   duplicate.filter_map(words => survivor.find(words).map(at => at + 1))
 }
 
-// They have the same choices, in any order and each once, and their keys have the same words. No
-// earlier merge has made some words stand for one of those here, and for another there.
-spec fn are_true_duplicates(duplicate: Keyed, survivor: Keyed) -> Bool {
-  duplicate.choices.size == survivor.choices.size
-    and duplicate.choices.size <= shuffle.max_choices
-    and duplicate.choices.all_distinct(words => words)
-    and (every words in duplicate.choices { survivor.choices.has(words) })
-    and survivor.choices.all_distinct(words => words)
-    and duplicate.choices.get(duplicate.key - 1) == survivor.choices.get(survivor.key - 1)
-    and every mine in duplicate.wordings() {
-      every other in survivor.wordings() {
-        if mine.words == other.words {
-          duplicate.choices.get(mine.choice - 1) == survivor.choices.get(other.choice - 1)
-        }
-      }
-    }
-}
-
 spec fn may_merge(duplicate: Keyed, survivor: Keyed, partners: [Int]) -> Bool {
   partners.size == duplicate.choices.size
     and partners.size == survivor.choices.size
@@ -88,7 +84,34 @@ spec fn may_merge(duplicate: Keyed, survivor: Keyed, partners: [Int]) -> Bool {
     and partners.get(duplicate.key - 1) == some(survivor.key)
     and every mine in duplicate.wordings() {
       every other in survivor.wordings() {
-        if mine.words == other.words { partners.get(mine.choice - 1) == some(other.choice) }
+        if are_same(mine, other, duplicate, survivor) {
+          partners.get(mine.choice - 1) == some(other.choice)
+        }
       }
     }
+}
+
+// Each of the duplicate's own choices has the same words as its partner.
+spec fn keeps_the_words(duplicate: Keyed, survivor: Keyed, partners: [Int]) -> Bool {
+  every at in 0..duplicate.choices.size {
+    are_same(duplicate.wordings()[at], survivor.wordings()[partners[at] - 1], duplicate, survivor)
+  }
+}
+
+// Words go by their plain form, unless that stands for several choices of either question.
+spec fn are_same(mine: Spelt, other: Spelt, duplicate: Keyed, survivor: Keyed) -> Bool {
+  if stands_for_several(mine.plain, duplicate.wordings())
+    or stands_for_several(mine.plain, survivor.wordings()) {
+    mine.words == other.words
+  } else {
+    mine.plain == other.plain
+  }
+}
+
+spec fn stands_for_several(plain: Str, wordings: [Spelt]) -> Bool {
+  any one in wordings {
+    any another in wordings {
+      one.plain == plain and another.plain == plain and one.choice != another.choice
+    }
+  }
 }

@@ -16,6 +16,7 @@ import ./marking { Mark, Scheme, ShownMark }
 import ./papers
 import ./rescoring { Marked }
 import ./shuffle { Choice, Shuffle }
+import ./spelling { is_padding }
 
 pub fn add_routes(edit router: http.Router<Bearer>) {
   router.with(http.Options { cpu: 10s }, group => {
@@ -28,8 +29,6 @@ pub fn add_routes(edit router: http.Router<Bearer>) {
 }
 
 // ## Loading
-
-fn is_padding(c: Char) -> Bool { c.is_space() or c is '\u{200b}' | '\u{feff}' }
 
 // Stray padding would let the same candidate be loaded twice. Names that are equal in NFC are one
 // candidate, so a script is kept under that form, beside its name as it was loaded.
