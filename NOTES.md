@@ -32,6 +32,7 @@
 14. Apart from a held grade, every mark and grade is what it would have been if nothing had been
     published.
 15. Renaming never changes a script's id, answers, marks or grades.
+16. A merge always pairs choices that have the same words.
 
 ## Other rules
 - A question has one key and is worth one mark. A wrong answer or a blank costs nothing.
@@ -60,7 +61,8 @@
   another. A newly added question with no order gets one that no other paper has, while any is left.
   An order that an author gives, or that a merge carries over, may repeat another paper's.
 - Duplicates may have different stems and passages. Choices with the same words have to be paired,
-  which includes the words of the duplicates that were merged into either question earlier.
+  which includes the words of the duplicates that were merged into either question earlier. A past
+  merge stands, even if it crossed words that now count as the same.
 - A taken paper that had both duplicates keeps and counts both. A future one keeps the survivor.
 - Withdrawals and merges are final. A merged question is corrected through its survivor.
 - Every correction adds new marks to each script on the papers that it touches, even if they're the

@@ -111,7 +111,12 @@ A correction has a `question_id`, a `reason` and one of these:
 - `"kind": "rekey", "key": 1`
 - `"kind": "withdraw"`
 - `"kind": "merge", "into": 7, "pairing": [2, 3, 1]`. The pairing has the survivor's choice for each
-  of the duplicate's. Without it, choices are paired by their exact words.
+  of the duplicate's. Without it, choices are paired by their words.
+
+Throughout a merge, words are the same if they're equal in NFC once spaces, U+200B and U+FEFF are
+trimmed from their ends. Any other difference, including case, makes different words. Words that
+would then stand for several choices of either question, counting its earlier duplicates' words, are
+compared exactly. Choices are stored and shown as they were sent.
 
 A report's `papers` each have an `effect` (`rescored`, `rekeyed`, `question_replaced` or
 `question_removed`), the question's `numbers` there, how many `candidates` were rescored, and the
@@ -144,10 +149,10 @@ duplicates for it, and that save its answer, aren't proved. The two lists after 
   and choices with the same words are paired. That includes the words of their earlier duplicates.
   Any given pairing that meets those conditions passes (pairing.stet).
 
-  "The same words" means byte for byte, so a trailing space or another spelling of é makes them
-  differ. Nothing checks that the choices in a given pairing mean the same.
-- With no pairing given, only choices with the same words are paired. Two questions with the same
-  choices and the same right answer pass, unless their earlier duplicates' words clash (pairing.stet).
+  "The same words" are as above, though the trimming and the NFC themselves are only tested
+  (pairing.tests and merges.tests). Nothing checks that the choices in a given pairing mean the same.
+- With no pairing given, two questions pass exactly if some pairing meets those conditions and gives
+  each choice a partner with the same words. That's then the one that is used (pairing.stet).
 - A new key changes only the key, and a withdrawal only whether the question counts. A merge leaves
   the key that a question is marked by as it was. If a later correction is applied to both a duplicate
   and its survivor, their keys still agree, and they're withdrawn together (changes.stet).

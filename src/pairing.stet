@@ -10,10 +10,11 @@ pub data Wording is Row { words: Text, choice: Choice }
 pub data Keyed { choices: List<Text>, key: Choice, inherited: List<Wording> }
 
 // A wording with its plain form, which is too slow to work out for each comparison.
-data Spelt { words: Text, plain: Text, choice: Choice }
+type Spelt { words: Text, plain: Text, choice: Choice }
+  claim @plain == spelling.plain(@words)
 
 fn spelt(words: Str, choice: Choice) -> Spelt {
-  claim result.words == words and result.plain == spelling.plain(words) and result.choice == choice
+  claim result.words == words and result.choice == choice
 
   Spelt { words, plain: spelling.plain(words), choice }
 }
@@ -49,21 +50,37 @@ pub fn pair_up(duplicate: Keyed, survivor: Keyed, proposed: List<Int>?) -> Shuff
   // None has to be given if the words say which it is.
   claim every partners: List<Int> {
     if proposed is none
-      and may_merge(duplicate, survivor, partners)
-      and keeps_the_words(duplicate, survivor, partners) { succeeds }
+        and may_merge(duplicate, survivor, partners)
+        and keeps_the_words(duplicate, survivor, partners) {
+      succeeds
+    }
   }
 
   if duplicate.choices.size != survivor.choices.size { fail Mismatch.different_counts }
 
-  partners = proposed else partners_by_words(duplicate.choices, survivor.choices)
+  (ours, theirs) = (duplicate.wordings(), survivor.wordings())
+  partners = proposed else partners_by_words(ours, theirs, duplicate.choices.size)
+  prove every fitting: List<Int> {
+    if proposed is none
+        and may_merge(duplicate, survivor, fitting)
+        and keeps_the_words(duplicate, survivor, fitting) {
+      partners == fitting
+    }
+  } by {
+    prove partners.size == fitting.size
+    prove every at in 0..partners.size { partners[at] == fitting[at] } by {
+      prove are_same(ours[at], theirs[partners[at] - 1], ours, theirs)
+      prove ours[at].choice == at + 1 and theirs[partners[at] - 1].choice == partners[at]
+    }
+  }
+
   pairing = Shuffle.from_numbers(partners) else fail Mismatch.not_one_to_one
   if pairing.count() != duplicate.choices.size { fail Mismatch.not_one_to_one }
 
   // A slip here would give a later key's marks to candidates who picked something else.
-  theirs = survivor.wordings()
-  for mine in duplicate.wordings() {
+  for mine in ours {
     partner = pairing.choice_at(mine.choice)
-    if theirs.any(other => other.words == mine.words and other.choice != partner) {
+    if theirs.any(other => other.choice != partner and reads_alike(mine, other, ours, theirs)) {
       fail Mismatch.same_words_apart
     }
   }
@@ -72,9 +89,33 @@ pub fn pair_up(duplicate: Keyed, survivor: Keyed, proposed: List<Int>?) -> Shuff
   pairing
 }
 
-// It leaves out a choice that has no match.
-fn partners_by_words(duplicate: [Text], survivor: [Text]) -> List<Int> {
-  duplicate.filter_map(words => survivor.find(words).map(at => at + 1))
+// It goes by the first `count` of each, which are their own choices, and leaves out one that has no
+// match.
+fn partners_by_words(ours: [Spelt], theirs: [Spelt], count: Size) -> List<Int> {
+  require count <= ours.size, count <= theirs.size
+  claim result.size == count or any at in 0..count {
+    every other in 0..count { not are_same(ours[at], theirs[other], ours, theirs) }
+  }
+
+  claim if result.size == count {
+    every at in 0..count {
+      1 <= result[at] <= count and are_same(ours[at], theirs[result[at] - 1], ours, theirs)
+    }
+  }
+
+  ours[..count].filter_map(mine => {
+    theirs[..count].find_where(other => reads_alike(mine, other, ours, theirs)).map(at => at + 1)
+  })
+}
+
+fn reads_alike(mine: Spelt, other: Spelt, ours: [Spelt], theirs: [Spelt]) -> Bool {
+  mine.plain == other.plain
+    and (mine.words == other.words
+      or (is_unambiguous(mine, ours) and is_unambiguous(other, theirs)))
+}
+
+fn is_unambiguous(wording: Spelt, among: [Spelt]) -> Bool {
+  among.all(other => other.choice == wording.choice or other.plain != wording.plain)
 }
 
 spec fn may_merge(duplicate: Keyed, survivor: Keyed, partners: [Int]) -> Bool {
@@ -84,7 +125,7 @@ spec fn may_merge(duplicate: Keyed, survivor: Keyed, partners: [Int]) -> Bool {
     and partners.get(duplicate.key - 1) == some(survivor.key)
     and every mine in duplicate.wordings() {
       every other in survivor.wordings() {
-        if are_same(mine, other, duplicate, survivor) {
+        if are_same(mine, other, duplicate.wordings(), survivor.wordings()) {
           partners.get(mine.choice - 1) == some(other.choice)
         }
       }
@@ -93,15 +134,15 @@ spec fn may_merge(duplicate: Keyed, survivor: Keyed, partners: [Int]) -> Bool {
 
 // Each of the duplicate's own choices has the same words as its partner.
 spec fn keeps_the_words(duplicate: Keyed, survivor: Keyed, partners: [Int]) -> Bool {
+  (ours, theirs) = (duplicate.wordings(), survivor.wordings())
   every at in 0..duplicate.choices.size {
-    are_same(duplicate.wordings()[at], survivor.wordings()[partners[at] - 1], duplicate, survivor)
+    are_same(ours[at], theirs[partners[at] - 1], ours, theirs)
   }
 }
 
 // Words go by their plain form, unless that stands for several choices of either question.
-spec fn are_same(mine: Spelt, other: Spelt, duplicate: Keyed, survivor: Keyed) -> Bool {
-  if stands_for_several(mine.plain, duplicate.wordings())
-    or stands_for_several(mine.plain, survivor.wordings()) {
+spec fn are_same(mine: Spelt, other: Spelt, ours: [Spelt], theirs: [Spelt]) -> Bool {
+  if stands_for_several(mine.plain, ours) or stands_for_several(mine.plain, theirs) {
     mine.words == other.words
   } else {
     mine.plain == other.plain
