@@ -181,6 +181,12 @@ pub fn report_lines(reply: Reply) -> List<Text> {
 
 pub fn preview(body: Str) -> Reply { chief().post("/corrections/preview", body) }
 
+pub fn questions_edition(body: Str) -> Text { preview(body).text_at("questions_edition") }
+
+pub fn with_edition(body: Str, confirmed: Str) -> Text {
+  body.trim_suffix("}") + `,"questions_edition":` + json.quote(confirmed) + "}"
+}
+
 pub fn apply(body: Str) -> Reply { chief().post("/corrections", body) }
 
 // All of a script's marks, oldest first.
