@@ -187,6 +187,9 @@ pub fn with_edition(body: Str, confirmed: Str) -> Text {
   body.trim_suffix("}") + `,"questions_edition":` + json.quote(confirmed) + "}"
 }
 
+// What the chief examiner would send to make the correction, having just previewed it.
+pub fn previewed(body: Str) -> Text { with_edition(body, questions_edition(body)) }
+
 pub fn apply(body: Str) -> Reply { chief().post("/corrections", body) }
 
 // All of a script's marks, oldest first.

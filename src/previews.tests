@@ -1,5 +1,5 @@
 // Edits that come between the chief examiner's preview of a correction and its making.
-import json
+import json { Json }
 import keys
 import server/scenarios
 import ./board {
@@ -39,7 +39,7 @@ test "a new key may confirm its preview too, and needn't" {
     _ = chief().post("/passages", `{"title":"Cars","text":"The car is red"}`)
     _ = chief()
       .post("/questions", `{"stem":"Which?","choices":["red","blue"],"key":1,"passage_id":1}`)
-    confirmed = with_edition(rekey(1, 2), questions_edition(rekey(1, 2)))
+    confirmed = board.previewed(rekey(1, 2))
     expect chief().put("/passages/1", `{"title":"Cars","text":"The car is blue"}`).status() == 200
 
     expect_conflict(apply(confirmed), "stale_questions")
@@ -68,5 +68,110 @@ test "other refusals come before a missing or a stale edition, and a preview ign
 
     body = merge(1, 2, [1, 2, 3])
     expect preview(with_edition(body, "old")).body == preview(body).body
+  })
+}
+
+// ## Generated edits
+
+// Question 1 is the one that's corrected, 2 is its survivor, and 3 has no part in it.
+type Question = Int where 1 <= it <= 3
+type Passage = Int where 1 <= it <= 2
+
+// Each is undone by being made again.
+type Edit =
+  | stem(Question)
+  | swap_choices(Question)
+  | pad_choice(Question)
+  | key(Question)
+  | passage(Question, Passage)
+  | title(Passage)
+  | text(Passage)
+
+data Draft is Json { stem: Text, choices: List<Text>, key: Int, passage_id: Int? = none }
+data PassageDraft is Json { title: Text, text: Text }
+
+fn stored<T: Json + Owned>(path: Str) -> T { json.decode<T>(chief().get(path).body) }
+
+fn toggle_space(edit text: Text) { text = text.strip_suffix(" ") else "{text} " }
+
+fn revise<T: Json + Owned>(path: Str, change: fn(edit T)) {
+  var draft = stored<T>(path)
+  change(edit draft)
+  expect chief().put(path, json.encode(draft)).status() == 200
+}
+
+fn make(wanted: Edit) {
+  match wanted {
+    :stem(id) => revise<Draft>("/questions/{id}", draft => toggle_space(edit draft.stem))
+    :swap_choices(id) => revise<Draft>("/questions/{id}", draft => draft.choices.swap(1, 2))
+    :pad_choice(id) =>
+      revise<Draft>("/questions/{id}", draft => toggle_space(edit draft.choices[0]))
+    :key(id) => revise<Draft>("/questions/{id}", draft => draft.key = 3 - draft.key)
+    :passage(id, passage) => revise<Draft>("/questions/{id}", draft => {
+      draft.passage_id = if draft.passage_id == passage { none } else { passage }
+    })
+    :title(id) => revise<PassageDraft>("/passages/{id}", draft => toggle_space(edit draft.title))
+    :text(id) => revise<PassageDraft>("/passages/{id}", draft => toggle_space(edit draft.text))
+  }
+}
+
+type Kind = rekey | withdraw | merge_by_pairing
+
+// Nothing but its edition can have this refused.
+fn allowed(kind: Kind) -> Text {
+  keys_agree = stored<Draft>("/questions/1").key == stored<Draft>("/questions/2").key
+  match kind {
+    :rekey => rekey(1, 3)
+    :withdraw => board.withdraw(1)
+    :merge_by_pairing => merge(1, 2, if keys_agree { [1, 2, 3] } else { [2, 1, 3] })
+  }
+}
+
+// All that the chief examiner would read to check the correction.
+fn reading(kind: Kind) -> Text {
+  var text = ""
+  for id in 1..=(if kind is :merge_by_pairing { 2 } else { 1 }) {
+    draft = stored<Draft>("/questions/{id}")
+    text.add(json.encode(Draft { ..copy draft, passage_id: none }))
+    if draft.passage_id is some(passage) {
+      text.add(json.encode(stored<PassageDraft>("/passages/{passage}")))
+    }
+  }
+
+  text
+}
+
+test "a preview stands exactly while its questions and their passages read as they did" (
+  kind: Kind,
+  edits: [Edit; 6],
+) {
+  set_time_limit(5m)
+  with_server(() => {
+    for _ in 0..2 {
+      _ = chief().post("/passages", `{"title":"Cities","text":"Paris is one"}`)
+    }
+
+    for choices in [board.capital, stopped, stopped] { _ = new_question(choices, 1) }
+    for id in 1..=2 { make(:passage(id, id)) }
+
+    var previews = Map<Text, Text>()
+    previews[reading(kind)] = questions_edition(allowed(kind))
+    for wanted in edits {
+      make(wanted)
+      (now, body) = (reading(kind), allowed(kind))
+      if kind is :merge_by_pairing { expect apply(body).status() == 400 }
+
+      edition = questions_edition(body)
+      for seen, its_edition in previews {
+        expect (seen == now) == (its_edition == edition)
+        if seen != now {
+          expect_conflict(apply(with_edition(body, its_edition)), "stale_questions")
+        }
+      }
+
+      previews[now] = edition
+    }
+
+    expect apply(board.previewed(allowed(kind))).status() == 201
   })
 }

@@ -188,6 +188,20 @@ test "a merge never pairs up choices that an author is changing" {
   })
 }
 
+test "a given pairing and an edit of the choices that it pairs never both succeed" {
+  with_server(() => {
+    for choices in [capital, ["Parigi", "Lione", "Nizza"]] { _ = new_question(choices, 1) }
+    confirmed = board.previewed(merge(1, 2, [1, 2, 3]))
+    replies = board.overlap(
+      () => apply(confirmed),
+      () => chief().put("/questions/2", board.question_body(["Parigi", "Nizza", "Lione"], 1)),
+    )
+
+    is_edited = chief().get("/questions/2").text_at("choices.1") == "Nizza"
+    expect replies.map(reply => reply.status()) == if is_edited { [409, 200] } else { [201, 409] }
+  })
+}
+
 test "a preview sees all of a correction that's made while it runs, or none of it" {
   with_server(() => {
     items = List.filled_by(2, _ => (new_question(capital, 2), List.filled_by(3, at => at + 1)))
