@@ -32,7 +32,8 @@
 14. Apart from a held grade, every mark and grade is what it would have been if nothing had been
     published.
 15. Renaming never changes a script's id, answers, marks or grades.
-16. A merge always pairs choices that have the same words.
+16. A merge always pairs choices that have the same words, and a given pairing applies only to the
+    questions as they were previewed.
 
 ## Other rules
 - A question has one key and is worth one mark. A wrong answer or a blank costs nothing.
@@ -50,7 +51,8 @@
   left empty can't be taken until an author refills it.
 - A paper can be taken only in its current edition, so it has to be printed again after an edit or a
   repair that changes what it prints.
-- All three editions go by content, so undoing a change brings the earlier one back.
+- All four editions go by content, so undoing a change brings the earlier one back. In a
+  `questions_edition`, a passage is its title and text, so an exact copy of it counts as the same.
 - Corrections treat a taken paper the same, open or not. Papers that were taken before opening was
   added are open.
 - Authors can't edit a question once it has been on a taken paper or part of any correction, nor a

@@ -77,7 +77,7 @@ Callers send a bearer token. The chief examiner may use every route.
 | `GET /papers/:id/scripts?candidate=` | Scorers | Lists current marks and grades, each with its `published_grade` |
 | `GET /scripts/:id` | Scorers | Shows what a candidate picked, every mark that they've had, and their `published_grade` |
 | `PUT /scripts/:id/candidate` | | Renames a script to `{candidate}`, and shows it |
-| `POST /corrections/preview` | | Returns a correction's impact report, and changes nothing |
+| `POST /corrections/preview` | | Returns a correction's impact report and its `questions_edition`, and changes nothing |
 | `POST /corrections` | | Makes the correction, and returns its impact report |
 | `GET /corrections?question_id=`, `/corrections/:id` | | Lists past corrections, or shows one's report again |
 | `GET /papers/:id/pending` | | Lists the `results` that are waiting to be published, with their `results_edition` |
@@ -112,6 +112,11 @@ A correction has a `question_id`, a `reason` and one of these:
 - `"kind": "withdraw"`
 - `"kind": "merge", "into": 7, "pairing": [2, 3, 1]`. The pairing has the survivor's choice for each
   of the duplicate's. Without it, choices are paired by their words.
+
+A preview's `questions_edition` covers the stem, choices, key and passage of the question, and of the
+survivor in a merge. Any correction may send it, and gets 409 `stale_questions` if it's out of date. A
+merge that gives a `pairing` has to send it, or gets 400. Every other refusal comes before those two,
+and a preview ignores the field.
 
 Throughout a merge, words are the same if they're equal in NFC once spaces, U+200B and U+FEFF are
 trimmed from their ends. Any other difference, including case, makes different words. Words that
@@ -198,6 +203,8 @@ The rest is **only tested**:
   and that a publication has the list that was confirmed. That each script's last published grade is
   found, and that a report counts those that are held (model.tests and holding.tests).
 - That a merge's check is given the words of both questions' earlier duplicates (merges.tests).
+- That a given pairing applies only to the questions as they were previewed, and that their edition
+  changes exactly when they do (previews.tests and races.tests).
 - That a paper is taken only with the booklet, boundaries and keys that were approved, whatever edits
   and corrections come in between (approval.tests).
 - That a renaming adds no mark and leaves the same scripts pending, and that past reports and

@@ -205,8 +205,8 @@ fn set_up_board(name: Str) -> Customer {
     board.merge(asked[0], asked[1], [1, 2]),
     board.withdraw(write_question(author, "{name} spare")),
   ] {
-    expect chief().post("/corrections/preview", body).status() == 200
-    expect board.apply(body).status() == 201
+    (previewed, made) = board.preview_and_apply(body)
+    expect previewed.status() == 200 and made.status() == 201
   }
 
   Customer {

@@ -192,6 +192,14 @@ pub fn previewed(body: Str) -> Text { with_edition(body, questions_edition(body)
 
 pub fn apply(body: Str) -> Reply { chief().post("/corrections", body) }
 
+// Returns both replies. The correction has its preview's edition, unless that was refused.
+pub fn preview_and_apply(body: Str) -> (Reply, Reply) {
+  seen = preview(body)
+  if seen.status() != 200 { return (seen, apply(body)) }
+  made = apply(with_edition(body, seen.text_at("questions_edition")))
+  (seen, made)
+}
+
 // All of a script's marks, oldest first.
 pub fn history(script: Int) -> List<Text> {
   view = json.parse(chief().get("/scripts/{script}").body)

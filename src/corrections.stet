@@ -1,7 +1,9 @@
 // The chief examiner's corrections.
+import codec
 import error
 import format
 import json { Json }
+import sha256
 import sql { Row }
 import server/db { Tx }
 import server/http { Created, Staff }
@@ -33,7 +35,12 @@ data AskedMerge { into: QuestionId, pairing: List<Int>? = none }
 type Asked = rekey(NewKey) | withdraw | merge(AskedMerge)
 Asked is Json { tag = :member("kind") }
 
-data Proposal is Json { question_id: QuestionId, reason: Reason, asked: format.Flat<Asked> }
+data Proposal is Json {
+  question_id: QuestionId,
+  reason: Reason,
+  asked: format.Flat<Asked>,
+  questions_edition: Text? = none,
+}
 
 // Returns the change, unless it can't be made to the question as that now stands.
 fn vet(chief: Chief, edit tx: Tx, proposal: Proposal) -> Change {
@@ -82,14 +89,49 @@ fn merge_refusal(mismatch: Mismatch) -> error.Error {
   }
 }
 
-data Preview is Json { papers: List<Touched> }
+// The title and the text are its passage's.
+data Content is Json, Row {
+  stem: Text,
+  choices: List<Text>,
+  key: Choice,
+  title: Text?,
+  text: Text?,
+}
+
+// It changes whenever the question reads differently, or the survivor does in a merge.
+fn edition_of(author: Author, edit tx: Tx, id: QuestionId, change: Change) -> Text {
+  ids: List<QuestionId> = if change is :merge(merge) { [id, merge.into] } else { [id] }
+  contents = tx.all<Content>("""
+    select question.stem, question.choices, question.key, passage.title, passage.text
+    from {author.questions()} left join {author.passages()} on passage.id = question.passage_id
+    where question.id = any({ids}) order by array_position({ids}::bigint[], question.id)
+    """)
+  codec.hex(sha256.sha256(json.encode(contents)))
+}
+
+// A pairing is only numbers, so it means nothing apart from the choices that were previewed.
+fn check_edition(author: Author, edit tx: Tx, proposal: Proposal, change: Change) {
+  if proposal.questions_edition is some(confirmed) {
+    if confirmed != edition_of(author, edit tx, proposal.question_id, change) {
+      fail error.conflict("A question has changed since that edition.", code: "stale_questions")
+    }
+  } else if proposal.asked.value is :merge(asked) and asked.pairing is not none {
+    refusal = error.bad_request("A merge that gives a pairing needs its preview's edition.")
+    fail error.with_field(refusal, "questions_edition")
+  }
+}
+
+data Preview is Json { questions_edition: Text, papers: List<Touched> }
 
 // It's a POST for the sake of its body. It only reads a snapshot, so it needs no turn.
 fn preview(staff: Staff<Bearer>, proposal: Proposal) -> Preview {
   chief = access.as_chief(staff)
   db.snapshot(tx => {
     change = vet(chief, edit tx, proposal)
-    Preview { papers: impact.plan(chief, edit tx, proposal.question_id, change).report }
+    Preview {
+      questions_edition: edition_of(chief.author(), edit tx, proposal.question_id, change),
+      papers: impact.plan(chief, edit tx, proposal.question_id, change).report,
+    }
   })
 }
 
@@ -113,6 +155,7 @@ pub Report is row_ids.Searchable { skip papers }
 fn correct(turn: ChiefsTurn, edit tx: Tx, proposal: Proposal) -> Created<Report> {
   chief = turn.chief
   change = vet(chief, edit tx, proposal)
+  check_edition(chief.author(), edit tx, proposal, change)
   id = proposal.question_id
   plan = impact.plan(chief, edit tx, id, change)
   correction = row.required(tx.execute_one<Correction>("""

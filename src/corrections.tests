@@ -1,8 +1,8 @@
 import keys
 import server/scenarios
 import ./board {
-  apply, history, capital, chief, key_letters, load, merge, new_paper, new_question, rekey,
-  report_lines, results, sat_paper, with_server, withdraw,
+  apply, history, capital, chief, key_letters, load, merge, new_paper, new_question, previewed,
+  rekey, report_lines, results, sat_paper, with_server, withdraw,
 }
 
 with scenarios, Keys, keys.KeyChecks = board.fake_keys()
@@ -117,7 +117,7 @@ test "a merge moves no grade, and later corrections reach the duplicate's past p
     set_up()
     survivor = new_question(["Nizza", "Paris", "Lyon"], 3)
     booklet = chief().get("/papers/1").json_at("booklet")
-    expect report_lines(apply(merge(1, survivor, [2, 3, 1]))) == [
+    expect report_lines(apply(previewed(merge(1, survivor, [2, 3, 1])))) == [
       "paper 1 rescored [1] of 3",
       "paper 2 rescored [2] of 2",
       "paper 3 question_replaced [1] of 0",
@@ -180,11 +180,11 @@ test "a merged question can't be corrected or set again, and its survivor can't 
 test "a merge can't turn Lyon into Nice by way of a translation" {
   with_server(() => {
     (french, italian) = (new_question(capital, 1), new_question(["Parigi", "Lione", "Nizza"], 1))
-    expect apply(merge(french, italian, [1, 2, 3])).status() == 201
+    expect apply(previewed(merge(french, italian, [1, 2, 3]))).status() == 201
 
     again = new_question(capital, 1)
     (duplicate, survivor) = each((italian, again), (again, italian))
     expect apply(merge(duplicate, survivor, [1, 3, 2])).status() == 409
-    expect apply(merge(duplicate, survivor, [1, 2, 3])).status() == 201
+    expect apply(previewed(merge(duplicate, survivor, [1, 2, 3]))).status() == 201
   })
 }

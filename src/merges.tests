@@ -39,7 +39,7 @@ test "an earlier duplicate's words are compared in the same way" {
   with_server(() => {
     board.capital_paper()
     survivor = new_question(["Paris.", "Lyon.", "Nice."], 1)
-    expect apply(merge(1, survivor, [1, 2, 3])).status() == 201
+    expect apply(board.previewed(merge(1, survivor, [1, 2, 3]))).status() == 201
 
     next = new_question(["Paris", "Nice ", "Lyon "], 1)
     expect_conflict(preview(merge(survivor, next, [1, 2, 3])), "unpaired")
@@ -97,7 +97,7 @@ test "however questions are merged, the same words always stand for the same cho
       for at, partner in pairing { merged.choices[partner - 1].add_all(duplicate.choices[at]) }
 
       body = merge(duplicate.id, merged.id, pairing)
-      (previewed, made) = (preview(body), apply(body))
+      (previewed, made) = board.preview_and_apply(body)
       if merged.is_unfair() {
         expect made.status() == 409 and made.text_at("code") == "unpaired"
         expect previewed.body == made.body

@@ -4,7 +4,7 @@ import json { Json }
 import keys
 import random
 import server/scenarios
-import ./board { apply, chief, report_lines, with_server }
+import ./board { chief, report_lines, with_server }
 
 with scenarios, Keys, keys.KeyChecks = board.fake_keys()
 
@@ -344,7 +344,7 @@ fn Model.try_fix(edit self, number: QuestionNumber, wanted: Fix) {
     }
   }
 
-  (preview, made) = (chief().post("/corrections/preview", body), apply(body))
+  (preview, made) = board.preview_and_apply(body)
   if not @allows(question, fix) {
     is_own = fix is :merge(into, _) and into == question and @answers.has(question)
     expect made.status() == if is_own { 400 } else { 409 }
