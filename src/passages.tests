@@ -14,3 +14,23 @@ test "an author edits a passage, and finds it again" {
     expect ann.put("/passages/99", `{"title":"Tides","text":"The moon"}`).status() == 404
   })
 }
+
+test "a merge locks its survivor's passage, and a preview or a refused merge doesn't" {
+  with_server(() => {
+    board.capital_paper()
+    al = hire("al", :author)
+    _ = al.post("/passages", `{"title":"Cities","text":"The capital is Paris"}`)
+    _ = al.post(
+      "/questions",
+      `{"stem":"Which?","choices":["Paris","Lyon","Nice"],"key":1,"passage_id":1}`,
+    )
+
+    expect board.preview(board.merge(1, 2)).status() == 200
+    expect board.apply(board.merge(1, 2, [1, 3, 2])).status() == 409
+    expect al.put("/passages/1", `{"title":"Cities","text":"It's Paris"}`).status() == 200
+
+    expect board.apply(board.merge(1, 2)).status() == 201
+    board.expect_conflict(al.put("/passages/1", `{"title":"Cities","text":"It's Lyon"}`), "locked")
+    expect al.get("/passages/1").json_at("is_locked") == "true"
+  })
+}

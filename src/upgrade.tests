@@ -147,3 +147,40 @@ test "two servers that upgrade at once reach every script between them" {
     expect test_db.rows("select id from script where spelling_number = 2").size == 511
   })
 }
+
+// Each question has a passage of its own. Question 1 was merged into 2, and later 2 into 3.
+// Question 4 has only had a new key.
+const earlier_merges: [Sql] = [
+  "insert into passage (title, text) select 'Tides', 'The moon' from generate_series(1, 4)",
+  """
+    insert into question (passage_id, stem, choices, key, is_locked)
+    select id, 'Which?', array['yes', 'no'], 1, true from passage order by id
+    """,
+  """
+    insert into correction (question_id, change, previous_key, reason, made_by) values
+      (1, '\{"kind":"merge","into":2,"pairing":[1,2]}', 1, 'An appeal', 1),
+      (2, '\{"kind":"merge","into":3,"pairing":[1,2]}', 1, 'An appeal', 1),
+      (4, '\{"kind":"rekey","key":1}', 2, 'An appeal', 1)
+    """,
+  "update question set merged_into = 2, pairing = array[1, 2] where id = 1",
+  "update question set merged_into = 3, pairing = array[1, 2] where id in (1, 2)",
+]
+
+test "an upgrade locks the passage of each past survivor, even one that was merged in its turn" {
+  test_db.run(
+    main.main,
+    database.Migrations.steps[..earlier_steps],
+    inserts: earlier_merges,
+    () => {
+      for passage in 1..=4 {
+        edited = chief().put("/passages/{passage}", `{"title":"Tides","text":"The sun"}`)
+        if passage is 2 | 3 {
+          board.expect_conflict(edited, "locked")
+          expect chief().get("/passages/{passage}").json_at("is_locked") == "true"
+        } else {
+          expect edited.status() == 200
+        }
+      }
+    },
+  )
+}
