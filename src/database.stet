@@ -545,5 +545,14 @@ pub Migrations is db.Schema {
           execute function name_keeps_a_first_script()
         """,
     ),
+    // The survivor itself is locked by duplicate_follows_survivor, and no lock can be undone.
+    db_rules.on_insert(
+      "merge_locks_the_survivors_passage",
+      "correction",
+      """
+        not exists (select 1 from question join passage on passage.id = question.passage_id
+          where question.id = (new.change ->> 'into')::bigint and not passage.is_locked)
+        """,
+    ),
   ]
 }

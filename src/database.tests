@@ -127,6 +127,24 @@ test "the database refuses to take a paper without locking what it printed" {
   })
 }
 
+test "the database refuses a merge that leaves its survivor or the passage unlocked" {
+  with_server(() => {
+    _ = chief().post("/passages", `{"title":"Tides","text":"The moon"}`)
+    _ = new_question(["a", "b"], 1)
+    _ = chief().post("/questions", `{"stem":"Which?","choices":["a","b"],"key":1,"passage_id":1}`)
+
+    merge: List<sql.Statement> = [
+      record(1, `{"kind":"merge","into":2,"pairing":[1,2]}`),
+      "update question set merged_into = 2, pairing = array[1, 2], is_locked = true where id = 1",
+    ]
+    survivor: sql.Statement = "update question set is_locked = true where id = 2"
+    passage: sql.Statement = "update passage set is_locked = true"
+    expect refusal(merge + [survivor]) == "merge_locks_the_survivors_passage"
+    expect refusal(merge + [passage]) == "duplicate_follows_survivor"
+    expect refusal(merge + [survivor, passage]) is none
+  })
+}
+
 test "the database refuses to delete a paper, a question or a passage" {
   with_server(() => {
     _ = chief().post("/passages", `{"title":"Tides","text":"The moon"}`)

@@ -180,6 +180,7 @@ fn Model.passages_on(self, exam: Exam) -> List<Int> {
 fn Model.edit_passage(edit self, passage: Int) {
   text = "{@passages[passage - 1]} and more"
   is_refused = @exams.any(exam => exam.is_taken and @passages_on(exam).has(passage))
+    or @merged_into.any((_, survivor) => @written(survivor).passage == passage)
   status = chief().put("/passages/{passage}", passage_body(text)).status()
   expect status == if is_refused { 409 } else { 200 }
   if not is_refused { @passages[passage - 1] = text }
@@ -611,6 +612,19 @@ test "the server agrees with the model while scripts are renamed between publica
       model.publish_around(number, publishing, (same, paper) => same.rename(paper, sitter, name))
     }
 
+    model.expect_same_as_server()
+  })
+}
+
+test "the server agrees with the model about which passages a merge locks" {
+  with_server(() => {
+    var model = starting_board(2, :usual)
+    for passage in [2, 3] {
+      model.add_question(Written { colors: [:red, :green], style: :deep, passage }, :red)
+    }
+
+    model.try_fix(each(1, 6, 7), :merge(each(1, 6, 7), :given))
+    for passage in 1..=3 { model.edit_passage(passage) }
     model.expect_same_as_server()
   })
 }
