@@ -34,6 +34,7 @@
 15. Renaming never changes a script's id, answers, marks or grades.
 16. A merge always pairs choices that have the same words, and a given pairing applies only to the
     questions as they were previewed.
+17. After a merge, nobody can reword the survivor or its passage.
 
 ## Other rules
 - A question has one key and is worth one mark. A wrong answer or a blank costs nothing.
@@ -56,8 +57,10 @@
 - Corrections treat a taken paper the same, open or not. Papers that were taken before opening was
   added are open.
 - Authors can't edit a question once it has been on a taken paper or part of any correction, nor a
-  passage once it has been on a taken paper. To reword one, write a new question, and have the chief
-  examiner merge the old one into it.
+  passage once it has been on a taken paper or a merge's survivor. To reword one, write a new
+  question, and have the chief examiner merge the old one into it.
+- A past survivor's passage is locked as it stood at the upgrade, even if that survivor has since been
+  merged into another. A merge doesn't lock the duplicate's passage.
 - A question keeps its number of choices while it's on a paper, and is on each paper at most once.
 - Saving a paper keeps the order of each question that's already on it, unless the request gives
   another. A newly added question with no order gets one that no other paper has, while any is left.

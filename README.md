@@ -28,6 +28,9 @@ upgraded database, and while it runs, any correction of its that would lower a p
 Likewise, stop a build that has no `/candidate` route before you rename a script, since it would show
 the new name in past reports and publications. It won't start again either.
 
+The first start also locks the passages of past merges' survivors. From then on, a merge by an older
+build fails if it would leave one unlocked.
+
 In another shell with the same ADMIN_TOKEN, this sets a wrongly keyed question, and then corrects it:
 
     api() { curl -sS "127.0.0.1:8080$1" -H "Authorization: Bearer $ADMIN_TOKEN" ${2:+--json "$2"}; echo; }
@@ -111,7 +114,8 @@ A correction has a `question_id`, a `reason` and one of these:
 - `"kind": "rekey", "key": 1`
 - `"kind": "withdraw"`
 - `"kind": "merge", "into": 7, "pairing": [2, 3, 1]`. The pairing has the survivor's choice for each
-  of the duplicate's. Without it, choices are paired by their words.
+  of the duplicate's. Without it, choices are paired by their words. A merge locks the survivor
+  and its passage, so an edit of either gets 409 `locked`.
 
 A preview's `questions_edition` covers the stem, choices, key and passage of the question, and of the
 survivor in a merge. Any correction may send it, and gets 409 `stale_questions` if it's out of date. A
@@ -176,6 +180,8 @@ The **database checks** these at run time, whichever route writes (database.stet
 
 - Taking a paper locks its questions and passages. Its numbers and orders then never change, nor does
   locked wording. The paper itself can only be opened, which can't be undone or done earlier.
+- A merge locks its survivor and the survivor's passage. That an upgrade locks the passages of past
+  survivors is only tested (upgrade.tests).
 - A script is added only to an open paper. It's added or given another NFC name only if none there
   has that name. The server works out the NFC, which is only tested (candidates.tests, renaming.tests
   and upgrade.tests).

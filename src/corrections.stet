@@ -204,7 +204,13 @@ fn save_standing(author: Author, edit tx: Tx, standing: Standing) {
       where id = {standing.id}
       """)
 
-    // Rewording the survivor would spoil the pairing.
+    // The survivor's key marks the duplicate's candidates too, so neither it nor its passage may come
+    // to say something else.
     tx.must_change("update {author.questions()} set is_locked = true where id = {survivor}")
+    tx.execute("""
+      update {author.passages()} set is_locked = true
+      where id = (select question.passage_id from {author.questions()} where question.id = {survivor})
+        and not is_locked
+      """)
   }
 }

@@ -554,5 +554,15 @@ pub Migrations is db.Schema {
           where question.id = (new.change ->> 'into')::bigint and not passage.is_locked)
         """,
     ),
+    // It goes by the corrections, since merged_into skips a survivor that was merged in its turn.
+    db.step(
+      "lock_past_survivors_passages",
+      """
+        update passage set is_locked = true
+        where not is_locked and id in (
+          select question.passage_id
+          from correction join question on question.id = (correction.change ->> 'into')::bigint)
+        """,
+    ),
   ]
 }

@@ -41,7 +41,7 @@ fn edit_passage(turn: AuthorsTurn, edit tx: Tx, id: PassageId, draft: Draft) -> 
   author = turn.author
   before = show_passage(author, edit tx, id)
   if before.is_locked {
-    fail error.conflict("That passage is on a paper that has been taken.", code: "locked")
+    fail error.conflict("A taken paper or a merge has locked that passage.", code: "locked")
   }
 
   after = Passage { ..before, title: draft.title, text: draft.text }
