@@ -156,6 +156,37 @@ test "however many writes wait for a correction, every other route still answers
   })
 }
 
+const new_passage: Str = `{"title":"Tides","text":"The moon"}`
+
+test "with four connections, a correction holds up neither a read nor the ending of a token" {
+  board.with_pool(4, () => {
+    board.capital_paper()
+    al = hire("al", :author)
+    statuses = board.behind_a_stalled(
+      () => board.apply(board.rekey(1, 2)),
+      () => tasks.map_index(12, _ => al.post("/passages", new_passage).status()),
+      () => {
+        expect chief().get("/scripts/1").status() == 200
+        expect chief().post("/accounts/2/token", "").status() == 201
+      },
+    )
+    expect statuses == List.filled(12, 401)
+  })
+}
+
+test "a chief examiner's token can be ended during their own correction, which still finishes" {
+  with_server(() => {
+    board.capital_paper()
+    di = hire("di", :chief)
+    next = board.behind_a_stalled(
+      () => di.post("/corrections", board.rekey(1, 2)),
+      () => di.post("/corrections", board.withdraw(1)),
+      () => { expect chief().post("/accounts/2/token", "").status() == 201 },
+    )
+    expect next.status() == 401
+  })
+}
+
 // It finds the routes by itself, so it covers those that are added later.
 test "no route lets an author or a scorer go beyond their role" {
   set_time_limit(10m)

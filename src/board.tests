@@ -2,7 +2,7 @@
 import json
 import keys { FakeKeys }
 import tasks
-import server/db { Schema }
+import server/db { Db, Schema }
 import server/scenarios { Reply, TestClient, as_user }
 import server/test_db
 import ./access { Role }
@@ -17,6 +17,10 @@ pub fn fake_keys() -> FakeKeys {
 }
 
 pub fn with_server(scene: fn()) { test_db.run(main.main, database.Migrations.steps, scene) }
+
+pub fn with_pool(connections: Int, scene: fn()) {
+  test_db.run(main.main, database.Migrations.steps, settings: ["SQL_POOL={connections}"], scene)
+}
 
 pub fn with_token(name: Str, token: Str) -> TestClient {
   as_user(name).with_header("authorization", "Bearer {token}")
@@ -305,5 +309,44 @@ pub fn behind_a_correction<T: Owned>(waiting: concurrent fn() -> T, meanwhile: f
 
   scenarios.set_peer("sql", :ok)
   expect finished_at < corrected_at
+  outcome
+}
+
+// Sends a correction or a publication, and stops it at its last insert, by when it has all of its
+// locks. `waiting` then queues up behind it, and `meanwhile` has to finish before it's let go.
+pub fn behind_a_stalled<T: Owned>(
+  long_write: concurrent fn() -> Reply,
+  waiting: concurrent fn() -> T,
+  meanwhile: fn(),
+) -> T {
+  scenarios.set_peer("sql", :slow(round_trip))
+  released_at = Clock.now() + round_trip * 350
+  (finished_at, outcome, written_at, _) = tasks.all(
+    () => {
+      scenarios.wait(round_trip * 120)
+      meanwhile()
+      Clock.now()
+    },
+    () => {
+      scenarios.wait(round_trip * 70)
+      waiting()
+    },
+    () => {
+      scenarios.wait(round_trip * 15)
+      expect long_write().status() == 201
+      Clock.now()
+    },
+    () => {
+      with db.Pool = db.new_pool(), Db = test_db.of_scene() {
+        db.read_committed(tx => {
+          tx.execute("lock table touched_paper, published_result in share mode")
+          while Clock.now() < released_at { _ = tx.one<Int>("select 1") }
+        })
+      }
+    },
+  )
+
+  scenarios.set_peer("sql", :ok)
+  expect finished_at < released_at <= written_at
   outcome
 }
