@@ -1,9 +1,12 @@
 import json
 import tasks
 import server/access_test { Customer }
+import server/db { Schema }
 import server/scenarios { TestClient, anonymous }
 import server/test_db
 import ./board { capital, chief, hire, with_server }
+import ./database
+import ./main
 
 with scenarios, Keys, KeyChecks = board.fake_keys()
 
@@ -184,6 +187,49 @@ test "a chief examiner's token can be ended during their own correction, which s
       () => { expect chief().post("/accounts/2/token", "").status() == 201 },
     )
     expect next.status() == 401
+  })
+}
+
+const least_pool = 5
+
+// The accounts are those of whoever made the long write, of those who wait, and of the admin.
+test "at any SQL_POOL, no read and no write to an account waits for a correction or a publication" {
+  set_time_limit(2m)
+  board.with_pool(each(least_pool, least_pool + 1, 16), () => {
+    (maker, waiter) = (hire("di", :chief), hire("ed", :chief))
+    writes = writes_to_the_bank()
+    (path, body) = each(
+      ("/corrections", board.rekey(1, 2)),
+      ("/corrections", board.withdraw(1)),
+      ("/corrections", board.merge(1, board.new_question(capital, 1))),
+      ("/papers/1/publish", board.confirmation(board.results_edition(1))),
+    )
+
+    statuses = board.behind_a_stalled(
+      () => maker.post(path, body),
+      () => tasks.map(writes, write => waiter.call(write.0, write.1, write.2).status()),
+      () => {
+        for (method, route, _) in routes {
+          if method == "GET" { expect chief().get(route).status() is 200 | 404 }
+        }
+
+        expect board.preview(board.withdraw(1)).status() == 200
+        expect chief().post("/accounts", `{"name":"flo","role":"chief"}`).status() == 201
+        for id in 1..=3 {
+          expect chief().post("/accounts/{id}/token", "").status() == 201
+        }
+      },
+    )
+    expect statuses == List.filled(writes.size, 401)
+  })
+}
+
+test "the server won't start with fewer connections than that, and says how many it needs" {
+  settings = "SQL_POOL={each(0..least_pool)}"
+  test_db.run(main.main, database.Migrations.steps, autostart: false, settings: [settings], () => {
+    server = scenarios.start_command("")
+    expect server.wait_for_exit(10s) == 2
+    expect server.stderr().contains("SQL_POOL") and server.stderr().contains(" {least_pool} ")
   })
 }
 

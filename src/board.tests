@@ -314,16 +314,17 @@ pub fn behind_a_correction<T: Owned>(waiting: concurrent fn() -> T, meanwhile: f
 
 // Sends a correction or a publication, and stops it at its last insert, by when it has all of its
 // locks. `waiting` then queues up behind it, and `meanwhile` has to finish before it's let go.
+// That's within 3 s, after which the server's library refuses a queued one of those two (NOTES.md).
 pub fn behind_a_stalled<T: Owned>(
   long_write: concurrent fn() -> Reply,
   waiting: concurrent fn() -> T,
   meanwhile: fn(),
 ) -> T {
   scenarios.set_peer("sql", :slow(round_trip))
-  released_at = Clock.now() + round_trip * 350
+  released_at = Clock.now() + round_trip * 280
   (finished_at, outcome, written_at, _) = tasks.all(
     () => {
-      scenarios.wait(round_trip * 120)
+      scenarios.wait(round_trip * 100)
       meanwhile()
       Clock.now()
     },
