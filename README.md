@@ -16,7 +16,8 @@ database:
 
 `stet release` writes the program to out/. It reads ADMIN_TOKEN, DATABASE_URL, and optionally HOST,
 PORT and HOSTS (the names that it answers to). ADMIN_TOKEN signs in the first chief examiner.
-SQL_POOL is how many connections it opens (16), of which writes to the bank may use half.
+SQL_POOL is how many connections it opens (16), of which writes to the bank may use half. It has to be
+at least 5, or the server won't start, and Postgres has to allow that many for each copy of the server.
 
 To upgrade from a build that has no `/open` route, stop that build first, since it shows scorers
 every taken paper. It won't start again. The first start then records each stored name's NFC before it

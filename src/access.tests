@@ -159,10 +159,11 @@ test "however many writes wait for a correction, every other route still answers
   })
 }
 
+const least_pool = 5
 const new_passage: Str = `{"title":"Tides","text":"The moon"}`
 
-test "with four connections, a correction holds up neither a read nor the ending of a token" {
-  board.with_pool(4, () => {
+test "with the least pool, a correction holds up neither a read nor the ending of a token" {
+  board.with_pool(least_pool, () => {
     board.capital_paper()
     al = hire("al", :author)
     statuses = board.behind_a_stalled(
@@ -189,8 +190,6 @@ test "a chief examiner's token can be ended during their own correction, which s
     expect next.status() == 401
   })
 }
-
-const least_pool = 5
 
 // The accounts are those of whoever made the long write, of those who wait, and of the admin.
 test "at any SQL_POOL, no read and no write to an account waits for a correction or a publication" {
@@ -224,7 +223,7 @@ test "at any SQL_POOL, no read and no write to an account waits for a correction
   })
 }
 
-test "the server won't start with fewer connections than that, and says how many it needs" {
+test "the server won't start with less than the least pool, and says what that is" {
   settings = "SQL_POOL={each(0..least_pool)}"
   test_db.run(main.main, database.Migrations.steps, autostart: false, settings: [settings], () => {
     server = scenarios.start_command("")

@@ -51,8 +51,8 @@ fn main() {
 
   // That's for a batch of scripts. The queue can't read a body ahead if its route raises the limit.
   http_config = http.Config { max_body: 8 << 20, staff_role: Int(Role.chief) }
-  connections = settings.int("SQL_POOL", min: 1) else 16
-  queue = WriteQueue { most_at_once: max(connections / 2, 1), max_body: http_config.max_body }
+  connections = settings.int("SQL_POOL", min: write_queue.least_connections, max: 256) else 16
+  queue = WriteQueue { most_at_once: connections / 2, max_body: http_config.max_body }
 
   // Check the settings first, since a migration can't be undone.
   http_config.validate(host)

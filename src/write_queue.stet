@@ -5,6 +5,10 @@ import server/http
 import server/slots
 import ./access { Bearer }
 
+// Writes may have half, and the library keeps two for statements outside a transaction. Most reads
+// are transactions, as is the ending of a token, so with fewer than this they could be left none.
+pub const least_connections = 5
+
 // `most_at_once` writes may have a connection, and `max_body` is the largest that any route takes.
 pub data WriteQueue { most_at_once: Int, max_body: Size }
 
