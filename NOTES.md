@@ -35,6 +35,7 @@
 16. A merge always pairs choices that have the same words, and a given pairing applies only to the
     questions as they were previewed.
 17. After a merge, nobody can reword the survivor or its passage.
+18. Reads and the ending of a token never wait for a correction.
 
 ## Other rules
 - A question has one key and is worth one mark. A wrong answer or a blank costs nothing.
@@ -87,6 +88,9 @@
 - Other writes to the bank wait while a correction or a publication runs, but reads, previews and
   writes to accounts go on. A write may queue for 30 seconds, and then has 30 more, or 10 minutes if
   it's one of those two. One that runs out of time as it waits gets 503, and changes nothing.
+- A write only queues once half of SQL_POOL are waiting or running. After about 3 seconds there, the
+  server's library may refuse it with that 503 too. It does that to a correction or a publication, and
+  to other writes if hundreds are queued.
 - A shutdown waits about 9 seconds for a correction or a publication, and then undoes it.
 - Only changing its setting ends ADMIN_TOKEN. A new token for the first account doesn't.
 - Nothing is ever deleted.

@@ -223,6 +223,9 @@ The rest is **only tested**:
   saving a paper keeps its orders (papers.tests).
 - Who may use each route, including any that's added later, and that a write is refused if its token
   is ended while it waits. Writes that wait hold up no other route (access.tests).
+- That no read, preview or write to an account waits for a correction or a publication, from the least
+  SQL_POOL up, even to end the token that it was sent with (access.tests). They do share connections
+  with each other, so slow previews or reports can hold them up if the pool is small.
 - That a scorer's replies don't depend on a paper that isn't open or on a key, nor an author's on the
   candidates or on a publication. Each scene is played with two versions of the secret, and the
   replies are compared byte for byte (privacy.tests). That leaves out timing, and what NOTES.md says

@@ -564,5 +564,14 @@ pub Migrations is db.Schema {
           from correction join question on question.id = (correction.change ->> 'into')::bigint)
         """,
     ),
+    // A correction or a publication locks the keys of the account in its made_by until it commits.
+    // Postgres counts any column with a unique index as a key, unless the index is partial.
+    db.step(
+      "token_is_not_a_key",
+      """
+        alter table account drop constraint account_token_hash_key;
+        create unique index account_token_hash_key on account (token_hash) where token_hash is not null
+        """,
+    ),
   ]
 }
