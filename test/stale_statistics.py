@@ -46,32 +46,50 @@ def counted(scripts, method, path, body=None):
     return reply
 
 
-def sit_papers():
-    """Returns the questions that they all have, and the papers."""
-    question = {"stem": "Which?", "choices": ["w", "x", "y", "z"], "key": 1}
+def sit_papers(questions, count):
     with running():
-        for table in TABLES:
-            sql(f"alter table {table} set (autovacuum_enabled = false)")
-        questions = [call("POST", "/questions", question)["id"] for _ in range(4)]
-        papers = [take_paper(questions)[0] for _ in range(PAPERS)]
+        papers = [take_paper(questions)[0] for _ in range(count)]
         for paper in papers:
             scripts = [{"candidate": str(n), "answers": rng.choices("ABCD", k=4)} for n in range(CANDIDATES)]
             for at in range(0, CANDIDATES, 2_000):
                 call("POST", f"/papers/{paper}/scripts", {"scripts": scripts[at : at + 2_000]})
-    return questions, papers
+    return papers
 
 
-def rekey(question):
-    return {"kind": "rekey", "question_id": question, "key": 2, "reason": "An appeal"}
+def correct_and_publish(question, papers):
+    """Sends each request that reads many scripts, and reads back what it made straight away."""
+    scripts = len(papers) * CANDIDATES
+    correction = {"kind": "rekey", "question_id": question, "key": 2, "reason": "An appeal"}
+    counted(scripts, "POST", "/corrections/preview", correction)
+    made = counted(scripts, "POST", "/corrections", correction)
+    assert counted(scripts, "GET", f"/corrections/{made['correction']['id']}") == made
+
+    path = f"/papers/{papers[-1]}"
+    counted(CANDIDATES, "GET", path + "/scripts?limit=1000")
+    confirmed = {"results_edition": counted(CANDIDATES, "GET", path + "/pending")["results_edition"]}
+    made = counted(CANDIDATES, "POST", path + "/publish", confirmed)
+    assert counted(CANDIDATES, "GET", f"/publications/{made['id']}") == made
 
 
-def report_just_after_its_correction():
-    questions, papers = sit_papers()
+def main():
     with running():
-        call("POST", "/corrections", rekey(questions[0]))
-        analyze()
-        made = call("POST", "/corrections", rekey(questions[1]))
-    assert counted(PAPERS * CANDIDATES, "GET", f"/corrections/{made['correction']['id']}") == made
+        question = {"stem": "Which?", "choices": ["w", "x", "y", "z"], "key": 1}
+        questions = [call("POST", "/questions", question)["id"] for _ in range(4)]
+    for table in TABLES:
+        sql(f"alter table {table} set (autovacuum_enabled = false)")
+
+    print("With no statistics")
+    papers = sit_papers(questions, PAPERS // 2)
+    correct_and_publish(questions[0], papers)
+
+    print("With statistics from before half of the papers")
+    analyze()
+    papers += sit_papers(questions, PAPERS // 2)
+    correct_and_publish(questions[1], papers)
+
+    print("With statistics from just before the correction")
+    analyze()
+    correct_and_publish(questions[2], papers)
 
 
-report_just_after_its_correction()
+main()
