@@ -278,9 +278,12 @@ Marks is tables.Shared { name = "mark" }
 pub fn Scorer.scripts(self) -> Writable<Scripts, Everyone> { Scripts.rows() }
 pub fn Scorer.marks(self) -> Writable<Marks, Everyone> { Marks.rows() }
 
-pub fn Scorer.marked_scripts(self, paper_id: PaperId) -> Rows<Marked> {
+data MarkedOnPaper is Row { paper_id: PaperId, marked: Marked }
+
+fn all_marked_scripts() -> Rows<MarkedOnPaper> {
   """
-    select script.id, script.candidate, script.picks, latest.*, published.grade as published_grade
+    select script.id, script.paper_id, script.candidate, script.picks, latest.*,
+      published.grade as published_grade
     from {Scripts.rows()} cross join lateral (
       select mark.version, mark.marks, mark.out_of, mark.grade, mark.is_held, mark.earned_grade
       from {Marks.rows()} where mark.script_id = script.id order by mark.version desc limit 1) latest
@@ -288,8 +291,27 @@ pub fn Scorer.marked_scripts(self, paper_id: PaperId) -> Rows<Marked> {
       select published_result.grade from {PublishedResults.rows()}
       where published_result.script_id = script.id
       order by published_result.publication_id desc limit 1) published on true
-    where script.paper_id = {paper_id}
     """
+}
+
+pub fn Scorer.marked_scripts(self, paper_id: PaperId) -> Rows<Marked> {
+  "select * from {all_marked_scripts()} marked where paper_id = {paper_id}"
+}
+
+// Only script_by_paper has this order. Given `paper_id =`, Postgres would go by the ids of all
+// papers' scripts whenever its statistics knew of only a few papers.
+pub fn Scorer.marked_scripts_after(
+  self,
+  edit tx: Tx,
+  paper_id: PaperId,
+  last_id: ScriptId,
+  limit: Size,
+) -> List<Marked> {
+  tx.all<Marked>("""
+    select * from {all_marked_scripts()} marked
+    where (paper_id, id) > ({paper_id}, {last_id}) and paper_id <= {paper_id}
+    order by paper_id, id limit {limit}
+    """)
 }
 
 // An upgrade runs before the server has any caller.

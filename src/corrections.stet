@@ -204,8 +204,8 @@ fn save_standing(author: Author, edit tx: Tx, standing: Standing) {
       where id = {standing.id}
       """)
 
-    // The survivor's key marks the duplicate's candidates too, so neither it nor its passage may come
-    // to say something else.
+    // The survivor's key marks the duplicate's candidates too, so neither it nor its passage may
+    // come to say something else.
     tx.must_change("update {author.questions()} set is_locked = true where id = {survivor}")
     tx.execute("""
       update {author.passages()} set is_locked = true

@@ -8,7 +8,7 @@ import ./access { Chief, PaperId, QuestionId, ScriptId }
 import ./changes { Change, Slot, Standing }
 import ./marking { Scheme }
 import ./papers { Paper }
-import ./rescoring { GradeMove, Marked, NextMark }
+import ./rescoring { GradeMove, NextMark }
 
 // A paper that has been taken is always rescored. The others are what happens to a future one.
 pub type Effect = rescored | rekeyed | question_removed | question_replaced
@@ -102,10 +102,7 @@ fn Plan.rescore(edit self, chief: Chief, edit tx: Tx, paper: Paper, is_published
   scheme = Scheme { keys, boundaries: paper.boundaries.value }
   var candidates = 0, held = 0, grade_moves = List<GradeMove>(), last_id = ScriptId(0)
   loop {
-    scripts = tx.all<Marked>("""
-      select * from {scorer.marked_scripts(paper.id)} marked
-      where id > {last_id} order by id limit {scripts_per_read}
-      """)
+    scripts = scorer.marked_scripts_after(edit tx, paper.id, last_id, scripts_per_read)
     last_id = (scripts.last() else break).id
     rescored = rescoring.rescore(scheme, scripts)
     candidates += scripts.size

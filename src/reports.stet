@@ -32,6 +32,8 @@ fn show_report(chief: Chief, edit tx: Tx, id: CorrectionId) -> Report {
     where correction_id = {id} order by paper_id
     """)
 
+  // Postgres would compile each paper's statement afresh, which can take longer than running it.
+  _ = tx.one<Text>("select set_config('jit', 'off', true)")
   former_names = chief.names_at(edit tx, :correction(id))
   var papers = List<Touched>()
   for summary in summaries {
@@ -56,6 +58,9 @@ data MoveRow is Row {
 }
 
 // Marks are never changed, so the scripts' histories say whose grade a correction moved.
+//
+// The limits make Postgres look up each script's marks. With a join it would start from all of a
+// new correction's marks for every paper, since its statistics say that there are none.
 fn grade_moves(
   chief: Chief,
   edit tx: Tx,
@@ -65,16 +70,18 @@ fn grade_moves(
 ) -> List<GradeMove> {
   scorer = chief.scorer()
   rows = tx.all<MoveRow>("""
-    select mark.script_id, script.candidate, mark.marks, mark.out_of, mark.grade, mark.is_held,
-      mark.earned_grade, earlier.*
-    from {scorer.scripts()} join {scorer.marks()} on mark.script_id = script.id
-    cross join lateral (select mark.version - 1 as version) wanted
+    select script.id as script_id, script.candidate, given.*, earlier.*
+    from {scorer.scripts()}
+    cross join lateral (
+      select mark.version, mark.marks, mark.out_of, mark.grade, mark.is_held, mark.earned_grade
+      from {scorer.marks()} where mark.script_id = script.id and mark.correction_id = {id}
+      order by mark.version desc limit 1) given
     cross join lateral (
       select mark.marks as old_marks, mark.out_of as old_out_of, mark.grade as old_grade,
         mark.is_held as old_is_held, mark.earned_grade as old_earned_grade
-      from {scorer.marks()} where mark.script_id = script.id and mark.version = wanted.version) earlier
-    where script.paper_id = {paper_id} and mark.correction_id = {id}
-      and mark.grade is distinct from earlier.old_grade
+      from {scorer.marks()} where mark.script_id = script.id and mark.version = given.version - 1
+      limit 1) earlier
+    where script.paper_id = {paper_id} and given.grade is distinct from earlier.old_grade
     order by script.id
     """)
 
