@@ -1,7 +1,7 @@
 #!/usr/bin/env python3
 """Runs the built server on the largest requests that it allows, and then on a large rescoring.
 
-CANDIDATES sets how many sit each of that rescoring's five papers.
+CANDIDATES sets how many sit each of that rescoring's five papers, and MERGES how long a chain is.
 """
 import os
 import random
@@ -15,6 +15,7 @@ from concurrent.futures import ThreadPoolExecutor
 from built_server import TOKEN, call, running, take_paper
 
 CANDIDATES = int(os.environ.get("CANDIDATES", 4000))
+MERGES = int(os.environ.get("MERGES", 30))
 rng = random.Random(1)
 
 
@@ -52,6 +53,26 @@ def largest_requests():
     reads += ["/papers", f"/papers/{paper}/scheme", f"/papers/{paper}/scripts", first]
     for path in reads:
         call("GET", path, timed=True)
+
+
+def largest_merges():
+    """Each survivor has new words, so the last has all of the others' to be compared with."""
+
+    def write_question():
+        passage = call("POST", "/passages", {"title": words(200), "text": words(50_000)})
+        choices = ["e\u0301" * 330 + words(9) + " " for _ in range(26)]
+        question = {"stem": words(10_000), "choices": choices, "key": 26, "passage_id": passage["id"]}
+        return call("POST", "/questions", question)
+
+    duplicate = write_question()
+    for number in range(1, MERGES + 1):
+        survivor, is_last = write_question(), number == MERGES
+        merge = {"kind": "merge", "question_id": duplicate["id"], "into": survivor["id"], "reason": "Reworded"}
+        merge["pairing"] = list(range(1, 27))
+        edition = call("POST", "/corrections/preview", merge, is_last)["questions_edition"]
+        call("POST", "/corrections", {**merge, "questions_edition": edition}, is_last)
+        duplicate = survivor
+    assert call("GET", f"/passages/{survivor['passage_id']}")["is_locked"]
 
 
 def grade(picks, keys):
@@ -134,5 +155,6 @@ def write_beside_stalled_uploads():
 
 with running():
     largest_requests()
+    largest_merges()
     large_rescoring()
     write_beside_stalled_uploads()
