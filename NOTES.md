@@ -1,12 +1,7 @@
 # Notes
 
 ## Open questions about the spec
-- **Should a past report or publication show a mended name?** Here it keeps the name that the script
-  had when it was made, since rules 6 and 13 say that it reads the same ever after. Its `script_id`
-  leads to the current name.
-- **May a script be respelt while another on its paper has the same name?** That only arises for
-  scripts from before names were compared in NFC. Here it gets 409 `already_loaded`, though sending
-  exactly the name that it has succeeds.
+None.
 
 ## Rules that must always hold
 1. My recorded answer is the choice that I picked, however my paper was shuffled, and whatever is
@@ -83,6 +78,8 @@
   even if one candidate has several or a name would now be refused. Such a candidate's name is free
   only once all of their scripts have been renamed. A name that would now be refused gets 400 in a
   renaming, even of the script that has it.
+- Such a script can't be respelt while another on its paper has the same name. That gets 409
+  `already_loaded`, though sending exactly the name that it has succeeds.
 - Scorers may infer an open paper's keys from marks, even keys that are reused. They may also infer
   that hidden papers exist, from gaps in ids and from drawn orders.
 - Other writes to the bank wait while a correction or a publication runs, but reads, previews and
