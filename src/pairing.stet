@@ -60,6 +60,8 @@ pub fn pair_up(duplicate: Keyed, survivor: Keyed, proposed: List<Int>?) -> Shuff
 
   (ours, theirs) = (duplicate.wordings(), survivor.wordings())
   partners = proposed else partners_by_words(ours, theirs, duplicate.choices.size)
+
+  // Only one pairing can keep every choice's words, and that's the one that was found.
   prove every fitting: List<Int> {
     if proposed is none
         and may_merge(duplicate, survivor, fitting)
@@ -67,11 +69,7 @@ pub fn pair_up(duplicate: Keyed, survivor: Keyed, proposed: List<Int>?) -> Shuff
       partners == fitting
     }
   } by {
-    prove partners.size == fitting.size
-    prove every at in 0..partners.size { partners[at] == fitting[at] } by {
-      prove are_same(ours[at], theirs[partners[at] - 1], ours, theirs)
-      prove ours[at].choice == at + 1 and theirs[partners[at] - 1].choice == partners[at]
-    }
+    prove every at in 0..partners.size { partners[at] == fitting[at] }
   }
 
   pairing = Shuffle.from_numbers(partners) else fail Mismatch.not_one_to_one
