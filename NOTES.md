@@ -78,7 +78,7 @@ None.
   even if one candidate has several or a name would now be refused. Such a candidate's name is free
   only once all of their scripts have been renamed. A name that would now be refused gets 400 in a
   renaming, even of the script that has it.
-- Such a script can't be respelt while another on its paper has the same name. That gets 409
+- One of those scripts can't be respelt while another on its paper has the same name. That gets 409
   `already_loaded`, though sending exactly the name that it has succeeds.
 - Scorers may infer an open paper's keys from marks, even keys that are reused. They may also infer
   that hidden papers exist, from gaps in ids and from drawn orders.

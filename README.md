@@ -233,8 +233,10 @@ The rest is **only tested**:
 - That a stored report's grade moves read the same later (model.tests). They're worked out from the
   marks, and the database would let direct SQL add a mark to a past correction.
 - That previews, corrections, reports and publications read only a few rows for each script, even
-  before Postgres's statistics have caught up (test/stale_statistics.py, which needs psql). A report
-  on a million scripts took 3 to 4 seconds to read, straight after its correction.
+  before Postgres's statistics have caught up (test/stale_statistics.py, which needs psql). That
+  leaves out statistics that know of just one paper, with which the database's own check of a
+  rescoring can scan all scripts for each paper. A report on a million scripts took 3 to 4 seconds to
+  read, straight after its correction.
 - The largest requests (the scripts in test/). On four cores, a correction that rescored a million
   scripts has taken from 20 seconds to a minute, depending on the machine. Publishing a million took
   20 to 30 seconds. The server then used 0.3 GB with short names, and 3.5 GB with the costliest.
