@@ -2,15 +2,9 @@
 import json { Json }
 import keys
 import server/scenarios
-import ./board { apply, chief, with_server }
+import ./board { apply, chief, expect_conflict, take_with, with_server }
 
 with scenarios, Keys, keys.KeyChecks = board.fake_keys()
-
-fn refusal_code(paper: Int, approval: Str) -> Text {
-  reply = board.take_with(paper, approval)
-  expect reply.status() == 409
-  reply.text_at("code")
-}
 
 test "a new pass mark needs approving again, but no reprint" {
   with_server(() => {
@@ -21,16 +15,16 @@ test "a new pass mark needs approving again, but no reprint" {
 
     saved = al.put("/papers/{paper}", board.example_body(5))
     expect board.edition(paper) == edition
-    expect refusal_code(paper, approved) == "stale_scheme"
+    expect_conflict(take_with(paper, approved), "stale_scheme")
     expect chief().get("/papers/{paper}").json_at("is_taken") == "false"
 
     scheme_edition = saved.text_at("scheme_edition")
     for (name, value) in [("edition", edition), ("scheme_edition", scheme_edition)] {
-      expect board.take_with(paper, json.object().put(name, value).finish()).status() == 400
+      expect take_with(paper, json.object().put(name, value).finish()).status() == 400
     }
 
     both = json.object().put("edition", edition).put("scheme_edition", scheme_edition).finish()
-    expect board.take_with(paper, both).status() == 204
+    expect take_with(paper, both).status() == 204
   })
 }
 
@@ -39,15 +33,17 @@ test "so does a new key, whether it's from an author or a correction" {
     (paper, al) = (board.example_paper(), board.hire("al", :author))
     (edition, first) = (board.edition(paper), board.approval(paper))
     expect al.put("/questions/1", board.question_body(board.capital, 2)).status() == 200
-    expect refusal_code(paper, first) == "stale_scheme" and board.edition(paper) == edition
+    expect_conflict(take_with(paper, first), "stale_scheme")
+    expect board.edition(paper) == edition
 
     second = board.approval(paper)
     expect apply(board.rekey(1, 3)).status() == 201
-    expect refusal_code(paper, second) == "stale_scheme" and board.edition(paper) == edition
+    expect_conflict(take_with(paper, second), "stale_scheme")
+    expect board.edition(paper) == edition
 
     retitled = board.example_body(50).replace("Geography", "Logic")
     expect al.put("/papers/{paper}", retitled).status() == 200
-    expect refusal_code(paper, second) == "stale_edition"
+    expect_conflict(take_with(paper, second), "stale_edition")
   })
 }
 
@@ -147,9 +143,9 @@ test "an approval stands exactly while the booklet, the boundaries and the keys 
         is_marked_alike = seen.boundaries == now.boundaries and seen.key_letters == now.key_letters
         expect (seen.scheme_edition == now.scheme_edition) == is_marked_alike
         if seen.booklet != now.booklet {
-          expect refusal_code(paper, seen.approval) == "stale_edition"
+          expect_conflict(take_with(paper, seen.approval), "stale_edition")
         } else if not is_marked_alike {
-          expect refusal_code(paper, seen.approval) == "stale_scheme"
+          expect_conflict(take_with(paper, seen.approval), "stale_scheme")
         } else {
           expect seen.approval == now.approval
         }

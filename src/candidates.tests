@@ -1,7 +1,7 @@
 // Which names are one candidate. The spellings are listed by hand, so nothing here normalizes text.
 import keys
 import server/scenarios
-import ./board { load, with_server }
+import ./board { expect_conflict, load, with_server }
 
 with scenarios, Keys, keys.KeyChecks = board.fake_keys()
 
@@ -45,7 +45,7 @@ test "each candidate gets one script, which any of their spellings finds" (
       if second?.row() == first.row() {
         expect reply.status() == 400
       } else if names.find_where(name => loaded_as.has(name.row())) is some(at) {
-        expect reply.status() == 409 and reply.text_at("code") == "already_loaded"
+        expect_conflict(reply, "already_loaded")
         expect reply.text_at("field") == "scripts[{at}].candidate"
       } else {
         expect reply.status() == 201
@@ -70,8 +70,7 @@ test "when two spellings of a candidate are loaded at once, only one is" {
     )
 
     winner = if replies[0].status() == 201 { 0 } else { 1 }
-    expect replies[1 - winner].status() == 409
-    expect replies[1 - winner].text_at("code") == "already_loaded"
+    expect_conflict(replies[1 - winner], "already_loaded")
     expect board.results(paper) == ["{spellings[winner]} 1/1 A"]
   })
 }

@@ -1,8 +1,8 @@
 import keys
 import server/scenarios
 import ./board {
-  apply, history, capital, chief, key_letters, load, merge, new_paper, new_question, previewed,
-  rekey, report_lines, results, sat_paper, with_server, withdraw,
+  apply, capital, chief, expect_conflict, history, key_letters, load, merge, new_paper,
+  new_question, previewed, rekey, report_lines, results, sat_paper, with_server, withdraw,
 }
 
 with scenarios, Keys, keys.KeyChecks = board.fake_keys()
@@ -46,7 +46,7 @@ test "a preview lists each paper and each grade that would move, and changes not
 test "a new key has to be another of a real question's choices" {
   with_server(() => {
     question = new_question(capital, 2)
-    expect chief().post("/corrections/preview", rekey(question, 2)).text_at("code") == "same_key"
+    expect_conflict(chief().post("/corrections/preview", rekey(question, 2)), "same_key")
     expect chief().post("/corrections/preview", rekey(question, 4)).text_at("field") == "key"
     expect chief().post("/corrections/preview", rekey(99, 1)).text_at("field") == "question_id"
   })
@@ -90,7 +90,7 @@ test "a withdrawn question can't be corrected or set again" {
   with_server(() => {
     question = new_question(capital, 1)
     _ = apply(withdraw(question))
-    expect apply(each(withdraw(question), rekey(question, 2))).text_at("code") == "withdrawn"
+    expect_conflict(apply(each(withdraw(question), rekey(question, 2))), "withdrawn")
     expect chief().post("/papers", board.paper_body([(question, [1, 2, 3])])).status() == 400
   })
 }
@@ -100,7 +100,7 @@ test "with every question withdrawn, a past paper has no grades and a future one
     set_up()
     for question in [1, 2] { _ = apply(withdraw(question)) }
     expect history(1) == ["1/2 B", "1/1 A", "0/0 none"]
-    expect board.take_with(3, board.approval(3)).text_at("code") == "empty"
+    expect_conflict(board.take_with(3, board.approval(3)), "empty")
   })
 }
 
@@ -153,12 +153,12 @@ test "a paper that had both duplicates keeps both if it was taken, and otherwise
 test "a merge is refused unless the choices pair up and the keys agree" {
   with_server(() => {
     survivor = new_question(capital, 1)
-    expect apply(merge(new_question(["Paris", "Lyon"], 1), survivor)).text_at("code") == "unpaired"
+    expect_conflict(apply(merge(new_question(["Paris", "Lyon"], 1), survivor)), "unpaired")
 
     reworded = new_question(["Lione", "Parigi", "Nizza"], 2)
-    expect apply(merge(reworded, survivor)).text_at("code") == "unpaired"
-    expect apply(merge(reworded, survivor, [2, 1, 2])).text_at("code") == "unpaired"
-    expect apply(merge(reworded, survivor, [1, 2, 3])).text_at("code") == "keys_disagree"
+    expect_conflict(apply(merge(reworded, survivor)), "unpaired")
+    expect_conflict(apply(merge(reworded, survivor, [2, 1, 2])), "unpaired")
+    expect_conflict(apply(merge(reworded, survivor, [1, 2, 3])), "keys_disagree")
     expect apply(merge(survivor, survivor)).status() == 400
     expect chief().get("/corrections").int_at("items.size") == 0
   })
@@ -169,7 +169,7 @@ test "a merged question can't be corrected or set again, and its survivor can't 
     (duplicate, survivor) = (new_question(capital, 1), new_question(capital, 1))
     expect apply(merge(duplicate, survivor)).status() == 201
     for body in [rekey(duplicate, 2), withdraw(duplicate), merge(survivor, duplicate)] {
-      expect apply(body).text_at("code") == "merged"
+      expect_conflict(apply(body), "merged")
     }
 
     expect chief().post("/papers", board.paper_body([(duplicate, [1, 2, 3])])).status() == 400

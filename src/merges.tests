@@ -99,7 +99,7 @@ test "however questions are merged, the same words always stand for the same cho
       body = merge(duplicate.id, merged.id, pairing)
       (previewed, made) = board.preview_and_apply(body)
       if merged.is_unfair() {
-        expect made.status() == 409 and made.text_at("code") == "unpaired"
+        expect_conflict(made, "unpaired")
         expect previewed.body == made.body
         bank.push(duplicate)
       } else {

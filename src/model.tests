@@ -4,7 +4,7 @@ import json { Json }
 import keys
 import random
 import server/scenarios
-import ./board { chief, report_lines, with_server }
+import ./board { chief, expect_conflict, report_lines, with_server }
 
 with scenarios, Keys, keys.KeyChecks = board.fake_keys()
 
@@ -409,7 +409,7 @@ fn Model.rename(edit self, paper: Int, sitter: u8, name_number: u8) {
   script = sitters[at].script
   reply = board.rename(script, name)
   if sitters.any(other => other.script != script and other.name == name) {
-    expect reply.status() == 409 and reply.text_at("code") == "already_loaded"
+    expect_conflict(reply, "already_loaded")
   } else {
     expect reply.status() == 200 and reply.body == chief().get("/scripts/{script}").body
     sitters[at].name = name

@@ -1,6 +1,6 @@
 import keys
 import server/scenarios
-import ./board { hire, with_server }
+import ./board { expect_conflict, hire, with_server }
 
 with scenarios, Keys, keys.KeyChecks = board.fake_keys()
 
@@ -30,7 +30,7 @@ test "a merge locks its survivor's passage, and a preview or a refused merge doe
     expect al.put("/passages/1", `{"title":"Cities","text":"It's Paris"}`).status() == 200
 
     expect board.apply(board.merge(1, 2)).status() == 201
-    board.expect_conflict(al.put("/passages/1", `{"title":"Cities","text":"It's Lyon"}`), "locked")
+    expect_conflict(al.put("/passages/1", `{"title":"Cities","text":"It's Lyon"}`), "locked")
     expect al.get("/passages/1").json_at("is_locked") == "true"
   })
 }

@@ -1,8 +1,8 @@
 import keys
 import server/scenarios
 import ./board {
-  capital, chief, hire, new_paper, new_question, paper_body, question_body, take_with, sat_paper,
-  with_server,
+  capital, chief, expect_conflict, hire, new_paper, new_question, paper_body, question_body,
+  sat_paper, take_with, with_server,
 }
 
 with scenarios, Keys, keys.KeyChecks = board.fake_keys()
@@ -43,9 +43,9 @@ test "a paper can't be taken in an edition that's out of date" {
     paper = new_paper([(question, [3, 1, 2])])
     stale = board.approval(paper)
     _ = chief().put("/questions/{question}", question_body(["Lyon", "Paris", "Nice"], 2))
-    expect take_with(paper, stale).text_at("code") == "stale_edition"
+    expect_conflict(take_with(paper, stale), "stale_edition")
     expect take_with(paper, board.approval(paper)).status() == 204
-    expect take_with(paper, board.approval(paper)).text_at("code") == "taken"
+    expect_conflict(take_with(paper, board.approval(paper)), "taken")
   })
 }
 
@@ -68,10 +68,9 @@ test "nothing that was printed on a taken paper can be edited" {
     question = chief().post("/questions", body).int_at("id")
     paper = sat_paper([(question, [2, 1])])
 
-    expect chief().put("/passages/1", passage).text_at("code") == "locked"
-    expect chief().put("/questions/{question}", body).text_at("code") == "locked"
-    expect chief().put("/papers/{paper}", paper_body([(question, [1, 2])])).text_at("code")
-      == "taken"
+    expect_conflict(chief().put("/passages/1", passage), "locked")
+    expect_conflict(chief().put("/questions/{question}", body), "locked")
+    expect_conflict(chief().put("/papers/{paper}", paper_body([(question, [1, 2])])), "taken")
     expect hire("sam", :scorer).get("/papers/{paper}").body == chief().get("/papers/{paper}").body
   })
 }
@@ -92,7 +91,7 @@ test "only the chief examiner opens a paper, just once, and scorers can then loa
     (paper, sam) = (board.example_paper(), hire("sam", :scorer))
     board.take_paper(paper)
     early = board.load(paper, ["ann BB"])
-    expect early.status() == 409 and early.text_at("code") == "not_open"
+    expect_conflict(early, "not_open")
     for client in [sam, hire("al", :author)] {
       expect client.post("/papers/{paper}/open", "").status() == 403
     }
@@ -101,7 +100,7 @@ test "only the chief examiner opens a paper, just once, and scorers can then loa
     expect chief().get("/papers/{paper}/scheme").json_at("paper.is_open") == "false"
     expect board.open(paper).status() == 204
     again = board.open(paper)
-    expect again.status() == 409 and again.text_at("code") == "already_open"
+    expect_conflict(again, "already_open")
 
     expect sam.get("/papers").json_at("items.0.is_open") == "true"
     expect sam.get("/papers/{paper}").json_at("is_open") == "true"
@@ -114,7 +113,7 @@ test "a paper is opened only after it's taken, and a withdrawal in between keeps
   with_server(() => {
     (paper, sam) = (board.example_paper(), hire("sam", :scorer))
     early = board.open(paper)
-    expect early.status() == 409 and early.text_at("code") == "not_taken"
+    expect_conflict(early, "not_taken")
 
     board.take_paper(paper)
     expect board.report_lines(board.apply(board.withdraw(1))) == ["paper 1 rescored [1] of 0"]

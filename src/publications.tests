@@ -1,15 +1,11 @@
 import keys
 import server/scenarios
 import ./board {
-  apply, chief, class_paper, hire, load, pending, publish, publish_with, rekey, result_lines,
-  results_edition, with_server,
+  apply, chief, class_paper, expect_conflict, hire, load, pending, publish, publish_with, rekey,
+  result_lines, results_edition, with_server,
 }
 
 with scenarios, Keys, keys.KeyChecks = board.fake_keys()
-
-fn expect_conflict(reply: scenarios.Reply, code: Str) {
-  expect reply.status() == 409 and reply.text_at("code") == code
-}
 
 test "the pending results are published once, and no mark is changed or added" {
   with_server(() => {

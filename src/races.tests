@@ -4,8 +4,8 @@ import tasks
 import server/scenarios
 import server/test_db
 import ./board {
-  apply, capital, chief, history, load, merge, new_question, rekey, results, sat_paper, with_server,
-  withdraw,
+  apply, capital, chief, expect_conflict, history, load, merge, new_question, rekey, results,
+  sat_paper, with_server, withdraw,
 }
 
 with scenarios, Keys, keys.KeyChecks = board.fake_keys()
@@ -370,7 +370,7 @@ test "a publication never has a name that's given while it runs" {
       expect chief().get("/publications/1").body == replies[0].body
       expect board.pending(paper).is_empty()
     } else {
-      expect replies[0].text_at("code") == "stale_results"
+      expect_conflict(replies[0], "stale_results")
       expect board.pending(paper)[0] == "anne none -> merit"
     }
   })

@@ -3,7 +3,9 @@ import keys
 import tasks
 import server/scenarios { Reply }
 import server/test_db
-import ./board { apply, chief, hire, load, pending, rekey, rename, results, search, with_server }
+import ./board {
+  apply, chief, expect_conflict, hire, load, pending, rekey, rename, results, search, with_server,
+}
 
 with scenarios, Keys, keys.KeyChecks = board.fake_keys()
 
@@ -20,10 +22,6 @@ fn with_two_scripts(scene: fn()) {
     expect board.class_paper(["Jon AAAB", "Jos\u{e9} ABAB"]) == paper
     scene()
   })
-}
-
-fn is_taken(reply: Reply) -> Bool {
-  reply.status() == 409 and reply.text_at("code") == "already_loaded"
 }
 
 test "a renamed script goes by its new name, and is otherwise as it was" {
@@ -45,10 +43,10 @@ test "a renamed script goes by its new name, and is otherwise as it was" {
 test "the new name is taken, and the old one is free for someone else" {
   with_two_scripts(() => {
     _ = rename(jon, "John")
-    expect is_taken(load(paper, ["John AAAA"]))
+    expect_conflict(load(paper, ["John AAAA"]), "already_loaded")
     expect load(paper, ["Jon BBBB"]).status() == 201
     expect results(paper) == ["John 3/4 merit", "{composed} 2/4 pass", "Jon 0/4 fail"]
-    expect is_taken(rename(jon, "Jon"))
+    expect_conflict(rename(jon, "Jon"), "already_loaded")
     expect rename(jon, "Johnny").status() == 200
   })
 }
@@ -56,7 +54,7 @@ test "the new name is taken, and the old one is free for someone else" {
 test "another script's name is refused in any spelling, but not in another case" {
   with_two_scripts(() => {
     before = test_db.read_rows()
-    for name in [composed, decomposed] { expect is_taken(rename(jon, name)) }
+    for name in [composed, decomposed] { expect_conflict(rename(jon, name), "already_loaded") }
     expect test_db.read_rows() == before and search(paper, "Jon") == ["Jon"]
     expect rename(jon, "jos\u{e9}").status() == 200
   })
@@ -137,7 +135,7 @@ test "results that were read before a pending script was renamed have to be conf
   with_two_scripts(() => {
     confirmed = board.results_edition(paper)
     _ = rename(jon, "John")
-    expect board.publish_with(paper, confirmed).text_at("code") == "stale_results"
+    expect_conflict(board.publish_with(paper, confirmed), "stale_results")
     expect board.result_lines(board.publish(paper))[0] == "John none -> merit"
   })
 }
@@ -174,7 +172,10 @@ fn ask_for_sam(request: Int) -> Reply {
 
 fn expect_one_sam(replies: [Reply]) {
   expect replies.count(reply => reply.status() is 200 | 201) == 1
-  expect replies.count(reply => is_taken(reply)) == replies.size - 1
+  for reply in replies {
+    if reply.status() is not (200 | 201) { expect_conflict(reply, "already_loaded") }
+  }
+
   expect search(paper, "Sam") == ["Sam"]
 }
 

@@ -2,7 +2,8 @@ import keys
 import tasks
 import server/scenarios
 import ./board {
-  capital, chief, hire, load, new_paper, new_question, results, sat_paper, with_server,
+  capital, chief, expect_conflict, hire, load, new_paper, new_question, results, sat_paper,
+  with_server,
 }
 
 with scenarios, Keys, keys.KeyChecks = board.fake_keys()
@@ -34,7 +35,7 @@ test "one bad script refuses its whole batch, and the reply says where" {
     expect results(paper).is_empty()
 
     expect load(paper, ["ann B"]).status() == 201
-    expect load(paper, ["bo B", "ann A"]).text_at("code") == "already_loaded"
+    expect_conflict(load(paper, ["bo B", "ann A"]), "already_loaded")
     expect results(paper) == ["ann 1/1 A"]
   })
 }
@@ -42,7 +43,7 @@ test "one bad script refuses its whole batch, and the reply says where" {
 test "a future paper takes no answers" {
   with_server(() => {
     paper = new_paper([(new_question(capital, 1), [3, 1, 2])])
-    expect load(paper, ["ann B"]).text_at("code") == "not_taken"
+    expect_conflict(load(paper, ["ann B"]), "not_taken")
   })
 }
 
@@ -67,8 +68,8 @@ test "a scorer who loses a race is told which candidate was already loaded" {
       (0, "scripts[0].candidate", "cy 0/1 U, ann 0/1 U")
     }
 
-    expect replies[1 - refused].status() == 201 and replies[refused].status() == 409
-    expect replies[refused].text_at("code") == "already_loaded"
+    expect replies[1 - refused].status() == 201
+    expect_conflict(replies[refused], "already_loaded")
     expect replies[refused].text_at("field") == field
     expect results(paper).join(", ") == marks
   })
@@ -95,7 +96,7 @@ test "two spellings of an accent are one candidate, who's shown as they were loa
     expect load(paper, ["Jose\u{301} BB"]).text_at("scripts.0.candidate") == "Jose\u{301}"
 
     again = load(paper, ["Jos\u{e9} BB"])
-    expect again.status() == 409 and again.text_at("code") == "already_loaded"
+    expect_conflict(again, "already_loaded")
     expect again.text_at("field") == "scripts[0].candidate"
     for name in ["Jose\u{301}", "Jos\u{e9}"] { expect board.search(paper, name) == ["Jose\u{301}"] }
 

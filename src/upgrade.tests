@@ -5,7 +5,7 @@ import tasks
 import server/db { Schema }
 import server/scenarios
 import server/test_db
-import ./board { chief, load, rename, search }
+import ./board { chief, expect_conflict, load, rename, search }
 import ./database
 import ./main
 
@@ -61,7 +61,7 @@ test "scripts from before the upgrade all stay, are found and rescored, and aren
     expect search(1, "\u{feff}ann") == ["\u{feff}ann"]
     for name in ["Zo\u{eb}", "Jos\u{e9}", "Jose\u{301}"] {
       refusal = load(1, ["{name} BB"])
-      expect refusal.status() == 409 and refusal.text_at("code") == "already_loaded"
+      expect_conflict(refusal, "already_loaded")
     }
 
     expect board.report_lines(board.apply(board.rekey(1, 2))) == [
@@ -87,13 +87,13 @@ test "a name with two scripts from before the upgrade is free only once both are
     (first, second) = each((1, 2), (2, 1))
     expect rename(first, "Joe").status() == 200
     for name in ["Joe", "Jos\u{e9}", "Jose\u{301}"] {
-      expect load(1, ["{name} BB"]).text_at("code") == "already_loaded"
-      expect rename(3, name).text_at("code") == "already_loaded"
+      expect_conflict(load(1, ["{name} BB"]), "already_loaded")
+      expect_conflict(rename(3, name), "already_loaded")
     }
 
-    expect rename(first, "Jos\u{e9}").text_at("code") == "already_loaded"
+    expect_conflict(rename(first, "Jos\u{e9}"), "already_loaded")
     expect rename(second, "Jo").status() == 200
-    expect load(1, ["Jo BB"]).text_at("code") == "already_loaded"
+    expect_conflict(load(1, ["Jo BB"]), "already_loaded")
     expect load(1, ["Jos\u{e9} BB"]).status() == 201
   })
 }
@@ -103,7 +103,7 @@ test "a script that shares its name may be sent its own spelling, but not the ot
     before = test_db.read_rows()
     for at, name in ["Jos\u{e9}", "Jose\u{301}"] {
       expect rename(1 + at, name).text_at("candidate") == name
-      expect rename(2 - at, name).text_at("code") == "already_loaded"
+      expect_conflict(rename(2 - at, name), "already_loaded")
     }
 
     expect test_db.read_rows() == before
@@ -120,7 +120,7 @@ test "a name that would now be refused can be mended, but not sent again" {
 // Postgres 15 doesn't join the first pair, and drops the second's last letter.
 test "a name from before the upgrade has the NFC that a load would give it" {
   after_upgrading(() => {
-    expect load(1, ["\u{16d68} BB"]).text_at("code") == "already_loaded"
+    expect_conflict(load(1, ["\u{16d68} BB"]), "already_loaded")
     expect load(1, ["\u{ac00} BB"]).status() == 201
   })
 }
@@ -175,7 +175,7 @@ test "an upgrade locks the passage of each past survivor, even one that was merg
       for passage in 1..=4 {
         edited = chief().put("/passages/{passage}", `{"title":"Tides","text":"The sun"}`)
         if passage is 2 | 3 {
-          board.expect_conflict(edited, "locked")
+          expect_conflict(edited, "locked")
           expect chief().get("/passages/{passage}").json_at("is_locked") == "true"
         } else {
           expect edited.status() == 200
