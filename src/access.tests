@@ -4,7 +4,7 @@ import server/access_test { Customer }
 import server/db { Schema }
 import server/scenarios { TestClient, anonymous }
 import server/test_db
-import ./board { capital, chief, hire, with_server }
+import ./board { capital, chief, hire, passage_body, with_server }
 import ./database
 import ./main
 
@@ -83,7 +83,7 @@ fn valid_writes() -> List<(Text, Text, Text, Role, Int)> {
   for _ in 0..3 { _ = board.new_paper([(question, [1, 2, 3])]) }
   board.take_paper(4)
 
-  passage = `{"title":"Tides","text":"The moon"}`
+  passage = passage_body()
   paper = board.paper_body([(question, [2, 1, 3])])
   sitting = board.approval(3)
   [
@@ -160,7 +160,6 @@ test "however many writes wait for a correction, every other route still answers
 }
 
 const least_pool = 5
-const new_passage: Str = `{"title":"Tides","text":"The moon"}`
 
 test "with the least pool, a correction holds up neither a read nor the ending of a token" {
   board.with_pool(least_pool, () => {
@@ -168,7 +167,7 @@ test "with the least pool, a correction holds up neither a read nor the ending o
     al = hire("al", :author)
     statuses = board.behind_a_stalled(
       () => board.apply(board.rekey(1, 2)),
-      () => tasks.map_index(12, _ => al.post("/passages", new_passage).status()),
+      () => tasks.map_index(12, _ => al.post("/passages", passage_body()).status()),
       () => {
         expect chief().get("/scripts/1").status() == 200
         expect chief().post("/accounts/2/token", "").status() == 201
@@ -246,7 +245,7 @@ fn write(author: TestClient, path: Str, body: Str, id_at: Str = "id") -> Int {
 }
 
 fn write_question(author: TestClient, topic: Str) -> Int {
-  passage = json.object().put("title", "{topic} title").put("text", "{topic} text").finish()
+  passage = passage_body("{topic} text", title: "{topic} title")
   question = json.object()
     .put("stem", "{topic} stem")
     .put("choices", ["{topic} yes", "{topic} no"])

@@ -34,14 +34,27 @@ pub fn hire(name: Str, role: Role) -> TestClient {
   with_token(name, chief().post("/accounts/{id}/token", "").text_at("token"))
 }
 
-pub const capital: [Str] = ["Paris", "Lyon", "Nice"]
-
-pub fn question_body(choices: [Str], key: Int) -> Text {
-  json.object().put("stem", "Which?").put("choices", choices).put("key", key).finish()
+pub fn passage_body(text: Str = "The moon", title: Str = "Tides") -> Text {
+  json.object().put("title", title).put("text", text).finish()
 }
 
-pub fn new_question(choices: [Str], key: Int) -> Int {
-  chief().post("/questions", question_body(choices, key)).int_at("id")
+pub fn new_passage(text: Str = "The moon") -> Int {
+  chief().post("/passages", passage_body(text)).int_at("id")
+}
+
+pub const capital: [Str] = ["Paris", "Lyon", "Nice"]
+
+pub fn question_body(choices: [Str], key: Int, passage: Int? = none) -> Text {
+  json.object()
+    .put("stem", "Which?")
+    .put("choices", choices)
+    .put("key", key)
+    .put("passage_id", passage)
+    .finish()
+}
+
+pub fn new_question(choices: [Str], key: Int, passage: Int? = none) -> Int {
+  chief().post("/questions", question_body(choices, key, passage)).int_at("id")
 }
 
 const usual_boundaries: Str =

@@ -4,7 +4,7 @@ import sql
 import server/db { Db }
 import server/scenarios
 import server/test_db
-import ./board { capital, chief, new_question, sat_paper, with_server }
+import ./board { capital, chief, new_passage, new_question, sat_paper, with_server }
 
 with scenarios, Keys, keys.KeyChecks = board.fake_keys()
 
@@ -42,8 +42,7 @@ fn touch(paper: Int) -> sql.Statement {
 
 test "the database refuses any change to what a taken paper printed" {
   with_server(() => {
-    _ = chief().post("/passages", `{"title":"Tides","text":"The moon"}`)
-    _ = chief().post("/questions", `{"stem":"Which?","choices":["a","b"],"key":1,"passage_id":1}`)
+    _ = new_question(["a", "b"], 1, new_passage())
     _ = sat_paper([(1, [2, 1])])
     _ = new_question(capital, 1)
 
@@ -110,8 +109,7 @@ test "the database refuses a second script with the same NFC name, or one with n
 
 test "the database refuses to take a paper without locking what it printed" {
   with_server(() => {
-    _ = chief().post("/passages", `{"title":"Tides","text":"The moon"}`)
-    _ = chief().post("/questions", `{"stem":"Which?","choices":["a","b"],"key":1,"passage_id":1}`)
+    _ = new_question(["a", "b"], 1, new_passage())
     _ = board.new_paper([(1, [2, 1])])
 
     taking: sql.Statement = "update paper set is_taken = true"
@@ -129,9 +127,9 @@ test "the database refuses to take a paper without locking what it printed" {
 
 test "the database refuses a merge that leaves its survivor or the passage unlocked" {
   with_server(() => {
-    _ = chief().post("/passages", `{"title":"Tides","text":"The moon"}`)
+    _ = new_passage()
     _ = new_question(["a", "b"], 1)
-    _ = chief().post("/questions", `{"stem":"Which?","choices":["a","b"],"key":1,"passage_id":1}`)
+    _ = new_question(["a", "b"], 1, passage: 1)
 
     merge: List<sql.Statement> = [
       record(1, `{"kind":"merge","into":2,"pairing":[1,2]}`),
@@ -147,7 +145,7 @@ test "the database refuses a merge that leaves its survivor or the passage unloc
 
 test "the database refuses to delete a paper, a question or a passage" {
   with_server(() => {
-    _ = chief().post("/passages", `{"title":"Tides","text":"The moon"}`)
+    _ = new_passage()
     _ = sat_paper([(new_question(capital, 1), [3, 1, 2])])
     _ = new_question(capital, 1)
 

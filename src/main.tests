@@ -1,25 +1,23 @@
 import server/scenarios { anonymous }
-import ./board { chief, hire, with_server }
+import ./board { chief, hire, passage_body, with_server }
 
 with scenarios, Keys, KeyChecks = board.fake_keys()
-
-const passage: Str = `{"title":"Tides","text":"The moon pulls the sea."}`
 
 test "only the chief examiner hands out tokens, and a new token ends the last one" {
   with_server(() => {
     ann = hire("ann", :author)
-    expect ann.post("/passages", passage).status() == 201
+    expect ann.post("/passages", passage_body()).status() == 201
     expect ann.post("/accounts/2/token", "").status() == 403
     expect chief().post("/accounts/2/token", "").status() == 201
-    expect ann.post("/passages", passage).status() == 401
+    expect ann.post("/passages", passage_body()).status() == 401
   })
 }
 
 test "an author adds a passage, and a scorer can't" {
   with_server(() => {
-    expect hire("ann", :author).post("/passages", passage).text_at("title") == "Tides"
-    expect hire("sam", :scorer).post("/passages", passage).status() == 403
-    expect anonymous().post("/passages", passage).status() == 401
-    expect chief().post("/passages", `{"title":" ","text":"x"}`).status() == 400
+    expect hire("ann", :author).post("/passages", passage_body()).text_at("title") == "Tides"
+    expect hire("sam", :scorer).post("/passages", passage_body()).status() == 403
+    expect anonymous().post("/passages", passage_body()).status() == 401
+    expect chief().post("/passages", passage_body(title: " ")).status() == 400
   })
 }

@@ -4,7 +4,7 @@ import json { Json }
 import keys
 import random
 import server/scenarios
-import ./board { chief, expect_conflict, report_lines, with_server }
+import ./board { chief, expect_conflict, new_passage, passage_body, report_lines, with_server }
 
 with scenarios, Keys, keys.KeyChecks = board.fake_keys()
 
@@ -161,10 +161,6 @@ fn Model.edit_question(edit self, question: Int, new: Written, answer: Color) {
       each.printed = each.printed.map(color => new.colors[position(was.colors, color)])
     }
   }
-}
-
-fn passage_body(text: Str) -> Text {
-  json.object().put("title", "Paint").put("text", text).finish()
 }
 
 // In the order that they're first needed.
@@ -516,7 +512,7 @@ fn starting_board(count: ChoiceCount, scale: Scale) -> Model {
   var model = Model {}, rng = random.new(count)
   for passage in 1..=3 {
     model.passages.push("Passage {passage}")
-    expect chief().post("/passages", passage_body("Passage {passage}")).int_at("id") == passage
+    expect new_passage("Passage {passage}") == passage
   }
 
   firsts: List<(Style, PassageNumber?)> = [(:pale, 1), (:pale, none), (:deep, 1), (:pale, none)]

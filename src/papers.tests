@@ -2,7 +2,7 @@ import json
 import keys
 import server/scenarios { Reply }
 import ./board {
-  new_paper, new_question, capital, chief, hire, key_letters, paper_body, question_body,
+  capital, chief, hire, key_letters, new_paper, new_question, paper_body, question_body,
   with_server,
 }
 

@@ -3,8 +3,8 @@ import json { Json }
 import keys
 import server/scenarios
 import ./board {
-  apply, chief, expect_conflict, merge, new_question, preview, question_body, questions_edition,
-  rekey, with_edition, with_server,
+  apply, chief, expect_conflict, merge, new_passage, new_question, passage_body, preview,
+  question_body, questions_edition, rekey, with_edition, with_server,
 }
 
 with scenarios, Keys, keys.KeyChecks = board.fake_keys()
@@ -36,11 +36,10 @@ test "a given pairing isn't applied to choices that an author has moved since it
 
 test "a new key may confirm its preview too, and needn't" {
   with_server(() => {
-    _ = chief().post("/passages", `{"title":"Cars","text":"The car is red"}`)
-    _ = chief()
-      .post("/questions", `{"stem":"Which?","choices":["red","blue"],"key":1,"passage_id":1}`)
+    _ = new_passage("The car is red")
+    _ = new_question(["red", "blue"], 1, passage: 1)
     confirmed = board.previewed(rekey(1, 2))
-    expect chief().put("/passages/1", `{"title":"Cars","text":"The car is blue"}`).status() == 200
+    expect chief().put("/passages/1", passage_body("The car is blue")).status() == 200
 
     expect_conflict(apply(confirmed), "stale_questions")
     expect apply(rekey(1, 2)).status() == 201
@@ -147,9 +146,7 @@ test "a preview stands exactly while its questions and their passages read as th
 ) {
   set_time_limit(5m)
   with_server(() => {
-    for _ in 0..2 {
-      _ = chief().post("/passages", `{"title":"Cities","text":"Paris is one"}`)
-    }
+    for _ in 0..2 { _ = new_passage("Paris is one") }
 
     for choices in [board.capital, stopped, stopped] { _ = new_question(choices, 1) }
     for id in 1..=2 { make(:passage(id, id)) }

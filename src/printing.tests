@@ -1,8 +1,8 @@
 import keys
 import server/scenarios
 import ./board {
-  capital, chief, expect_conflict, hire, new_paper, new_question, paper_body, question_body,
-  sat_paper, take_with, with_server,
+  capital, chief, expect_conflict, hire, new_paper, new_passage, new_question, paper_body,
+  passage_body, question_body, sat_paper, take_with, with_server,
 }
 
 with scenarios, Keys, keys.KeyChecks = board.fake_keys()
@@ -20,14 +20,14 @@ test "a paper prints its choices in its own order, and no keys" {
 
 test "a shared passage is printed once, and an edit to it makes a new edition" {
   with_server(() => {
-    _ = chief().post("/passages", `{"title":"Tides","text":"The mon"}`)
-    body = `{"stem":"Which?","choices":["yes","no"],"key":1,"passage_id":1}`
+    _ = new_passage("The mon")
+    body = question_body(["yes", "no"], 1, passage: 1)
     paper =
       new_paper(List.filled_by(2, _ => (chief().post("/questions", body).int_at("id"), [2, 1])))
     before = chief().get("/papers/{paper}")
     expect before.int_at("booklet.passages.size") == 1
 
-    _ = chief().put("/passages/1", `{"title":"Tides","text":"The moon"}`)
+    _ = chief().put("/passages/1", passage_body())
     after = chief().get("/papers/{paper}")
     expect after.text_at("booklet.passages.0.text") == "The moon"
     expect after.text_at("edition") != before.text_at("edition")
@@ -62,8 +62,8 @@ test "a paper can't be taken with a pass mark or a key that was changed after it
 
 test "nothing that was printed on a taken paper can be edited" {
   with_server(() => {
-    passage = `{"title":"Tides","text":"The moon"}`
-    body = `{"stem":"Which?","choices":["yes","no"],"key":1,"passage_id":1}`
+    passage = passage_body()
+    body = question_body(["yes", "no"], 1, passage: 1)
     _ = chief().post("/passages", passage)
     question = chief().post("/questions", body).int_at("id")
     paper = sat_paper([(question, [2, 1])])

@@ -3,13 +3,15 @@
 import keys
 import server/scenarios { Reply, TestClient }
 import server/two_worlds
-import ./board { apply, capital, chief, hire, load, new_question, sat_paper, with_server }
+import ./board {
+  apply, capital, chief, hire, load, new_question, passage_body, sat_paper, with_server,
+}
 
 with scenarios, Keys, keys.KeyChecks = board.fake_keys()
 
 // The paper has the question `reused`, and a new one with its own passage.
 fn write_future_paper(topic: Str, reused: Int) -> Reply {
-  _ = chief().post("/passages", `{"title":"TOPIC","text":"About TOPIC"}`.replace("TOPIC", topic))
+  _ = chief().post("/passages", passage_body("About {topic}", title: topic))
   body = `{"stem":"TOPIC?","choices":["TOPIC","no"],"key":1,"passage_id":1}`.replace("TOPIC", topic)
   paper =
     board.paper_body([(reused, [2, 3, 1]), (chief().post("/questions", body).int_at("id"), [2, 1])])
@@ -25,7 +27,7 @@ fn probe(scorer: TestClient, paper: Int) {
   _ = scorer.post("/papers/{paper}/publish", board.confirmation("any"))
   _ = scorer.put("/papers/{paper}", board.paper_body([(1, [1, 2, 3])]))
   _ = scorer.put("/questions/2", board.question_body(capital, 1))
-  _ = scorer.put("/passages/1", `{"title":"Tides","text":"The moon"}`)
+  _ = scorer.put("/passages/1", passage_body())
 }
 
 test "a scorer can't tell that a future paper has been written" {

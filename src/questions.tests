@@ -1,17 +1,17 @@
 import keys
 import server/scenarios
-import ./board { capital, chief, hire, question_body, with_server }
+import ./board { capital, chief, hire, passage_body, question_body, with_server }
 
 with scenarios, Keys, keys.KeyChecks = board.fake_keys()
 
 test "an author edits a question, and finds it by its passage" {
   with_server(() => {
     ann = hire("ann", :author)
-    _ = ann.post("/passages", `{"title":"France","text":"It has a capital."}`)
+    _ = ann.post("/passages", passage_body("It has a capital."))
     _ = ann.post("/questions", question_body(["yes", "no"], 1))
     id = ann.post("/questions", question_body(capital, 1)).int_at("id")
 
-    edited = `{"stem":"Which?","choices":["Lyon","Paris"],"key":2,"passage_id":1}`
+    edited = question_body(["Lyon", "Paris"], 2, passage: 1)
     expect ann.put("/questions/{id}", edited).status() == 200
     expect ann.get("/questions/{id}").json_at("choices") == `["Lyon","Paris"]`
     expect ann.get("/questions").int_at("items.size") == 2
@@ -30,7 +30,7 @@ test "a question needs different choices, a key among them, and a real passage" 
       question_body(["yes", " "], 1),
       question_body(["yes", "no"], 0),
       question_body(["yes", "no"], 3),
-      `{"stem":"Which?","choices":["yes","no"],"key":1,"passage_id":7}`,
+      question_body(["yes", "no"], 1, passage: 7),
     ] {
       expect chief().post("/questions", body).status() == 400
     }

@@ -4,8 +4,8 @@ import tasks
 import server/scenarios
 import server/test_db
 import ./board {
-  apply, capital, chief, expect_conflict, history, load, merge, new_question, rekey, results,
-  sat_paper, with_server, withdraw,
+  apply, capital, chief, expect_conflict, history, load, merge, new_question, passage_body,
+  question_body, rekey, results, sat_paper, with_server, withdraw,
 }
 
 with scenarios, Keys, keys.KeyChecks = board.fake_keys()
@@ -121,8 +121,8 @@ test "two opposite merges can overlap by any amount" {
 fn edit_while_taking(path: Str, edited: Str) {
   with_server(() => {
     ann = board.hire("ann", :author)
-    _ = ann.post("/passages", `{"title":"Tides","text":"The moon"}`)
-    _ = ann.post("/questions", `{"stem":"Which?","choices":["a","b"],"key":1,"passage_id":1}`)
+    _ = ann.post("/passages", passage_body())
+    _ = ann.post("/questions", question_body(["a", "b"], 1, passage: 1))
     paper = board.new_paper([(1, [2, 1])])
     (handed_out, approved) = (chief().get("/papers/{paper}"), board.approval(paper))
 
@@ -136,11 +136,11 @@ fn edit_while_taking(path: Str, edited: Str) {
 }
 
 test "a question's edit and the taking of its paper never both succeed" {
-  edit_while_taking("/questions/1", `{"stem":"Which?","choices":["b","a"],"key":2,"passage_id":1}`)
+  edit_while_taking("/questions/1", question_body(["b", "a"], 2, passage: 1))
 }
 
 test "a passage's edit and the taking of its paper never both succeed" {
-  edit_while_taking("/passages/1", `{"title":"Tides","text":"The sun"}`)
+  edit_while_taking("/passages/1", passage_body("The sun"))
 }
 
 test "a paper's edit and its taking never both succeed" {
@@ -152,7 +152,7 @@ test "a paper is never taken with a pass mark or a key that an author is changin
     paper = board.example_paper()
     approved = board.approval(paper)
     (path, edited) =
-      each(("/papers/1", board.example_body(5)), ("/questions/1", board.question_body(capital, 2)))
+      each(("/papers/1", board.example_body(5)), ("/questions/1", question_body(capital, 2)))
     replies = board.overlap(() => board.take_with(paper, approved), () => chief().put(path, edited))
 
     scheme = chief().get("/papers/{paper}/scheme")
@@ -178,7 +178,7 @@ test "a merge never pairs up choices that an author is changing" {
     for _ in 0..2 { _ = new_question(capital, 1) }
     replies = board.overlap(
       () => apply(merge(1, 2)),
-      () => chief().put("/questions/2", board.question_body(["Paris", "Nice", "Lyon"], 1)),
+      () => chief().put("/questions/2", question_body(["Paris", "Nice", "Lyon"], 1)),
     )
 
     is_edited = chief().get("/questions/2").text_at("choices.1") == "Nice"
@@ -194,7 +194,7 @@ test "a given pairing and an edit of the choices that it pairs never both succee
     confirmed = board.previewed(merge(1, 2, [1, 2, 3]))
     replies = board.overlap(
       () => apply(confirmed),
-      () => chief().put("/questions/2", board.question_body(["Parigi", "Nizza", "Lione"], 1)),
+      () => chief().put("/questions/2", question_body(["Parigi", "Nizza", "Lione"], 1)),
     )
 
     is_edited = chief().get("/questions/2").text_at("choices.1") == "Nizza"

@@ -5,7 +5,7 @@ import tasks
 import server/db { Schema }
 import server/scenarios
 import server/test_db
-import ./board { chief, expect_conflict, load, rename, search }
+import ./board { chief, expect_conflict, load, passage_body, rename, search }
 import ./database
 import ./main
 
@@ -151,7 +151,7 @@ test "two servers that upgrade at once reach every script between them" {
 // Each question has a passage of its own. Question 1 was merged into 2, and later 2 into 3.
 // Question 4 has only had a new key.
 const earlier_merges: [Sql] = [
-  "insert into passage (title, text) select 'Tides', 'The moon' from generate_series(1, 4)",
+  "insert into passage (title, text) select 'Earlier', 'Its words' from generate_series(1, 4)",
   """
     insert into question (passage_id, stem, choices, key, is_locked)
     select id, 'Which?', array['yes', 'no'], 1, true from passage order by id
@@ -173,7 +173,7 @@ test "an upgrade locks the passage of each past survivor, even one that was merg
     inserts: earlier_merges,
     () => {
       for passage in 1..=4 {
-        edited = chief().put("/passages/{passage}", `{"title":"Tides","text":"The sun"}`)
+        edited = chief().put("/passages/{passage}", passage_body("The sun"))
         if passage is 2 | 3 {
           expect_conflict(edited, "locked")
           expect chief().get("/passages/{passage}").json_at("is_locked") == "true"
