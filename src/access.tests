@@ -163,7 +163,7 @@ const least_pool = 5
 
 test "with the least pool, a correction holds up neither a read nor the ending of a token" {
   board.with_pool(least_pool, () => {
-    board.capital_paper()
+    board.loaded_capital_paper()
     al = hire("al", :author)
     statuses = board.behind_a_stalled(
       () => board.apply(board.rekey(1, 2)),
@@ -179,7 +179,7 @@ test "with the least pool, a correction holds up neither a read nor the ending o
 
 test "a chief examiner's token can be ended during their own correction, which still finishes" {
   with_server(() => {
-    board.capital_paper()
+    board.loaded_capital_paper()
     di = hire("di", :chief)
     next = board.behind_a_stalled(
       () => di.post("/corrections", board.rekey(1, 2)),

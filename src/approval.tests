@@ -8,7 +8,7 @@ with scenarios, Keys, keys.KeyChecks = board.fake_keys()
 
 test "a new pass mark needs approving again, but no reprint" {
   with_server(() => {
-    (paper, al) = (board.example_paper(), board.hire("al", :author))
+    (paper, al) = (board.future_example_paper(), board.hire("al", :author))
     (edition, approved) = (board.edition(paper), board.approval(paper))
     expect al.put("/papers/{paper}", board.example_body(50)).status() == 200
     expect board.approval(paper) == approved
@@ -30,7 +30,7 @@ test "a new pass mark needs approving again, but no reprint" {
 
 test "so does a new key, whether it's from an author or a correction" {
   with_server(() => {
-    (paper, al) = (board.example_paper(), board.hire("al", :author))
+    (paper, al) = (board.future_example_paper(), board.hire("al", :author))
     (edition, first) = (board.edition(paper), board.approval(paper))
     expect al.put("/questions/1", board.question_body(board.capital, 2)).status() == 200
     expect_conflict(take_with(paper, first), "stale_scheme")
@@ -133,7 +133,7 @@ test "an approval stands exactly while the booklet, the boundaries and the keys 
 ) {
   set_time_limit(5m)
   with_server(() => {
-    paper = board.example_paper()
+    paper = board.future_example_paper()
     _ = board.new_question(["yes", "no"], 1)
     var looks: List<Look> = [look()]
     for change in changes {

@@ -34,6 +34,12 @@ pub fn hire(name: Str, role: Role) -> TestClient {
   with_token(name, chief().post("/accounts/{id}/token", "").text_at("token"))
 }
 
+pub fn expect_conflict(reply: Reply, code: Str) {
+  expect reply.status() == 409 and reply.text_at("code") == code
+}
+
+// ## The bank
+
 pub fn passage_body(text: Str = "The moon", title: Str = "Tides") -> Text {
   json.object().put("title", title).put("text", text).finish()
 }
@@ -56,6 +62,8 @@ pub fn question_body(choices: [Str], key: Int, passage: Int? = none) -> Text {
 pub fn new_question(choices: [Str], key: Int, passage: Int? = none) -> Int {
   chief().post("/questions", question_body(choices, key, passage)).int_at("id")
 }
+
+// ## Papers
 
 const usual_boundaries: Str =
   `[{"grade":"A","percent":75},{"grade":"B","percent":50},{"grade":"U","percent":0}]`
@@ -98,13 +106,19 @@ pub fn take_paper(paper: Int) { expect take_with(paper, approval(paper)).status(
 
 pub fn open(paper: Int) -> Reply { chief().post("/papers/{paper}/open", "") }
 
-// A paper that is ready for its scripts.
-pub fn sat_paper(items: [(Int, List<Int>)]) -> Int {
-  paper = new_paper(items)
+fn take_and_open(paper: Int) {
   take_paper(paper)
   expect open(paper).status() == 204
+}
+
+// A paper that is open, and has no scripts yet.
+pub fn sat_paper(items: [(Int, List<Int>)]) -> Int {
+  paper = new_paper(items)
+  take_and_open(paper)
   paper
 }
+
+// ## Ready-made papers
 
 pub fn example_body(pass_percent: Int) -> Text {
   boundaries = `[{"grade":"pass","percent":PASS},{"grade":"fail","percent":0}]`
@@ -112,19 +126,34 @@ pub fn example_body(pass_percent: Int) -> Text {
 }
 
 // Writes questions 1 and 2 in an empty bank, and a future paper on which their keys are B and A.
-pub fn example_paper() -> Int {
+pub fn future_example_paper() -> Int {
   expect new_question(capital, 1) == 1 and new_question(["yes", "no"], 1) == 2
   chief().post("/papers", example_body(50)).int_at("paper.id")
 }
 
 // Writes question 1 in an empty bank, and an open paper that has just that. Its key is Paris, so
 // ann, who picked Lyon, and bo, who picked Nice, both fail.
-pub fn capital_paper() {
+pub fn loaded_capital_paper() {
   boundaries = `[{"grade":"pass","percent":50},{"grade":"fail","percent":0}]`
   _ = chief().post("/papers", paper_body([(new_question(capital, 1), [1, 2, 3])], boundaries))
-  take_paper(1)
-  expect open(1).status() == 204 and load(1, ["ann B", "bo C"]).status() == 201
+  take_and_open(1)
+  expect load(1, ["ann B", "bo C"]).status() == 201
 }
+
+// Writes questions 1 to 4 in an empty bank, and an open paper on which each key is A. By default,
+// ann has 3 on it for a merit, bo 2 for a pass, and cy 1 for a fail.
+pub fn loaded_class_paper(sheets: [Str] = ["ann AAAB", "bo ABAB", "cy BABB"]) -> Int {
+  order: List<Int> = [1, 2]
+  items = List.filled_by(4, _ => (new_question(["yes", "no"], 1), order))
+  boundaries =
+    `[{"grade":"merit","percent":75},{"grade":"pass","percent":50},{"grade":"fail","percent":0}]`
+  paper = chief().post("/papers", paper_body(items, boundaries)).int_at("paper.id")
+  take_and_open(paper)
+  expect load(paper, sheets).status() == 201
+  paper
+}
+
+// ## Scripts
 
 // Each sheet is a candidate and their letters, with a dash for a blank, as in "ann B-A".
 pub fn batch(sheets: [Str]) -> Text {
@@ -156,6 +185,12 @@ pub fn results(paper: Int) -> List<Text> {
   page.at("items").items().map(item => "{item.at("candidate").text()} {mark_text(item.at("mark"))}")
 }
 
+// All of a script's marks, oldest first.
+pub fn history(script: Int) -> List<Text> {
+  view = json.parse(chief().get("/scripts/{script}").body)
+  view.at("history").items().map(marking => mark_text(marking.at("mark")))
+}
+
 // The names on the scripts that a search finds.
 pub fn search(paper: Int, name: Str) -> List<Text> {
   page = json.parse(chief().get("/papers/{paper}/scripts?candidate={name.percent_encode()}").body)
@@ -168,6 +203,8 @@ pub fn rename(script: Int, name: Str) -> Reply {
   chief().put("/scripts/{script}/candidate", name_body(name))
 }
 
+// ## Corrections
+
 fn proposal(kind: Str, question: Int) -> json.Writer {
   json.object().put("kind", kind).put("question_id", question).put("reason", "An appeal")
 }
@@ -177,6 +214,10 @@ pub fn rekey(question: Int, key: Int) -> Text {
 }
 
 pub fn withdraw(question: Int) -> Text { proposal("withdraw", question).finish() }
+
+pub fn merge(duplicate: Int, survivor: Int, pairing: List<Int>? = none) -> Text {
+  proposal("merge", duplicate).put("into", survivor).put("pairing", pairing).finish()
+}
 
 // An impact report, with a line for each paper and then one for each of its grades that moves.
 pub fn report_lines(reply: Reply) -> List<Text> {
@@ -217,33 +258,7 @@ pub fn preview_and_apply(body: Str) -> (Reply, Reply) {
   (seen, made)
 }
 
-// All of a script's marks, oldest first.
-pub fn history(script: Int) -> List<Text> {
-  view = json.parse(chief().get("/scripts/{script}").body)
-  view.at("history").items().map(marking => mark_text(marking.at("mark")))
-}
-
-pub fn merge(duplicate: Int, survivor: Int, pairing: List<Int>? = none) -> Text {
-  proposal("merge", duplicate).put("into", survivor).put("pairing", pairing).finish()
-}
-
-pub fn expect_conflict(reply: Reply, code: Str) {
-  expect reply.status() == 409 and reply.text_at("code") == code
-}
-
-// Writes questions 1 to 4 in an empty bank, and an open paper on which each key is A. By default,
-// ann has 3 on it for a merit, bo 2 for a pass, and cy 1 for a fail.
-pub fn class_paper(sheets: [Str] = ["ann AAAB", "bo ABAB", "cy BABB"]) -> Int {
-  order: List<Int> = [1, 2]
-  items = List.filled_by(4, _ => (new_question(["yes", "no"], 1), order))
-  boundaries =
-    `[{"grade":"merit","percent":75},{"grade":"pass","percent":50},{"grade":"fail","percent":0}]`
-  paper = chief().post("/papers", paper_body(items, boundaries)).int_at("paper.id")
-  take_paper(paper)
-  expect open(paper).status() == 204
-  expect load(paper, sheets).status() == 201
-  paper
-}
+// ## Publications
 
 // A pending list's results or a publication's, as in "cy fail -> pass".
 pub fn result_lines(reply: Reply) -> List<Text> {
@@ -269,6 +284,8 @@ pub fn publish_with(paper: Int, confirmed: Str) -> Reply {
 }
 
 pub fn publish(paper: Int) -> Reply { publish_with(paper, results_edition(paper)) }
+
+// ## Requests that overlap
 
 const round_trip = 10ms
 const longest_lead = 42

@@ -66,7 +66,7 @@ test "the database refuses any change to what a taken paper printed" {
 
 test "the database lets a taken paper be opened, once, and changed in no other way" {
   with_server(() => {
-    paper = board.example_paper()
+    paper = board.future_example_paper()
     opening: sql.Statement = "update paper set is_open = true"
     expect refusal([opening]) == "open_paper_is_taken"
 
@@ -84,7 +84,7 @@ test "the database lets a taken paper be opened, once, and changed in no other w
 
 test "the database refuses a script until its paper is open" {
   with_server(() => {
-    paper = board.example_paper()
+    paper = board.future_example_paper()
     script: sql.Statement = "insert into script (paper_id, candidate, nfc_name, picks) values (1, 'ann', 'ann', array[1, 1])"
     expect refusal([script]) == "script_needs_an_open_paper"
     board.take_paper(paper)
@@ -320,7 +320,7 @@ test "a new key that doesn't wait its turn still can't miss a script that's bein
 
 test "the database refuses any change to a publication, or to its results" {
   with_server(() => {
-    made = board.publish(board.class_paper())
+    made = board.publish(board.loaded_class_paper())
     _ = board.load(1, ["di AABB"])
 
     expect refusal(["update publication set made_at = now()"]) == "publication_is_never_updated"
@@ -344,7 +344,7 @@ fn regrade(script: Int, grade: Text?) -> sql.Statement {
 
 test "the database refuses a mark whose grade is lower than the last published one" {
   with_server(() => {
-    _ = board.publish(board.class_paper())
+    _ = board.publish(board.loaded_class_paper())
     _ = board.load(1, ["di AABB"])
 
     // Bo was told pass, and di nothing.
@@ -365,7 +365,7 @@ fn rename(script: Int, name: Str) -> sql.Statement {
 
 test "the database lets a script be given a name that's free, and changed in no other way" {
   with_server(() => {
-    _ = board.class_paper()
+    _ = board.loaded_class_paper()
     _ = sat_paper([(1, [2, 1])])
 
     others: List<sql.Statement> = [
@@ -384,7 +384,7 @@ test "the database lets a script be given a name that's free, and changed in no 
 
 test "the database refuses a renaming that leaves the old name's other scripts with no number 1" {
   with_server(() => {
-    _ = board.class_paper()
+    _ = board.loaded_class_paper()
     from_before_nfc: sql.Statement = """
       insert into script (paper_id, candidate, nfc_name, spelling_number, picks)
       values (1, 'ann', 'ann', 2, array[1, 1, 1, 1])
@@ -398,7 +398,7 @@ test "the database refuses a renaming that leaves the old name's other scripts w
 
 test "a new name that doesn't wait its turn still can't change a report or a publication" {
   with_server(() => {
-    paper = board.class_paper()
+    paper = board.loaded_class_paper()
     (path, body, made_at) = each(
       ("/corrections", board.rekey(1, 2), "/corrections/1"),
       ("/papers/1/publish", board.confirmation(board.results_edition(paper)), "/publications/1"),

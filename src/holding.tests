@@ -11,7 +11,7 @@ with scenarios, Keys, keys.KeyChecks = board.fake_keys()
 // The class's paper is paper 1, and ann, bo and cy have scripts 1 to 3.
 fn after_publishing(scene: fn()) {
   with_server(() => {
-    expect publish(board.class_paper()).status() == 201
+    expect publish(board.loaded_class_paper()).status() == 201
     scene()
   })
 }

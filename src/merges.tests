@@ -14,7 +14,7 @@ fn made_pairing(body: Str) -> Text {
 
 test "trailing spaces don't let a merge cross two choices" {
   with_server(() => {
-    board.capital_paper()
+    board.loaded_capital_paper()
     survivor = new_question(["Paris", "Lyon ", "Nice "], 1)
     expect_conflict(preview(merge(1, survivor, [1, 3, 2])), "unpaired")
     expect_conflict(apply(merge(1, survivor, [1, 3, 2])), "unpaired")
@@ -37,7 +37,7 @@ test "nor does another spelling of an accent" {
 
 test "an earlier duplicate's words are compared in the same way" {
   with_server(() => {
-    board.capital_paper()
+    board.loaded_capital_paper()
     survivor = new_question(["Paris.", "Lyon.", "Nice."], 1)
     expect apply(board.previewed(merge(1, survivor, [1, 2, 3]))).status() == 201
 

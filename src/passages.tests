@@ -17,7 +17,7 @@ test "an author edits a passage, and finds it again" {
 
 test "a merge locks its survivor's passage, and a preview or a refused merge doesn't" {
   with_server(() => {
-    board.capital_paper()
+    board.loaded_capital_paper()
     al = hire("al", :author)
     _ = al.post("/passages", passage_body("The capital is Paris"))
     _ = al.post("/questions", question_body(board.capital, 1, passage: 1))

@@ -14,7 +14,7 @@ const swapped: [Str] = ["Paris.", "Nice.", "Lyon."]
 
 test "a given pairing isn't applied to choices that an author has moved since its preview" {
   with_server(() => {
-    board.capital_paper()
+    board.loaded_capital_paper()
     (survivor, al) = (new_question(stopped, 1), board.hire("al", :author))
     body = merge(1, survivor, [1, 2, 3])
     previewed = preview(body)

@@ -51,7 +51,7 @@ test "a paper can't be taken in an edition that's out of date" {
 
 test "a paper can't be taken with a pass mark or a key that was changed after it was approved" {
   with_server(() => {
-    (paper, al) = (board.example_paper(), hire("al", :author))
+    (paper, al) = (board.future_example_paper(), hire("al", :author))
     approved = board.approval(paper)
     (path, body) =
       each(("/papers/{paper}", board.example_body(5)), ("/questions/1", question_body(capital, 2)))
@@ -77,7 +77,7 @@ test "nothing that was printed on a taken paper can be edited" {
 
 test "a scorer can't read a paper, or have it marked, just because it has been taken" {
   with_server(() => {
-    (paper, sam) = (board.example_paper(), hire("sam", :scorer))
+    (paper, sam) = (board.future_example_paper(), hire("sam", :scorer))
     board.take_paper(paper)
     expect sam.get("/papers").int_at("items.size") == 0
     expect sam.get("/papers/{paper}").status() == 404
@@ -88,7 +88,7 @@ test "a scorer can't read a paper, or have it marked, just because it has been t
 
 test "only the chief examiner opens a paper, just once, and scorers can then load its scripts" {
   with_server(() => {
-    (paper, sam) = (board.example_paper(), hire("sam", :scorer))
+    (paper, sam) = (board.future_example_paper(), hire("sam", :scorer))
     board.take_paper(paper)
     early = board.load(paper, ["ann BB"])
     expect_conflict(early, "not_open")
@@ -111,7 +111,7 @@ test "only the chief examiner opens a paper, just once, and scorers can then loa
 
 test "a paper is opened only after it's taken, and a withdrawal in between keeps its numbers" {
   with_server(() => {
-    (paper, sam) = (board.example_paper(), hire("sam", :scorer))
+    (paper, sam) = (board.future_example_paper(), hire("sam", :scorer))
     early = board.open(paper)
     expect_conflict(early, "not_taken")
 

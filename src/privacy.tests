@@ -130,7 +130,7 @@ test "an author can't tell whether a paper has candidates, even once they've bee
 test "an author can't tell whether a paper has been published, even after a correction" {
   set_time_limit(5m)
   two_worlds.run(with_server, worlds => {
-    (al, paper) = (hire("al", :author), board.class_paper())
+    (al, paper) = (hire("al", :author), board.loaded_class_paper())
     confirmed = board.results_edition(paper)
     _ = worlds.secretly(owner: chief(), outsiders: [al], () => board.publish_with(paper, confirmed))
 

@@ -1,15 +1,15 @@
 import keys
 import server/scenarios
 import ./board {
-  apply, chief, class_paper, expect_conflict, hire, load, pending, publish, publish_with, rekey,
-  result_lines, results_edition, with_server,
+  apply, chief, loaded_class_paper, expect_conflict, hire, load, pending, publish, publish_with,
+  rekey, result_lines, results_edition, with_server,
 }
 
 with scenarios, Keys, keys.KeyChecks = board.fake_keys()
 
 test "the pending results are published once, and no mark is changed or added" {
   with_server(() => {
-    paper = class_paper()
+    paper = loaded_class_paper()
     listed = chief().get("/papers/{paper}/pending")
     expect result_lines(listed) == ["ann none -> merit", "bo none -> pass", "cy none -> fail"]
     expect listed.json_at("results.0")
@@ -32,7 +32,7 @@ test "the pending results are published once, and no mark is changed or added" {
 
 test "only an open paper has results to publish" {
   with_server(() => {
-    paper = board.example_paper()
+    paper = board.future_example_paper()
     for code in ["not_taken", "not_open"] {
       expect_conflict(chief().get("/papers/{paper}/pending"), code)
       expect_conflict(publish_with(paper, "any"), code)
@@ -50,7 +50,7 @@ test "only an open paper has results to publish" {
 
 test "results that a load or a correction has changed have to be confirmed again" {
   with_server(() => {
-    paper = class_paper()
+    paper = loaded_class_paper()
     first = results_edition(paper)
     _ = load(paper, ["di AABB"])
     expect_conflict(publish_with(paper, first), "stale_results")
@@ -68,7 +68,7 @@ test "results that a load or a correction has changed have to be confirmed again
 
 test "a paper's publications are listed oldest first, a page at a time, and without results" {
   with_server(() => {
-    (paper, other) = (class_paper(), board.sat_paper([(1, [2, 1])]))
+    (paper, other) = (loaded_class_paper(), board.sat_paper([(1, [2, 1])]))
     first = publish(paper)
     _ = load(other, ["ed B"])
     _ = publish(other)
@@ -90,7 +90,7 @@ test "a paper's publications are listed oldest first, a page at a time, and with
 
 test "a scorer sees each script's last published grade" {
   with_server(() => {
-    (paper, sam) = (class_paper(), hire("sam", :scorer))
+    (paper, sam) = (loaded_class_paper(), hire("sam", :scorer))
     _ = publish(paper)
     _ = load(paper, ["di AABB"])
     _ = apply(rekey(1, 2))

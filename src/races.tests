@@ -149,7 +149,7 @@ test "a paper's edit and its taking never both succeed" {
 
 test "a paper is never taken with a pass mark or a key that an author is changing" {
   with_server(() => {
-    paper = board.example_paper()
+    paper = board.future_example_paper()
     approved = board.approval(paper)
     (path, edited) =
       each(("/papers/1", board.example_body(5)), ("/questions/1", question_body(capital, 2)))
@@ -165,7 +165,7 @@ test "a paper is never taken with a pass mark or a key that an author is changin
 
 test "a paper that's opened twice at once is opened by just one of them" {
   with_server(() => {
-    paper = board.example_paper()
+    paper = board.future_example_paper()
     board.take_paper(paper)
     replies = board.overlap(() => board.open(paper), () => board.open(paper))
     expect replies.map(reply => reply.status()).sorted() == [204, 409]
@@ -252,7 +252,7 @@ test "marks can be read while many loads wait for a correction" {
 
 fn publish_during_correction(race: Race) {
   with_server(() => {
-    paper = board.class_paper()
+    paper = board.loaded_class_paper()
     confirmed = board.results_edition(paper)
     statuses = race(() => board.publish_with(paper, confirmed), () => apply(rekey(1, 2)))
 
@@ -280,7 +280,7 @@ test "a publication and a correction can overlap by any amount" {
 
 test "a publication never includes a script that's loaded while it runs" {
   with_server(() => {
-    paper = board.class_paper()
+    paper = board.loaded_class_paper()
     confirmed = board.results_edition(paper)
     replies =
       board.overlap(() => board.publish_with(paper, confirmed), () => load(paper, ["di AABB"]))
@@ -297,7 +297,7 @@ test "a publication never includes a script that's loaded while it runs" {
 
 test "results that are published twice at once are published by just one of them" {
   with_server(() => {
-    paper = board.class_paper()
+    paper = board.loaded_class_paper()
     confirmed = board.results_edition(paper)
     replies = board.overlap(
       () => board.publish_with(paper, confirmed),
@@ -312,7 +312,7 @@ test "results that are published twice at once are published by just one of them
 
 test "a preview sees all of a publication that's made while it runs, or none of it" {
   with_server(() => {
-    paper = board.class_paper()
+    paper = board.loaded_class_paper()
     confirmed = board.results_edition(paper)
     replies = board.overlap(
       () => chief().post("/corrections/preview", withdraw(1)),
@@ -330,7 +330,7 @@ test "a preview sees all of a publication that's made while it runs, or none of 
 test "whatever fails, a publication is made in full or not at all, and a retry makes it once" {
   set_time_limit(5m)
   with_server(() => {
-    paper = board.class_paper()
+    paper = board.loaded_class_paper()
     (listed, body) = (board.pending(paper), board.confirmation(board.results_edition(paper)))
     retrying = chief().with_header("idempotency-key", "results-day")
 
@@ -346,7 +346,7 @@ test "whatever fails, a publication is made in full or not at all, and a retry m
 
 test "a renaming and a correction can overlap by any amount" {
   with_server(() => {
-    paper = board.class_paper()
+    paper = board.loaded_class_paper()
     replies = board.overlap(() => board.rename(1, "anne"), () => apply(rekey(1, 2)))
 
     // The report has her new name exactly if she was renamed before she had its marks.
@@ -359,7 +359,7 @@ test "a renaming and a correction can overlap by any amount" {
 
 test "a publication never has a name that's given while it runs" {
   with_server(() => {
-    paper = board.class_paper()
+    paper = board.loaded_class_paper()
     confirmed = board.results_edition(paper)
     replies =
       board.overlap(() => board.publish_with(paper, confirmed), () => board.rename(1, "anne"))

@@ -19,7 +19,7 @@ const jose = 2
 
 fn with_two_scripts(scene: fn()) {
   with_server(() => {
-    expect board.class_paper(["Jon AAAB", "Jos\u{e9} ABAB"]) == paper
+    expect board.loaded_class_paper(["Jon AAAB", "Jos\u{e9} ABAB"]) == paper
     scene()
   })
 }

@@ -90,7 +90,7 @@ test "no kind of space around a candidate lets them be loaded twice" {
 
 test "two spellings of an accent are one candidate, who's shown as they were loaded" {
   with_server(() => {
-    paper = board.example_paper()
+    paper = board.future_example_paper()
     board.take_paper(paper)
     _ = board.open(paper)
     expect load(paper, ["Jose\u{301} BB"]).text_at("scripts.0.candidate") == "Jose\u{301}"
@@ -108,7 +108,7 @@ test "two spellings of an accent are one candidate, who's shown as they were loa
 
 test "an invisible character beside a name is refused, as a space is" {
   with_server(() => {
-    paper = board.example_paper()
+    paper = board.future_example_paper()
     board.take_paper(paper)
     _ = board.open(paper)
     for sheet in ["\u{feff}ann BB", "ann\u{200b} BB"] {
