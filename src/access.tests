@@ -131,7 +131,9 @@ test "no write gets its turn once its token has been ended" {
   with_server(() => {
     dismissed = hire("di", :chief)
     (method, path, body, _, _) = each(writes_to_the_bank())
-    reply = board.behind_a_correction(
+    correction = board.unrelated_correction()
+    reply = board.behind_a_stalled(
+      () => board.apply(correction),
       () => dismissed.call(method, path, body),
       () => { expect chief().post("/accounts/2/token", "").status() == 201 },
     )
@@ -148,7 +150,9 @@ test "however many writes wait for a correction, every other route still answers
     others.push(("POST", "/accounts", `{"name":"di","role":"chief"}`))
     others.push(("POST", "/accounts/1/token", ""))
 
-    statuses = board.behind_a_correction(
+    correction = board.unrelated_correction()
+    statuses = board.behind_a_stalled(
+      () => board.apply(correction),
       () => tasks.map_index(20, _ => chief().call(method, path, body).status()),
       () => {
         replies = tasks.map(others, other => chief().call(other.0, other.1, other.2))

@@ -7,7 +7,9 @@ with scenarios, Keys, keys.KeyChecks = board.fake_keys()
 test "a withdrawal that's waiting for its turn is refused once its token has been ended" {
   with_server(() => {
     (dismissed, question) = (hire("di", :chief), new_question(capital, 1))
-    withdrawal = board.behind_a_correction(
+    correction = board.unrelated_correction()
+    withdrawal = board.behind_a_stalled(
+      () => board.apply(correction),
       () => dismissed.post("/corrections", board.withdraw(question)),
       () => { expect chief().post("/accounts/2/token", "").status() == 201 },
     )

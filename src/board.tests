@@ -314,70 +314,65 @@ pub fn overlap<T: Owned>(first: concurrent fn() -> T, second: concurrent fn() ->
   outcomes
 }
 
-// Begins a slow correction, and then `waiting`, whose writes queue up behind it. `meanwhile` runs
-// while they wait, and has to finish before the correction does.
-pub fn behind_a_correction<T: Owned>(waiting: concurrent fn() -> T, meanwhile: fn()) -> T {
-  question = new_question(capital, 1)
-  for _ in 0..60 { _ = new_paper([(question, [1, 2, 3])]) }
+// The steps of `behind_a_stalled`, each counted from its start. The stall needs only a few round
+// trips to connect and take its lock.
+const long_write_at = round_trip * 15
 
-  scenarios.set_peer("sql", :slow(round_trip))
-  (finished_at, outcome, corrected_at) = tasks.all(
-    () => {
-      scenarios.wait(round_trip * 35)
-      meanwhile()
-      Clock.now()
-    },
-    () => {
-      scenarios.wait(round_trip * 10)
-      waiting()
-    },
-    () => {
-      expect apply(rekey(question, 2)).status() == 201
-      Clock.now()
-    },
-  )
+// By then the long write has reached the stall, as no call outlasts `longest_lead`.
+const waiting_at = long_write_at + round_trip * (longest_lead + 13)
 
-  scenarios.set_peer("sql", :ok)
-  expect finished_at < corrected_at
-  outcome
-}
+// By then the writes that wait have been signed in, so it's their turn that has to refuse them.
+const meanwhile_at = waiting_at + round_trip * 30
 
-// Sends a correction or a publication, and stops it at its last insert, by when it has all of its
+// That's time for `meanwhile` to try every route. It can't be much later, since the server's
+// library refuses a correction or a publication that has queued for about 3 s (NOTES.md).
+const released_at = meanwhile_at + round_trip * 180
+
+// Sends a correction or a publication, and stalls it at its last insert, by when it has all of its
 // locks. `waiting` then queues up behind it, and `meanwhile` has to finish before it's let go.
-// That's within 3 s, after which the server's library refuses a queued one of those two (NOTES.md).
 pub fn behind_a_stalled<T: Owned>(
   long_write: concurrent fn() -> Reply,
   waiting: concurrent fn() -> T,
   meanwhile: fn(),
 ) -> T {
   scenarios.set_peer("sql", :slow(round_trip))
-  released_at = Clock.now() + round_trip * 280
+  release = Clock.now() + released_at
   (finished_at, outcome, written_at, _) = tasks.all(
     () => {
-      scenarios.wait(round_trip * 100)
+      scenarios.wait(meanwhile_at)
       meanwhile()
       Clock.now()
     },
     () => {
-      scenarios.wait(round_trip * 70)
+      scenarios.wait(waiting_at)
       waiting()
     },
     () => {
-      scenarios.wait(round_trip * 15)
+      scenarios.wait(long_write_at)
       expect long_write().status() == 201
       Clock.now()
     },
-    () => {
-      with db.Pool = db.new_pool(), Db = test_db.of_scene() {
-        db.read_committed(tx => {
-          tx.execute("lock table touched_paper, published_result in share mode")
-          while Clock.now() < released_at { _ = tx.one<Int>("select 1") }
-        })
-      }
-    },
+    () => stall_until(release),
   )
 
   scenarios.set_peer("sql", :ok)
-  expect finished_at < released_at <= written_at
+  expect finished_at < release <= written_at
   outcome
+}
+
+// It keeps sending statements, since Postgres ends a transaction that's left idle.
+fn stall_until(release: Moment) {
+  with db.Pool = db.new_pool(), Db = test_db.of_scene() {
+    db.read_committed(tx => {
+      tx.execute("lock table touched_paper, published_result in share mode")
+      while Clock.now() < release { _ = tx.one<Int>("select 1") }
+    })
+  }
+}
+
+// A correction to stall, whose question and paper are new, so that it changes nothing else.
+pub fn unrelated_correction() -> Text {
+  question = new_question(capital, 1)
+  _ = new_paper([(question, [1, 2, 3])])
+  rekey(question, 2)
 }

@@ -241,7 +241,9 @@ test "marks can be read while many loads wait for a correction" {
   with_server(() => {
     paper = sat_paper([(new_question(capital, 1), [3, 1, 2])])
     _ = load(paper, ["ann B"])
-    statuses = board.behind_a_correction(
+    correction = board.unrelated_correction()
+    statuses = board.behind_a_stalled(
+      () => board.apply(correction),
       () => tasks.map_index(20, i => load(paper, ["c{i} B"]).status()),
       () => { expect results(paper) == ["ann 1/1 A"] },
     )
