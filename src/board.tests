@@ -153,6 +153,26 @@ pub fn loaded_class_paper(sheets: [Str] = ["ann AAAB", "bo ABAB", "cy BABB"]) ->
   paper
 }
 
+// Writes questions 1 and 2 in an empty bank. The first is wrongly keyed as Lyon. It's on the loaded
+// papers 1 and 2 and on the future paper 3, in a different order on each. Paper 4 doesn't use it.
+pub fn loaded_city_papers() {
+  (city, other) = (new_question(capital, 2), new_question(["yes", "no"], 1))
+  _ = load(sat_paper([(city, [3, 1, 2]), (other, [1, 2])]), ["ann BA", "bo CA", "cy AB"])
+  _ = load(sat_paper([(other, [2, 1]), (city, [1, 3, 2])]), ["di AA", "ed B-"])
+  _ = new_paper([(city, [2, 3, 1]), (other, [1, 2])])
+  _ = load(sat_paper([(other, [1, 2])]), ["fay A"])
+}
+
+// The report when their question's key becomes Paris.
+pub const rekeyed_city_report: List<Text> = [
+  "paper 1 rescored [1] of 3",
+  "ann 1/2 B -> 2/2 A",
+  "bo 2/2 A -> 1/2 B",
+  "paper 2 rescored [2] of 2",
+  "di 0/2 U -> 1/2 B",
+  "paper 3 rekeyed [1] of 0",
+]
+
 // ## Scripts
 
 // Each sheet is a candidate and their letters, with a dash for a blank, as in "ann B-A".
