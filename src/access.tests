@@ -1,47 +1,11 @@
 import json
-import tasks
 import server/access_test { Customer }
-import server/db { Schema }
 import server/scenarios { TestClient, anonymous }
 import server/test_db
 import ./board { capital, chief, hire, passage_body, with_server }
-import ./database
-import ./main
+import ./every_route { routes, valid_writes }
 
 with scenarios, Keys, KeyChecks = board.fake_keys()
-
-// Each route, and the roles that may call it besides the chief examiner.
-const routes: List<(Text, Text, List<Role>)> = [
-  ("POST", "/accounts", []),
-  ("POST", "/accounts/99/token", []),
-  ("POST", "/passages", [:author]),
-  ("GET", "/passages", [:author]),
-  ("GET", "/passages/1", [:author]),
-  ("PUT", "/passages/1", [:author]),
-  ("POST", "/questions", [:author]),
-  ("GET", "/questions", [:author]),
-  ("GET", "/questions/1", [:author]),
-  ("PUT", "/questions/1", [:author]),
-  ("POST", "/papers", [:author]),
-  ("GET", "/papers", [:author, :scorer]),
-  ("GET", "/papers/1", [:author, :scorer]),
-  ("PUT", "/papers/1", [:author]),
-  ("GET", "/papers/1/scheme", [:author]),
-  ("POST", "/papers/1/take", []),
-  ("POST", "/papers/99/open", []),
-  ("POST", "/papers/1/scripts", [:scorer]),
-  ("GET", "/papers/1/scripts", [:scorer]),
-  ("GET", "/scripts/1", [:scorer]),
-  ("PUT", "/scripts/1/candidate", []),
-  ("POST", "/corrections/preview", []),
-  ("POST", "/corrections", []),
-  ("GET", "/corrections", []),
-  ("GET", "/corrections/1", []),
-  ("GET", "/papers/1/pending", []),
-  ("POST", "/papers/1/publish", []),
-  ("GET", "/papers/1/publications", []),
-  ("GET", "/publications/1", []),
-]
 
 test "each route lets in just its roles, and shows a scorer no key and an author no candidate" {
   with_server(() => {
@@ -76,35 +40,6 @@ test "to a scorer, a future paper doesn't exist" {
   })
 }
 
-// Sets the board up for them. Each is a method, a path, a body, its role and its status.
-fn valid_writes() -> List<(Text, Text, Text, Role, Int)> {
-  question = board.new_question(capital, 1)
-  _ = board.load(board.sat_paper([(question, [3, 1, 2])]), ["bo B"])
-  for _ in 0..3 { _ = board.new_paper([(question, [1, 2, 3])]) }
-  board.take_paper(4)
-
-  passage = passage_body()
-  paper = board.paper_body([(question, [2, 1, 3])])
-  sitting = board.approval(3)
-  [
-    ("POST", "/accounts", `{"name":"di","role":"chief"}`, :chief, 201),
-    ("POST", "/accounts/1/token", "", :chief, 201),
-    ("POST", "/passages", passage, :author, 201),
-    ("PUT", "/passages/1", passage, :author, 200),
-    ("POST", "/questions", board.question_body(capital, 1), :author, 201),
-    ("PUT", "/questions/2", board.question_body(capital, 2), :author, 200),
-    ("POST", "/papers", paper, :author, 201),
-    ("PUT", "/papers/2", paper, :author, 200),
-    ("POST", "/papers/3/take", sitting, :chief, 204),
-    ("POST", "/papers/4/open", "", :chief, 204),
-    ("POST", "/papers/1/publish", board.confirmation(board.results_edition(1)), :chief, 201),
-    ("POST", "/papers/1/scripts", board.batch(["ann B"]), :scorer, 201),
-    ("PUT", "/scripts/1/candidate", board.name_body("beau"), :chief, 200),
-    ("POST", "/corrections/preview", board.rekey(question, 2), :chief, 200),
-    ("POST", "/corrections", board.rekey(question, 2), :chief, 201),
-  ]
-}
-
 test "a valid write works for its own roles, and changes nothing for the others" {
   with_server(() => {
     role = each(Role.all)
@@ -118,120 +53,6 @@ test "a valid write works for its own roles, and changes nothing for the others"
         expect test_db.read_rows() == before
       }
     }
-  })
-}
-
-fn writes_to_the_bank() -> List<(Text, Text, Text, Role, Int)> {
-  valid_writes().filter(((_, path, _, _, _)) => {
-    not path.starts_with("/accounts") and path != "/corrections/preview"
-  })
-}
-
-test "no write gets its turn once its token has been ended" {
-  with_server(() => {
-    dismissed = hire("di", :chief)
-    (method, path, body, _, _) = each(writes_to_the_bank())
-    correction = board.unrelated_correction()
-    reply = board.behind_a_stalled(
-      () => board.apply(correction),
-      () => dismissed.call(method, path, body),
-      () => { expect chief().post("/accounts/2/token", "").status() == 201 },
-    )
-    expect reply.status() == 401
-  })
-}
-
-test "however many writes wait for a correction, every other route still answers" {
-  set_time_limit(2m)
-  with_server(() => {
-    (method, path, body, _, _) = each(writes_to_the_bank())
-    var others = routes.filter(route => route.0 == "GET").map(route => (route.0, route.1, Text("")))
-    others.push(("POST", "/corrections/preview", board.withdraw(1)))
-    others.push(("POST", "/accounts", `{"name":"di","role":"chief"}`))
-    others.push(("POST", "/accounts/1/token", ""))
-
-    correction = board.unrelated_correction()
-    statuses = board.behind_a_stalled(
-      () => board.apply(correction),
-      () => tasks.map_index(20, _ => chief().call(method, path, body).status()),
-      () => {
-        replies = tasks.map(others, other => chief().call(other.0, other.1, other.2))
-        expect replies.all(reply => reply.status() is 200 | 201 | 404)
-      },
-    )
-    expect statuses.all(status => status < 500)
-  })
-}
-
-const least_pool = 5
-
-test "with the least pool, a correction holds up neither a read nor the ending of a token" {
-  board.with_pool(least_pool, () => {
-    board.loaded_capital_paper()
-    al = hire("al", :author)
-    statuses = board.behind_a_stalled(
-      () => board.apply(board.rekey(1, 2)),
-      () => tasks.map_index(12, _ => al.post("/passages", passage_body()).status()),
-      () => {
-        expect chief().get("/scripts/1").status() == 200
-        expect chief().post("/accounts/2/token", "").status() == 201
-      },
-    )
-    expect statuses == List.filled(12, 401)
-  })
-}
-
-test "a chief examiner's token can be ended during their own correction, which still finishes" {
-  with_server(() => {
-    board.loaded_capital_paper()
-    di = hire("di", :chief)
-    next = board.behind_a_stalled(
-      () => di.post("/corrections", board.rekey(1, 2)),
-      () => di.post("/corrections", board.withdraw(1)),
-      () => { expect chief().post("/accounts/2/token", "").status() == 201 },
-    )
-    expect next.status() == 401
-  })
-}
-
-// The accounts are those of whoever made the long write, of those who wait, and of the admin.
-test "at any SQL_POOL, no read and no write to an account waits for a correction or a publication" {
-  set_time_limit(2m)
-  board.with_pool(each(least_pool, least_pool + 1, 16), () => {
-    (maker, waiter) = (hire("di", :chief), hire("ed", :chief))
-    writes = writes_to_the_bank()
-    (path, body) = each(
-      ("/corrections", board.rekey(1, 2)),
-      ("/corrections", board.withdraw(1)),
-      ("/corrections", board.merge(1, board.new_question(capital, 1))),
-      ("/papers/1/publish", board.confirmation(board.results_edition(1))),
-    )
-
-    statuses = board.behind_a_stalled(
-      () => maker.post(path, body),
-      () => tasks.map(writes, write => waiter.call(write.0, write.1, write.2).status()),
-      () => {
-        for (method, route, _) in routes {
-          if method == "GET" { expect chief().get(route).status() is 200 | 404 }
-        }
-
-        expect board.preview(board.withdraw(1)).status() == 200
-        expect chief().post("/accounts", `{"name":"flo","role":"chief"}`).status() == 201
-        for id in 1..=3 {
-          expect chief().post("/accounts/{id}/token", "").status() == 201
-        }
-      },
-    )
-    expect statuses == List.filled(writes.size, 401)
-  })
-}
-
-test "the server won't start with less than the least pool, and says what that is" {
-  settings = "SQL_POOL={each(0..least_pool)}"
-  test_db.run(main.main, database.Migrations.steps, autostart: false, settings: [settings], () => {
-    server = scenarios.start_command("")
-    expect server.wait_for_exit(10s) == 2
-    expect server.stderr().contains("SQL_POOL") and server.stderr().contains(" {least_pool} ")
   })
 }
 

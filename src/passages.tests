@@ -1,8 +1,17 @@
 import keys
-import server/scenarios
-import ./board { hire, passage_body, with_server }
+import server/scenarios { anonymous }
+import ./board { chief, hire, passage_body, with_server }
 
 with scenarios, Keys, keys.KeyChecks = board.fake_keys()
+
+test "an author adds a passage, and a scorer can't" {
+  with_server(() => {
+    expect hire("ann", :author).post("/passages", passage_body()).text_at("title") == "Tides"
+    expect hire("sam", :scorer).post("/passages", passage_body()).status() == 403
+    expect anonymous().post("/passages", passage_body()).status() == 401
+    expect chief().post("/passages", passage_body(title: " ")).status() == 400
+  })
+}
 
 test "an author edits a passage, and finds it again" {
   with_server(() => {

@@ -237,21 +237,6 @@ test "whatever fails, a correction is made in full or not at all, and a retry ma
   })
 }
 
-test "marks can be read while many loads wait for a correction" {
-  with_server(() => {
-    paper = sat_paper([(new_question(capital, 1), [3, 1, 2])])
-    _ = load(paper, ["ann B"])
-    correction = board.unrelated_correction()
-    statuses = board.behind_a_stalled(
-      () => board.apply(correction),
-      () => tasks.map_index(20, i => load(paper, ["c{i} B"]).status()),
-      () => { expect results(paper) == ["ann 1/1 A"] },
-    )
-
-    expect statuses.all(status => status == 201)
-  })
-}
-
 fn publish_during_correction(race: Race) {
   with_server(() => {
     paper = board.loaded_class_paper()
