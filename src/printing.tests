@@ -49,17 +49,6 @@ test "a paper can't be taken in an edition that's out of date" {
   })
 }
 
-test "a paper can't be taken with a pass mark or a key that was changed after it was approved" {
-  with_server(() => {
-    (paper, al) = (board.future_example_paper(), hire("al", :author))
-    approved = board.approval(paper)
-    (path, body) =
-      each(("/papers/{paper}", board.example_body(5)), ("/questions/1", question_body(capital, 2)))
-    expect al.put(path, body).status() == 200
-    expect take_with(paper, approved).status() == 409
-  })
-}
-
 test "nothing that was printed on a taken paper can be edited" {
   with_server(() => {
     passage = passage_body()

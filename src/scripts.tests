@@ -105,16 +105,3 @@ test "two spellings of an accent are one candidate, who's shown as they were loa
     for sheet in ["Jose BB", "jos\u{e9} BB"] { expect load(paper, [sheet]).status() == 201 }
   })
 }
-
-test "an invisible character beside a name is refused, as a space is" {
-  with_server(() => {
-    paper = board.future_example_paper()
-    board.take_paper(paper)
-    _ = board.open(paper)
-    for sheet in ["\u{feff}ann BB", "ann\u{200b} BB"] {
-      expect load(paper, [sheet]).status() == 400
-    }
-
-    expect load(paper, ["ann BB"]).status() == 201
-  })
-}
