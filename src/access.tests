@@ -56,6 +56,30 @@ test "a valid write works for its own roles, and changes nothing for the others"
   })
 }
 
+test "authors and scorers are refused each kind of correction, and its preview" {
+  with_server(() => {
+    board.loaded_capital_paper()
+    survivor = board.new_question(capital, 1)
+    others = [hire("al", :author), hire("sam", :scorer)]
+    body = each(
+      board.rekey(1, 2),
+      board.withdraw(1),
+      board.merge(1, survivor),
+      board.previewed(board.merge(1, survivor, [1, 2, 3])),
+    )
+
+    before = test_db.read_rows()
+    for other in others {
+      for path in ["/corrections/preview", "/corrections"] {
+        expect other.post(path, body).status() == 403
+      }
+    }
+
+    expect test_db.read_rows() == before
+    correct(body)
+  })
+}
+
 // It finds the routes by itself, so it covers those that are added later.
 test "no route lets an author or a scorer go beyond their role" {
   set_time_limit(10m)
@@ -85,6 +109,10 @@ fn write_paper(author: TestClient, title: Str, questions: [Int]) -> Int {
   write(author, "/papers", body.replace("Geography", title), "paper.id")
 }
 
+fn correct(body: Str) {
+  expect board.preview(body).status() == 200 and board.apply(body).status() == 201
+}
+
 fn set_up_board(name: Str) -> Customer {
   (author, scorer) = (hire("{name} the author", :author), hire("{name} the scorer", :scorer))
   _ = write_paper(author, "{name} future paper", [write_question(author, "{name} future")])
@@ -99,15 +127,13 @@ fn set_up_board(name: Str) -> Customer {
   loaded = scorer.post("/papers/{past}/scripts", board.batch(["{name}-pupil AB"]))
   expect loaded.status() == 201 and board.publish(past).status() == 201
   expect board.rename(loaded.int_at("scripts.0.id"), "{name}-student").status() == 200
-  for body in [
-    board.rekey(asked[0], 2),
-    board.rekey(asked[1], 2),
-    board.merge(asked[0], asked[1], [1, 2]),
-    board.withdraw(write_question(author, "{name} spare")),
-  ] {
-    (previewed, made) = board.preview_and_apply(body)
-    expect previewed.status() == 200 and made.status() == 201
-  }
+
+  // Only the merge has to send its edition. If the others do too, the test finds no working request
+  // for one of the kinds, and says so.
+  for body in [board.rekey(asked[0], 2), board.rekey(asked[1], 2)] { correct(body) }
+  merge = board.merge(asked[0], asked[1], [1, 2])
+  expect board.apply(board.previewed(merge)).status() == 201
+  correct(board.withdraw(write_question(author, "{name} spare")))
 
   Customer {
     people: [chief(), author, scorer],
