@@ -211,10 +211,14 @@ pub fn history(script: Int) -> List<Text> {
   view.at("history").items().map(marking => mark_text(marking.at("mark")))
 }
 
+pub fn candidates_in(listed: Reply) -> List<Text> {
+  page = json.parse(listed.body)
+  page.at("items").items().map(item => item.at("candidate").text())
+}
+
 // The names on the scripts that a search finds.
 pub fn search(paper: Int, name: Str) -> List<Text> {
-  page = json.parse(chief().get("/papers/{paper}/scripts?candidate={name.percent_encode()}").body)
-  page.at("items").items().map(item => item.at("candidate").text())
+  candidates_in(chief().get("/papers/{paper}/scripts?candidate={name.percent_encode()}"))
 }
 
 pub fn name_body(name: Str) -> Text { json.object().put("candidate", name).finish() }

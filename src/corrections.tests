@@ -68,6 +68,19 @@ test "a withdrawal renumbers a future paper, and not one that was taken" {
   })
 }
 
+test "a withdrawal records who made it, and a script still shows what was picked" {
+  with_server(() => {
+    board.loaded_capital_paper()
+    made = board.hire("di", :chief).post("/corrections", withdraw(1))
+    expect made.int_at("correction.made_by") == 2 and made.int_at("correction.previous_key") == 1
+
+    ann = chief().get("/scripts/1")
+    expect ann.json_at("answers.0.is_withdrawn") == "true"
+    expect ann.json_at("answers.0.picked") == `{"letter":"B","choice":2,"text":"Lyon"}`
+    expect history(1) == ["0/1 fail", "0/0 none"] and ann.int_at("history.1.correction_id") == 1
+  })
+}
+
 test "a withdrawn question can't be corrected or set again" {
   with_server(() => {
     question = new_question(capital, 1)

@@ -80,6 +80,24 @@ test "a merge locks its survivor's passage, and a preview or a refused merge doe
   })
 }
 
+test "a survivor's new key reaches a duplicate that's on no paper, and doesn't lock its passage" {
+  with_server(() => {
+    board.loaded_capital_paper()
+    for _ in 0..2 { _ = new_question(["a", "b"], 1, board.new_passage()) }
+    expect apply(merge(2, 3)).status() == 201
+    made = apply(rekey(3, 2))
+    expect made.status() == 201 and made.json_at("papers") == "[]"
+
+    for id in [2, 3] {
+      question = chief().get("/questions/{id}")
+      expect question.int_at("key") == 2 and question.json_at("is_locked") == "true"
+    }
+
+    expect chief().put("/passages/1", passage_body("The sun")).status() == 200
+    expect_conflict(chief().put("/passages/2", passage_body("The sun")), "locked")
+  })
+}
+
 // ## Which choices it may pair
 
 test "a merge is refused unless the choices pair up and the keys agree" {

@@ -23,3 +23,21 @@ test "an author edits a passage, and finds it again" {
     expect ann.put("/passages/99", passage_body()).status() == 404
   })
 }
+
+test "a passage's title and a paper's have 1 to 200 bytes, and aren't blank" {
+  with_server(() => {
+    board.loaded_capital_paper()
+    longest = "\u{e9}".repeat(100)
+    title = each(longest, longest + "a", Text(" "))
+    for reply in [
+      chief().post("/passages", passage_body(title: title)),
+      chief().post("/papers", board.paper_body([(1, [1, 2, 3])]).replace("Geography", title)),
+    ] {
+      if title == longest {
+        expect reply.status() == 201
+      } else {
+        expect reply.status() == 400 and reply.text_at("field") == "title"
+      }
+    }
+  })
+}

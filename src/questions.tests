@@ -36,3 +36,31 @@ test "a question needs different choices, a key among them, and a real passage" 
     }
   })
 }
+
+test "a question that's withdrawn, merged or missing can't be set on a paper or merged into" {
+  with_server(() => {
+    board.loaded_capital_paper()
+    expect board.apply(board.withdraw(board.new_question(capital, 1))).status() == 201
+    expect board.apply(board.merge(board.new_question(capital, 1), 1)).status() == 201
+
+    unusable: List<(Int, Text?, Text)> = [
+      (2, "withdrawn", "That question was withdrawn."),
+      (3, "merged", "That question was merged into question 1."),
+      (99, none, "There's no such question."),
+    ]
+    for (question, conflict, reason) in unusable {
+      paper = chief().post("/papers", board.paper_body([(1, [1, 2, 3]), (question, [1, 2, 3])]))
+      expect paper.status() == 400 and paper.text_at("field") == "items[1]"
+      expect paper.contains(reason) and not paper.contains(`"code"`)
+
+      merge = board.apply(board.merge(1, question))
+      if conflict is some(code) {
+        board.expect_conflict(merge, code)
+      } else {
+        expect merge.status() == 400
+      }
+
+      expect merge.text_at("field") == "into" and merge.contains(reason)
+    }
+  })
+}

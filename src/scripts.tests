@@ -1,3 +1,4 @@
+import json
 import keys
 import tasks
 import server/scenarios
@@ -103,5 +104,33 @@ test "two spellings of an accent are one candidate, who's shown as they were loa
     expect load(paper, ["Ren\u{e9} BB", "Rene\u{301} BB"]).status() == 400
     expect results(paper) == ["Jose\u{301} 1/2 pass"]
     for sheet in ["Jose BB", "jos\u{e9} BB"] { expect load(paper, [sheet]).status() == 201 }
+  })
+}
+
+test "a load that's repeated with its idempotency key gets the same reply, and adds nothing" {
+  with_server(() => {
+    board.loaded_capital_paper()
+    retrying = chief().with_header("idempotency-key", "late-script")
+    replies = List.filled_by(2, _ => retrying.post("/papers/1/scripts", board.batch(["cy A"])))
+    expect replies.all(reply => reply.status() == 201) and replies[0].body == replies[1].body
+
+    expect_conflict(load(1, ["cy A"]), "already_loaded")
+    expect results(1).size == 3
+  })
+}
+
+test "a paper's scripts are listed a page at a time, of up to 1,000" {
+  with_server(() => {
+    board.loaded_capital_paper()
+    expect load(1, ["cy A"]).status() == 201
+    first = chief().get("/papers/1/scripts?limit=2")
+    expect board.candidates_in(first) == ["ann", "bo"]
+
+    rest = chief().get("/papers/1/scripts?limit=2&after={first.text_at("next")}")
+    expect board.candidates_in(rest) == ["cy"]
+    expect json.parse(rest.body).at("next").opt_text() is none
+
+    expect chief().get("/papers/1/scripts?limit=1000").status() == 200
+    expect chief().get("/papers/1/scripts?limit=1001").status() == 400
   })
 }
