@@ -12,7 +12,7 @@ limits src/main.stet
   // These go round the callers' types: one takes no turn, one reads keys for a scorer, and one has
   // no caller.
   only src/corrections may use src/access.as_chief
-  only src/scripts, src/impact may use src/access.Scorer.keyed_items
+  only src/loading, src/impact may use src/access.Scorer.keyed_items
   only src/upgrade may use src/access.scripts_to_upgrade
 
   // A route that took one of the library's callers would write without a turn.

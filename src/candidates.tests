@@ -1,9 +1,40 @@
 // Which names are one candidate. The spellings are listed by hand, so nothing here normalizes text.
 import keys
 import server/scenarios
-import ./board { expect_conflict, load, with_server }
+import ./board { expect_conflict, load, results, with_server }
 
 with scenarios, Keys, keys.KeyChecks = board.fake_keys()
+
+test "no kind of space around a candidate lets them be loaded twice" {
+  with_server(() => {
+    paper = new_paper()
+    expect load(paper, ["ann B"]).status() == 201
+    for space in ["\t", "\u{a0}", "\u{2009}", "\u{3000}", "\u{200b}", "\u{feff}"] {
+      expect load(paper, ["ann{space} A"]).status() == 400
+      expect load(paper, ["{space}ann A"]).status() == 400
+    }
+
+    expect load(paper, ["ann\u{a0}lee A"]).status() == 201
+  })
+}
+
+test "two spellings of an accent are one candidate, who's shown as they were loaded" {
+  with_server(() => {
+    paper = board.future_example_paper()
+    board.take_paper(paper)
+    _ = board.open(paper)
+    expect load(paper, ["Jose\u{301} BB"]).text_at("scripts.0.candidate") == "Jose\u{301}"
+
+    again = load(paper, ["Jos\u{e9} BB"])
+    expect_conflict(again, "already_loaded")
+    expect again.text_at("field") == "scripts[0].candidate"
+    for name in ["Jose\u{301}", "Jos\u{e9}"] { expect board.search(paper, name) == ["Jose\u{301}"] }
+
+    expect load(paper, ["Ren\u{e9} BB", "Rene\u{301} BB"]).status() == 400
+    expect results(paper) == ["Jose\u{301} 1/2 pass"]
+    for sheet in ["Jose BB", "jos\u{e9} BB"] { expect load(paper, [sheet]).status() == 201 }
+  })
+}
 
 // Each row is a different candidate, with the ways to spell them.
 const people: List<List<Text>> = [
@@ -53,7 +84,7 @@ test "each candidate gets one script, which any of their spellings finds" (
       }
     }
 
-    expect board.results(paper).size == loaded_as.size
+    expect results(paper).size == loaded_as.size
     for row, spellings in people {
       expected: List<Text> = if loaded_as.get(row) is some(name) { [name] } else { [] }
       for spelling in spellings { expect board.search(paper, spelling) == expected }
@@ -71,6 +102,6 @@ test "when two spellings of a candidate are loaded at once, only one is" {
 
     winner = if replies[0].status() == 201 { 0 } else { 1 }
     expect_conflict(replies[1 - winner], "already_loaded")
-    expect board.results(paper) == ["{spellings[winner]} 1/1 A"]
+    expect results(paper) == ["{spellings[winner]} 1/1 A"]
   })
 }

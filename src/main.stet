@@ -14,6 +14,8 @@ import ./accounts
 import ./database
 import ./reports
 import ./corrections
+import ./loading
+import ./renaming
 import ./scripts
 import ./printing
 import ./publications
@@ -24,7 +26,9 @@ import ./upgrade
 import ./write_queue { WriteQueue }
 
 fn add_routes(edit router: http.Router<Bearer>) {
+  loading.add_routes(edit router)
   scripts.add_routes(edit router)
+  renaming.add_routes(edit router)
   router.with(http.Options { max_body: 512 << 10 }, group => {
     accounts.add_routes(edit group)
     passages.add_routes(edit group)

@@ -1,4 +1,3 @@
-// Mending the name on a script.
 import keys
 import tasks
 import server/scenarios { Reply }
