@@ -15,6 +15,9 @@ limits src/main.stet
   only src/loading, src/impact may use src/access.Scorer.keyed_items
   only src/upgrade may use src/access.scripts_to_upgrade
 
+  // Names are compared in one way, and choices in one way.
+  only src/spelling may use unicode.nfc
+
   // A route that took one of the library's callers would write without a turn.
   nobody may use http.SignedIn.admit
   only src/corrections may use http.Staff.admit

@@ -2,7 +2,6 @@
 import error
 import json { Json }
 import sql { Row }
-import unicode
 import server/db { Tx }
 import server/http { Created }
 import server/row_ids
@@ -13,6 +12,7 @@ import ./letters { Letter }
 import ./marking { Mark, Scheme, ShownMark }
 import ./papers
 import ./shuffle { Choice, Shuffle }
+import ./spelling
 
 pub fn add_routes(edit router: http.Router<Bearer>) {
   router.with(http.Options { cpu: 10s }, group => {
@@ -25,7 +25,7 @@ data Sheet is Json { candidate: Candidate, answers: List<Letter?> }
 
 type Sheets = List<Sheet>
   where 1 <= it.size <= 2_000
-      and Set.of(it.map(sheet => unicode.nfc(sheet.candidate))).size == it.size,
+      and Set.of(it.map(sheet => spelling.nfc_name(sheet.candidate))).size == it.size,
     "must be for 1 to 2,000 different candidates"
 
 data Batch is Json { scripts: Sheets }
@@ -47,11 +47,12 @@ fn load_scripts(turn: ScorersTurn, edit tx: Tx, id: PaperId, batch: Batch) -> Cr
   var scripts = List<NewScript>()
   for at, sheet in batch.scripts {
     picks = read_sheet(orders, sheet, at)
-    nfc_name = unicode.nfc(sheet.candidate)
+    nfc_name = spelling.nfc_name(sheet.candidate)
     scripts.push(NewScript { paper_id: id, candidate: sheet.candidate, nfc_name, picks })
   }
 
   // Looking first would miss a load that's still under way, but the insert waits for one.
+  // candidates.stet explains why a name that's in use conflicts.
   _ = tx.insert_all(
     scorer.scripts(),
     scripts,
@@ -59,7 +60,7 @@ fn load_scripts(turn: ScorersTurn, edit tx: Tx, id: PaperId, batch: Batch) -> Cr
   )
   ids = added_ids(scorer, edit tx, id, scripts)
   if batch.scripts.find_where(sheet => not ids.has(sheet.candidate)) is some(at) {
-    fail error.with_field(already_loaded(), "scripts[{at}].candidate")
+    fail already_loaded("scripts[{at}].candidate")
   }
 
   scheme = Scheme { keys: items.map(item => item.key), boundaries: paper.boundaries.value }

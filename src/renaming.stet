@@ -2,13 +2,13 @@
 import error
 import json { Json }
 import sql { Row }
-import unicode
 import server/db { Tx }
 import server/http
 import server/verbs { Verbs }
-import ./access { Bearer, ChiefsTurn, PaperId, ScriptId }
+import ./access { Bearer, ChiefsTurn, PaperId, Scorer, ScriptId }
 import ./candidates { Candidate, already_loaded }
 import ./scripts { ScriptView, show_script }
+import ./spelling
 
 pub fn add_routes(edit router: http.Router<Bearer>) {
   router.change("PUT /scripts/:id/candidate", rename_script)
@@ -26,27 +26,27 @@ fn rename_script(turn: ChiefsTurn, edit tx: Tx, id: ScriptId, new: NewName) -> S
   )
   if new.candidate == was.candidate { return show_script(scorer, edit tx, id) }
 
-  nfc_name = unicode.nfc(new.candidate)
-  namesake = tx.one<ScriptId>("""
-    select id from {scorer.scripts()}
-    where paper_id = {was.paper_id} and nfc_name = {nfc_name} and id <> {id} limit 1
-    """)
-  if namesake is not none { fail error.with_field(already_loaded(), "candidate") }
+  namesakes = candidates.scripts_of(scorer, was.paper_id, new.candidate)
+  if tx.one<ScriptId>("select id from {namesakes} where id <> {id} limit 1") is not none {
+    fail already_loaded("candidate")
+  }
 
   tx.must_change("""
-    update {scorer.scripts()} set candidate = {new.candidate}, nfc_name = {nfc_name}, spelling_number = 1
+    update {scorer.scripts()}
+    set candidate = {new.candidate}, nfc_name = {spelling.nfc_name(new.candidate)}, spelling_number = 1
     where id = {id}
     """)
+  keep_a_first_script(scorer, edit tx, was)
+  show_script(scorer, edit tx, id)
+}
 
-  // The old name may have other scripts, from before names were compared in NFC. A load only
-  // clashes with number 1, so one of them has to be that.
+// If a name that was given up has other scripts, one of them has to be number 1 (candidates.stet).
+fn keep_a_first_script(scorer: Scorer, edit tx: Tx, given_up: Named) {
   tx.execute("""
     update {scorer.scripts()} set spelling_number = 1
     where spelling_number > 1 and id = (
       select script.id from {scorer.scripts()}
-      where script.paper_id = {was.paper_id} and script.nfc_name = {was.nfc_name}
+      where script.paper_id = {given_up.paper_id} and script.nfc_name = {given_up.nfc_name}
       order by script.spelling_number limit 1)
     """)
-
-  show_script(scorer, edit tx, id)
 }

@@ -2,7 +2,6 @@
 import error
 import json { Json }
 import sql { Row }
-import unicode
 import server/db { Page, Tx }
 import server/http
 import server/owned
@@ -10,6 +9,7 @@ import server/row
 import server/row_ids
 import server/verbs { Verbs }
 import ./access { Bearer, CorrectionId, PaperId, Scorer, ScriptId }
+import ./candidates
 import ./letters { Letter }
 import ./marking { Mark, ShownMark }
 import ./papers
@@ -38,10 +38,7 @@ fn list_results(
   _ = papers.find(scorer.reader(), edit tx, id)
   var rows = scorer.marked_scripts(id)
   if filter.candidate is some(name) {
-    rows = rows.where("""
-      id in (select script.id from {scorer.scripts()}
-        where script.paper_id = {id} and script.nfc_name = {unicode.nfc(name)})
-      """)
+    rows = rows.where("id in (select script.id from {candidates.scripts_of(scorer, id, name)})")
   }
 
   page = tx.page<Result<Mark>>(rows, "id", paging.page())

@@ -1,11 +1,12 @@
 // The part of an upgrade that a migration can't do. It runs at startup, before anything is served.
 import sql { Row }
-import unicode
 import server/db { Tx }
 import ./access { PaperId, ScriptId }
+import ./spelling
 
 data OldScript is Row { id: ScriptId, paper_id: PaperId, candidate: Text }
 
+// Gives each script from an older build its `nfc_name` and `spelling_number` (candidates.stet).
 // Postgres's own NFC may be from an older Unicode, and so wouldn't always match a load's.
 pub fn add_nfc_names() {
   while db.transaction(tx => name_some(edit tx)) {}
@@ -20,7 +21,7 @@ fn name_some(edit tx: Tx) -> Bool {
     """)
 
   for each in unnamed {
-    name = unicode.nfc(each.candidate)
+    name = spelling.nfc_name(each.candidate)
     tx.must_change("""
       update {scripts} set nfc_name = {name}, spelling_number = (
         select count(*) + 1 from {scripts}
