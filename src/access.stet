@@ -13,6 +13,7 @@ import server/tables
 import server/verbs { NoDatabase }
 import ./rescoring { Marked }
 import ./shuffle { Choice, Shuffle }
+import ./turns { Turn }
 
 // ## Callers
 
@@ -108,27 +109,11 @@ pub fn Chief.author(self) -> Author { Author {} }
 pub fn Chief.scorer(self) -> Scorer { Scorer { sees_unopened: true } }
 
 // ## Callers who write
-// Writes take turns, so what a handler has read is still true when it commits. The callers above
-// can't be given to a route that writes, and these wait for their turn as they're let in.
-//
-// Serializable transactions would need no lock, but a long rescoring would then conflict with the
-// scorers' loads on every try.
+// The callers above can't be given to a route that writes. These can, and wait for their turn
+// (turns.stet) as they're let in.
 
-// Loads only add scripts, so several can run at once. Accounts have a lock of their own, so that a
-// token can be ended during a correction.
-type Turn = alone | with_other_loads | for_accounts
-
-// A trigger in database.stet takes the bank's lock too.
-fn wait_for_turn(edit tx: Tx, bearer: Bearer, turn: Turn) {
-  _ = match turn {
-    :alone =>
-      tx.one<Int>("select 1 from pg_advisory_xact_lock(hashtext(current_schema() || ' bank'))")
-    :with_other_loads => tx.one<Int>(
-      "select 1 from pg_advisory_xact_lock_shared(hashtext(current_schema() || ' bank'))"
-    )
-    :for_accounts =>
-      tx.one<Int>("select 1 from pg_advisory_xact_lock(hashtext(current_schema() || ' accounts'))")
-  }
+fn take_turn(edit tx: Tx, bearer: Bearer, turn: Turn) {
+  turns.wait_for(edit tx, turn)
 
   // The token may have been ended during that wait.
   hash = bearer.token_hash else return
@@ -143,7 +128,7 @@ pub AuthorsTurn is verbs.Caller<Bearer> {
   checks = ["not a scorer"]
   fn admit(take by: SignedIn<Bearer>, _given: (), edit tx: Tx) -> AuthorsTurn {
     author = as_author(by)
-    wait_for_turn(edit tx, by.id, :alone)
+    take_turn(edit tx, by.id, :alone)
     AuthorsTurn { author }
   }
 }
@@ -154,7 +139,7 @@ pub ScorersTurn is verbs.Caller<Bearer> {
   checks = ["not an author"]
   fn admit(take by: SignedIn<Bearer>, _given: (), edit tx: Tx) -> ScorersTurn {
     scorer = as_scorer(by)
-    wait_for_turn(edit tx, by.id, :with_other_loads)
+    take_turn(edit tx, by.id, :with_other_loads)
     ScorersTurn { scorer }
   }
 }
@@ -165,7 +150,7 @@ pub ChiefsTurn is verbs.Caller<Bearer> {
   checks = ["not a scorer", "not an author"]
   fn admit(take by: Staff<Bearer>, _given: (), edit tx: Tx) -> ChiefsTurn {
     chief = as_chief(by)
-    wait_for_turn(edit tx, by.id, :alone)
+    take_turn(edit tx, by.id, :alone)
     ChiefsTurn { chief }
   }
 }
@@ -175,7 +160,7 @@ pub check AccountsTurn {}
 pub AccountsTurn is verbs.Caller<Bearer> {
   checks = ["not a scorer", "not an author"]
   fn admit(take by: Staff<Bearer>, _given: (), edit tx: Tx) -> AccountsTurn {
-    wait_for_turn(edit tx, by.id, :for_accounts)
+    take_turn(edit tx, by.id, :for_accounts)
     AccountsTurn {}
   }
 }

@@ -15,6 +15,9 @@ pub fn add_routes(edit router: http.Router<Bearer>) {
   router.change("POST /accounts/:id/token", replace_token, key: :ignored)
 }
 
+// These have a turn of their own, so that a token can be ended while the bank's writes are queued.
+pub const unqueued_paths: List<Text> = ["/accounts", "/accounts/:id/token"]
+
 type Name = Text where 1 <= it.char_count() <= 100
 
 data NewAccount is Json { name: Name, role: Role }

@@ -29,6 +29,9 @@ pub fn add_routes(edit router: http.Router<Bearer>) {
   })
 }
 
+// A preview is a POST for the sake of its body. It only reads a snapshot, so it takes no turn.
+pub const unqueued_paths: List<Text> = ["/corrections/preview"]
+
 type Reason = Text where it.size <= 2_000 and not it.is_blank(), "must have 1 to 2,000 bytes"
 
 data AskedMerge { into: QuestionId, pairing: List<Int>? = none }
@@ -123,7 +126,7 @@ fn check_edition(author: Author, edit tx: Tx, proposal: Proposal, change: Change
 
 data Preview is Json { questions_edition: Text, papers: List<Touched> }
 
-// It's a POST for the sake of its body. It only reads a snapshot, so it needs no turn.
+// The library counts a POST as a write, which can't take a `Chief`, and a `ChiefsTurn` would wait.
 fn preview(staff: Staff<Bearer>, proposal: Proposal) -> Preview {
   chief = access.as_chief(staff)
   db.snapshot(tx => {

@@ -276,7 +276,7 @@ pub Migrations is db.Schema {
     // which catches a rescoring by the old keys. Counting them all would add a third to its time.
     //
     // It's a plain trigger because a rule would note each script and mark that's added, which slows
-    // loads and corrections by a quarter. It takes the writers' lock (access.stet), so that no load
+    // loads and corrections by a quarter. It takes the writers' lock (turns.stet), so that no load
     // is under way.
     db.step(
       "new_key_rescores_every_script",
@@ -484,7 +484,7 @@ pub Migrations is db.Schema {
     ),
     // Reports and publications keep the names that they were made with. So whatever renames a
     // script, this notes its old name, with the last correction and publication that could show it.
-    // It takes the writers' lock (access.stet), so that neither is under way.
+    // It takes the writers' lock (turns.stet), so that neither is under way.
     //
     // An older build would show the new name in them, so it mustn't start.
     db.step(

@@ -64,6 +64,7 @@ pub fn valid_writes() -> List<(Text, Text, Text, Role, Int)> {
   ]
 }
 
+// It doesn't go by the server's `unqueued_paths`, since it's used to check those.
 pub fn writes_to_the_bank() -> List<(Text, Text, Text, Role, Int)> {
   valid_writes().filter(((_, path, _, _, _)) => {
     not path.starts_with("/accounts") and path != "/corrections/preview"

@@ -56,12 +56,16 @@ fn main() {
   // That's for a batch of scripts. The queue can't read a body ahead if its route raises the limit.
   http_config = http.Config { max_body: 8 << 20, staff_role: Int(Role.chief) }
   connections = settings.int("SQL_POOL", min: write_queue.least_connections, max: 256) else 16
-  queue = WriteQueue { most_at_once: connections / 2, max_body: http_config.max_body }
+  queue = WriteQueue {
+    most_at_once: connections / 2,
+    max_body: http_config.max_body,
+    unqueued_paths: accounts.unqueued_paths + corrections.unqueued_paths,
+  }
 
   // Check the settings first, since a migration can't be undone.
   http_config.validate(host)
 
-  // Writes take turns by a lock, across all copies of the server (access.stet).
+  // Writes take turns by a lock, across all copies of the server (turns.stet).
   var opened = db.open_from_settings(db.all_read_committed())
   opened.migrate<database.Migrations>()
   with Db = opened { upgrade.add_nfc_names() }

@@ -1,4 +1,4 @@
-// A write holds one of the database's connections while it waits for its turn (access.stet). So
+// A write holds one of the database's connections while it waits for its turn (turns.stet). So
 // only some may wait there, and the rest wait here, which leaves connections for everyone else.
 import error
 import server/http
@@ -10,7 +10,11 @@ import ./access { Bearer }
 pub const least_connections = 5
 
 // `most_at_once` writes may have a connection, and `max_body` is the largest that any route takes.
-pub data WriteQueue { most_at_once: Int, max_body: Size }
+//
+// The queue is for the bank's turn, and a write that doesn't take that turn would be held up here
+// for nothing. But the queue comes before a route's caller is let in, and the library doesn't say
+// which caller that will be. So the modules that have such writes list their `unqueued_paths`.
+pub data WriteQueue { most_at_once: Int, max_body: Size, unqueued_paths: List<Text> }
 
 pub WriteQueue is http.Order<Bearer> {
   fn answer(
@@ -20,7 +24,7 @@ pub WriteQueue is http.Order<Bearer> {
   ) -> http.Response {
     arrived.require_path()
     route = arrived.require_route()
-    if not route.writes or not waits_for_the_bank(arrived.pattern(route)) {
+    if not route.writes or @unqueued_paths.has(arrived.pattern(route)) {
       return arrived.run(steps, route)
     }
 
@@ -30,8 +34,4 @@ pub WriteQueue is http.Order<Bearer> {
     slots.run_when_free("writes", () => @most_at_once, forever, () => arrived.run(steps, route))
       else fail error.unavailable("a write ran out of time in the queue")
   }
-}
-
-fn waits_for_the_bank(path: Str) -> Bool {
-  not path.starts_with("/accounts") and path != "/corrections/preview"
 }
