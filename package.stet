@@ -15,6 +15,10 @@ limits src/main.stet
   only src/loading, src/impact may use src/access.Scorer.keyed_items
   only src/upgrade may use src/access.scripts_to_upgrade
 
+  // These have more than their callers are shown, so each has one module that narrows it down.
+  only src/marked_scripts may use src/access.Scorer.published_results
+  only src/renaming may use src/access.Chief.former_names
+
   // Names are compared in one way, and choices in one way.
   only src/spelling may use unicode.nfc
 

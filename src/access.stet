@@ -1,5 +1,9 @@
 // Who is calling, and which rows they may reach. A statement takes each table from one of these
 // functions, so a handler can't reach a table that its caller's role has no use for.
+//
+// Two of them have keys: `Author.questions`, which the chief examiner has too, and
+// `Scorer.keyed_items`, which is only for marking. package.stet says which modules may call that,
+// and the few others that reach more than their caller is shown.
 
 import error
 import json { Json }
@@ -11,7 +15,6 @@ import server/http { SignedIn, Staff }
 import server/row_ids { Id }
 import server/tables
 import server/verbs { NoDatabase }
-import ./rescoring { Marked }
 import ./shuffle { Choice, Shuffle }
 import ./turns { Turn }
 
@@ -227,13 +230,13 @@ pub data SetQuestion is Row {
   is_withdrawn: Bool,
 }
 
-pub fn Reader.set_questions(self, edit tx: Tx, paper_id: PaperId) -> List<SetQuestion> {
-  tx.all<SetQuestion>("""
+pub fn Reader.questions_on(self, paper_id: PaperId) -> Rows<SetQuestion> {
+  """
     select item.number, question.passage_id, question.stem, question.choices, item.choice_order,
       question.is_withdrawn
     from {Items.rows()} join {Questions.rows()} on question.id = item.question_id
-    where item.paper_id in (select id from {@papers()} where id = {paper_id}) order by item.number
-    """)
+    where item.paper_id in (select id from {@papers()} where id = {paper_id})
+    """
 }
 
 pub fn Reader.passages_on(self, paper_id: PaperId) -> Rows<Passages> {
@@ -262,42 +265,6 @@ Marks is tables.Shared { name = "mark" }
 
 pub fn Scorer.scripts(self) -> Writable<Scripts, Everyone> { Scripts.rows() }
 pub fn Scorer.marks(self) -> Writable<Marks, Everyone> { Marks.rows() }
-
-data MarkedOnPaper is Row { paper_id: PaperId, marked: Marked }
-
-fn all_marked_scripts() -> Rows<MarkedOnPaper> {
-  """
-    select script.id, script.paper_id, script.candidate, script.picks, latest.*,
-      published.grade as published_grade
-    from {Scripts.rows()} cross join lateral (
-      select mark.version, mark.marks, mark.out_of, mark.grade, mark.is_held, mark.earned_grade
-      from {Marks.rows()} where mark.script_id = script.id order by mark.version desc limit 1) latest
-    left join lateral (
-      select published_result.grade from {PublishedResults.rows()}
-      where published_result.script_id = script.id
-      order by published_result.publication_id desc limit 1) published on true
-    """
-}
-
-pub fn Scorer.marked_scripts(self, paper_id: PaperId) -> Rows<Marked> {
-  "select * from {all_marked_scripts()} marked where paper_id = {paper_id}"
-}
-
-// Only script_by_paper has this order. Given `paper_id =`, Postgres would go by the ids of all
-// papers' scripts whenever its statistics knew of only a few papers.
-pub fn Scorer.marked_scripts_after(
-  self,
-  edit tx: Tx,
-  paper_id: PaperId,
-  last_id: ScriptId,
-  limit: Size,
-) -> List<Marked> {
-  tx.all<Marked>("""
-    select * from {all_marked_scripts()} marked
-    where (paper_id, id) > ({paper_id}, {last_id}) and paper_id <= {paper_id}
-    order by paper_id, id limit {limit}
-    """)
-}
 
 // An upgrade runs before the server has any caller.
 pub fn scripts_to_upgrade() -> Writable<Scripts, Everyone> { Scripts.rows() }
@@ -352,25 +319,15 @@ pub fn Chief.published_results(self) -> Writable<PublishedResults, Everyone> {
   PublishedResults.rows()
 }
 
+// A scorer is shown only a script's last published grade, which marked_scripts.stet picks out.
+pub fn Scorer.published_results(self) -> Rows<PublishedResults> {
+  PublishedResults.rows().read_only()
+}
+
 // ## Former names
 
 // Only the database adds to these, as a script is renamed.
-type FormerNames {}
+pub type FormerNames {}
 FormerNames is tables.Shared { name = "former_name" }
 
-pub type Occasion = correction(CorrectionId) | publication(PublicationId)
-data FormerName is Row { script_id: ScriptId, candidate: Text }
-
-// The name that each script had then, if it has been renamed since. Few are, so this is much faster
-// than asking for each row of a long list.
-pub fn Chief.names_at(self, edit tx: Tx, occasion: Occasion) -> Map<ScriptId, Text> {
-  given_up_since = FormerNames.rows().where(match occasion {
-    :correction(id) => "last_correction_id >= {id}"
-    :publication(id) => "last_publication_id >= {id}"
-  })
-
-  names = tx.all<FormerName>("""
-    select distinct on (script_id) script_id, candidate from {given_up_since} order by script_id, id
-    """)
-  Map.of(names, name => (name.script_id, name.candidate))
-}
+pub fn Chief.former_names(self) -> Rows<FormerNames> { FormerNames.rows().read_only() }

@@ -6,6 +6,7 @@ import sql { Row }
 import server/db { Tx }
 import ./access { Chief, PaperId, QuestionId, ScriptId }
 import ./changes { Change, Slot, Standing }
+import ./marked_scripts
 import ./marking { Scheme }
 import ./papers { Paper }
 import ./rescoring { GradeMove, NextMark }
@@ -102,7 +103,7 @@ fn Plan.rescore(edit self, chief: Chief, edit tx: Tx, paper: Paper, is_published
   scheme = Scheme { keys, boundaries: paper.boundaries.value }
   var candidates = 0, held = 0, grade_moves = List<GradeMove>(), last_id = ScriptId(0)
   loop {
-    scripts = scorer.marked_scripts_after(edit tx, paper.id, last_id, scripts_per_read)
+    scripts = marked_scripts.after(scorer, edit tx, paper.id, last_id, scripts_per_read)
     last_id = (scripts.last() else break).id
     rescored = rescoring.rescore(scheme, scripts)
     candidates += scripts.size

@@ -8,7 +8,7 @@ import sql { Row }
 import server/db { Tx }
 import server/http
 import server/verbs { Verbs }
-import ./access { Bearer, ChiefsTurn, PaperId, PassageId, Reader }
+import ./access { Bearer, ChiefsTurn, PaperId, PassageId, Reader, SetQuestion }
 import ./letters { Printed }
 import ./papers
 
@@ -20,6 +20,10 @@ pub fn add_routes(edit router: http.Router<Bearer>) {
   })
 
   router.change("POST /papers/:id/open", open_paper)
+}
+
+pub fn set_questions(reader: Reader, edit tx: Tx, id: PaperId) -> List<SetQuestion> {
+  tx.all<SetQuestion>("select * from {reader.questions_on(id)} question order by number")
 }
 
 data PrintedPassage is Json, Row { id: PassageId, title: Text, text: Text }
@@ -51,7 +55,7 @@ data PrintedPaper is Json {
 
 fn show_paper(reader: Reader, edit tx: Tx, id: PaperId) -> PrintedPaper {
   paper = papers.find(reader, edit tx, id)
-  set = reader.set_questions(edit tx, id)
+  set = set_questions(reader, edit tx, id)
   withdrawn_numbers = set.filter(each => each.is_withdrawn).map(each => each.number)
   questions = set.map(each => PrintedQuestion {
     number: each.number,

@@ -13,7 +13,9 @@ import server/row_ids
 import server/verbs { Verbs }
 import ./access { Bearer, Chief, ChiefsTurn, PaperId, PublicationId, ScriptId }
 import ./corrections
+import ./marked_scripts
 import ./papers
+import ./renaming
 
 // A correction's reply names only those whose grade moves, but these may name everyone.
 const large_list = http.Options { ..corrections.large_job, memory: 4 << 30 }
@@ -44,7 +46,7 @@ fn show_pending(chief: Chief, edit tx: Tx, id: PaperId) -> Pending {
   _ = tx.one<Text>("select set_config('idle_in_transaction_session_timeout', '60s', true)")
   results = tx.all<Result>("""
     select id as script_id, candidate, published_grade as previous_grade, grade
-    from {scorer.marked_scripts(id)} marked
+    from {marked_scripts.on_paper(scorer, id)} marked
     where grade is not null and grade is distinct from published_grade order by id
     """)
 
@@ -117,7 +119,7 @@ fn list_publications(
 
 fn show_publication(chief: Chief, edit tx: Tx, id: PublicationId) -> Publication {
   heading = error.found(tx.find<Heading>(chief.publications(), id))
-  former_names = chief.names_at(edit tx, :publication(id))
+  former_names = renaming.names_at(chief, edit tx, :publication(id))
   var results = tx.all<Result>("""
     select script_id, script.candidate, previous_grade, grade
     from {chief.published_results()} join {chief.scorer().scripts()} on script.id = script_id

@@ -1,11 +1,13 @@
-// The chief examiner mends the name on a script.
+// The chief examiner mends the name on a script. Past reports and publications keep the old one.
 import error
 import json { Json }
 import sql { Row }
 import server/db { Tx }
 import server/http
 import server/verbs { Verbs }
-import ./access { Bearer, ChiefsTurn, PaperId, Scorer, ScriptId }
+import ./access {
+  Bearer, Chief, ChiefsTurn, CorrectionId, PaperId, PublicationId, Scorer, ScriptId,
+}
 import ./candidates { Candidate, already_loaded }
 import ./scripts { ScriptView, show_script }
 import ./spelling
@@ -49,4 +51,23 @@ fn keep_a_first_script(scorer: Scorer, edit tx: Tx, given_up: Named) {
       where script.paper_id = {given_up.paper_id} and script.nfc_name = {given_up.nfc_name}
       order by script.spelling_number limit 1)
     """)
+}
+
+// ## Former names
+
+pub type Occasion = correction(CorrectionId) | publication(PublicationId)
+data FormerName is Row { script_id: ScriptId, candidate: Text }
+
+// The name that each script had then, if it has been renamed since. Few are, so this is much faster
+// than asking for each row of a long list.
+pub fn names_at(chief: Chief, edit tx: Tx, occasion: Occasion) -> Map<ScriptId, Text> {
+  given_up_since = chief.former_names().where(match occasion {
+    :correction(id) => "last_correction_id >= {id}"
+    :publication(id) => "last_publication_id >= {id}"
+  })
+
+  names = tx.all<FormerName>("""
+    select distinct on (script_id) script_id, candidate from {given_up_since} order by script_id, id
+    """)
+  Map.of(names, name => (name.script_id, name.candidate))
 }

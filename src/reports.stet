@@ -10,6 +10,7 @@ import ./access { Bearer, Chief, CorrectionId, PaperId, QuestionId, ScriptId }
 import ./corrections { Correction, Report }
 import ./impact { Summary, Touched }
 import ./marking { Mark }
+import ./renaming
 import ./rescoring { GradeMove }
 
 pub fn add_routes(edit router: http.Router<Bearer>) {
@@ -34,7 +35,7 @@ fn show_report(chief: Chief, edit tx: Tx, id: CorrectionId) -> Report {
 
   // Postgres would compile each paper's statement afresh, which can take longer than running it.
   _ = tx.one<Text>("select set_config('jit', 'off', true)")
-  former_names = chief.names_at(edit tx, :correction(id))
+  former_names = renaming.names_at(chief, edit tx, :correction(id))
   var papers = List<Touched>()
   for summary in summaries {
     papers.push(Touched {

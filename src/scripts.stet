@@ -5,15 +5,15 @@ import sql { Row }
 import server/db { Page, Tx }
 import server/http
 import server/owned
-import server/row
 import server/row_ids
 import server/verbs { Verbs }
 import ./access { Bearer, CorrectionId, PaperId, Scorer, ScriptId }
 import ./candidates
 import ./letters { Letter }
+import ./marked_scripts { MarkedOnPaper }
 import ./marking { Mark, ShownMark }
 import ./papers
-import ./rescoring { Marked }
+import ./printing
 import ./shuffle { Choice }
 
 pub fn add_routes(edit router: http.Router<Bearer>) {
@@ -36,7 +36,7 @@ fn list_results(
   paging: owned.Wanted<1000>,
 ) -> Page<Result<ShownMark>> {
   _ = papers.find(scorer.reader(), edit tx, id)
-  var rows = scorer.marked_scripts(id)
+  var rows = marked_scripts.on_paper(scorer, id)
   if filter.candidate is some(name) {
     rows = rows.where("id in (select script.id from {candidates.scripts_of(scorer, id, name)})")
   }
@@ -53,7 +53,6 @@ fn list_results(
   Page { items, next: page.next }
 }
 
-data Script is Row { id: ScriptId, paper_id: PaperId, candidate: Text, picks: List<Choice?> }
 data Picked is Json { letter: Letter, choice: Choice, text: Text }
 data Answer { number: Int, is_withdrawn: Bool, picked: Picked? }
 Answer is Json { writes_null = true }
@@ -82,10 +81,10 @@ pub ScriptView is row_ids.Searchable {
 }
 
 pub fn show_script(scorer: Scorer, edit tx: Tx, id: ScriptId) -> ScriptView {
-  script = error.found(tx.find<Script>(scorer.scripts(), id))
+  MarkedOnPaper { paper_id, marked } = error.found(marked_scripts.find(scorer, edit tx, id))
   var answers = List<Answer>()
-  for at, question in scorer.reader().set_questions(edit tx, script.paper_id) {
-    picked = script.picks[at].map(choice => Picked {
+  for at, question in printing.set_questions(scorer.reader(), edit tx, paper_id) {
+    picked = marked.picks[at].map(choice => Picked {
       letter: letters.letter_of(question.choice_order, choice),
       choice,
       text: question.choices[choice - 1],
@@ -103,11 +102,10 @@ pub fn show_script(scorer: Scorer, edit tx: Tx, id: ScriptId) -> ScriptView {
     marked_at: each.marked_at,
   })
 
-  marked = row.required(tx.find<Marked>(scorer.marked_scripts(script.paper_id), id))
   ScriptView {
     id,
-    paper_id: script.paper_id,
-    candidate: script.candidate,
+    paper_id,
+    candidate: marked.candidate,
     answers,
     history,
     published_grade: marked.published_grade,
