@@ -1,9 +1,7 @@
 // The chief examiner's corrections.
-import codec
 import error
 import format
 import json { Json }
-import sha256
 import sql { Row }
 import server/db { Tx }
 import server/http { Created, Staff }
@@ -12,6 +10,7 @@ import server/row_ids
 import server/verbs { Verbs }
 import ./access { Author, Bearer, Chief, ChiefsTurn, CorrectionId, QuestionId }
 import ./changes { Change, Merge, NewKey, Standing }
+import ./editions
 import ./impact { Plan, Summary, Touched }
 import ./pairing { Keyed, Mismatch, Wording }
 import ./papers
@@ -102,20 +101,20 @@ data Content is Json, Row {
 }
 
 // It changes whenever the question reads differently, or the survivor does in a merge.
-fn edition_of(author: Author, edit tx: Tx, id: QuestionId, change: Change) -> Text {
+fn questions_edition(author: Author, edit tx: Tx, id: QuestionId, change: Change) -> Text {
   ids: List<QuestionId> = if change is :merge(merge) { [id, merge.into] } else { [id] }
   contents = tx.all<Content>("""
     select question.stem, question.choices, question.key, passage.title, passage.text
     from {author.questions()} left join {author.passages()} on passage.id = question.passage_id
     where question.id = any({ids}) order by array_position({ids}::bigint[], question.id)
     """)
-  codec.hex(sha256.sha256(json.encode(contents)))
+  editions.of(contents)
 }
 
 // A pairing is only numbers, so it means nothing apart from the choices that were previewed.
 fn check_edition(author: Author, edit tx: Tx, proposal: Proposal, change: Change) {
   if proposal.questions_edition is some(confirmed) {
-    if confirmed != edition_of(author, edit tx, proposal.question_id, change) {
+    if confirmed != questions_edition(author, edit tx, proposal.question_id, change) {
       fail error.conflict("A question has changed since that edition.", code: "stale_questions")
     }
   } else if proposal.asked.value is :merge(asked) and asked.pairing is not none {
@@ -132,7 +131,7 @@ fn preview(staff: Staff<Bearer>, proposal: Proposal) -> Preview {
   db.snapshot(tx => {
     change = vet(chief, edit tx, proposal)
     Preview {
-      questions_edition: edition_of(chief.author(), edit tx, proposal.question_id, change),
+      questions_edition: questions_edition(chief.author(), edit tx, proposal.question_id, change),
       papers: impact.plan(chief, edit tx, proposal.question_id, change).report,
     }
   })

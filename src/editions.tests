@@ -16,3 +16,11 @@ test "the editions that earlier builds handed out still stand" {
       == "5fa3e8a3e799b39aa9d3c27bd625025f5bbe2fb41aa4e98ea309c3345dd4aac0"
   })
 }
+
+// These are the SHA-256 of nothing, and of "[0,1,…,9999][10000]".
+test "so do those of an empty list, and of one that's hashed in pieces" {
+  expect of_long_list(List<Int>())
+    == "e3b0c44298fc1c149afbf4c8996fb92427ae41e4649b934ca495991b7852b855"
+  expect of_long_list(List.filled_by(10_001, at => at))
+    == "772df2503b0222f18ab4840d5438f3221aa3524466addb0f3dc70e432eba9f48"
+}

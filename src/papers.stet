@@ -1,9 +1,7 @@
 // Putting a paper together from the bank's questions.
-import codec
 import error
 import json { Json }
 import random
-import sha256
 import sql { Row }
 import server/db { Page, Tx }
 import server/http { Created }
@@ -13,6 +11,7 @@ import server/row_ids
 import server/verbs { Verbs }
 import ./access { Author, AuthorsTurn, Bearer, PaperId, QuestionId, Reader }
 import ./changes { Slot }
+import ./editions
 import ./letters { Letter }
 import ./marking { Boundaries }
 import ./shuffle { Choice, Shuffle }
@@ -185,12 +184,16 @@ pub MarkScheme is row_ids.Searchable { skip scheme_edition }
 
 data Marking is Json { boundaries: Boundaries, keys: List<Letter> }
 
-pub fn show_scheme(author: Author, edit tx: Tx, id: PaperId) -> MarkScheme {
+fn show_scheme(author: Author, edit tx: Tx, id: PaperId) -> MarkScheme {
   paper = find(author.reader(), edit tx, id)
+  mark_scheme(author, edit tx, paper)
+}
+
+pub fn mark_scheme(author: Author, edit tx: Tx, paper: Paper) -> MarkScheme {
   keyed = tx.all<KeyedItem>("""
     select item.number, item.question_id, item.choice_order, question.key, question.is_withdrawn
     from {author.items()} join {author.questions()} on question.id = item.question_id
-    where item.paper_id = {id} order by item.number
+    where item.paper_id = {paper.id} order by item.number
     """)
 
   items = keyed.map(each => {
@@ -205,5 +208,5 @@ pub fn show_scheme(author: Author, edit tx: Tx, id: PaperId) -> MarkScheme {
   })
 
   marking = Marking { boundaries: paper.boundaries.value, keys: items.map(item => item.key) }
-  MarkScheme { paper, scheme_edition: codec.hex(sha256.sha256(json.encode(marking))), items }
+  MarkScheme { paper, scheme_edition: editions.of(marking), items }
 }

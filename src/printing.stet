@@ -1,16 +1,15 @@
 // A paper as its candidates see it. Taking it fixes that for good, and opening it shows it to
 // scorers.
-import codec
 import error
 import json { Json }
-import sha256
 import sql { Row }
 import server/db { Tx }
 import server/http
 import server/verbs { Verbs }
 import ./access { Bearer, ChiefsTurn, PaperId, PassageId, Reader, SetQuestion }
+import ./editions
 import ./letters { Printed }
-import ./papers
+import ./papers { Paper }
 
 pub fn add_routes(edit router: http.Router<Bearer>) {
   // The largest booklet has 43 MB of text, which JSON's escapes can make six times as long.
@@ -55,7 +54,12 @@ data PrintedPaper is Json {
 
 fn show_paper(reader: Reader, edit tx: Tx, id: PaperId) -> PrintedPaper {
   paper = papers.find(reader, edit tx, id)
-  set = set_questions(reader, edit tx, id)
+  editions.allow_time_to_hash(edit tx)
+  print(reader, edit tx, paper)
+}
+
+fn print(reader: Reader, edit tx: Tx, paper: Paper) -> PrintedPaper {
+  set = set_questions(reader, edit tx, paper.id)
   withdrawn_numbers = set.filter(each => each.is_withdrawn).map(each => each.number)
   questions = set.map(each => PrintedQuestion {
     number: each.number,
@@ -66,16 +70,14 @@ fn show_paper(reader: Reader, edit tx: Tx, id: PaperId) -> PrintedPaper {
 
   passage_ids = questions.filter_map(question => question.passage_id)
   passages = tx.all<PrintedPassage>("""
-    select id, title, text from {reader.passages_on(id)}
+    select id, title, text from {reader.passages_on(paper.id)}
     order by array_position({passage_ids}::bigint[], id)
     """)
 
-  // Writing the largest booklet as JSON, and hashing that, can outlast the usual 3 s.
-  _ = tx.one<Text>("select set_config('idle_in_transaction_session_timeout', '60s', true)")
   booklet = Booklet { title: paper.title, passages, questions }
-  edition = codec.hex(sha256.sha256(json.encode(booklet)))
+  edition = editions.of(booklet)
   PrintedPaper {
-    id,
+    id: paper.id,
     is_taken: paper.is_taken,
     is_open: paper.is_open,
     edition,
@@ -90,13 +92,14 @@ data Sitting is Json { edition: Text, scheme_edition: Text }
 // as if it were the paper as it is now. The scheme's edition does the same for what isn't printed.
 fn take_paper(turn: ChiefsTurn, edit tx: Tx, id: PaperId, sitting: Sitting) {
   author = turn.chief.author()
-  _ = papers.find_future(author, edit tx, id)
-  printed = show_paper(author.reader(), edit tx, id)
+  paper = papers.find_future(author, edit tx, id)
+  editions.allow_time_to_hash(edit tx)
+  printed = print(author.reader(), edit tx, paper)
   if printed.edition != sitting.edition {
     fail error.conflict("The paper has changed since that edition.", code: "stale_edition")
   }
 
-  if papers.show_scheme(author, edit tx, id).scheme_edition != sitting.scheme_edition {
+  if papers.mark_scheme(author, edit tx, paper).scheme_edition != sitting.scheme_edition {
     fail error.conflict("The mark scheme has changed since that edition.", code: "stale_scheme")
   }
 

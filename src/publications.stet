@@ -1,9 +1,7 @@
 // Telling candidates their grades. The chief examiner reads what's pending, and then publishes it.
-import codec
 import error
 import format { Flat }
 import json { Json }
-import sha256 { Sha256 }
 import sql { Row }
 import server/db { Page, Tx }
 import server/http { Created }
@@ -13,8 +11,9 @@ import server/row_ids
 import server/verbs { Verbs }
 import ./access { Bearer, Chief, ChiefsTurn, PaperId, PublicationId, ScriptId }
 import ./corrections
+import ./editions
 import ./marked_scripts
-import ./papers
+import ./papers { Paper }
 import ./renaming
 
 // A correction's reply names only those whose grade moves, but these may name everyone.
@@ -36,23 +35,19 @@ Result is Json { writes_null = true }
 
 data Pending is Json { results_edition: Text, results: List<Result> }
 
-const results_at_once = 10_000
-
 fn show_pending(chief: Chief, edit tx: Tx, id: PaperId) -> Pending {
-  scorer = chief.scorer()
-  _ = papers.find_open(scorer.reader(), edit tx, id)
+  paper = papers.find_open(chief.scorer().reader(), edit tx, id)
+  editions.allow_time_to_hash(edit tx)
+  pending_on(chief, edit tx, paper)
+}
 
-  // Hashing a million long names, or writing them as JSON, can outlast the usual 3 s.
-  _ = tx.one<Text>("select set_config('idle_in_transaction_session_timeout', '60s', true)")
+fn pending_on(chief: Chief, edit tx: Tx, paper: Paper) -> Pending {
   results = tx.all<Result>("""
     select id as script_id, candidate, published_grade as previous_grade, grade
-    from {marked_scripts.on_paper(scorer, id)} marked
+    from {marked_scripts.on_paper(chief.scorer(), paper.id)} marked
     where grade is not null and grade is distinct from published_grade order by id
     """)
-
-  var hash = Sha256.new()
-  for some_results in results.chunks(results_at_once) { hash.add(json.encode(some_results)) }
-  Pending { results_edition: codec.hex(hash.digest()), results }
+  Pending { results_edition: editions.of_long_list(results), results }
 }
 
 // `made_by` is an account's id.
@@ -71,6 +66,8 @@ data PublishedResult is Row {
   grade: Text,
 }
 
+const results_per_insert = 10_000
+
 // The list that's saved is the very one whose edition was compared.
 fn publish_results(
   turn: ChiefsTurn,
@@ -79,7 +76,9 @@ fn publish_results(
   confirmed: Confirmation,
 ) -> Created<Publication> {
   chief = turn.chief
-  Pending { results_edition, results } = show_pending(chief, edit tx, id)
+  paper = papers.find_open(chief.scorer().reader(), edit tx, id)
+  editions.allow_time_to_hash(edit tx)
+  Pending { results_edition, results } = pending_on(chief, edit tx, paper)
   if results_edition != confirmed.results_edition {
     fail error.conflict("The results have changed since that edition.", code: "stale_results")
   }
@@ -93,7 +92,7 @@ fn publish_results(
     returning *
     """))
 
-  for some_results in results.chunks(results_at_once) {
+  for some_results in results.chunks(results_per_insert) {
     rows = some_results.map(each => PublishedResult {
       publication_id: heading.id,
       script_id: each.script_id,
