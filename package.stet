@@ -12,7 +12,7 @@ limits src/main.stet
   // These go round the callers' types: one takes no turn, one reads keys for a scorer, and one has
   // no caller.
   only src/corrections may use src/access.as_chief
-  only src/loading, src/impact may use src/access.Scorer.keyed_items
+  only src/loading, src/impact may use src/access.Scorer.items_to_mark
   only src/upgrade may use src/access.scripts_to_upgrade
 
   // These have more than their callers are shown, so each has one module that narrows it down.

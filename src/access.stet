@@ -2,7 +2,7 @@
 // functions, so a handler can't reach a table that its caller's role has no use for.
 //
 // Two of them have keys: `Author.questions`, which the chief examiner has too, and
-// `Scorer.keyed_items`, which is only for marking. package.stet says which modules may call that,
+// `Scorer.items_to_mark`, which is only for marking. package.stet says which modules may call that,
 // and the few others that reach more than their caller is shown.
 
 import error
@@ -269,14 +269,14 @@ pub fn Scorer.marks(self) -> Writable<Marks, Everyone> { Marks.rows() }
 // An upgrade runs before the server has any caller.
 pub fn scripts_to_upgrade() -> Writable<Scripts, Everyone> { Scripts.rows() }
 
-// A withdrawn question has no key.
-pub data KeyedItem is Row { question_id: QuestionId, choice_order: Shuffle, key: Choice? }
+// There's no `counted_key` if the question has been withdrawn, as it then counts for nobody.
+pub data ItemToMark is Row { question_id: QuestionId, choice_order: Shuffle, counted_key: Choice? }
 
 // A scorer's scripts are marked by these, but no reply to a scorer may show them.
-pub fn Scorer.keyed_items(self, edit tx: Tx, paper_id: PaperId) -> List<KeyedItem> {
-  tx.all<KeyedItem>("""
+pub fn Scorer.items_to_mark(self, edit tx: Tx, paper_id: PaperId) -> List<ItemToMark> {
+  tx.all<ItemToMark>("""
     select item.question_id, item.choice_order,
-      case when not question.is_withdrawn then question.key end as key
+      case when not question.is_withdrawn then question.key end as counted_key
     from {Items.rows()} join {Questions.rows()} on question.id = item.question_id
     where item.paper_id = {paper_id} order by item.number
     """)

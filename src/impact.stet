@@ -94,10 +94,10 @@ const scripts_per_read = 500
 
 fn Plan.rescore(edit self, chief: Chief, edit tx: Tx, paper: Paper, is_published: Bool) {
   scorer = chief.scorer()
-  items = scorer.keyed_items(edit tx, paper.id)
+  items = scorer.items_to_mark(edit tx, paper.id)
   keys = items.map(item => {
     changed = @standings.first_where(standing => standing.id == item.question_id)
-    if changed is some(standing) { standing.counted_key() } else { item.key }
+    if changed is some(standing) { standing.counted_key() } else { item.counted_key }
   })
 
   scheme = Scheme { keys, boundaries: paper.boundaries.value }

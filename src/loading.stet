@@ -42,7 +42,7 @@ Loaded is row_ids.Searchable { skip mark }
 fn load_scripts(turn: ScorersTurn, edit tx: Tx, id: PaperId, batch: Batch) -> Created<LoadedBatch> {
   scorer = turn.scorer
   paper = papers.find_open(scorer.reader(), edit tx, id)
-  items = scorer.keyed_items(edit tx, id)
+  items = scorer.items_to_mark(edit tx, id)
   orders = items.map(item => item.choice_order)
   var scripts = List<NewScript>()
   for at, sheet in batch.scripts {
@@ -63,7 +63,7 @@ fn load_scripts(turn: ScorersTurn, edit tx: Tx, id: PaperId, batch: Batch) -> Cr
     fail already_loaded("scripts[{at}].candidate")
   }
 
-  scheme = Scheme { keys: items.map(item => item.key), boundaries: paper.boundaries.value }
+  scheme = Scheme { keys: items.map(item => item.counted_key), boundaries: paper.boundaries.value }
   marks = scripts.map(script => FirstMark {
     script_id: ids.get(script.candidate) else panic("the script was just added"),
     mark: scheme.mark(script.picks),

@@ -14,6 +14,7 @@ import ./changes { Slot }
 import ./editions
 import ./letters { Letter }
 import ./marking { Boundaries }
+import ./passages { Title }
 import ./shuffle { Choice, Shuffle }
 
 pub fn add_routes(edit router: http.Router<Bearer>) {
@@ -74,8 +75,6 @@ fn list_papers(reader: Reader, paging: owned.Wanted<100>) -> Page<Paper> {
 }
 
 // ## Writing a paper
-
-type Title = Text where it.size <= 200 and not it.is_blank(), "must have 1 to 200 bytes"
 
 // If there's no order, a question that's on the paper already keeps its own. A new one has one
 // drawn that no other paper has for it.
@@ -167,7 +166,8 @@ pub fn save_slots(author: Author, edit tx: Tx, paper_id: PaperId, slots: [Slot])
 
 // ## The mark scheme
 
-data KeyedItem is Row { number: Int, slot: Slot, key: Choice, is_withdrawn: Bool }
+// A scheme shows a question's key even if it has been withdrawn.
+data SchemeRow is Row { number: Int, slot: Slot, key: Choice, is_withdrawn: Bool }
 
 pub data SchemeLine is Json {
   number: Int,
@@ -182,7 +182,8 @@ pub data SchemeLine is Json {
 pub data MarkScheme is Json { paper: Paper, scheme_edition: Text, items: List<SchemeLine> }
 pub MarkScheme is row_ids.Searchable { skip scheme_edition }
 
-data Marking is Json { boundaries: Boundaries, keys: List<Letter> }
+// What a scheme's edition covers.
+data SchemeContent is Json { boundaries: Boundaries, keys: List<Letter> }
 
 fn show_scheme(author: Author, edit tx: Tx, id: PaperId) -> MarkScheme {
   paper = find(author.reader(), edit tx, id)
@@ -190,13 +191,13 @@ fn show_scheme(author: Author, edit tx: Tx, id: PaperId) -> MarkScheme {
 }
 
 pub fn mark_scheme(author: Author, edit tx: Tx, paper: Paper) -> MarkScheme {
-  keyed = tx.all<KeyedItem>("""
+  rows = tx.all<SchemeRow>("""
     select item.number, item.question_id, item.choice_order, question.key, question.is_withdrawn
     from {author.items()} join {author.questions()} on question.id = item.question_id
     where item.paper_id = {paper.id} order by item.number
     """)
 
-  items = keyed.map(each => {
+  items = rows.map(each => {
     Slot { question_id, choice_order } = each.slot
     SchemeLine {
       number: each.number,
@@ -207,6 +208,6 @@ pub fn mark_scheme(author: Author, edit tx: Tx, paper: Paper) -> MarkScheme {
     }
   })
 
-  marking = Marking { boundaries: paper.boundaries.value, keys: items.map(item => item.key) }
-  MarkScheme { paper, scheme_edition: editions.of(marking), items }
+  content = SchemeContent { boundaries: paper.boundaries.value, keys: items.map(item => item.key) }
+  MarkScheme { paper, scheme_edition: editions.of(content), items }
 }

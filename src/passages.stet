@@ -16,7 +16,8 @@ pub fn add_routes(edit router: http.Router<Bearer>) {
   router.change("PUT /passages/:id", edit_passage)
 }
 
-type Title = Text where it.size <= 200 and not it.is_blank(), "must have 1 to 200 bytes"
+// A paper's title is one too.
+pub type Title = Text where it.size <= 200 and not it.is_blank(), "must have 1 to 200 bytes"
 type Body = Text where it.size <= 50_000 and not it.is_blank(), "must have 1 to 50,000 bytes"
 
 data Draft is Json { title: Title, text: Body }

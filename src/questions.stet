@@ -18,9 +18,9 @@ pub fn add_routes(edit router: http.Router<Bearer>) {
 }
 
 type Stem = Text where it.size <= 10_000 and not it.is_blank(), "must have 1 to 10,000 bytes"
-type Wording = Text where it.size <= 1_000 and not it.is_blank(), "must have 1 to 1,000 bytes"
+type ChoiceText = Text where it.size <= 1_000 and not it.is_blank(), "must have 1 to 1,000 bytes"
 
-type Choices = List<Wording>
+type Choices = List<ChoiceText>
   where 2 <= it.size <= max_choices and Set.of(it).size == it.size,
     "must be 2 to 26 different texts"
 

@@ -17,32 +17,39 @@ import ./printing
 import ./shuffle { Choice }
 
 pub fn add_routes(edit router: http.Router<Bearer>) {
-  router.query("GET /papers/:id/scripts", list_results)
+  router.query("GET /papers/:id/scripts", list_scripts)
   router.query("GET /scripts/:id", show_script)
 }
 
 // A row has a Mark, and a reply a ShownMark.
-data Result<M> { id: ScriptId, candidate: Text, version: Int, mark: M, published_grade: Text? }
-Result<M: Row> is Row
-Result<M: Json> is Json { writes_null = true }
+data ListedScript<M> {
+  id: ScriptId,
+  candidate: Text,
+  version: Int,
+  mark: M,
+  published_grade: Text?,
+}
+
+ListedScript<M: Row> is Row
+ListedScript<M: Json> is Json { writes_null = true }
 
 data Filter is http.Query { candidate: Text? = none }
 
-fn list_results(
+fn list_scripts(
   scorer: Scorer,
   edit tx: Tx,
   id: PaperId,
   filter: Filter,
   paging: owned.Wanted<1000>,
-) -> Page<Result<ShownMark>> {
+) -> Page<ListedScript<ShownMark>> {
   _ = papers.find(scorer.reader(), edit tx, id)
   var rows = marked_scripts.on_paper(scorer, id)
   if filter.candidate is some(name) {
     rows = rows.where("id in (select script.id from {candidates.scripts_of(scorer, id, name)})")
   }
 
-  page = tx.page<Result<Mark>>(rows, "id", paging.page())
-  items = page.items.map(each => Result {
+  page = tx.page<ListedScript<Mark>>(rows, "id", paging.page())
+  items = page.items.map(each => ListedScript {
     id: each.id,
     candidate: each.candidate,
     version: each.version,
@@ -58,9 +65,9 @@ data Answer { number: Int, is_withdrawn: Bool, picked: Picked? }
 Answer is Json { writes_null = true }
 
 // The first marks come from no correction.
-data Marking<M> { version: Int, mark: M, correction_id: CorrectionId?, marked_at: Moment }
-Marking<M: Row> is Row
-Marking<M: Json> is Json
+data HistoryEntry<M> { version: Int, mark: M, correction_id: CorrectionId?, marked_at: Moment }
+HistoryEntry<M: Row> is Row
+HistoryEntry<M: Json> is Json
 
 // The history has the oldest marks first, and the current ones last.
 pub data ScriptView {
@@ -68,7 +75,7 @@ pub data ScriptView {
   paper_id: PaperId,
   candidate: Text,
   answers: List<Answer>,
-  history: List<Marking<ShownMark>>,
+  history: List<HistoryEntry<ShownMark>>,
   published_grade: Text?,
 }
 
@@ -93,9 +100,10 @@ pub fn show_script(scorer: Scorer, edit tx: Tx, id: ScriptId) -> ScriptView {
     answers.push(Answer { number: question.number, is_withdrawn: question.is_withdrawn, picked })
   }
 
-  markings =
-    tx.all<Marking<Mark>>("select * from {scorer.marks()} where script_id = {id} order by version")
-  history = markings.map(each => Marking {
+  entries = tx.all<HistoryEntry<Mark>>(
+    "select * from {scorer.marks()} where script_id = {id} order by version"
+  )
+  history = entries.map(each => HistoryEntry {
     version: each.version,
     mark: each.mark.shown(),
     correction_id: each.correction_id,
