@@ -47,16 +47,7 @@ fn show_report(chief: Chief, edit tx: Tx, id: CorrectionId) -> Report {
   Report { correction, papers }
 }
 
-data MoveRow is Row {
-  script_id: ScriptId,
-  candidate: Text,
-  after: Mark,
-  old_marks: Size,
-  old_out_of: Size,
-  old_grade: Text?,
-  old_is_held: Bool,
-  old_earned_grade: Text?,
-}
+data MoveRow is Row { script_id: ScriptId, candidate: Text, before: EarlierMark, after: Mark }
 
 // Marks are never changed, so the scripts' histories say whose grade a correction moved.
 //
@@ -78,24 +69,27 @@ fn grade_moves(
       from {scorer.marks()} where mark.script_id = script.id and mark.correction_id = {id}
       order by mark.version desc limit 1) given
     cross join lateral (
-      select mark.marks as old_marks, mark.out_of as old_out_of, mark.grade as old_grade,
-        mark.is_held as old_is_held, mark.earned_grade as old_earned_grade
+      select mark.marks, mark.out_of, mark.grade, mark.is_held, mark.earned_grade
       from {scorer.marks()} where mark.script_id = script.id and mark.version = given.version - 1
-      limit 1) earlier
-    where script.paper_id = {paper_id} and given.grade is distinct from earlier.old_grade
+      limit 1) earlier ("Marks", "OutOf", "Grade", "IsHeld", "EarnedGrade")
+    where script.paper_id = {paper_id} and given.grade is distinct from earlier."Grade"
     order by script.id
     """)
 
   rows.map(row => GradeMove {
     script_id: row.script_id,
     candidate: former_names.get(row.script_id) else row.candidate,
-    before: Mark {
-      marks: row.old_marks,
-      out_of: row.old_out_of,
-      grade: row.old_grade,
-      is_held: row.old_is_held,
-      earned_grade: row.old_earned_grade,
-    }.shown(),
+    before: row.before.mark().shown(),
     after: row.after.shown(),
   })
+}
+
+// A row's fields are read by name, so it can't hold a Mark twice. This is the same one, with its
+// columns spelt another way. Reading it as JSON instead made a large report a fifth slower.
+data EarlierMark { marks: Size, out_of: Size, grade: Text?, is_held: Bool, earned_grade: Text? }
+EarlierMark is Row { casing = :pascal }
+
+fn EarlierMark.mark(self) -> Mark {
+  EarlierMark { marks, out_of, grade, is_held, earned_grade } = self
+  Mark { marks, out_of, grade, is_held, earned_grade }
 }
