@@ -170,6 +170,13 @@ fn correct(turn: ChiefsTurn, edit tx: Tx, proposal: Proposal) -> Created<Report>
     """))
 
   save(chief, edit tx, correction.id, plan)
+
+  // The survivor's key marks the duplicate's candidates too, so neither it nor its passage may come
+  // to say something else.
+  if change is :merge(merge) {
+    questions.lock_with_passages(chief.author(), edit tx, [merge.into])
+  }
+
   Created(Report { correction, papers: plan.report })
 }
 
@@ -193,26 +200,12 @@ fn save(chief: Chief, edit tx: Tx, correction_id: CorrectionId, plan: Plan) {
 
 // Once a question is locked, an author's edit can't undo the correction.
 fn save_standing(author: Author, edit tx: Tx, standing: Standing) {
+  // A statement can't take an optional list, so an empty one stands for no pairing.
+  partners = standing.pairing?.choices else List<Choice>()
   tx.must_change("""
     update {author.questions()}
-    set key = {standing.key}, is_withdrawn = {standing.is_withdrawn}, is_locked = true
+    set key = {standing.key}, is_withdrawn = {standing.is_withdrawn}, is_locked = true,
+      merged_into = {standing.merged_into}, pairing = nullif({partners}::bigint[], '\{}')
     where id = {standing.id}
     """)
-
-  if standing.merged_into is some(survivor) {
-    partners = (standing.pairing else panic("a merged question has a pairing")).choices
-    tx.must_change("""
-      update {author.questions()} set merged_into = {survivor}, pairing = {partners}::bigint[]
-      where id = {standing.id}
-      """)
-
-    // The survivor's key marks the duplicate's candidates too, so neither it nor its passage may
-    // come to say something else.
-    tx.must_change("update {author.questions()} set is_locked = true where id = {survivor}")
-    tx.execute("""
-      update {author.passages()} set is_locked = true
-      where id = (select question.passage_id from {author.questions()} where question.id = {survivor})
-        and not is_locked
-      """)
-  }
 }

@@ -10,6 +10,7 @@ import ./access { Bearer, ChiefsTurn, PaperId, PassageId, Reader, SetQuestion }
 import ./editions
 import ./letters { Printed }
 import ./papers { Paper }
+import ./questions { lock_with_passages }
 
 pub fn add_routes(edit router: http.Router<Bearer>) {
   // The largest booklet has 43 MB of text, which JSON's escapes can make six times as long.
@@ -99,7 +100,8 @@ fn take_paper(turn: ChiefsTurn, edit tx: Tx, id: PaperId, sitting: Sitting) {
     fail error.conflict("The paper has changed since that edition.", code: "stale_edition")
   }
 
-  if papers.mark_scheme(author, edit tx, paper).scheme_edition != sitting.scheme_edition {
+  scheme = papers.mark_scheme(author, edit tx, paper)
+  if scheme.scheme_edition != sitting.scheme_edition {
     fail error.conflict("The mark scheme has changed since that edition.", code: "stale_scheme")
   }
 
@@ -107,16 +109,8 @@ fn take_paper(turn: ChiefsTurn, edit tx: Tx, id: PaperId, sitting: Sitting) {
     fail error.conflict("All of that paper's questions were withdrawn.", code: "empty")
   }
 
-  passage_ids = printed.booklet.passages.map(passage => passage.id)
   tx.must_change("update {author.papers()} set is_taken = true where id = {id}")
-  tx.execute("""
-    update {author.passages()} set is_locked = true where id = any({passage_ids}) and not is_locked
-    """)
-  tx.execute("""
-    update {author.questions()} set is_locked = true
-    where id in (select item.question_id from {author.items()} where item.paper_id = {id})
-      and not is_locked
-    """)
+  lock_with_passages(author, edit tx, scheme.items.map(item => item.question_id))
 }
 
 fn open_paper(turn: ChiefsTurn, edit tx: Tx, id: PaperId) {

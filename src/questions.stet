@@ -103,3 +103,15 @@ fn edit_question(turn: AuthorsTurn, edit tx: Tx, id: QuestionId, draft: Draft) -
     where id = {id} returning *
     """))
 }
+
+// Authors can never edit these questions again, or their passages.
+pub fn lock_with_passages(author: Author, edit tx: Tx, ids: [QuestionId]) {
+  tx.execute(
+    "update {author.questions()} set is_locked = true where id = any({ids}) and not is_locked"
+  )
+  tx.execute("""
+    update {author.passages()} set is_locked = true
+    where id in (select question.passage_id from {author.questions()} where question.id = any({ids}))
+      and not is_locked
+    """)
+}
