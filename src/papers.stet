@@ -15,6 +15,7 @@ import ./editions
 import ./letters { Letter }
 import ./marking { Boundaries }
 import ./passages { Title }
+import ./questions { Unusable, why_retired }
 import ./shuffle { Choice, Shuffle }
 
 pub fn add_routes(edit router: http.Router<Bearer>) {
@@ -107,7 +108,12 @@ fn edit_paper(turn: AuthorsTurn, edit tx: Tx, id: PaperId, draft: Draft) -> Mark
   show_scheme(author, edit tx, id)
 }
 
-data Offered is Row { id: QuestionId, choice_count: Size, is_withdrawn: Bool, merged_into: Int? }
+data Offered is Row {
+  id: QuestionId,
+  choice_count: Size,
+  is_withdrawn: Bool,
+  merged_into: QuestionId?,
+}
 
 fn lay_out(author: Author, edit tx: Tx, paper_id: PaperId, wanted: [Wanted]) -> List<Slot> {
   ids = wanted.map(item => item.question_id)
@@ -122,10 +128,9 @@ fn lay_out(author: Author, edit tx: Tx, paper_id: PaperId, wanted: [Wanted]) -> 
   var slots = List<Slot>()
   for at, item in wanted {
     question = found.first_where(each => each.id == item.question_id)
-      else fail bad_item(at, "There's no such question.")
-    if question.is_withdrawn { fail bad_item(at, "That question was withdrawn.") }
-    if question.merged_into is some(survivor) {
-      fail bad_item(at, "That question was merged into question {survivor}.")
+      else fail bad_item(at, Unusable.missing.reason())
+    if why_retired(question.is_withdrawn, question.merged_into) is some(why) {
+      fail bad_item(at, why.reason())
     }
 
     kept = current.first_where(slot => slot.question_id == question.id)?.choice_order

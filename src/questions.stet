@@ -38,18 +38,38 @@ pub data Question is Json, Row {
   pairing: Shuffle?,
 }
 
-// Finds the question that a request's `field` names, which mustn't have left the bank.
-pub fn find_in_use(author: Author, edit tx: Tx, id: QuestionId, field: Str) -> Question {
-  question = tx.find<Question>(author.questions(), id)
-    else fail error.with_field(error.bad_request("There's no such question."), field)
-  if question.is_withdrawn {
-    fail error.with_field(error.conflict("That question was withdrawn.", code: "withdrawn"), field)
+// Why a question can't be set on a paper, corrected or merged into.
+pub type Unusable = missing | withdrawn | merged(QuestionId)
+
+// Returns none if a question that's stored like this is still in the bank.
+pub fn why_retired(is_withdrawn: Bool, merged_into: QuestionId?) -> Unusable? {
+  if is_withdrawn { return :withdrawn }
+  :merged(try merged_into)
+}
+
+pub fn Unusable.reason(self) -> error.Sentence {
+  match self {
+    :missing => "There's no such question."
+    :withdrawn => "That question was withdrawn."
+    :merged(survivor) => "That question was merged into question {survivor.value}."
+  }
+}
+
+fn Unusable.refusal(self, field: Str) -> error.Error {
+  refusal = match self {
+    :missing => error.bad_request(@reason())
+    :withdrawn => error.conflict(@reason(), code: "withdrawn")
+    :merged(_) => error.conflict(@reason(), code: "merged")
   }
 
-  if question.merged_into is some(survivor) {
-    refusal =
-      error.conflict("That question was merged into question {survivor.value}.", code: "merged")
-    fail error.with_field(refusal, field)
+  error.with_field(refusal, field)
+}
+
+// Finds the question that a request's `field` names, which mustn't have left the bank.
+pub fn find_in_use(author: Author, edit tx: Tx, id: QuestionId, field: Str) -> Question {
+  question = tx.find<Question>(author.questions(), id) else fail Unusable.missing.refusal(field)
+  if why_retired(question.is_withdrawn, question.merged_into) is some(why) {
+    fail why.refusal(field)
   }
 
   question
