@@ -1,4 +1,61 @@
-// The tables, and the rules that the database keeps whichever route writes to them.
+// The tables, and the rules that the database keeps whichever route writes to them. The steps below
+// are a history, and this guide is what they come to. Search for a rule's name to find its step.
+//
+// ## The tables today
+//
+//   account           id, name, role, token_hash
+//   passage           id, title, text, is_locked
+//   question          id, passage_id, stem, choices, key, is_locked, is_withdrawn, merged_into,
+//                     pairing
+//   paper             id, title, boundaries, is_taken, is_open
+//   item              paper_id, number, question_id, choice_order
+//   script            id, paper_id, picks, candidate, nfc_name, spelling_number
+//   former_name       script_id, id, candidate, last_correction_id, last_publication_id
+//   mark              script_id, version, marks, out_of, grade, is_held, earned_grade,
+//                     correction_id, marked_at
+//   correction        id, question_id, change, previous_key, reason, made_by, made_at
+//   touched_paper     correction_id, paper_id, title, effect, numbers, candidates, held
+//   publication       id, paper_id, made_by, made_at
+//   published_result  publication_id, script_id, previous_grade, grade
+//
+// An item is a question's place on a paper. A script's current mark is the one with the highest
+// version, and candidates.stet explains its three columns for a name. A touched_paper is one
+// paper's part of a correction's report. The server's library keeps a few tables of its own.
+//
+// ## The rules in force
+//
+// - No row can be deleted, apart from an account or a future paper's item (*_is_never_deleted).
+// - No item, mark, correction, touched paper, publication, published result or former name can be
+//   updated (*_is_never_updated).
+// - A question's key is one of its choices (key_is_a_choice), and a lock fixes its wording or a
+//   passage's for good (locked_wording_is_final, locked_passage_is_final).
+// - A paper has each question once, with all of its choices (once_on_a_paper,
+//   item_orders_every_choice). A future one has only questions that are still in the bank
+//   (future_paper_has_none_withdrawn, future_paper_has_none_merged).
+// - Taking a paper fixes it (taking_a_paper_locks_its_wording, taken_paper_gains_no_item,
+//   taken_paper_loses_no_item). Only then can it be opened, which is its last change
+//   (open_paper_is_taken, taken_paper_can_only_be_opened).
+// - A script is for an open paper (script_needs_an_open_paper), and a candidate who has one there
+//   can't be given another (one_script_each, script_has_an_nfc_name, name_keeps_a_first_script).
+// - Only a script's name can change, and the old one is noted (script_only_changes_its_name,
+//   keep_former_name).
+// - A withdrawal, a merge or a locked question's new key needs a stored correction
+//   (withdrawal_needs_a_correction, merge_needs_a_correction, locked_key_needs_a_correction). The
+//   first two can't be undone (withdrawal_is_final, merge_is_final).
+// - A duplicate keeps in step with its survivor, which is locked along with its passage
+//   (duplicate_follows_survivor, merge_locks_the_survivors_passage).
+// - A correction reaches every paper and script, and its report can't grow later
+//   (correction_lists_every_paper, new_key_rescores_every_script, past_correction_gains_no_paper).
+// - A publication can't grow later, and no new mark has a lower grade than it gave
+//   (past_publication_gains_no_result, published_grade_is_never_lowered).
+//
+// ## Steps that later ones replace
+//
+// - taken_paper_is_final is dropped, in favor of taken_paper_can_only_be_opened.
+// - script_is_never_updated and script_only_gains_its_nfc_name are dropped, in favor of
+//   script_only_changes_its_name.
+// - add_nfc_names makes one_script_each again on other columns, and token_is_not_a_key makes the
+//   unique index of token_hash again as a partial one.
 import server/db
 import server/db_rules
 import server/idempotency_sql
@@ -6,7 +63,7 @@ import server/idempotency_sql
 pub type Migrations {}
 
 // At startup the server runs any of these that it hasn't run before. To change a table, add a step
-// at the end, and never edit one that has run.
+// at the end, and bring the guide above up to date. Never edit a step that has run.
 pub Migrations is db.Schema {
   steps = [
     // Another app has another id, so neither starts on the other's database.
