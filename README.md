@@ -1,48 +1,52 @@
 # Question bank
 
-An exam board's question bank, as an HTTP service on Postgres. A question is reused on several
-papers, with its choices in a different order on each. When the chief examiner corrects a key,
-merges duplicates or withdraws a question, the service repairs future papers, rescores past ones,
-and reports every paper touched and every candidate whose grade moves. Once results are published, no
-correction takes a grade away. NOTES.md has the decisions that the spec left open.
+This is an exam board's bank of multiple-choice questions, as an HTTP service on Postgres. A board
+reuses each question on several papers, with its choices in a different order on each, so a mistake
+in one question can reach many candidates. When the chief examiner corrects a key, merges duplicates
+or withdraws a question, the service repairs future papers and rescores past ones. It reports every
+paper that it touched, and every candidate whose grade moved. Once a grade has been published, no
+correction lowers it.
 
-## Running it
+## The words that it uses
 
-Postgres 14 or later has to be installed. This serves http://127.0.0.1:8080 on a development
-database:
+- **Authors** write questions, the reading passages that they share, and papers. **Scorers** load
+  candidates' answers. The **chief examiner** can do both, and also takes and opens papers, makes
+  corrections and publishes results.
+- A question's **key** is its right choice. A paper's **boundaries** are the percentages that its
+  grades need, and with its keys they make its **mark scheme**.
+- A paper is a **future** one until it's **taken**, which fixes it so that it can be handed out. After
+  the sitting it's **opened** to scorers.
+- A **script** is one candidate's answers to one paper.
+- A **correction** gives a question a new key, withdraws it, or merges it. A merge retires a
+  **duplicate** in favor of another question, its **survivor**, and later corrections to the survivor
+  reach the papers that had either.
+- An **edition** is a hash of something that the chief examiner has read, such as a printed paper.
+  They send it back when they act, and are refused if what they read has changed since.
+- To **publish** a paper's results is to record that its candidates have been told their grades.
 
-    export ADMIN_TOKEN=$(openssl rand -hex 16)
-    stet run
+## An example
 
-`stet release` writes the program to out/. It reads ADMIN_TOKEN, DATABASE_URL, and optionally HOST,
-PORT and HOSTS (the names that it answers to). ADMIN_TOKEN signs in the first chief examiner.
-SQL_POOL is how many connections it opens (16), of which writes to the bank may use half. It has to be
-at least 5, or the server won't start, and Postgres has to allow that many for each copy of the server.
+You need Stet, Postgres 14 or later, and curl 7.82 or later. This serves http://127.0.0.1:8080 on a
+development database, which Stet starts for you. ADMIN_TOKEN signs in the first chief examiner.
 
-To upgrade from a build that has no `/open` route, stop that build first, since it shows scorers
-every taken paper. It won't start again. The first start then records each stored name's NFC before it
-serves, which takes about two and a half minutes for a million scripts, and resumes if it's cut off.
+    ADMIN_TOKEN=only-for-this-example stet run
 
-Stop a build that has no `/publish` route before you publish anything. It won't start again on the
-upgraded database, and while it runs, any correction of its that would lower a published grade fails.
+Once it's listening, paste this into another shell. It sets a question with the wrong key, marks two
+candidates by it, and then corrects it. Its ids assume that the bank is empty.
 
-Likewise, stop a build that has no `/candidate` route before you rename a script, since it would show
-the new name in past reports and publications. It won't start again either.
-
-The first start also locks the passages of past merges' survivors. From then on, a merge by an older
-build fails if it would leave one unlocked.
-
-In another shell with the same ADMIN_TOKEN, this sets a wrongly keyed question, and then corrects it:
-
-    api() { curl -sS "127.0.0.1:8080$1" -H "Authorization: Bearer $ADMIN_TOKEN" ${2:+--json "$2"}; echo; }
+    api() {
+      curl -sS "127.0.0.1:8080$1" -H "Authorization: Bearer only-for-this-example" ${2:+--json} ${2:+"$2"}
+      echo
+    }
+    field() { sed "s/.*\"$1\":\"\([^\"]*\)\".*/\1/"; }
 
     api /questions '{"stem": "The capital of France?", "choices": ["Paris", "Lyon", "Nice"], "key": 2}'
     api /papers '{"title": "Geography", "items": [{"question_id": 1, "choice_order": [3, 1, 2]}],
       "boundaries": [{"grade": "pass", "percent": 50}, {"grade": "fail", "percent": 0}]}'
 
     # The paper prints A Nice, B Paris and C Lyon.
-    edition=$(api /papers/1 | sed 's/.*"edition":"\([^"]*\)".*/\1/')
-    scheme=$(api /papers/1/scheme | sed 's/.*"scheme_edition":"\([^"]*\)".*/\1/')
+    edition=$(api /papers/1 | field edition)
+    scheme=$(api /papers/1/scheme | field scheme_edition)
     api /papers/1/take "{\"edition\": \"$edition\", \"scheme_edition\": \"$scheme\"}"
 
     # The candidates sit it, and then it's opened for marking.
@@ -56,10 +60,13 @@ In another shell with the same ADMIN_TOKEN, this sets a wrongly keyed question, 
     api /scripts/1
 
     # Both are told their grades. Ann then keeps her pass, even if the question is withdrawn.
-    results=$(api /papers/1/pending | sed 's/.*"results_edition":"\([^"]*\)".*/\1/')
+    results=$(api /papers/1/pending | field results_edition)
     api /papers/1/publish "{\"results_edition\": \"$results\"}"
     api /corrections '{"kind": "withdraw", "question_id": 1, "reason": "Off the syllabus"}'
     api /papers/1/scripts
+
+The first correction's reply lists Ann's move from fail to pass, and Bo's from pass to fail. The last
+reply shows that Ann has 0 out of 0, and still has the pass that she was told of.
 
 ## Routes
 
@@ -88,13 +95,28 @@ Callers send a bearer token. The chief examiner may use every route.
 | `POST /papers/:id/publish` | | Takes `{results_edition}`, and publishes that whole list, for good |
 | `GET /papers/:id/publications`, `/publications/:id` | | Lists a paper's publications without their `results`, or shows one again |
 
-The `edition` covers what's printed, and the `scheme_edition` the boundaries and key letters, so a
-new key needs no reprint. Taking a paper gets 409 `stale_edition` if the first is out of date, and
+Lists take `limit` and `after`, which is the last page's `next`. A write that's sent again with the
+same `idempotency-key` header isn't done twice, apart from issuing a token. An error is
+`{error, code?, field?}`. The sections below give each route's rules, and NOTES.md has the smaller
+ones and the size limits.
+
+### Writing a paper
+
+Choices are numbered from 1 as their author wrote them, so a `choice_order` of `[3, 1, 2]` prints the
+third under A. If it's left out, a question that's already on the paper keeps its order. A new one has
+an order drawn that no other paper has, while any is left.
+
+### Taking and opening a paper
+
+The `edition` covers what's printed, and the `scheme_edition` covers the boundaries and key letters, so
+a new key needs no reprint. Taking a paper gets 409 `stale_edition` if the first is out of date, and
 otherwise `stale_scheme` if the second is.
 
 A paper has `is_taken` and `is_open`. Until it's open, it doesn't exist for scorers, and the chief
 examiner's loads get 409: `not_taken` for a future paper, and `not_open` for a taken one. Opening a
 future paper gets 409 `not_taken`, and an open one `already_open`.
+
+### Candidates' names
 
 Names that are equal in Unicode's NFC are one candidate, in loads, renamings and `?candidate=`, and
 each is shown as it was sent. Any other difference, including case, makes another candidate. A name
@@ -106,17 +128,19 @@ script on the paper has the new name. It isn't a correction, and adds no mark. P
 publications keep the name that they were made with. The pending list shows the new one, so a list
 that had the script has to be read again before it's published.
 
-Choices are numbered from 1 as their author wrote them, so a `choice_order` of `[3, 1, 2]` prints the
-third under A. If it's left out, a question that's already on the paper keeps its order, and a new one
-has one drawn.
+### Corrections
 
 A correction has a `question_id`, a `reason` and one of these:
 
-- `"kind": "rekey", "key": 1`
-- `"kind": "withdraw"`
-- `"kind": "merge", "into": 7, "pairing": [2, 3, 1]`. The pairing has the survivor's choice for each
-  of the duplicate's. Without it, choices are paired by their words. A merge locks the survivor
-  and its passage, so an edit of either gets 409 `locked`.
+- `"kind": "rekey", "key": 1` gives the question a new key.
+- `"kind": "withdraw"` takes it off future papers. On a taken paper it counts for nobody, so it leaves
+  both a candidate's marks and the total.
+- `"kind": "merge", "into": 7, "pairing": [2, 3, 1]` merges it into a survivor. The pairing has the
+  survivor's choice for each of the duplicate's. Without it, choices are paired by their words. A merge
+  locks the survivor and its passage, so an edit of either gets 409 `locked`.
+
+Withdrawals and merges are final, and a merged question is corrected through its survivor. Every taken
+paper that has the question is rescored, whether or not it's open.
 
 A preview's `questions_edition` covers the stem, choices, key and passage of the question, and of the
 survivor in a merge. Any correction may send it, and gets 409 `stale_questions` if it's out of date. A
@@ -128,10 +152,14 @@ trimmed from their ends. Any other difference, including case, makes different w
 would then stand for several choices of either question, counting its earlier duplicates' words, are
 compared exactly. Choices are stored and shown as they were sent.
 
+### Impact reports
+
 A report's `papers` each have an `effect` (`rescored`, `rekeyed`, `question_replaced` or
 `question_removed`), the question's `numbers` there, how many `candidates` were rescored, and the
 `grade_moves`, with marks before and after. A paper that had been published by then also has `held`,
 which is how many of its scripts are held after the correction.
+
+### Publishing, and held grades
 
 A script is pending if it has a grade, and that isn't its last published one. Each result is
 `{script_id, candidate, previous_grade, grade}`. Publishing gets 409 `stale_results` if the list has
@@ -142,13 +170,26 @@ A rescoring gives a script the higher of the grade that its marks earn and its l
 If the published one is higher, the mark is *held*, and also has `earned_grade`, which is null if
 every question has been withdrawn. A grade that stays where it was by being held isn't a move.
 
-Lists take `limit` and `after`, which is the last page's `next`. A write that's sent again with the
-same `idempotency-key` header isn't done twice, apart from issuing a token. An error is
-`{error, code?, field?}`.
+## Known limits
+
+- Any chief examiner can issue a token for another's account, including the first. With that they can
+  act as the other, even after their own token has been ended.
+- An empty or misspelt filter, such as `?candidate=` or `?candidat=ann`, lists everything.
+- `GET /corrections?question_id=` for a merged duplicate leaves out its survivor's later corrections,
+  though those rescore the duplicate's papers.
+- U+200E, U+2060 and other invisible characters make a second candidate, whose name looks the same.
+- A drawn order ignores the papers that had a merged duplicate, so it may repeat one of theirs. It may
+  also move a choice such as "None of the above", unless the author gives the order.
+- No route deletes anything. A script that was loaded by mistake stays, with its answers as they
+  were loaded, and is published with the rest.
+- Batches that are loaded at once, with the same candidates in different orders, can hold up other
+  writes for many seconds.
 
 ## What's proved, and what isn't
 
-The rules below are **proved** of the functions that make each decision, whenever those return. Each
+### Proved
+
+The rules below are proved of the functions that make each decision, whenever those return. Each
 proof stops at its function. The code and SQL that find the right keys, papers, scripts and earlier
 duplicates for it, and that save its answer, aren't proved. The two lists after this one cover them.
 
@@ -177,7 +218,10 @@ duplicates for it, and that save its answer, aren't proved. The two lists after 
 - Rescoring gives each script that it's handed a new version of its marks, and lists exactly those
   whose grade moves, once each (rescoring.stet).
 
-The **database checks** these at run time, whichever route writes (database.stet):
+### Checked by the database
+
+The database checks these at run time, whichever route writes. src/database.stet begins with a guide
+to its tables and rules.
 
 - Taking a paper locks its questions and passages. Its numbers and orders then never change, nor does
   locked wording. The paper itself can only be opened, which can't be undone or done earlier.
@@ -200,7 +244,9 @@ The **database checks** these at run time, whichever route writes (database.stet
 - No publication or published result is updated or deleted, and a past publication gains no result.
 - No rescoring's mark has a lower grade than its script's last published one.
 
-The rest is **only tested**:
+### Only tested
+
+The rest is only tested:
 
 - That the marks and grades which are saved are the right ones, including a script's first, and that a
   report has just the right papers and candidates. Generated histories are compared with a plain
@@ -214,6 +260,7 @@ The rest is **only tested**:
   changes exactly when they do (previews.tests and races.tests).
 - That a paper is taken only with the booklet, boundaries and keys that were approved, whatever edits
   and corrections come in between (approval.tests).
+- That the editions which earlier builds handed out still stand (editions.tests).
 - That a renaming adds no mark and leaves the same scripts pending, and that past reports and
   publications keep their names (renaming.tests and model.tests).
 - That edits, loads, renamings, previews, corrections, publications and the taking or opening of a
@@ -222,10 +269,11 @@ The rest is **only tested**:
 - That a drawn order is one that no other paper has, taken or not, while any is left, and that
   saving a paper keeps its orders (papers.tests).
 - Who may use each route, including any that's added later, and that a write is refused if its token
-  is ended while it waits. Writes that wait hold up no other route (access.tests).
+  is ended while it waits. Writes that wait hold up no other route (access.tests, accounts.tests
+  and write_queue.tests).
 - That no read, preview or write to an account waits for a correction or a publication, from the least
-  SQL_POOL up, even to end the token that it was sent with (access.tests). They do share connections
-  with each other, so slow previews or reports can hold them up if the pool is small.
+  SQL_POOL up, even to end the token that it was sent with (write_queue.tests). They do share
+  connections with each other, so slow previews or reports can hold them up if the pool is small.
 - That a scorer's replies don't depend on a paper that isn't open or on a key, nor an author's on the
   candidates or on a publication. Each scene is played with two versions of the secret, and the
   replies are compared byte for byte (privacy.tests). That leaves out timing, and what NOTES.md says
@@ -240,3 +288,33 @@ The rest is **only tested**:
 - The largest requests (the scripts in test/). On four cores, a correction that rescored a million
   scripts has taken from 20 seconds to a minute, depending on the machine. Publishing a million took
   20 to 30 seconds. The server then used 0.3 GB with short names, and 3.5 GB with the costliest.
+
+To check all of this, run `stet prove --thorough` and then `stet test --thorough --scripts`.
+
+## Deploying it
+
+`stet release` writes the program to out/. It reads these settings:
+
+- ADMIN_TOKEN has to have at least 16 bytes. `openssl rand -hex 16` makes a good one.
+- DATABASE_URL names the database.
+- HOST, PORT and HOSTS are optional. They say where it listens, and which names it answers to.
+- SQL_POOL is how many connections it opens, which is 16 by default. Writes to the bank may use half.
+  It has to be at least 5, or the server won't start, and Postgres has to allow that many for each
+  copy of the server.
+
+### Upgrading from an older build
+
+The server upgrades its database as it starts. Some older builds have to be stopped first, and none
+of these three will start again afterwards:
+
+- Stop a build that has no `/open` route before you upgrade, since it shows scorers every taken paper.
+  The papers that it took count as open. The first start then records each stored name's NFC before it
+  serves, which takes about two and a half minutes for a million scripts, and resumes if it's cut off.
+- Stop a build that has no `/publish` route before you publish anything. While it runs, any correction
+  of its that would lower a published grade fails. Nothing that it stored counts as published.
+- Stop a build that has no `/candidate` route before you rename a script, since it would show the new
+  name in past reports and publications.
+
+Past merges stand, even if they crossed words that now count as the same. The first start locks the
+passage of each past survivor as it then reads, even if that survivor has since been merged into
+another. From then on, a merge by an older build fails if it would leave one unlocked.
