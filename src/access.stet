@@ -1,9 +1,9 @@
 // Who is calling, and which rows they may reach. A statement takes each table from one of these
 // functions, so a handler can't reach a table that its caller's role has no use for.
 //
-// Two of them have keys: `Author.questions`, which the chief examiner has too, and
-// `Scorer.items_to_mark`, which is only for marking. package.stet says which modules may call that,
-// and the few others that reach more than their caller is shown.
+// Three of them have keys: `Author.questions`, `Chief.corrections` and `Scorer.items_to_mark`,
+// which is only for marking. package.stet says which modules may call that one, and the few others
+// that reach more than their caller is shown.
 
 import error
 import json { Json }
